@@ -1,0 +1,117 @@
+// Reads the kitchen's three sheets, and works out what each cut has in stock and needs each
+// evening.
+import csv
+import time { Date }
+import unicode
+import ./projection { Kg, Lot, Need }
+
+pub type Days = Int where 1 <= it <= 31
+
+// These ranges are far beyond any restaurant, so a number outside them is a slip of the keyboard.
+type Guests = Int where 0 <= it <= 100_000
+type PortionGrams = Int where 1 <= it <= 10_000
+type Portions = Decimal(3)
+type PortionsPerGuest = Portions where 0 <= it <= 100
+type StockWeight = Kg where 0 <= it <= 1_000_000
+
+data MenuRow is csv.Csv {
+  cut: Text,
+  portion_grams: PortionGrams,
+  portions_per_guest: PortionsPerGuest,
+}
+
+data ReservationRow is csv.Csv { date: Date, guests: Guests }
+data StockRow is csv.Csv { cut: Text, kg: StockWeight, use_by: Date }
+
+// The texts of menu.csv, reservations.csv and stock.csv.
+pub data Sheets { menu: Text, reservations: Text, stock: Text }
+
+pub data SheetError { file: Text, reason: Text }
+
+pub data Cut { name: Text, stock: List<Lot>, needs: List<Need> }
+
+// Each cut has a need for every evening from `first_day` through `last_day`.
+pub data Kitchen { first_day: Date, last_day: Date, cuts: List<Cut> }
+
+// Argentina is three hours behind UTC all year.
+pub fn date_in_buenos_aires(now: Moment) -> Date { time.date(now - 3h) }
+
+// Two names are the same cut if their keys are equal, as those of "Vacío" and "vacío " are.
+pub fn cut_key(name: Str) -> Text { unicode.name_key(name) }
+
+// A spreadsheet that's set up for Argentina saves semicolons, and numbers such as 12,5.
+fn read_rows<Row: csv.Csv + Owned>(file: Str, text: Str) -> List<Row> {
+  separator = csv.guess_separator(text)
+  decimal_mark: csv.DecimalMark? = if separator == ';' { :comma } else { none }
+  csv.decode<Row>(text, separator, csv.RecordOptions { trim_cells: true, decimal_mark }) catch e {
+    fail SheetError { file, reason: "{e}" }
+  }
+}
+
+// Returns the guests of each evening that's planned. The plan ends with the sheet's last date,
+// since taking the days beyond it for empty ones would cancel their orders.
+fn read_guests(text: Str, today: Date, days: Days) -> List<Int> {
+  file = "reservations.csv"
+  var guests = List<Int>()
+  for row in read_rows<ReservationRow>(file, text) {
+    offset = time.days_between(today, row.date)
+    if offset < 0 { continue }
+    guests.grow_to(min(offset + 1, days), 0)
+    if offset < days { guests[offset] += row.guests }
+  }
+
+  if guests.is_empty() {
+    fail SheetError { file, reason: "it has no row for {today} or later" }
+  }
+
+  guests
+}
+
+// Part of a portion can't be served, so an evening's portions are rounded up.
+fn MenuRow.weight_for(self, guests: Int) -> Kg {
+  portions = (@portions_per_guest * guests).to_int(:ceiling)
+  Kg.units(portions * @portion_grams)
+}
+
+fn day_after(today: Date, offset: Int) -> Date {
+  today.plus_days(offset) else panic("the plan ends by a date in the reservations")
+}
+
+// Returns the cuts by their keys, with no stock yet.
+fn read_menu(text: Str, today: Date, guests: [Int]) -> Map<Text, Cut> {
+  file = "menu.csv"
+  var cuts = Map<Text, Cut>()
+  for row in read_rows<MenuRow>(file, text) {
+    key = cut_key(row.cut)
+    if key.is_empty() { fail SheetError { file, reason: "a cut has no name" } }
+    if cuts.has(key) {
+      fail SheetError { file, reason: "\"{row.cut}\" is listed twice" }
+    }
+
+    needs = List.filled_by(guests.size, offset => Need {
+      date: day_after(today, offset),
+      weight: row.weight_for(guests[offset]),
+    })
+
+    cuts[key] = Cut { name: row.cut, stock: [], needs }
+  }
+
+  if cuts.is_empty() { fail SheetError { file, reason: "it lists no cuts" } }
+  cuts
+}
+
+// Plans at most `days` evenings, beginning with today's.
+pub fn read(sheets: Sheets, today: Date, days: Days) -> Kitchen {
+  guests = read_guests(sheets.reservations, today, days)
+  var cuts = read_menu(sheets.menu, today, guests)
+
+  file = "stock.csv"
+  for row in read_rows<StockRow>(file, sheets.stock) {
+    // Skipping a misspelled cut would order meat that's already in the cold room.
+    edit cut = cuts.get(cut_key(row.cut))
+      else fail SheetError { file, reason: "\"{row.cut}\" isn't in menu.csv" }
+    cut.stock.push(Lot { arrives: today, use_by: row.use_by, weight: row.kg })
+  }
+
+  Kitchen { first_day: today, last_day: day_after(today, guests.size - 1), cuts: cuts.values() }
+}

@@ -1,0 +1,84 @@
+import ./samples { march }
+
+const menu_header = "cut,portion_grams,portions_per_guest\n"
+
+fn read_sample(
+  menu: Str = "Vacío,400,0.25",
+  reservations: Str = "2027-03-02,8",
+  stock: Str = "",
+  days: Days = 7,
+) -> Kitchen {
+  sheets = Sheets {
+    menu: menu_header + menu,
+    reservations: "date,guests\n{reservations}",
+    stock: "cut,kg,use_by\n{stock}",
+  }
+
+  read(sheets, march(2), days)
+}
+
+fn Kitchen.weights(self) -> List<Kg> { @cuts[0].needs.map(need => Kg(need.weight)) }
+
+test "an evening's bookings are added up before its portions are rounded up" {
+  kitchen = read_sample(reservations: "2027-03-04,9\n2027-03-02,2\n2027-03-01,50\n2027-03-02,2")
+  expect kitchen.weights() == [0.4, 0, 1.2]
+  expect kitchen.cuts[0].needs.map(need => need.date) == [march(2), march(3), march(4)]
+}
+
+test "the plan ends with the last reservation, or after the days that were asked for" {
+  expect read_sample(reservations: "2027-03-03,0").last_day == march(3)
+  expect read_sample(reservations: "9999-12-31,4", days: 3).last_day == march(4)
+  expect read_sample(reservations: "2027-03-03,4\n2027-03-04,8", days: 2).weights() == [0, 0.4]
+}
+
+test "stock goes to its cut, however the name was typed" {
+  kitchen = read_sample(menu: "Lomo,300,1\nVacío,400,1", stock: " VACÍO , 2.5, 2027-03-05")
+  expect kitchen.cuts[0].stock.is_empty()
+  expect kitchen.cuts[1].stock == [Lot { arrives: march(2), use_by: march(5), weight: 2.5 }]
+}
+
+test "a sheet may have semicolons and decimal commas, and columns of its own" {
+  sheets = Sheets {
+    menu: "cut;portion_grams;portions_per_guest\r\nLomo;300;0,5\r\n",
+    reservations: "name;date;guests\r\nPérez, Ana;2027-03-02;4\r\n",
+    stock: "cut;kg;use_by\r\nLomo;1,500;2027-03-02\r\n",
+  }
+
+  kitchen = read(sheets, march(2), 7)
+  expect kitchen.weights() == [0.6]
+  expect kitchen.cuts[0].stock[0].weight == 1.5
+}
+
+test "a mistake in a sheet is refused" {
+  expect read_sample(menu: "") fails SheetError { file: "menu.csv", reason: "it lists no cuts" }
+  expect read_sample(menu: " ,300,1") fails SheetError { reason: "a cut has no name", .. }
+  expect read_sample(menu: "Lomo,300,1\nlomo,200,1") fails SheetError { file: "menu.csv", .. }
+  expect read_sample(menu: "Lomo,0,1") fails SheetError { file: "menu.csv", .. }
+  expect read_sample(reservations: "2027-03-02,-1") fails SheetError {
+    file: "reservations.csv",
+    ..,
+  }
+
+  expect read_sample(stock: "Vacio,1,2027-03-05") fails SheetError { file: "stock.csv", .. }
+  expect read_sample(stock: "Vacío,-1,2027-03-05") fails SheetError { file: "stock.csv", .. }
+  expect read_sample(stock: "Vacío,1,2027-02-30") fails SheetError { file: "stock.csv", .. }
+}
+
+test "last week's reservations aren't taken for an empty restaurant" {
+  expect read_sample(reservations: "2027-03-01,40") fails SheetError {
+    file: "reservations.csv",
+    reason: "it has no row for 2027-03-02 or later",
+  }
+}
+
+test "the day changes at midnight in Buenos Aires" {
+  midnight = march(2).start_of_day() + 3h
+  expect date_in_buenos_aires(midnight - 1ms) == march(1)
+  expect date_in_buenos_aires(midnight) == march(2)
+}
+
+test "any text is either read or refused" (menu: Text, reservations: Text, stock: Text) {
+  _ = read_sample(menu: menu) catch SheetError(_) {}
+  _ = read_sample(reservations: reservations) catch SheetError(_) {}
+  _ = read_sample(stock: stock) catch SheetError(_) {}
+}
