@@ -1,13 +1,4 @@
-import ./samples { SmallAmount, SmallDay, march }
-
-fn lot(arrives: Int, use_by: Int, weight: Weight) -> Lot {
-  Lot { arrives: march(arrives), use_by: march(use_by), weight }
-}
-
-// The first weight is for March 1, and so on.
-fn evenings(weights: [Weight]) -> List<Need> {
-  List.filled_by(weights.size, at => Need { date: march(at + 1), weight: weights[at] })
-}
+import ./samples { SmallAmount, SmallDay, evenings, lot, march }
 
 test "meat counts from the day it arrives through its use-by date" {
   outlook = project([lot(2, 3, 50)], evenings([1, 2, 3, 4]))

@@ -1,0 +1,31 @@
+// The butchers' orders, as their servers give them.
+import json { Json }
+import time { Date }
+import ./projection { Kg, Lot }
+
+pub type Butcher = first | second
+
+pub const max_cases = 1_000_000
+pub type Cases = Int where 0 <= it <= max_cases
+pub type CaseWeight = Kg where 0 < it <= 1_000
+
+// One delivery of a standing order. Its version goes up with each amendment that's answered.
+pub data Order {
+  id: Text,
+  version: Int,
+  cut: Text,
+  delivery: Date,
+  use_by: Date,
+  cutoff: Moment,
+  case_kg: CaseWeight,
+  cases: Cases,
+}
+
+pub Order is Json
+
+pub fn Order.is_open(self, now: Moment) -> Bool { now < @cutoff }
+
+// Returns the meat that this order would bring with this many cases.
+pub fn Order.lot(self, cases: Cases) -> Lot {
+  Lot { arrives: @delivery, use_by: @use_by, weight: @case_kg * cases }
+}

@@ -1,0 +1,53 @@
+// Sets the butchers' orders beside each cut's stock and needs.
+import time { Date }
+import ./kitchen { Cut, Kitchen }
+import ./orders { Butcher, Cases, Order }
+import ./projection { Outlook }
+
+// An order, and what this run knows about it.
+pub data Line { butcher: Butcher, order: Order }
+
+pub data Supply { cut: Cut, lines: List<Line> }
+
+// `off_menu` has the orders for cuts that the menu doesn't list, which are left as they are.
+pub data Plan { first_day: Date, last_day: Date, supplies: List<Supply>, off_menu: List<Line> }
+
+// Leaves out deliveries after the last day, and those before the first, which are in the stock.
+pub fn Plan.new(steakhouse: Kitchen, lines: [Line]) -> Plan {
+  var supplies =
+    Map.of(steakhouse.cuts, cut => (kitchen.cut_key(cut.name), Supply { cut, lines: [] }))
+  var off_menu = List<Line>()
+  for line in lines {
+    if not (steakhouse.first_day <= line.order.delivery <= steakhouse.last_day) { continue }
+    if edit supplies.get(kitchen.cut_key(line.order.cut)) is some(supply) {
+      supply.lines.push(line)
+    } else {
+      off_menu.push(line)
+    }
+  }
+
+  Plan {
+    first_day: steakhouse.first_day,
+    last_day: steakhouse.last_day,
+    supplies: supplies.values(),
+    off_menu,
+  }
+}
+
+// Returns the cases that can be counted on, for each line.
+pub fn Supply.sure_cases(self) -> List<Cases> { @lines.map(line => line.order.cases) }
+
+// Projects the cut as if each line had the cases at its position.
+pub fn Supply.outlook_with(self, cases: [Cases]) -> Outlook {
+  require cases.size == @lines.size
+
+  var lots = copy @cut.stock
+  for at, line in @lines { lots.push(line.order.lot(cases[at])) }
+  projection.project(lots, @cut.needs)
+}
+
+pub fn Supply.outlook(self) -> Outlook { @outlook_with(@sure_cases()) }
+
+pub fn Plan.may_run_out(self) -> Bool {
+  @supplies.any(supply => supply.outlook().shortfalls.any(shortfall => shortfall > 0))
+}
