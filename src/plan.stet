@@ -4,8 +4,12 @@ import ./kitchen { Cut, Kitchen }
 import ./orders { Butcher, Cases, Order }
 import ./projection { Outlook }
 
-// An order, and what this run knows about it.
-pub data Line { butcher: Butcher, order: Order }
+// An order, and what this run has learned about it.
+pub data Line {
+  butcher: Butcher,
+  order: Order,
+  takes_more: Bool = true,  // The butcher hasn't turned down any part of an increase.
+}
 
 pub data Supply { cut: Cut, lines: List<Line> }
 

@@ -1,0 +1,95 @@
+// Decides which of a cut's orders to amend next. It gives one change at a time, because each answer
+// from a butcher can alter what's needed of the other orders.
+import time { Date }
+import ./orders { Butcher, Cases }
+import ./plan { Line, Supply }
+import ./projection { Outlook }
+
+// A new total for the line at this position in a Supply.
+pub data Change { at: Size, cases: Cases }
+
+fn can_raise(line: Line, now: Moment) -> Bool { line.order.is_open(now) and line.takes_more }
+
+fn has_fallen_short(supply: Supply, butcher: Butcher) -> Bool {
+  supply.lines.any(line => line.butcher == butcher and not line.takes_more)
+}
+
+fn positions(supply: Supply) -> List<Size> { List.filled_by(supply.lines.size, at => Size(at)) }
+
+fn feeds_as_well(outlook: Outlook, other: Outlook) -> Bool {
+  every at, shortfall in outlook.shortfalls { shortfall <= other.shortfalls[at] }
+}
+
+// Returns the lines that might make up for a shortfall on this date, with the best first. An order
+// that has expired by then comes last, but can still help by sparing meat that keeps longer.
+fn lines_to_raise(supply: Supply, date: Date, now: Moment) -> List<Size> {
+  positions(supply)
+    .filter(at => can_raise(supply.lines[at], now) and supply.lines[at].order.delivery <= date)
+    .sorted_by(at => {
+      line = supply.lines[at]
+      age = time.days_between(line.order.delivery, date)
+      (line.order.use_by < date, has_fallen_short(supply, line.butcher), age, Int(line.butcher))
+    })
+}
+
+// Returns the fewest cases from `low` through `high` that are enough, given that `high` is.
+fn fewest_cases(low: Cases, high: Cases, is_enough: fn(Cases) -> Bool) -> Cases {
+  if low >= high or is_enough(low) { return min(low, high) }
+
+  var too_few = low, enough = high
+  while enough - too_few > 1 {
+    middle = (too_few + enough) / 2
+    if is_enough(middle) { enough = middle } else { too_few = middle }
+  }
+
+  enough
+}
+
+fn outlook_after(supply: Supply, cases: [Cases], change: Change) -> Outlook {
+  var changed = copy cases
+  changed[change.at] = change.cases
+  supply.outlook_with(changed)
+}
+
+// Takes back the cases above `low` on one line that no evening needs.
+fn pare_down(supply: Supply, edit cases: List<Cases>, at: Size, low: Cases) {
+  if cases[at] == low { return }
+
+  outlook = supply.outlook_with(cases)
+  cases[at] = fewest_cases(low, cases[at], fewer => {
+    feeds_as_well(outlook_after(supply, cases, Change { at, cases: fewer }), outlook)
+  })
+}
+
+// Returns the cases that each line should have, if every increase is granted.
+fn wanted_cases(supply: Supply, now: Moment) -> List<Cases> {
+  var cases = supply.sure_cases()
+  for evening, need in supply.cut.needs {
+    for at in lines_to_raise(supply, need.date, now) {
+      shortfall = supply.outlook_with(cases).shortfalls[evening]
+      if shortfall == 0 { break }
+
+      had = cases[at]
+      more = shortfall.units.ceil_div(supply.lines[at].order.case_kg.units)
+      cases[at] = min(had + more, orders.max_cases)  // The butchers' API takes no more than this.
+      pare_down(supply, edit cases, at, had)
+    }
+  }
+
+  // What's spare in a case that was added for a later evening may cover an earlier one too.
+  for at, line in supply.lines { pare_down(supply, edit cases, at, line.order.cases) }
+
+  cases
+}
+
+// Returns the increase whose cutoff comes first.
+fn next_increase(supply: Supply, now: Moment) -> Change? {
+  wanted = wanted_cases(supply, now)
+  at = try positions(supply)
+    .filter(at => can_raise(supply.lines[at], now) and wanted[at] > supply.lines[at].order.cases)
+    .min_by(at => supply.lines[at].order.cutoff)
+  Change { at, cases: wanted[at] }
+}
+
+// Returns none once there's nothing left to ask for.
+pub fn next_change(supply: Supply, now: Moment) -> Change? { next_increase(supply, now) }
