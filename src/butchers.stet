@@ -3,7 +3,7 @@ import error
 import json { Json }
 import time { Date }
 import web
-import ./orders { Butcher, Order }
+import ./orders { Amendment, Answer, Butcher, Cases, Order }
 
 pub type Butchers { first: web.Client, second: web.Client }
 
@@ -33,4 +33,35 @@ pub fn Butchers.list(self, butcher: Butcher, first_day: Date, last_day: Date) ->
   }
 
   listing.orders
+}
+
+data NewTotal is Json { cases: Cases, version: Int }
+
+fn read_answer(sent: Order, outcome: web.SendResult) -> Answer {
+  if outcome is :response(response) and response.status is 200 | 409 {
+    order = response.parse_json<Order>() catch e { return :unknown(e.operator_message()) }
+    if order.id != sent.id or order.cut != sent.cut { return :unknown("it gave another order") }
+
+    // If the version stayed, a copy of the request that's still on its way could be applied.
+    if response.status == 200 and order.version <= sent.version {
+      return :unknown("the order's version didn't go up")
+    }
+
+    return :stands(order)
+  }
+
+  if outcome.shows_not_done() { :failed(outcome.describe()) } else { :unknown(outcome.describe()) }
+}
+
+// Sends an amendment, and retries it until the cutoff at the latest. A retry of one that was
+// applied gets a 409 with the order as it stands, which is how a lost reply is recovered.
+pub fn Butchers.amend(self, amendment: Amendment, now: Moment) -> Answer {
+  order = amendment.order
+  if not order.is_open(now) { return :failed("its cutoff has passed") }
+
+  until_cutoff = web.Retry { ..retry, time_limit: order.cutoff - now, keep_last_response: true }
+  api = web.Client { ..@api(amendment.butcher), retry: until_cutoff }
+  body = json.encode(NewTotal { cases: amendment.cases, version: order.version })
+  call = web.Request { method: "PUT", body: :json(body) }
+  read_answer(order, api.send("/orders/{order.id}", call))
 }

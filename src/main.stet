@@ -7,6 +7,7 @@ import client
 import io
 import system
 import web { Http }
+import ./amending
 import ./butchers { Butchers }
 import ./kitchen { Kitchen, Sheets }
 import ./orders { Butcher }
@@ -61,12 +62,14 @@ fn read_lines(servers: Butchers, steakhouse: Kitchen) -> List<Line> {
 fn run(folder: Path, days: kitchen.Days) -> u8 {
   servers = butchers.from_env() catch e { fail local_problem("{e}") }
   steakhouse = read_kitchen(folder, days)
-  week = Plan(steakhouse, read_lines(servers, steakhouse))
+  var week = Plan(steakhouse, read_lines(servers, steakhouse))
+  exchanges = amending.amend_all(edit week, servers)
 
-  io.write_stdout(report.write(week, Clock.now())) catch e {
+  io.write_stdout(report.write(week, exchanges, Clock.now())) catch e {
     fail local_problem("the report is incomplete: {e.unquoted()}")
   }
 
+  if exchanges.any(exchange => exchange.answer is not :stands(_)) { return exit_butcher_problem }
   if week.may_run_out() { exit_may_run_out } else { 0 }
 }
 

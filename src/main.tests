@@ -2,10 +2,11 @@
 // Each begins on Monday, March 1, 2027, at 06:00 in Buenos Aires.
 import json
 import server/scenarios {
-  Behavior, CommandResult, Peers, peer_address, remove_file, run_command, set_peer,
-  set_peer_behavior, write_file,
+  Behavior, CommandResult, Peers, checkpoint, move_clock, peer_address, remove_file, run_command,
+  set_peer, set_peer_behavior, write_file,
 }
 import ./fake_butchers { FakeButchers }
+import ./orders { Order }
 import ./samples { lomo }
 
 with scenarios
@@ -37,6 +38,8 @@ test "it prints both butchers' deliveries, and exits with 1 if a cut may run out
     Peers.add("second", lomo("b2", 2, 2, cases: 2))
     stdout = """
       Plan for Mon 1 Mar to Tue 2 Mar
+
+      Amendments: none
 
       Confirmed deliveries:
         Mon 1 Mar  Lomo  first butcher   a1  1 case of 5 kg   use by Mon 1 Mar  fixed
@@ -96,5 +99,104 @@ test "a list with half a case, or with the same order twice, is refused" {
     set_peer_behavior("second", Behavior { body: "\{\"orders\":[{listed}]\}" })
     run = run_command("kitchen")
     expect run.exit_code == 3 and run.stderr.contains(reason)
+  })
+}
+
+// Tuesday needs 25 kg, and 10 kg are on order. The first butcher has one more case to give.
+fn with_busy_tuesday(story: fn()) {
+  with_kitchen("2027-03-02,50", () => {
+    Peers.add("first", lomo("a2", 2, 2, cases: 1), most: 2)
+    Peers.add("second", lomo("b2", 2, 2, cases: 1))
+    story()
+  })
+}
+
+test "when one butcher accepts part of an increase, the other is asked for the rest" {
+  with_busy_tuesday(() => {
+    stdout = """
+      Plan for Mon 1 Mar to Tue 2 Mar
+
+      Amendments:
+        Tue 2 Mar  Lomo  first butcher   a2  asked for 4 cases in place of 1  it stands at 2 cases
+        Tue 2 Mar  Lomo  second butcher  b2  asked for 3 cases in place of 1  accepted
+
+      Confirmed deliveries:
+        Tue 2 Mar  Lomo  first butcher   a2  2 cases of 5 kg  use by Tue 2 Mar  open
+        Tue 2 Mar  Lomo  second butcher  b2  3 cases of 5 kg  use by Tue 2 Mar  open
+
+      May run out: none
+
+      May go to waste: none
+
+      """
+    expect run_command("kitchen") == CommandResult { stdout }
+    expect Peers.cases() == [2, 3]
+    expect run_command("kitchen").stdout.contains("Amendments: none")
+  })
+}
+
+test "an increase whose reply is lost is sent again, and added once" {
+  with_busy_tuesday(() => {
+    Peers.replies_to_lose = 2
+    expect run_command("kitchen").exit_code == 0
+    expect Peers.cases() == [2, 3]
+  })
+}
+
+test "while an increase is in doubt, it isn't counted, and the other butcher isn't asked" {
+  with_busy_tuesday(() => {
+    Peers.replies_to_lose = 100
+    run = run_command("kitchen")
+    expect run.exit_code == 3 and Peers.cases() == [2, 1]
+    expect run.stdout.contains("""
+      Confirmed deliveries:
+        Tue 2 Mar  Lomo  second butcher  b2  1 case of 5 kg  use by Tue 2 Mar  open
+
+      Not confirmed:
+        Tue 2 Mar  Lomo  first butcher  a2  1 or the 4 cases asked for  counted as 1
+
+      May run out:
+        Tue 2 Mar  Lomo  lacks 15 kg of 25 kg
+      """)
+  })
+}
+
+test "a reply that doesn't settle the order leaves it in doubt" {
+  body = each(
+    "<html>",
+    json.encode(lomo("a2", 2, 2, cases: 4)),
+    json.encode(Order { ..lomo("a9", 2, 2, cases: 4), version: 2 }),
+  )
+  with_busy_tuesday(() => {
+    set_peer_behavior("first", Behavior { path: "/orders/a2", body })
+    run = run_command("kitchen")
+    expect run.exit_code == 3 and run.stdout.contains("Not confirmed:") and Peers.cases()[1] == 1
+  })
+}
+
+test "an increase that's turned away goes to the other butcher" {
+  with_busy_tuesday(() => {
+    set_peer_behavior("first", Behavior { path: "/orders/a2", response: :status(403) })
+    run = run_command("kitchen")
+    expect run.exit_code == 3 and run.stdout.contains("not amended: ") and Peers.cases() == [1, 4]
+  })
+}
+
+test "nothing is sent about an order once its cutoff has passed" {
+  with_busy_tuesday(() => {
+    move_clock(12h)
+    since = checkpoint()
+    expect run_command("kitchen").exit_code == 1
+    expect since.outgoing_calls("PUT").is_empty()
+  })
+}
+
+test "a cutoff that passes during the run stops the retries" {
+  with_busy_tuesday(() => {
+    move_clock(12h - 5s)
+    set_peer_behavior("first", Behavior { path: "/orders/a2", response: :stall })
+    since = checkpoint()
+    expect run_command("kitchen").exit_code == 3
+    expect since.outgoing_calls("PUT").size == 1
   })
 }

@@ -29,3 +29,18 @@ pub fn Order.is_open(self, now: Moment) -> Bool { now < @cutoff }
 pub fn Order.lot(self, cases: Cases) -> Lot {
   Lot { arrives: @delivery, use_by: @use_by, weight: @case_kg * cases }
 }
+
+// Asks for a new total, and not for a difference. It only applies to this version of the order, so
+// it takes effect at most once, however often it's sent.
+pub data Amendment { butcher: Butcher, order: Order, cases: Cases }
+
+pub type Answer =
+  | stands(Order)  // This is the order now, and no copy of the amendment can change it later.
+  | failed(Text)   // The amendment had no effect.
+  | unknown(Text)  // It may have had an effect, or may still have one.
+
+pub data Exchange { amendment: Amendment, answer: Answer }
+
+pub fn Amendment.is_granted(self, answer: Answer) -> Bool {
+  answer is :stands(order) and order == Order { ..@order, cases: @cases, version: order.version }
+}

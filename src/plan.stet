@@ -1,14 +1,32 @@
 // Sets the butchers' orders beside each cut's stock and needs.
 import time { Date }
 import ./kitchen { Cut, Kitchen }
-import ./orders { Butcher, Cases, Order }
+import ./orders { Amendment, Answer, Butcher, Cases, Order }
 import ./projection { Outlook }
 
 // An order, and what this run has learned about it.
 pub data Line {
   butcher: Butcher,
   order: Order,
-  takes_more: Bool = true,  // The butcher hasn't turned down any part of an increase.
+  takes_more: Bool = true,     // The butcher hasn't turned down any part of an increase.
+  unconfirmed: Cases? = none,  // This total was asked for, and no answer came.
+}
+
+// Returns the cases that will come whether or not an unconfirmed amendment was applied.
+pub fn Line.sure_cases(self) -> Cases { min(@order.cases, @unconfirmed else @order.cases) }
+
+pub fn Line.amendment(self, cases: Cases) -> Amendment {
+  Amendment { butcher: @butcher, order: @order, cases }
+}
+
+// Takes in the butcher's answer to a request for this many cases.
+pub fn Line.learn(edit self, cases: Cases, answer: Answer) {
+  if not @amendment(cases).is_granted(answer) { @takes_more = false }
+  match answer {
+    :stands(order) => @order = order
+    :failed(_) => {}
+    :unknown(_) => @unconfirmed = cases
+  }
 }
 
 pub data Supply { cut: Cut, lines: List<Line> }
@@ -39,7 +57,7 @@ pub fn Plan.new(steakhouse: Kitchen, lines: [Line]) -> Plan {
 }
 
 // Returns the cases that can be counted on, for each line.
-pub fn Supply.sure_cases(self) -> List<Cases> { @lines.map(line => line.order.cases) }
+pub fn Supply.sure_cases(self) -> List<Cases> { @lines.map(line => line.sure_cases()) }
 
 // Projects the cut as if each line had the cases at its position.
 pub fn Supply.outlook_with(self, cases: [Cases]) -> Outlook {
@@ -51,6 +69,8 @@ pub fn Supply.outlook_with(self, cases: [Cases]) -> Outlook {
 }
 
 pub fn Supply.outlook(self) -> Outlook { @outlook_with(@sure_cases()) }
+
+pub fn Supply.is_in_doubt(self) -> Bool { @lines.any(line => line.unconfirmed is not none) }
 
 pub fn Plan.may_run_out(self) -> Bool {
   @supplies.any(supply => supply.outlook().shortfalls.any(shortfall => shortfall > 0))

@@ -92,4 +92,9 @@ fn next_increase(supply: Supply, now: Moment) -> Change? {
 }
 
 // Returns none once there's nothing left to ask for.
-pub fn next_change(supply: Supply, now: Moment) -> Change? { next_increase(supply, now) }
+pub fn next_change(supply: Supply, now: Moment) -> Change? {
+  // An increase that got no answer may have been granted, so asking elsewhere could add it twice.
+  if supply.is_in_doubt() { return none }
+
+  next_increase(supply, now)
+}

@@ -2,6 +2,7 @@
 import time { Date }
 import unicode
 import zone
+import ./orders { Butcher, Cases, Exchange, Order }
 import ./plan { Line, Plan }
 import ./projection { Kg }
 
@@ -12,6 +13,8 @@ fn day(date: Date) -> Text { zone.format("%a %-d %b", date.start_of_day()) }
 
 fn kilos(weight: Kg) -> Text { "{weight.text().without_trailing_zeros()} kg" }
 
+fn count(cases: Cases) -> Text { cases.with_noun("case", "cases") }
+
 fn section(title: Str, rows: [Row]) -> Text {
   if rows.is_empty() { return "\n{title}: none\n" }
 
@@ -19,15 +22,36 @@ fn section(title: Str, rows: [Row]) -> Text {
   "\n{title}:\n{unicode.format_table(cells, [])}"
 }
 
-fn order_row(line: Line, take details: List<Text>) -> Row {
-  names: List<Text> = [line.order.cut, "{line.butcher.name} butcher", line.order.id]
-  Row { date: line.order.delivery, cells: names + details }
+fn order_row(butcher: Butcher, order: Order, take details: List<Text>) -> Row {
+  names: List<Text> = [order.cut, "{butcher.name} butcher", order.id]
+  Row { date: order.delivery, cells: names + details }
+}
+
+fn exchange_row(exchange: Exchange) -> Row {
+  amendment = exchange.amendment
+  outcome = match exchange.answer {
+    :stands(_) if amendment.is_granted(exchange.answer) => "accepted"
+    :stands(order) => "it stands at {count(order.cases)}"
+    :failed(reason) => "not amended: {reason}"
+    :unknown(reason) => "not confirmed: {reason}"
+  }
+
+  asked = "asked for {count(amendment.cases)} in place of {amendment.order.cases}"
+  order_row(amendment.butcher, amendment.order, [asked, outcome])
+}
+
+fn unconfirmed_rows(week: Plan) -> List<Row> {
+  week.supplies.flat_map(supply => supply.lines.filter_map(line => {
+    asked = try line.unconfirmed
+    had = "{line.order.cases} or the {count(asked)} asked for"
+    order_row(line.butcher, line.order, [had, "counted as {line.sure_cases()}"])
+  }))
 }
 
 fn delivery_row(line: Line, now: Moment) -> Row {
   order = line.order
-  order_row(line, [
-    "{order.cases.with_noun("case", "cases")} of {kilos(order.case_kg)}",
+  order_row(line.butcher, order, [
+    "{count(order.cases)} of {kilos(order.case_kg)}",
     "use by {day(order.use_by)}",
     if order.is_open(now) { "open" } else { "fixed" },
   ])
@@ -37,7 +61,7 @@ fn delivery_rows(week: Plan, now: Moment) -> List<Row> {
   var rows = List<Row>()
   for supply in week.supplies {
     for line in supply.lines {
-      if line.order.cases > 0 { rows.push(delivery_row(line, now)) }
+      if line.order.cases > 0 and line.unconfirmed is none { rows.push(delivery_row(line, now)) }
     }
   }
 
@@ -81,9 +105,12 @@ fn waste_rows(week: Plan) -> List<Row> {
   rows
 }
 
-pub fn write(week: Plan, now: Moment) -> Text {
+pub fn write(week: Plan, exchanges: [Exchange], now: Moment) -> Text {
+  unconfirmed = unconfirmed_rows(week)
   "Plan for {day(week.first_day)} to {day(week.last_day)}\n"
+    + section("Amendments", exchanges.map(exchange_row))
     + section("Confirmed deliveries", delivery_rows(week, now))
+    + (if unconfirmed.is_empty() { "" } else { section("Not confirmed", unconfirmed) })
     + section("May run out", shortfall_rows(week))
     + section("May go to waste", waste_rows(week))
 }

@@ -5,7 +5,7 @@ import ./samples { evenings, lomo, lot, march, morning }
 
 fn report_for(cut: Cut, lines: [Line]) -> Text {
   steakhouse = Kitchen { first_day: march(1), last_day: march(cut.needs.size), cuts: [cut] }
-  write(Plan(steakhouse, lines), morning())
+  write(Plan(steakhouse, lines), [], morning())
 }
 
 test "the report lists deliveries, shortfalls and waste by date" {
@@ -21,6 +21,8 @@ test "the report lists deliveries, shortfalls and waste by date" {
   ]
   expect report_for(cut, lines) == """
     Plan for Mon 1 Mar to Wed 3 Mar
+
+    Amendments: none
 
     Confirmed deliveries:
       Mon 1 Mar  Lomo     second butcher  b1  1 case of 5 kg   use by Mon 1 Mar  fixed
@@ -41,7 +43,7 @@ test "a delivery from before today isn't counted again beside the stock" {
   cut = Cut { name: "Lomo", stock: [], needs: [Need { date: march(2), weight: 10 }] }
   steakhouse = Kitchen { first_day: march(2), last_day: march(2), cuts: [cut] }
   week = Plan(steakhouse, [Line { butcher: :first, order: lomo("a1", 1, 5, cases: 2) }])
-  expect write(week, morning()).contains("Tue 2 Mar  Lomo  lacks 10 kg of 10 kg")
+  expect write(week, [], morning()).contains("Tue 2 Mar  Lomo  lacks 10 kg of 10 kg")
 }
 
 test "a butcher's text can't move the cursor or add a line" {
