@@ -4,8 +4,8 @@ import ./orders { Exchange }
 import ./plan { Plan }
 import ./planner
 
-// This ends because an amendment that's granted lessens a shortfall, and one that isn't rules out
-// asking the same of that order again.
+// This ends because an amendment that's granted either lessens a shortfall or removes cases
+// without adding to one, and one that isn't granted rules out asking the same of that order again.
 pub fn amend_all(edit week: Plan, servers: Butchers) -> List<Exchange> {
   var exchanges = List<Exchange>()
   for edit supply in week.supplies {

@@ -200,3 +200,21 @@ test "a cutoff that passes during the run stops the retries" {
     expect since.outgoing_calls("PUT").size == 1
   })
 }
+
+test "after a cancellation, the orders are lowered as far as each butcher allows" {
+  with_kitchen("2027-03-02,20", () => {
+    Peers.add("first", lomo("a2", 2, 2, cases: 4))
+    Peers.add("second", lomo("b2", 2, 2, cases: 4), least: 3)
+    run = run_command("kitchen")
+    expect run.exit_code == 0 and Peers.cases() == [0, 3]
+    expect run.stdout.ends_with("Tue 2 Mar  Lomo  5 kg left at its use-by date\n")
+  })
+}
+
+test "a decrease that's in doubt counts as made" {
+  with_kitchen("2027-03-02,20", () => {
+    Peers.add("first", lomo("a2", 2, 2, cases: 4))
+    Peers.replies_to_lose = 100
+    expect run_command("kitchen").stdout.contains("4 or the 2 cases asked for  counted as 2")
+  })
+}

@@ -9,6 +9,7 @@ pub data Line {
   butcher: Butcher,
   order: Order,
   takes_more: Bool = true,     // The butcher hasn't turned down any part of an increase.
+  takes_fewer: Bool = true,    // Nor of a decrease.
   unconfirmed: Cases? = none,  // This total was asked for, and no answer came.
 }
 
@@ -21,7 +22,10 @@ pub fn Line.amendment(self, cases: Cases) -> Amendment {
 
 // Takes in the butcher's answer to a request for this many cases.
 pub fn Line.learn(edit self, cases: Cases, answer: Answer) {
-  if not @amendment(cases).is_granted(answer) { @takes_more = false }
+  if not @amendment(cases).is_granted(answer) {
+    if cases > @order.cases { @takes_more = false } else { @takes_fewer = false }
+  }
+
   match answer {
     :stands(order) => @order = order
     :failed(_) => {}
@@ -29,15 +33,17 @@ pub fn Line.learn(edit self, cases: Cases, answer: Answer) {
   }
 }
 
-pub data Supply { cut: Cut, lines: List<Line> }
+pub data Supply { cut: Cut, last_day: Date, lines: List<Line> }
 
 // `off_menu` has the orders for cuts that the menu doesn't list, which are left as they are.
 pub data Plan { first_day: Date, last_day: Date, supplies: List<Supply>, off_menu: List<Line> }
 
 // Leaves out deliveries after the last day, and those before the first, which are in the stock.
 pub fn Plan.new(steakhouse: Kitchen, lines: [Line]) -> Plan {
-  var supplies =
-    Map.of(steakhouse.cuts, cut => (kitchen.cut_key(cut.name), Supply { cut, lines: [] }))
+  var supplies = Map.of(
+    steakhouse.cuts,
+    cut => (kitchen.cut_key(cut.name), Supply { cut, last_day: steakhouse.last_day, lines: [] }),
+  )
   var off_menu = List<Line>()
   for line in lines {
     if not (steakhouse.first_day <= line.order.delivery <= steakhouse.last_day) { continue }

@@ -10,6 +10,8 @@ pub data Change { at: Size, cases: Cases }
 
 fn can_raise(line: Line, now: Moment) -> Bool { line.order.is_open(now) and line.takes_more }
 
+fn can_lower(line: Line, now: Moment) -> Bool { line.order.is_open(now) and line.takes_fewer }
+
 fn has_fallen_short(supply: Supply, butcher: Butcher) -> Bool {
   supply.lines.any(line => line.butcher == butcher and not line.takes_more)
 }
@@ -91,10 +93,34 @@ fn next_increase(supply: Supply, now: Moment) -> Change? {
   Change { at, cases: wanted[at] }
 }
 
+// Returns a decrease that only saves waste. It takes nothing from any evening, or from the meat
+// that keeps for the days after the plan, whose guests aren't known yet.
+fn next_decrease(supply: Supply, now: Moment) -> Change? {
+  cases = supply.sure_cases()
+  outlook = supply.outlook_with(cases)
+  kept = outlook.kept_after(supply.last_day)
+
+  // Lowering the earliest delivery leaves the fresher meat. In a tie, the first butcher's stays.
+  by_delivery = positions(supply)
+    .sorted_by(at => (supply.lines[at].order.delivery, -Int(supply.lines[at].butcher)))
+  for at in by_delivery {
+    if not can_lower(supply.lines[at], now) { continue }
+
+    fewest = fewest_cases(0, cases[at], fewer => {
+      lowered = outlook_after(supply, cases, Change { at, cases: fewer })
+      feeds_as_well(lowered, outlook) and lowered.kept_after(supply.last_day) >= kept
+    })
+
+    if fewest < cases[at] { return Change { at, cases: fewest } }
+  }
+
+  none
+}
+
 // Returns none once there's nothing left to ask for.
 pub fn next_change(supply: Supply, now: Moment) -> Change? {
   // An increase that got no answer may have been granted, so asking elsewhere could add it twice.
   if supply.is_in_doubt() { return none }
 
-  next_increase(supply, now)
+  next_increase(supply, now) else next_decrease(supply, now)
 }

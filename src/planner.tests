@@ -1,13 +1,17 @@
 import ./kitchen { Cut }
 import ./orders { Order }
-import ./projection { Lot, Weight }
-import ./samples { evenings, lomo, lot, morning }
+import ./projection { Kg, Lot, Weight }
+import ./samples { SmallAmount, SmallDay, evenings, lomo, lot, march, morning }
 
 fn first(order: Order) -> Line { Line { butcher: :first, order } }
 fn second(order: Order) -> Line { Line { butcher: :second, order } }
 
 fn supply_of(needs: [Weight], lines: [Line], stock: [Lot] = []) -> Supply {
-  Supply { cut: Cut { name: "Lomo", stock, needs: evenings(needs) }, lines }
+  Supply {
+    cut: Cut { name: "Lomo", stock, needs: evenings(needs) },
+    last_day: march(needs.size),
+    lines,
+  }
 }
 
 fn next(needs: [Weight], lines: [Line], stock: [Lot] = []) -> Change? {
@@ -63,4 +67,106 @@ test "an increase is left out if another's spare meat covers it" {
 test "no order is raised beyond what the API takes" {
   lines = [first(lomo("a", 2, 2, cases: 0, case_kg: 0.001))]
   expect next([0, 5_000], lines) == Change { at: 0, cases: orders.max_cases }
+}
+
+test "an order is lowered by the whole cases that would be thrown away" {
+  line = first(lomo("a", 2, 3, cases: 4))
+  expect next([0, 10, 5.001], [line]) is none
+  expect next([0, 10, 5], [line]) == Change { at: 0, cases: 3 }
+  expect next([0, 0, 0], [line]) == Change { at: 0, cases: 0 }
+  expect next([0, 0, 0], [Line { ..line, takes_fewer: false }]) is none
+  expect next([0, 0, 0], [first(lomo("a", 1, 3, cases: 4))]) is none
+}
+
+test "meat that keeps beyond the plan isn't given up, or eaten in place of what is" {
+  lines = [first(lomo("a", 2, 2, cases: 1)), second(lomo("b", 2, 9, cases: 4))]
+  expect next([0, 5], lines) is none
+}
+
+test "the earliest delivery is lowered, and the second butcher's if there's a tie" {
+  lines = [
+    second(lomo("b3", 3, 3, cases: 1)),
+    first(lomo("a2", 2, 3, cases: 1)),
+    second(lomo("b2", 2, 3, cases: 1)),
+  ]
+  expect next([0, 0, 5], lines) == Change { at: 2, cases: 0 }
+}
+
+// ## Whole negotiations
+
+type FewCases = Int where 0 <= it <= 3
+type SmallCase = Int where 1 <= it <= 6
+
+// A generated order, whose butcher will add at most `spare` cases and may refuse to lower it.
+data Offer {
+  butcher: Butcher,
+  delivery: SmallDay,
+  keeps: FewCases,
+  case_kg: SmallCase,
+  cases: FewCases,
+  spare: FewCases,
+  is_firm: Bool,
+}
+
+fn drawn_supply(offers: [Offer], needs: [SmallAmount], stock: (SmallDay, SmallAmount)) -> Supply {
+  lines = offers.map(offer => {
+    use_by = offer.delivery + offer.keeps
+    order = lomo("x", offer.delivery, use_by, offer.cases, Kg(offer.case_kg))
+    Line { butcher: offer.butcher, order }
+  })
+
+  supply_of(needs.map(need => Weight(Kg(need))), lines, [lot(1, stock.0, Kg(stock.1))])
+}
+
+// Grants what `grant` returns for each change, until the planner wants no more.
+fn negotiate(edit supply: Supply, grant: fn(Change) -> Cases) {
+  for _ in 0..=10 * supply.lines.size {
+    change = next_change(supply, morning()) else return
+    edit line = supply.lines[change.at]
+    line.learn(change.cases, :stands(Order { ..line.order, cases: grant(change) }))
+  }
+
+  panic("the negotiation doesn't end")
+}
+
+test "it feeds as many guests as the butchers' limits allow, and leaves no case for the bin" (
+  offers: List<Offer>,
+  needs: [SmallAmount; 5],
+  stock: (SmallDay, SmallAmount),
+) {
+  var supply = drawn_supply(offers, needs, stock)
+  negotiate(edit supply, change => {
+    offer = offers[change.at]
+    expect offer.delivery > 1  // Today's cutoff has passed.
+    change.cases.clamp(if offer.is_firm { offer.cases } else { 0 }, offer.cases + offer.spare)
+  })
+
+  outlook = supply.outlook()
+  most = offers.map(offer => Cases(offer.cases + if offer.delivery > 1 { offer.spare } else { 0 }))
+  expect outlook.shortfalls == supply.outlook_with(most).shortfalls
+
+  for at, offer in offers {
+    var cases = supply.sure_cases()
+    if offer.delivery == 1 or offer.is_firm or cases[at] == 0 { continue }
+    cases[at] -= 1
+    lowered = supply.outlook_with(cases)
+    expect lowered.shortfalls != outlook.shortfalls
+      or lowered.kept_after(march(5)) < outlook.kept_after(march(5))
+  }
+}
+
+test "if everything is granted, some evening needs the last case of each increase" (
+  offers: List<Offer>,
+  needs: [SmallAmount; 5],
+  stock: (SmallDay, SmallAmount),
+) {
+  var supply = drawn_supply(offers, needs, stock)
+  negotiate(edit supply, change => change.cases)
+
+  for at, offer in offers {
+    var cases = supply.sure_cases()
+    if cases[at] <= offer.cases { continue }
+    cases[at] -= 1
+    expect supply.outlook_with(cases).shortfalls != supply.outlook().shortfalls
+  }
 }
