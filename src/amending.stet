@@ -1,18 +1,41 @@
 // Asks the butchers for each change that the planner wants, until it wants no more.
 import ./butchers { Butchers }
-import ./orders { Exchange }
+import ./journal { Journal }
+import ./orders { Amendment, Answer, Exchange }
 import ./plan { Plan }
 import ./planner
 
+// A butcher whose clock is behind ours may still apply an amendment this long after its cutoff.
+const clock_margin = 1m
+
+// Settles what earlier runs left in doubt, by asking for each order to stay as it was. Either that
+// uses up the order's version, so that the old amendment can't be applied, or it already has been.
+pub fn withdraw_unsettled(edit sent: Journal, servers: Butchers) {
+  for amendment in copy sent.unsettled {
+    now = Clock.now()
+    unchanged = Amendment { ..amendment, cases: amendment.order.cases }
+    if now >= amendment.order.cutoff + clock_margin or servers.amend(unchanged, now) is :stands(_) {
+      sent.settle(amendment)
+    }
+  }
+}
+
+fn send(amendment: Amendment, edit sent: Journal, servers: Butchers) -> Answer {
+  sent.record(amendment)
+  answer = servers.amend(amendment, Clock.now())
+  if answer is not :unknown(_) { sent.settle(amendment) }
+  answer
+}
+
 // This ends because an amendment that's granted either lessens a shortfall or removes cases
 // without adding to one, and one that isn't granted rules out asking the same of that order again.
-pub fn amend_all(edit week: Plan, servers: Butchers) -> List<Exchange> {
+pub fn amend_all(edit week: Plan, edit sent: Journal, servers: Butchers) -> List<Exchange> {
   var exchanges = List<Exchange>()
   for edit supply in week.supplies {
     while planner.next_change(supply, Clock.now()) is some(change) {
       edit line = supply.lines[change.at]
       amendment = line.amendment(change.cases)
-      answer = servers.amend(amendment, Clock.now())
+      answer = send(amendment, edit sent, servers)
       line.learn(change.cases, answer)
       exchanges.push(Exchange { amendment, answer })
     }

@@ -6,7 +6,12 @@ import ./orders { Cases, Order }
 // The butcher takes any total from `least` through `most`, and the nearest of those otherwise.
 pub data Entry { butcher: Text, order: Order, least: Cases, most: Cases }
 
-pub shared type FakeButchers { pub entries: List<Entry> = [], pub replies_to_lose: Int = 0 }
+// `case_limit` is the most cases that all the orders together may ever have.
+pub shared type FakeButchers {
+  pub entries: List<Entry> = [],
+  pub replies_to_lose: Int = 0,
+  pub case_limit: Int? = none,
+}
 
 pub fn FakeButchers.add(
   edit self,
@@ -50,6 +55,7 @@ pub FakeButchers is Peers {
         at = @entries.find_where(entry => entry.butcher == request.peer and entry.order.id == id)
           else return FakeResponse { status: 404 }
         status = @entries[at].amend(request)
+        if @case_limit is some(limit) { expect @cases().sum() <= limit }
         if @replies_to_lose > 0 {
           @replies_to_lose -= 1
           return FakeResponse { status: 0 }

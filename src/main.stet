@@ -9,8 +9,9 @@ import system
 import web { Http }
 import ./amending
 import ./butchers { Butchers }
+import ./journal { Journal }
 import ./kitchen { Kitchen, Sheets }
-import ./orders { Butcher }
+import ./orders { Butcher, Exchange }
 import ./plan { Line, Plan }
 import ./report
 
@@ -45,7 +46,7 @@ fn read_kitchen(folder: Path, days: kitchen.Days) -> Kitchen {
 }
 
 // Needs both butchers' lists, since planning with only one would order the other's meat again.
-fn read_lines(servers: Butchers, steakhouse: Kitchen) -> List<Line> {
+fn read_lines(servers: Butchers, steakhouse: Kitchen, sent: Journal) -> List<Line> {
   var lines = List<Line>()
   for butcher in Butcher.all {
     listed = servers.list(butcher, steakhouse.first_day, steakhouse.last_day) catch e {
@@ -53,24 +54,55 @@ fn read_lines(servers: Butchers, steakhouse: Kitchen) -> List<Line> {
       fail Failure { exit_code: exit_butcher_problem, message }
     }
 
-    for order in listed { lines.push(Line { butcher, order }) }
+    for order in listed {
+      lines.push(Line { butcher, order, unconfirmed: sent.unconfirmed_cases(butcher, order) })
+    }
   }
 
   lines
 }
 
+fn amend_orders(state: Path, servers: Butchers, steakhouse: Kitchen) -> (Plan, List<Exchange>) {
+  // Runs take turns, so that each sees what the last one ordered.
+  io.make_folders(state)
+  _lock = io.lock("{state}/lock")
+
+  var sent = journal.open("{state}/unsettled.json")
+  amending.withdraw_unsettled(edit sent, servers)
+
+  var week = Plan(steakhouse, read_lines(servers, steakhouse, sent))
+  exchanges = amending.amend_all(edit week, edit sent, servers)
+  (week, exchanges)
+}
+
+fn exit_code(week: Plan, exchanges: [Exchange]) -> u8 {
+  is_unanswered = exchanges.any(exchange => exchange.answer is not :stands(_))
+    or week.lines().any(line => line.unconfirmed is not none)
+  if is_unanswered {
+    exit_butcher_problem
+  } else if week.may_run_out() {
+    exit_may_run_out
+  } else {
+    0
+  }
+}
+
 fn run(folder: Path, days: kitchen.Days) -> u8 {
   servers = butchers.from_env() catch e { fail local_problem("{e}") }
   steakhouse = read_kitchen(folder, days)
-  var week = Plan(steakhouse, read_lines(servers, steakhouse))
-  exchanges = amending.amend_all(edit week, servers)
+  (week, exchanges) = amend_orders("{folder}/state", servers, steakhouse) catch e {
+    fail match e {
+      Failure(failure) => failure
+      journal.Damaged(damage) => local_problem("state/unsettled.json is damaged: {damage.reason}")
+      io.Error(cause) => local_problem("{cause.unquoted()}. Some orders may have been amended")
+    }
+  }
 
   io.write_stdout(report.write(week, exchanges, Clock.now())) catch e {
     fail local_problem("the report is incomplete: {e.unquoted()}")
   }
 
-  if exchanges.any(exchange => exchange.answer is not :stands(_)) { return exit_butcher_problem }
-  if week.may_run_out() { exit_may_run_out } else { 0 }
+  exit_code(week, exchanges)
 }
 
 fn main() -> u8 {

@@ -1,9 +1,10 @@
 // These tests run the real main against two fake butchers, on a simulated network, disk and clock.
 // Each begins on Monday, March 1, 2027, at 06:00 in Buenos Aires.
 import json
+import tasks
 import server/scenarios {
   Behavior, CommandResult, Peers, checkpoint, move_clock, peer_address, remove_file, run_command,
-  set_peer, set_peer_behavior, write_file,
+  set_peer, set_peer_behavior, set_disk_fault, wait, write_file,
 }
 import ./fake_butchers { FakeButchers }
 import ./orders { Order }
@@ -107,6 +108,7 @@ fn with_busy_tuesday(story: fn()) {
   with_kitchen("2027-03-02,50", () => {
     Peers.add("first", lomo("a2", 2, 2, cases: 1), most: 2)
     Peers.add("second", lomo("b2", 2, 2, cases: 1))
+    Peers.case_limit = 5
     story()
   })
 }
@@ -216,5 +218,86 @@ test "a decrease that's in doubt counts as made" {
     Peers.add("first", lomo("a2", 2, 2, cases: 4))
     Peers.replies_to_lose = 100
     expect run_command("kitchen").stdout.contains("4 or the 2 cases asked for  counted as 2")
+  })
+}
+
+// ## Failures that outlast a run
+
+test "an increase that's still on its way is withdrawn before the next run orders elsewhere" {
+  with_busy_tuesday(() => {
+    set_peer_behavior("second", Behavior { path: "/orders/b2", response: :late(30s) })
+    expect run_command("kitchen").exit_code == 3 and Peers.cases() == [2, 1]
+
+    // The first butcher finds more meat before the second has acted.
+    Peers.entries[0].most = 100
+    set_peer_behavior("second", Behavior { path: "/orders/b2" })
+    expect run_command("kitchen").exit_code == 0
+    wait(1m)
+    expect Peers.cases() == [4, 1]
+  })
+}
+
+test "a cut stays as it is until its doubt is settled, by an answer or by the cutoff" {
+  with_kitchen("2027-03-03,50", () => {
+    Peers.add("first", lomo("a2", 2, 3, cases: 1))
+    set_peer_behavior("first", Behavior { path: "/orders/a2", response: :status(500) })
+    expect run_command("kitchen").exit_code == 3
+
+    Peers.add("second", lomo("b3", 3, 3, cases: 1))
+    run = run_command("kitchen")
+    expect run.exit_code == 3 and run.stdout.contains("Not confirmed:") and Peers.cases() == [1, 1]
+
+    move_clock(12h + 1m)
+    expect run_command("kitchen").exit_code == 0 and Peers.cases() == [1, 4]
+  })
+}
+
+test "a doubt about one cut doesn't hold up another" {
+  with_kitchen("2027-03-02,20", () => {
+    write_file("kitchen/menu.csv", "cut,portion_grams,portions_per_guest\nLomo,500,1\nAsado,500,1")
+    Peers.add("first", lomo("a2", 2, 2, cases: 1))
+    Peers.add("second", Order { ..lomo("b2", 2, 2, cases: 1), cut: "asado" })
+    set_peer_behavior("first", Behavior { path: "/orders/a2", response: :stall })
+    expect run_command("kitchen").exit_code == 3 and Peers.cases() == [1, 2]
+  })
+}
+
+test "nothing is amended if the journal is damaged or can't be saved" {
+  with_busy_tuesday(() => {
+    write_file("kitchen/state/unsettled.json", "[")
+    run = run_command("kitchen")
+    expect run.exit_code == 2 and run.stderr.contains("state/unsettled.json is damaged")
+
+    remove_file("kitchen/state/unsettled.json")
+    set_disk_fault(:full)
+    expect run_command("kitchen").exit_code == 2 and Peers.cases() == [1, 1]
+  })
+}
+
+test "whatever fails, the increase is added once, even if the first butcher then finds more" {
+  most_later = each(2, 100)
+  with_busy_tuesday(() => {
+    simulate(() => {
+      _ = run_command("kitchen")
+      Peers.entries[0].most = most_later
+      _ = run_command("kitchen")
+    })
+
+    expect run_command("kitchen").exit_code == 0
+    expect Peers.cases().sum() == 5
+  })
+}
+
+test "two runs at once, with flaky butchers, add the increase once" {
+  with_busy_tuesday(() => {
+    set_peer("first", :flaky(30), optional: true)
+    set_peer("second", :flaky(30), optional: true)
+    _ = simulate(only: [], () => tasks.map_index(2, _ => run_command("kitchen")))
+
+    set_peer("first", :ok)
+    set_peer("second", :ok)
+    expect run_command("kitchen").exit_code == 0
+    wait(1m)
+    expect Peers.cases().sum() == 5
   })
 }

@@ -33,6 +33,7 @@ pub fn Order.lot(self, cases: Cases) -> Lot {
 // Asks for a new total, and not for a difference. It only applies to this version of the order, so
 // it takes effect at most once, however often it's sent.
 pub data Amendment { butcher: Butcher, order: Order, cases: Cases }
+pub Amendment is Json
 
 pub type Answer =
   | stands(Order)  // This is the order now, and no copy of the amendment can change it later.

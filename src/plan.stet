@@ -78,6 +78,8 @@ pub fn Supply.outlook(self) -> Outlook { @outlook_with(@sure_cases()) }
 
 pub fn Supply.is_in_doubt(self) -> Bool { @lines.any(line => line.unconfirmed is not none) }
 
+pub fn Plan.lines(self) -> List<Line> { @supplies.flat_map(supply => supply.lines) + @off_menu }
+
 pub fn Plan.may_run_out(self) -> Bool {
   @supplies.any(supply => supply.outlook().shortfalls.any(shortfall => shortfall > 0))
 }

@@ -40,38 +40,27 @@ fn exchange_row(exchange: Exchange) -> Row {
   order_row(amendment.butcher, amendment.order, [asked, outcome])
 }
 
-fn unconfirmed_rows(week: Plan) -> List<Row> {
-  week.supplies.flat_map(supply => supply.lines.filter_map(line => {
-    asked = try line.unconfirmed
-    had = "{line.order.cases} or the {count(asked)} asked for"
-    order_row(line.butcher, line.order, [had, "counted as {line.sure_cases()}"])
-  }))
+fn unconfirmed_row(line: Line) -> Row? {
+  asked = try line.unconfirmed
+  either = "{line.order.cases} or the {count(asked)} asked for"
+  order_row(line.butcher, line.order, [either, "counted as {line.sure_cases()}"])
 }
 
-fn delivery_row(line: Line, now: Moment) -> Row {
+// Returns none unless the butcher has confirmed that something is coming.
+fn delivery_row(line: Line, now: Moment, remark: Str = "") -> Row? {
   order = line.order
+  if order.cases == 0 or line.unconfirmed is not none { return none }
+
   order_row(line.butcher, order, [
     "{count(order.cases)} of {kilos(order.case_kg)}",
     "use by {day(order.use_by)}",
-    if order.is_open(now) { "open" } else { "fixed" },
+    if order.is_open(now) { "open{remark}" } else { "fixed{remark}" },
   ])
 }
 
 fn delivery_rows(week: Plan, now: Moment) -> List<Row> {
-  var rows = List<Row>()
-  for supply in week.supplies {
-    for line in supply.lines {
-      if line.order.cases > 0 and line.unconfirmed is none { rows.push(delivery_row(line, now)) }
-    }
-  }
-
-  for line in week.off_menu {
-    if line.order.cases == 0 { continue }
-    row = delivery_row(line, now)
-    rows.push(Row { ..row, cells: row.cells + ["not on the menu"] })
-  }
-
-  rows
+  week.supplies.flat_map(supply => supply.lines.filter_map(line => delivery_row(line, now)))
+    + week.off_menu.filter_map(line => delivery_row(line, now, ", not on the menu"))
 }
 
 fn shortfall_rows(week: Plan) -> List<Row> {
@@ -106,7 +95,7 @@ fn waste_rows(week: Plan) -> List<Row> {
 }
 
 pub fn write(week: Plan, exchanges: [Exchange], now: Moment) -> Text {
-  unconfirmed = unconfirmed_rows(week)
+  unconfirmed = week.lines().filter_map(unconfirmed_row)
   "Plan for {day(week.first_day)} to {day(week.last_day)}\n"
     + section("Amendments", exchanges.map(exchange_row))
     + section("Confirmed deliveries", delivery_rows(week, now))

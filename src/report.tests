@@ -26,7 +26,7 @@ test "the report lists deliveries, shortfalls and waste by date" {
 
     Confirmed deliveries:
       Mon 1 Mar  Lomo     second butcher  b1  1 case of 5 kg   use by Mon 1 Mar  fixed
-      Tue 2 Mar  Chorizo  second butcher  b2  3 cases of 5 kg  use by Fri 5 Mar  open   not on the menu
+      Tue 2 Mar  Chorizo  second butcher  b2  3 cases of 5 kg  use by Fri 5 Mar  open, not on the menu
       Wed 3 Mar  Lomo     first butcher   a3  2 cases of 5 kg  use by Fri 5 Mar  open
 
     May run out:
