@@ -21,6 +21,12 @@ pub fn withdraw_unsettled(edit sent: Journal, servers: Butchers) {
 }
 
 fn send(amendment: Amendment, edit sent: Journal, servers: Butchers) -> Answer {
+  // It's on disk before it's sent, and stays there unless its outcome is known.
+  claim before Butchers.amend(_, asked, _) { Journal.record(_, asked) returned _ }
+  claim before Journal.settle(_, _) {
+    last Butchers.amend returned answer and answer is not :unknown(_)
+  }
+
   sent.record(amendment)
   answer = servers.amend(amendment, Clock.now())
   if answer is not :unknown(_) { sent.settle(amendment) }

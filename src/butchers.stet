@@ -56,6 +56,9 @@ fn read_answer(sent: Order, outcome: web.SendResult) -> Answer {
 // Sends an amendment, and retries it until the cutoff at the latest. A retry of one that was
 // applied gets a 409 with the order as it stands, which is how a lost reply is recovered.
 pub fn Butchers.amend(self, amendment: Amendment, now: Moment) -> Answer {
+  // Nothing is sent at or after the cutoff.
+  claim if now >= amendment.order.cutoff { web.Client.send never called }
+
   order = amendment.order
   if not order.is_open(now) { return :failed("its cutoff has passed") }
 

@@ -23,6 +23,8 @@ pub fn open(file: Path) -> Journal {
 fn Journal.save(self) { io.save(@file, json.encode(Saved { unsettled: @unsettled })) }
 
 pub fn Journal.record(edit self, amendment: Amendment) {
+  claim if succeeds { @unsettled.has(amendment) and io.save returned _ }
+
   @unsettled.push(amendment)
   @save()
 }

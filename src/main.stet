@@ -15,6 +15,12 @@ import ./orders { Butcher, Exchange }
 import ./plan { Line, Plan }
 import ./report
 
+// An amendment's cutoff is always compared with the latest reading of the clock.
+claim before Butchers.amend(_, _, now) { last Clock.now returned now }
+
+// Only these send amendments: the one that records them first, and the one that withdraws them.
+claim never uses Butchers.amend except [amending.send, amending.withdraw_unsettled]
+
 // Amends the open orders with both butchers, and prints the deliveries and what may run out.
 data Options {
   folder: cli.File,        // has menu.csv, reservations.csv and stock.csv

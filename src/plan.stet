@@ -2,7 +2,7 @@
 import time { Date }
 import ./kitchen { Cut, Kitchen }
 import ./orders { Amendment, Answer, Butcher, Cases, Order }
-import ./projection { Outlook }
+import ./projection { Kg, Outlook }
 
 // An order, and what this run has learned about it.
 pub data Line {
@@ -65,12 +65,36 @@ pub fn Plan.new(steakhouse: Kitchen, lines: [Line]) -> Plan {
 // Returns the cases that can be counted on, for each line.
 pub fn Supply.sure_cases(self) -> List<Cases> { @lines.map(line => line.sure_cases()) }
 
+spec fn ordered_weight(lines: [Line], cases: [Cases], date: Date) -> Kg {
+  range_list(0, min(lines.size, cases.size)).sum(at => {
+    order = lines[at].order
+    if order.delivery <= date and date <= order.use_by { order.case_kg * cases[at] } else { 0 }
+  })
+}
+
 // Projects the cut as if each line had the cases at its position.
 pub fn Supply.outlook_with(self, cases: [Cases]) -> Outlook {
   require cases.size == @lines.size
 
+  // An order only feeds the evenings from its delivery through its use-by date.
+  claim result.shortfalls.size == @cut.needs.size
+  claim every at, need in @cut.needs {
+    result.shortfalls[at]
+      >= need.weight
+        - projection.good_weight(@cut.stock, need.date)
+        - ordered_weight(@lines, cases, need.date)
+  }
+
   var lots = copy @cut.stock
-  for at, line in @lines { lots.push(line.order.lot(cases[at])) }
+  for at, line in @lines {
+    invariant every date: Date {
+      projection.good_weight(lots, date)
+        == projection.good_weight(@cut.stock, date) + ordered_weight(@lines[..at], cases, date)
+    }
+
+    lots.push(line.order.lot(cases[at]))
+  }
+
   projection.project(lots, @cut.needs)
 }
 

@@ -35,8 +35,10 @@ fn lines_to_raise(supply: Supply, date: Date, now: Moment) -> List<Size> {
 }
 
 // Returns the fewest cases from `low` through `high` that are enough, given that `high` is.
-fn fewest_cases(low: Cases, high: Cases, is_enough: fn(Cases) -> Bool) -> Cases {
-  if low >= high or is_enough(low) { return min(low, high) }
+fn fewest_cases(low: Cases, high: Cases, is_enough: pure fn(Cases) -> Bool) -> Cases {
+  claim result == high or is_enough(result)
+
+  if is_enough(low) { return low }
 
   var too_few = low, enough = high
   while enough - too_few > 1 {
@@ -48,6 +50,8 @@ fn fewest_cases(low: Cases, high: Cases, is_enough: fn(Cases) -> Bool) -> Cases 
 }
 
 fn outlook_after(supply: Supply, cases: [Cases], change: Change) -> Outlook {
+  claim result.shortfalls.size == supply.cut.needs.size
+
   var changed = copy cases
   changed[change.at] = change.cases
   supply.outlook_with(changed)
@@ -86,6 +90,12 @@ fn wanted_cases(supply: Supply, now: Moment) -> List<Cases> {
 
 // Returns the increase whose cutoff comes first.
 fn next_increase(supply: Supply, now: Moment) -> Change? {
+  claim if result is some(change) {
+    change.at < supply.lines.size
+      and supply.lines[change.at].order.is_open(now)
+      and change.cases > supply.lines[change.at].order.cases
+  }
+
   wanted = wanted_cases(supply, now)
   at = try positions(supply)
     .filter(at => can_raise(supply.lines[at], now) and wanted[at] > supply.lines[at].order.cases)
@@ -119,6 +129,25 @@ fn next_decrease(supply: Supply, now: Moment) -> Change? {
 
 // Returns none once there's nothing left to ask for.
 pub fn next_change(supply: Supply, now: Moment) -> Change? {
+  // An order past its cutoff is never changed.
+  claim if result is some(change) {
+    change.at < supply.lines.size and now < supply.lines[change.at].order.cutoff
+  }
+
+  // Nothing is asked of either butcher while one of the cut's amendments is in doubt.
+  claim if result is not none {
+    every line in supply.lines { line.unconfirmed is none }
+  }
+
+  // A decrease leaves no evening with less meat.
+  claim if result is some(change) and change.cases < supply.lines[change.at].order.cases {
+    if outlook_after(supply, supply.sure_cases(), change) returns lowered {
+      every evening, shortfall in supply.outlook().shortfalls {
+        lowered.shortfalls[evening] <= shortfall
+      }
+    }
+  }
+
   // An increase that got no answer may have been granted, so asking elsewhere could add it twice.
   if supply.is_in_doubt() { return none }
 

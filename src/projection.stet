@@ -15,8 +15,36 @@ pub data Outlook { shortfalls: List<Weight>, left: List<Lot> }
 
 fn Lot.is_good_on(self, date: Date) -> Bool { @arrives <= date <= @use_by }
 
+// Returns the weight of the meat that has arrived by this date, and hasn't expired.
+pub spec fn good_weight(lots: [Lot], date: Date) -> Kg {
+  lots.sum(lot => if lot.arrives <= date and date <= lot.use_by { lot.weight } else { 0 })
+}
+
+// The lots are the same ones, with no more meat in any of them.
+spec fn is_drawn_from(left: [Lot], lots: [Lot]) -> Bool {
+  left.size == lots.size and every at, lot in left {
+    lot.arrives == lots[at].arrives
+      and lot.use_by == lots[at].use_by
+      and lot.weight <= lots[at].weight
+  }
+}
+
+proof fn drawing_adds_nothing(left: [Lot], lots: [Lot], date: Date) {
+  require is_drawn_from(left, lots)
+  claim good_weight(left, date) <= good_weight(lots, date)
+
+  if left.size > 0 {
+    drawing_adds_nothing(left[..left.size - 1], lots[..lots.size - 1], date)
+  }
+}
+
 // Serves one evening from the lots, in their order, and returns what it lacks.
 fn serve(edit lots: List<Lot>, need: Need) -> Weight {
+  // An evening gets all that it needs of the meat that's good then, and none of any other meat.
+  claim result == max(need.weight - good_weight(old lots, need.date), 0)
+  claim is_drawn_from(lots, old lots)
+  claim lots.sum(lot => lot.weight) == (old lots).sum(lot => lot.weight) - (need.weight - result)
+
   var lacking = need.weight
   for edit lot in lots {
     if not lot.is_good_on(need.date) { continue }
@@ -31,9 +59,35 @@ fn serve(edit lots: List<Lot>, need: Need) -> Weight {
 // Serves the evenings, which are in order of date. The meat that expires first is served first,
 // which feeds as many guests as any other order could.
 pub fn project(lots: [Lot], needs: [Need]) -> Outlook {
+  // No evening is fed from meat that has expired, or hasn't arrived.
+  claim result.shortfalls.size == needs.size
+  claim every at, need in needs {
+    need.weight - good_weight(lots, need.date) <= result.shortfalls[at] <= need.weight
+  }
+
+  // No meat is served twice, and none goes missing.
+  claim needs.sum(need => need.weight) - result.shortfalls.sum()
+    == lots.sum(lot => lot.weight) - result.left.sum(lot => lot.weight)
+
   var left = lots.sorted_by(lot => lot.use_by)
+  spec sorted = left
   var shortfalls = List<Weight>()
-  for need in needs { shortfalls.push(serve(edit left, need)) }
+  for at, need in needs {
+    invariant shortfalls.size == at
+    invariant is_drawn_from(left, sorted)
+    invariant every done in 0..at {
+      needs[done].weight - good_weight(lots, needs[done].date)
+        <= shortfalls[done]
+        <= needs[done].weight
+    }
+
+    invariant needs[..at].sum(done => done.weight) - shortfalls.sum()
+      == lots.sum(lot => lot.weight) - left.sum(lot => lot.weight)
+
+    proof drawing_adds_nothing(left, sorted, need.date)
+    prove good_weight(sorted, need.date) == good_weight(lots, need.date)
+    shortfalls.push(serve(edit left, need))
+  }
 
   Outlook { shortfalls, left }
 }
