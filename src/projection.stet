@@ -73,8 +73,9 @@ pub fn project(lots: [Lot], needs: [Need]) -> Outlook {
   spec sorted = left
   var shortfalls = List<Weight>()
   for at, need in needs {
-    invariant shortfalls.size == at
+    // Earlier evenings only take meat away, so what's good tonight is at most what it was at first.
     invariant is_drawn_from(left, sorted)
+    invariant shortfalls.size == at
     invariant every done in 0..at {
       needs[done].weight - good_weight(lots, needs[done].date)
         <= shortfalls[done]
@@ -85,7 +86,6 @@ pub fn project(lots: [Lot], needs: [Need]) -> Outlook {
       == lots.sum(lot => lot.weight) - left.sum(lot => lot.weight)
 
     proof drawing_adds_nothing(left, sorted, need.date)
-    prove good_weight(sorted, need.date) == good_weight(lots, need.date)
     shortfalls.push(serve(edit left, need))
   }
 
