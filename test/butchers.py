@@ -1,0 +1,94 @@
+"""Two stand-in butchers on the loopback address, for the scripts in this folder."""
+import datetime
+import http.server
+import json
+import os
+import subprocess
+import threading
+import time
+import urllib.parse
+
+BUENOS_AIRES = datetime.timezone(datetime.timedelta(hours=-3))
+
+# The scripts and the program have to agree on what day it is, so wait if it's about to change.
+while datetime.datetime.now(BUENOS_AIRES).time() > datetime.time(23, 59, 15):
+    time.sleep(1)
+
+NOW = datetime.datetime.now(BUENOS_AIRES)
+
+
+def day(offset):
+    return (NOW.date() + datetime.timedelta(days=offset)).isoformat()
+
+
+def order(id, cut, delivery, keeps, case_kg, cases):
+    """Returns an order that's delivered in `delivery` days. Its cutoff is 12 hours before this time of that day."""
+    cutoff = NOW + datetime.timedelta(days=delivery, hours=-12)
+    return {
+        "id": id, "version": 1, "cut": cut, "delivery": day(delivery), "use_by": day(delivery + keeps),
+        "cutoff": cutoff.isoformat(timespec="seconds"), "case_kg": case_kg, "cases": cases,
+    }
+
+
+class Handler(http.server.BaseHTTPRequestHandler):
+    def do_GET(self):
+        query = dict(urllib.parse.parse_qsl(urllib.parse.urlsplit(self.path).query))
+        listed = [each for each in self.server.orders.values() if query["from"] <= each["delivery"] <= query["to"]]
+        self.reply(200, {"orders": listed})
+
+    def do_PUT(self):
+        asked = json.loads(self.rfile.read(int(self.headers["Content-Length"])))
+        found = self.server.orders[self.path.removeprefix("/orders/")]
+        assert isinstance(asked["cases"], int)
+        assert datetime.datetime.now(BUENOS_AIRES) < datetime.datetime.fromisoformat(found["cutoff"])
+        if asked["version"] != found["version"]:
+            return self.reply(409, found)
+
+        found["cases"] = min(asked["cases"], self.server.most[found["id"]])
+        found["version"] += 1
+        if self.server.replies_to_lose > 0:
+            self.server.replies_to_lose -= 1
+        else:
+            self.reply(200, found)
+
+    def reply(self, status, value):
+        assert self.headers["Authorization"] == f"Bearer {self.server.token}"
+        body = json.dumps(value).encode()
+        self.send_response(status)
+        self.send_header("Content-Length", str(len(body)))
+        self.end_headers()
+        self.wfile.write(body)
+
+    def log_message(self, *_):
+        pass
+
+
+class Butcher(http.server.HTTPServer):
+    """Serves these orders until the script ends, and adds at most `spare` cases to each."""
+
+    def __init__(self, token, orders, spare):
+        super().__init__(("127.0.0.1", 0), Handler)
+        self.token = token
+        self.url = f"http://127.0.0.1:{self.server_port}"
+        self.orders = {each["id"]: each for each in orders}
+        self.most = {each["id"]: each["cases"] + spare for each in orders}
+        self.replies_to_lose = 0
+        threading.Thread(target=self.serve_forever, daemon=True).start()
+
+    def cases(self):
+        return [each["cases"] for each in self.orders.values()]
+
+
+def write_sheet(name, rows):
+    os.makedirs("kitchen", exist_ok=True)
+    with open(f"kitchen/{name}", "w", encoding="utf-8") as file:
+        file.writelines(f"{row}\n" for row in rows)
+
+
+def run(first, second, *options):
+    settings = {
+        "FIRST_BUTCHER_URL": first.url, "FIRST_BUTCHER_TOKEN": first.token,
+        "SECOND_BUTCHER_URL": second.url, "SECOND_BUTCHER_TOKEN": second.token,
+    }
+    command = [os.environ["PROGRAM"], "kitchen", *options]
+    return subprocess.run(command, env={**os.environ, **settings}, stdout=subprocess.PIPE, encoding="utf-8")
