@@ -13,6 +13,12 @@ const retry = web.Retry { max_attempts: 3, statuses: [429, 500, 502, 503, 504], 
 pub fn from_env() -> Butchers {
   first = web.from_env(url: "FIRST_BUTCHER_URL", bearer: "FIRST_BUTCHER_TOKEN")
   second = web.from_env(url: "SECOND_BUTCHER_URL", bearer: "SECOND_BUTCHER_TOKEN")
+
+  // Each order would be counted twice, and then lowered as if it were a surplus.
+  if first.site.address_of("/orders") == second.site.address_of("/orders") {
+    fail error.other("both butchers have the same URL")
+  }
+
   Butchers { first: web.Client { ..first, retry }, second: web.Client { ..second, retry } }
 }
 

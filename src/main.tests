@@ -80,6 +80,15 @@ test "a mistake in the options, the settings or the sheets exits with 2" {
   })
 }
 
+test "one butcher can't be given as both" {
+  with_kitchen("2027-03-02,20", () => {
+    expect run_command("SECOND_BUTCHER_URL={peer_address("first")} kitchen") == CommandResult {
+      exit_code: 2,
+      stderr: "standing-orders: both butchers have the same URL\n",
+    }
+  })
+}
+
 test "there's no plan without both butchers' orders" {
   with_kitchen("2027-03-02,20", () => {
     Peers.add("first", lomo("a2", 2, 2, cases: 1))
