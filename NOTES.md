@@ -21,3 +21,24 @@ SPEC.md is a short brief, so these were decided without the owner.
 5. When one butcher accepts only part of an increase, the other is asked for the rest, and no more.
 6. Lowering an order never leaves an evening shorter of meat.
 7. A delivery is printed as confirmed only as the butcher gave it, and no shortage is hidden.
+
+## Other rules
+- An evening's portions are rounded up. The meat that expires first is served first, and a portion
+  may come from two lots.
+- A day in the plan with no reservations has no guests. If the sheet has no row for today or later,
+  it's refused as out of date.
+- Names of cuts match whatever their case, but accents count. Stock of a cut that isn't on the menu
+  is refused. An order for one is printed and left alone.
+- A row may have up to 100,000 guests, 10,000 g a portion, 100 portions a guest or 1,000,000 kg.
+- An order is fixed from the very moment of its cutoff. Only orders that the butchers list are
+  amended, and no new one is placed.
+- The freshest delivery that can serve an evening is raised, and the first butcher's in a tie. Once a
+  butcher has fallen short on a cut, the other's deliveries come first for the rest of the run.
+- A cut's decreases wait for its increases. The earliest delivery is lowered first, and the second
+  butcher's in a tie. An order can go down to no cases, and is then left out of the deliveries.
+- If either butcher's list can't be fetched, no order is raised or lowered, and there's no report.
+- A call is tried three times. An amendment that clearly failed counts as declined.
+- An amendment with no clear answer is printed as not confirmed, and its order counts as the smaller
+  of its two totals. That cut isn't amended further until a later run has withdrawn the amendment,
+  has seen the order change, or comes a minute or more after its cutoff.
+- Runs on the same folder take turns.
