@@ -63,7 +63,18 @@ pub fn Plan.new(steakhouse: Kitchen, lines: [Line]) -> Plan {
 }
 
 // Returns the cases that can be counted on, for each line.
-pub fn Supply.sure_cases(self) -> List<Cases> { @lines.map(line => line.sure_cases()) }
+pub fn Supply.sure_cases(self) -> List<Cases> {
+  claim result.size == @lines.size
+  claim every at, line in @lines {
+    if line.unconfirmed is some(asked) {
+      result[at] == min(asked, line.order.cases)
+    } else {
+      result[at] == line.order.cases
+    }
+  }
+
+  @lines.map(line => line.sure_cases())
+}
 
 spec fn ordered_weight(lines: [Line], cases: [Cases], date: Date) -> Kg {
   range_list(0, min(lines.size, cases.size)).sum(at => {

@@ -51,6 +51,7 @@ fn fewest_cases(low: Cases, high: Cases, is_enough: pure fn(Cases) -> Bool) -> C
 
 fn outlook_after(supply: Supply, cases: [Cases], change: Change) -> Outlook {
   claim result.shortfalls.size == supply.cut.needs.size
+  claim result == supply.outlook_with(cases.with_item_at(change.at, change.cases))
 
   var changed = copy cases
   changed[change.at] = change.cases
