@@ -12,6 +12,14 @@ pub data Damaged { reason: Text }
 pub type Journal { file: Path, pub readonly unsettled: List<Amendment> }
 
 pub fn open(file: Path) -> Journal {
+  // It only starts empty if there's no file. Otherwise it has all that the file lists.
+  claim if succeeds { result.file == file }
+  claim if succeeds {
+    io.read failed io.Error { reason: :missing, .. } or any io.read(path, _) returned contents {
+      path == file and json.decode_saved<Saved>(contents).unsettled == result.unsettled
+    }
+  }
+
   contents = io.read(file) catch io.Error { reason: :missing, .. } {
     return Journal { file, unsettled: [] }
   }
@@ -20,22 +28,50 @@ pub fn open(file: Path) -> Journal {
   Journal { file, unsettled: saved.unsettled }
 }
 
+// The latest save succeeded, and wrote this journal to its file.
+spec fn Journal.is_saved(self) -> Bool {
+  last io.save(path, contents, _) returned _
+    and path == @file
+    and contents == json.encode(Saved { unsettled: @unsettled }).bytes
+}
+
 fn Journal.save(self) { io.save(@file, json.encode(Saved { unsettled: @unsettled })) }
 
 pub fn Journal.record(edit self, amendment: Amendment) {
-  claim if succeeds { @unsettled.has(amendment) and io.save returned _ }
+  claim @unsettled == old @unsettled + [amendment]
+  claim if succeeds { @is_saved() }
 
   @unsettled.push(amendment)
   @save()
 }
 
 pub fn Journal.settle(edit self, amendment: Amendment) {
+  // Every other amendment stays in doubt.
+  claim every other: Amendment {
+    @unsettled.has(other) == (other != amendment and (old @unsettled).has(other))
+  }
+
+  claim if succeeds { @is_saved() }
+
   @unsettled.retain(other => other != amendment)
   @save()
 }
 
+// The two butchers may use the same ids, so an id alone doesn't name an order.
+pub spec fn can_apply(amendment: Amendment, butcher: Butcher, order: Order) -> Bool {
+  (amendment.butcher, amendment.order.id, amendment.order.version)
+    == (butcher, order.id, order.version)
+}
+
 // Returns the total of an amendment that could still be applied to this version of the order.
 pub fn Journal.unconfirmed_cases(self, butcher: Butcher, order: Order) -> Cases? {
+  claim match result {
+    some(cases) => any sent in @unsettled {
+      can_apply(sent, butcher, order) and sent.cases == cases
+    }
+    none => every sent in @unsettled { not can_apply(sent, butcher, order) }
+  }
+
   amendment = try @unsettled.first_where(sent => {
     sent.butcher == butcher and sent.order.id == order.id and sent.order.version == order.version
   })
