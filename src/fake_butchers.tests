@@ -1,16 +1,31 @@
-// The two butchers' servers, as they behave on a good day.
+// The two butchers' servers, which behave well unless a test gives an order some trouble.
 import json
 import server/scenarios { FakeResponse, PeerRequest, Peers }
 import ./orders { Cases, Order }
 
+// What goes wrong with each amendment of one order.
+pub type Trouble =
+  | refuses(status: Int)  // It's turned away, and has no effect.
+  | holds                 // It gets no reply, and only arrives when the test calls `deliver_held`.
+
+pub data NewTotal { cases: Int, version: Int }
+
 // The butcher takes any total from `least` through `most`, and the nearest of those otherwise.
-pub data Entry { butcher: Text, order: Order, least: Cases, most: Cases }
+pub data Entry {
+  butcher: Text,
+  order: Order,
+  least: Cases,
+  most: Cases,
+  trouble: Trouble? = none,
+  held: List<NewTotal> = [],
+}
 
 // `case_limit` is the most cases that all the orders together may ever have.
 pub shared type FakeButchers {
   pub entries: List<Entry> = [],
   pub replies_to_lose: Int = 0,
   pub case_limit: Int? = none,
+  pub clock_lag: Duration = 0s,  // how far the butchers' clocks are behind the kitchen's
 }
 
 pub fn FakeButchers.add(
@@ -27,14 +42,25 @@ pub fn FakeButchers.add(
 pub fn FakeButchers.cases(self) -> List<Cases> { @entries.map(entry => entry.order.cases) }
 
 // Returns the status of the response.
-fn Entry.amend(edit self, request: PeerRequest) -> Int {
-  cases = request.int_at("cases")  // This fails the test unless it's a whole number.
-  expect cases >= 0
-  if request.int_at("version") != @order.version or request.at >= @order.cutoff { return 409 }
+fn Entry.amend(edit self, asked: NewTotal, now: Moment) -> Int {
+  if asked.version != @order.version or now >= @order.cutoff { return 409 }
 
-  @order.cases = cases.clamp(min(@least, @order.cases), max(@most, @order.cases))
+  @order.cases = asked.cases.clamp(min(@least, @order.cases), max(@most, @order.cases))
   @order.version += 1
   200
+}
+
+fn FakeButchers.amend(edit self, at: Size, asked: NewTotal, now: Moment) -> Int {
+  status = @entries[at].amend(asked, now - @clock_lag)
+  if @case_limit is some(limit) { expect @cases().sum() <= limit }
+  status
+}
+
+// Lets the amendments that were held arrive, at this time by the kitchen's clock.
+pub fn FakeButchers.deliver_held(edit self, now: Moment) {
+  for at in 0..@entries.size {
+    for asked in replace(edit @entries[at].held, []) { _ = @amend(at, asked, now) }
+  }
 }
 
 pub FakeButchers is Peers {
@@ -54,8 +80,20 @@ pub FakeButchers is Peers {
       ["PUT", "orders", id] => {
         at = @entries.find_where(entry => entry.butcher == request.peer and entry.order.id == id)
           else return FakeResponse { status: 404 }
-        status = @entries[at].amend(request)
-        if @case_limit is some(limit) { expect @cases().sum() <= limit }
+
+        // This fails the test unless the cases are a whole number.
+        asked = NewTotal { cases: request.int_at("cases"), version: request.int_at("version") }
+        expect asked.cases >= 0
+        match @entries[at].trouble {
+          some(:refuses(status)) => return FakeResponse { status }
+          some(:holds) => {
+            @entries[at].held.push(asked)
+            return FakeResponse { status: 0 }
+          }
+          none => {}
+        }
+
+        status = @amend(at, asked, request.at)
         if @replies_to_lose > 0 {
           @replies_to_lose -= 1
           return FakeResponse { status: 0 }

@@ -17,9 +17,15 @@ import ./report
 
 // An amendment's cutoff is always compared with the latest reading of the clock.
 claim before Butchers.amend(_, _, now) { last Clock.now returned now }
+claim before amending.withdraw(_, _, _, now) { last Clock.now returned now }
 
 // Only these send amendments: the one that records them first, and the one that withdraws them.
-claim never uses Butchers.amend except [amending.send, amending.withdraw_unsettled]
+claim never uses Butchers.amend except [amending.send, amending.withdraw]
+
+// Nothing else reaches a butcher, settles a doubt or changes the journal's file.
+claim never uses web.Client.send except [Butchers.amend, Butchers.list]
+claim never uses Journal.settle except [amending.send, amending.withdraw]
+claim never uses files except [files.read, io.make_folders, io.lock, Journal.record, Journal.settle]
 
 // Amends the open orders with both butchers, and prints the deliveries and what may run out.
 data Options {
@@ -69,6 +75,9 @@ fn read_lines(servers: Butchers, steakhouse: Kitchen, sent: Journal) -> List<Lin
 }
 
 fn amend_orders(state: Path, servers: Butchers, steakhouse: Kitchen) -> (Plan, List<Exchange>) {
+  // A list that was fetched before a doubt was settled might miss the amendment's effect.
+  claim before amending.withdraw(_, _, _, _) { not Butchers.list called }
+
   // Runs take turns, so that each sees what the last one ordered.
   io.make_folders(state)
   _lock = io.lock("{state}/lock")

@@ -8,7 +8,7 @@ import server/scenarios {
 }
 import ./fake_butchers { FakeButchers }
 import ./orders { Order }
-import ./samples { lomo }
+import ./samples { asado, lomo, morning }
 
 with scenarios
 with Peers = FakeButchers {}
@@ -28,6 +28,8 @@ fn with_kitchen(reservations: Str, story: fn()) {
     story()
   })
 }
+
+const lomo_and_asado = "cut,portion_grams,portions_per_guest\nLomo,500,1\nAsado,500,1"
 
 fn book(reservations: Str) {
   write_file("kitchen/reservations.csv", "date,guests\n{reservations}\n")
@@ -261,9 +263,75 @@ test "a cut stays as it is until its doubt is settled, by an answer or by the cu
   })
 }
 
+// Leaves the first butcher's increase on its way, after a run that got no answer.
+fn with_held_increase(story: fn()) {
+  with_busy_tuesday(() => {
+    Peers.entries[0].trouble = :holds
+    expect run_command("kitchen").exit_code == 3 and Peers.cases() == [1, 1]
+    story()
+  })
+}
+
+test "a withdrawal that's turned away settles nothing" {
+  status = each(401, 403, 404, 429, 500)
+  with_held_increase(() => {
+    Peers.entries[0].trouble = :refuses(status)
+    run = run_command("kitchen")
+    expect run.exit_code == 3 and run.stdout.contains("Not confirmed:") and Peers.cases() == [1, 1]
+
+    // Once the list shows that the increase has arrived, only the rest is ordered.
+    Peers.deliver_held(morning() + 1m)
+    Peers.entries[0].trouble = :refuses(403)
+    expect run_command("kitchen").exit_code == 3 and Peers.cases() == [2, 3]
+  })
+}
+
+test "a doubt outlasts its cutoff by a minute, in case the butcher's clock is behind" {
+  with_held_increase(() => {
+    cutoff = Peers.entries[0].order.cutoff
+    Peers.entries[1].order.cutoff = cutoff + 1h
+    Peers.clock_lag = 59s
+    move_clock(cutoff + 55s - Clock.now())
+    since = checkpoint()
+    expect run_command("kitchen").exit_code == 3 and since.outgoing_calls("PUT").is_empty()
+
+    Peers.deliver_held(cutoff + 58s)
+    move_clock(5s)
+    expect run_command("kitchen").exit_code == 0 and Peers.cases() == [2, 3]
+  })
+}
+
+test "an answer about one cut doesn't settle the same butcher's other cut" {
+  with_kitchen("2027-03-02,20", () => {
+    write_file("kitchen/menu.csv", lomo_and_asado)
+    Peers.add("first", lomo("a", 2, 2, cases: 1))
+    Peers.add("second", lomo("b", 2, 2, cases: 0))
+    Peers.add("first", asado("c", 2, 2, cases: 1))
+    Peers.entries[0].trouble = :holds
+    expect run_command("kitchen").exit_code == 3 and Peers.cases() == [1, 0, 2]
+
+    Peers.entries[0].trouble = :refuses(403)
+    expect run_command("kitchen").exit_code == 3
+    Peers.deliver_held(morning() + 1m)
+    expect Peers.cases() == [2, 0, 2]
+  })
+}
+
+test "a doubt doesn't spread to the other butcher's order with the same id" {
+  with_kitchen("2027-03-02,20", () => {
+    write_file("kitchen/menu.csv", lomo_and_asado)
+    Peers.add("first", lomo("1", 2, 2, cases: 1))
+    Peers.entries[0].trouble = :holds
+    expect run_command("kitchen").exit_code == 3
+
+    Peers.add("second", asado("1", 2, 2, cases: 1))
+    expect run_command("kitchen").exit_code == 3 and Peers.cases() == [1, 2]
+  })
+}
+
 test "a doubt about one cut doesn't hold up another" {
   with_kitchen("2027-03-02,20", () => {
-    write_file("kitchen/menu.csv", "cut,portion_grams,portions_per_guest\nLomo,500,1\nAsado,500,1")
+    write_file("kitchen/menu.csv", lomo_and_asado)
     Peers.add("first", lomo("a2", 2, 2, cases: 1))
     Peers.add("second", Order { ..lomo("b2", 2, 2, cases: 1), cut: "asado" })
     set_peer_behavior("first", Behavior { path: "/orders/a2", response: :stall })

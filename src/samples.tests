@@ -27,6 +27,10 @@ pub fn lomo(id: Str, delivery: Int, use_by: Int, cases: Cases, case_kg: CaseWeig
   }
 }
 
+pub fn asado(id: Str, delivery: Int, use_by: Int, cases: Cases) -> Order {
+  Order { ..lomo(id, delivery, use_by, cases), cut: "Asado" }
+}
+
 // The first weight is for March 1, and so on.
 pub fn evenings(weights: [Weight]) -> List<Need> {
   List.filled_by(weights.size, at => Need { date: march(at + 1), weight: weights[at] })
