@@ -44,6 +44,17 @@ pub fn Butchers.list(self, butcher: Butcher, first_day: Date, last_day: Date) ->
 data NewTotal is Json { cases: Cases, version: Int }
 
 fn read_answer(sent: Order, outcome: web.SendResult) -> Answer {
+  // An order only stands as the butcher wrote it, in a reply that rules out any later effect.
+  claim if result is :stands(order) {
+    outcome is :response(response)
+      and response.parse_json<Order>() == order
+      and (order.id, order.cut) == (sent.id, sent.cut)
+      and (response.status == 409 or (response.status == 200 and order.version > sent.version))
+  }
+
+  // It only counts as failed if no attempt can have had an effect.
+  claim if result is :failed(_) { outcome.shows_not_done() }
+
   if outcome is :response(response) and response.status is 200 | 409 {
     order = response.parse_json<Order>() catch e { return :unknown(e.operator_message()) }
     if order.id != sent.id or order.cut != sent.cut { return :unknown("it gave another order") }
@@ -64,6 +75,22 @@ fn read_answer(sent: Order, outcome: web.SendResult) -> Answer {
 pub fn Butchers.amend(self, amendment: Amendment, now: Moment) -> Answer {
   // Nothing is sent at or after the cutoff.
   claim if now >= amendment.order.cutoff { web.Client.send never called }
+
+  // Every attempt asks that butcher for the same total, and names the version that it replaces.
+  claim web.Client.send.calls.size <= 1
+  claim before web.Client.send(client, _, request) {
+    client.site == (if amendment.butcher is :first { @first.site } else { @second.site })
+      and client.retry is some(retries)
+      and retries.time_limit == amendment.order.cutoff - now
+      and request.body is :json(text)
+      and text == json.encode(NewTotal { cases: amendment.cases, version: amendment.order.version })
+  }
+
+  claim if now < amendment.order.cutoff {
+    last web.Client.send returned outcome and result == read_answer(amendment.order, outcome)
+  } else {
+    result is :failed(_)
+  }
 
   order = amendment.order
   if not order.is_open(now) { return :failed("its cutoff has passed") }

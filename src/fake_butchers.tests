@@ -7,6 +7,7 @@ import ./orders { Cases, Order }
 pub type Trouble =
   | refuses(status: Int)  // It's turned away, and has no effect.
   | holds                 // It gets no reply, and only arrives when the test calls `deliver_held`.
+  | holds_then_refuses(status: Int)
 
 pub data NewTotal { cases: Int, version: Int }
 
@@ -17,6 +18,7 @@ pub data Entry {
   least: Cases,
   most: Cases,
   trouble: Trouble? = none,
+  revised: Order? = none,  // The order takes these terms when it's amended.
   held: List<NewTotal> = [],
 }
 
@@ -44,6 +46,10 @@ pub fn FakeButchers.cases(self) -> List<Cases> { @entries.map(entry => entry.ord
 // Returns the status of the response.
 fn Entry.amend(edit self, asked: NewTotal, now: Moment) -> Int {
   if asked.version != @order.version or now >= @order.cutoff { return 409 }
+
+  if @revised is some(terms) {
+    @order = Order { ..terms, cases: @order.cases, version: @order.version }
+  }
 
   @order.cases = asked.cases.clamp(min(@least, @order.cases), max(@most, @order.cases))
   @order.version += 1
@@ -86,7 +92,10 @@ pub FakeButchers is Peers {
         expect asked.cases >= 0
         match @entries[at].trouble {
           some(:refuses(status)) => return FakeResponse { status }
-          some(:holds) => {
+          some(:holds_then_refuses(status)) if not @entries[at].held.is_empty() => {
+            return FakeResponse { status }
+          }
+          some(:holds | :holds_then_refuses(_)) => {
             @entries[at].held.push(asked)
             return FakeResponse { status: 0 }
           }

@@ -179,11 +179,66 @@ test "a reply that doesn't settle the order leaves it in doubt" {
     "<html>",
     json.encode(lomo("a2", 2, 2, cases: 4)),
     json.encode(Order { ..lomo("a9", 2, 2, cases: 4), version: 2 }),
+    json.encode(Order { ..asado("a2", 2, 2, cases: 4), version: 2 }),
   )
   with_busy_tuesday(() => {
     set_peer_behavior("first", Behavior { path: "/orders/a2", body })
     run = run_command("kitchen")
     expect run.exit_code == 3 and run.stdout.contains("Not confirmed:") and Peers.cases()[1] == 1
+  })
+}
+
+// Tuesday and Wednesday need 10 kg each, and the only order takes these terms when it's raised.
+fn expect_revision(revised: Order, delivery: Str, shortfall: Str) {
+  with_kitchen("2027-03-02,20\n2027-03-03,20", () => {
+    Peers.add("first", lomo("a", 2, 3, cases: 1))
+    Peers.entries[0].revised = revised
+    run = run_command("kitchen")
+    expect run.exit_code == 1
+    expect run.stdout.contains("deliveries:\n  {delivery}  open\n\nMay run out:\n  {shortfall}\n")
+  })
+}
+
+test "an earlier use-by date in a reply is counted and printed" {
+  expect_revision(
+    lomo("a", 2, 2, cases: 1),
+    "Tue 2 Mar  Lomo  first butcher  a  2 cases of 5 kg  use by Tue 2 Mar",
+    "Wed 3 Mar  Lomo  lacks 10 kg of 10 kg",
+  )
+}
+
+test "a later delivery day in a reply is counted and printed" {
+  expect_revision(
+    lomo("a", 3, 3, cases: 1),
+    "Wed 3 Mar  Lomo  first butcher  a  2 cases of 5 kg  use by Wed 3 Mar",
+    "Tue 2 Mar  Lomo  lacks 10 kg of 10 kg",
+  )
+}
+
+test "a lighter case in a reply is counted and printed" {
+  expect_revision(
+    lomo("a", 2, 3, cases: 1, case_kg: 4),
+    "Tue 2 Mar  Lomo  first butcher  a  4 cases of 4 kg  use by Wed 3 Mar",
+    "Wed 3 Mar  Lomo  lacks 4 kg of 10 kg",
+  )
+}
+
+test "the other butcher makes up for meat that comes in lighter cases" {
+  with_kitchen("2027-03-02,40", () => {
+    Peers.add("first", lomo("a2", 2, 2, cases: 1))
+    Peers.add("second", lomo("b2", 2, 2, cases: 0))
+    Peers.entries[0].revised = lomo("a2", 2, 2, cases: 0, case_kg: 3)
+    expect run_command("kitchen").exit_code == 0 and Peers.cases() == [4, 2]
+  })
+}
+
+test "a retry that's turned away doesn't show that the first attempt failed" {
+  status = each(403, 429)
+  with_busy_tuesday(() => {
+    Peers.entries[0].trouble = :holds_then_refuses(status)
+    expect run_command("kitchen").exit_code == 3
+    Peers.deliver_held(morning() + 1m)
+    expect Peers.cases() == [2, 1]
   })
 }
 

@@ -22,6 +22,14 @@ pub fn Line.amendment(self, cases: Cases) -> Amendment {
 
 // Takes in the butcher's answer to a request for this many cases.
 pub fn Line.learn(edit self, cases: Cases, answer: Answer) {
+  // The butcher's order is taken whole, with its dates and its case weight.
+  claim @butcher == old @butcher
+  claim @order == if answer is :stands(order) { order } else { old @order }
+  claim @unconfirmed == if answer is :unknown(_) { some(cases) } else { old @unconfirmed }
+
+  // An order that fell short isn't asked again, which leaves the rest to the other orders.
+  claim if cases > old @order.cases and @order.cases < cases { not @takes_more }
+
   if not @amendment(cases).is_granted(answer) {
     if cases > @order.cases { @takes_more = false } else { @takes_fewer = false }
   }
