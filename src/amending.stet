@@ -2,7 +2,7 @@
 import ./butchers { Butchers }
 import ./journal { Journal }
 import ./orders { Amendment, Answer, Exchange }
-import ./plan { Plan }
+import ./plan { Line, Plan, Supply }
 import ./planner
 
 // A butcher whose clock is behind ours may still apply an amendment this long after its cutoff.
@@ -47,6 +47,8 @@ fn send(amendment: Amendment, edit sent: Journal, servers: Butchers) -> Answer {
 
   claim if succeeds and result is :unknown(_) { sent.unsettled == old sent.unsettled + [amendment] }
 
+  claim if succeeds and result is :stands(order) { order.id == amendment.order.id }
+
   // It's sent once, and the answer is the butcher's.
   claim Butchers.amend.calls.size <= 1
   claim if succeeds {
@@ -59,19 +61,77 @@ fn send(amendment: Amendment, edit sent: Journal, servers: Butchers) -> Answer {
   answer
 }
 
-// This ends because an amendment that's granted either lessens a shortfall or removes cases
-// without adding to one, and one that isn't granted rules out asking the same of that order again.
-pub fn amend_all(edit week: Plan, edit sent: Journal, servers: Butchers) -> List<Exchange> {
-  var exchanges = List<Exchange>()
-  for edit supply in week.supplies {
-    while planner.next_change(supply, Clock.now()) is some(change) {
-      edit line = supply.lines[change.at]
-      amendment = line.amendment(change.cases)
-      answer = send(amendment, edit sent, servers)
-      line.learn(change.cases, answer)
-      exchanges.push(Exchange { amendment, answer })
+// It's still the same butcher's order, either as it was listed or as that butcher has answered. A
+// doubt from an earlier run is still there.
+spec fn is_as_given(line: Line, listed: Line, exchanges: [Exchange]) -> Bool {
+  is_answer = exchanges.any(exchange => {
+    exchange.amendment.butcher == line.butcher and exchange.answer == :stands(line.order)
+  })
+
+  (line.butcher, line.order.id) == (listed.butcher, listed.order.id)
+    and (line.order == listed.order or is_answer)
+    and (listed.unconfirmed is none or line == listed)
+}
+
+// These are the amendments that were sent, each with its answer.
+spec fn were_sent(exchanges: [Exchange]) -> Bool {
+  (every send(amendment, _, _) returned answer { exchanges.has(Exchange { amendment, answer }) })
+    and every exchange in exchanges {
+      any send(amendment, _, _) returned answer { exchange == Exchange { amendment, answer } }
+    }
+}
+
+// The order of an amendment that got no clear answer is marked with the total that was asked for.
+spec fn marks_doubt(supply: Supply) -> Bool {
+  every send(asked, _, _) returned answer {
+    answer is not :unknown(_) or any line in supply.lines {
+      (line.butcher, line.order) == (asked.butcher, asked.order) and line.unconfirmed == asked.cases
     }
   }
+}
 
+// The cut has the same stock, needs and orders, apart from what these exchanges did to the orders.
+pub spec fn is_amended(supply: Supply, listed: Supply, exchanges: [Exchange]) -> Bool {
+  supply.cut == listed.cut
+    and supply.lines.size == listed.lines.size
+    and every at, line in supply.lines { is_as_given(line, listed.lines[at], exchanges) }
+}
+
+// This ends because an amendment that's granted either lessens a shortfall or removes cases
+// without adding to one, and one that isn't granted rules out asking the same of that order again.
+fn amend_cut(edit supply: Supply, edit sent: Journal, servers: Butchers) -> List<Exchange> {
+  // Neither butcher is asked anything more once there's a doubt, from this run or an earlier one.
+  claim before send(_, _, _) {
+    not send returned :unknown(_) and every line in old supply.lines { line.unconfirmed is none }
+  }
+
+  claim if succeeds { is_amended(supply, old supply, result) }
+  claim if succeeds { were_sent(result) and marks_doubt(supply) }
+
+  var exchanges = List<Exchange>()
+  while planner.next_change(supply, Clock.now()) is some(change) {
+    invariant is_amended(supply, old supply, exchanges)
+    invariant were_sent(exchanges) and marks_doubt(supply)
+
+    edit line = supply.lines[change.at]
+    amendment = line.amendment(change.cases)
+    answer = send(amendment, edit sent, servers)
+    line.learn(change.cases, answer)
+    exchanges.push(Exchange { amendment, answer })
+  }
+
+  exchanges
+}
+
+pub fn amend_all(edit week: Plan, edit sent: Journal, servers: Butchers) -> List<Exchange> {
+  claim week.off_menu == old week.off_menu and week.supplies.size == old week.supplies.size
+  claim if succeeds {
+    every at, supply in week.supplies { is_amended(supply, (old week).supplies[at], result) }
+  }
+
+  claim if succeeds { were_sent(result) }
+
+  var exchanges = List<Exchange>()
+  for edit supply in week.supplies { exchanges.append(amend_cut(edit supply, edit sent, servers)) }
   exchanges
 }

@@ -68,8 +68,15 @@ fn pare_down(supply: Supply, edit cases: List<Cases>, at: Size, low: Cases) {
   })
 }
 
+// No evening lacks anything, and no amendment is in doubt.
+spec fn is_covered(supply: Supply) -> Bool {
+  not supply.is_in_doubt() and supply.outlook().shortfalls.all(shortfall => shortfall == 0)
+}
+
 // Returns the cases that each line should have, if every increase is granted.
 fn wanted_cases(supply: Supply, now: Moment) -> List<Cases> {
+  claim if is_covered(supply) { result == supply.sure_cases() }
+
   var cases = supply.sure_cases()
   for evening, need in supply.cut.needs {
     for at in lines_to_raise(supply, need.date, now) {
@@ -138,6 +145,11 @@ pub fn next_change(supply: Supply, now: Moment) -> Change? {
   // Nothing is asked of either butcher while one of the cut's amendments is in doubt.
   claim if result is not none {
     every line in supply.lines { line.unconfirmed is none }
+  }
+
+  // Once every evening is covered, nothing more is ordered, however often the command is run.
+  claim if result is some(change) and change.cases >= supply.lines[change.at].order.cases {
+    any shortfall in supply.outlook().shortfalls { shortfall > 0 }
   }
 
   // A decrease leaves no evening with less meat.
