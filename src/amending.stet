@@ -91,7 +91,7 @@ spec fn marks_doubt(supply: Supply) -> Bool {
 }
 
 // The cut has the same stock, needs and orders, apart from what these exchanges did to the orders.
-pub spec fn is_amended(supply: Supply, listed: Supply, exchanges: [Exchange]) -> Bool {
+spec fn is_cut_amended(supply: Supply, listed: Supply, exchanges: [Exchange]) -> Bool {
   supply.cut == listed.cut
     and supply.lines.size == listed.lines.size
     and every at, line in supply.lines { is_as_given(line, listed.lines[at], exchanges) }
@@ -105,12 +105,12 @@ fn amend_cut(edit supply: Supply, edit sent: Journal, servers: Butchers) -> List
     not send returned :unknown(_) and every line in old supply.lines { line.unconfirmed is none }
   }
 
-  claim if succeeds { is_amended(supply, old supply, result) }
+  claim if succeeds { is_cut_amended(supply, old supply, result) }
   claim if succeeds { were_sent(result) and marks_doubt(supply) }
 
   var exchanges = List<Exchange>()
   while planner.next_change(supply, Clock.now()) is some(change) {
-    invariant is_amended(supply, old supply, exchanges)
+    invariant is_cut_amended(supply, old supply, exchanges)
     invariant were_sent(exchanges) and marks_doubt(supply)
 
     edit line = supply.lines[change.at]
@@ -123,13 +123,14 @@ fn amend_cut(edit supply: Supply, edit sent: Journal, servers: Butchers) -> List
   exchanges
 }
 
-pub fn amend_all(edit week: Plan, edit sent: Journal, servers: Butchers) -> List<Exchange> {
-  claim week.off_menu == old week.off_menu and week.supplies.size == old week.supplies.size
-  claim if succeeds {
-    every at, supply in week.supplies { is_amended(supply, (old week).supplies[at], result) }
-  }
+pub spec fn is_amended(week: Plan, listed: Plan, exchanges: [Exchange]) -> Bool {
+  week.off_menu == listed.off_menu
+    and week.supplies.size == listed.supplies.size
+    and every at, supply in week.supplies { is_cut_amended(supply, listed.supplies[at], exchanges) }
+}
 
-  claim if succeeds { were_sent(result) }
+pub fn amend_all(edit week: Plan, edit sent: Journal, servers: Butchers) -> List<Exchange> {
+  claim if succeeds { is_amended(week, old week, result) and were_sent(result) }
 
   var exchanges = List<Exchange>()
   for edit supply in week.supplies { exchanges.append(amend_cut(edit supply, edit sent, servers)) }

@@ -33,6 +33,14 @@ data Listing is Json { orders: List<Order> }
 
 // Returns the butcher's orders that are delivered on these days.
 pub fn Butchers.list(self, butcher: Butcher, first_day: Date, last_day: Date) -> List<Order> {
+  // They're just those that this butcher listed, and none is there twice.
+  claim if succeeds { result.all_distinct(order => order.id) }
+  claim if succeeds {
+    last web.Client.get_json<Listing>(client, _) returned listing
+      and client.site == (if butcher is :first { @first.site } else { @second.site })
+      and result == listing.orders
+  }
+
   listing = @api(butcher).get_json<Listing>("/orders?from={first_day}&to={last_day}")
   if Set.of(listing.orders.map(order => order.id)).size != listing.orders.size {
     fail error.new(502, "an order is listed twice")

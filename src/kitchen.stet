@@ -39,6 +39,9 @@ pub fn date_in_buenos_aires(now: Moment) -> Date { time.date(now - 3h) }
 // Two names are the same cut if their keys are equal, as those of "Vacío" and "vacío " are.
 pub fn cut_key(name: Str) -> Text { unicode.name_key(name) }
 
+// No two cuts have the same key, so an order can't belong to more than one.
+pub spec fn Kitchen.has_distinct_cuts(self) -> Bool { @cuts.all_distinct(cut => cut_key(cut.name)) }
+
 // A spreadsheet that's set up for Argentina saves semicolons, and numbers such as 12,5.
 fn read_rows<Row: csv.Csv + Owned>(file: Str, text: Str) -> List<Row> {
   separator = csv.guess_separator(text)
@@ -79,6 +82,10 @@ fn day_after(today: Date, offset: Int) -> Date {
 
 // Returns the cuts by their keys, with no stock yet.
 fn read_menu(text: Str, today: Date, guests: [Int]) -> Map<Text, Cut> {
+  claim if succeeds {
+    every key, cut in result { key == cut_key(cut.name) }
+  }
+
   file = "menu.csv"
   var cuts = Map<Text, Cut>()
   for row in read_rows<MenuRow>(file, text) {
@@ -102,6 +109,8 @@ fn read_menu(text: Str, today: Date, guests: [Int]) -> Map<Text, Cut> {
 
 // Plans at most `days` evenings, beginning with today's.
 pub fn read(sheets: Sheets, today: Date, days: Days) -> Kitchen {
+  claim if succeeds { result.has_distinct_cuts() }
+
   guests = read_guests(sheets.reservations, today, days)
   var cuts = read_menu(sheets.menu, today, guests)
 

@@ -44,6 +44,8 @@ data Failure { exit_code: u8, message: Text }
 fn local_problem(message: Str) -> Failure { Failure { exit_code: exit_local_problem, message } }
 
 fn read_kitchen(folder: Path, days: kitchen.Days) -> Kitchen {
+  claim if succeeds { result.has_distinct_cuts() }
+
   sheets = Sheets {
     menu: io.read_text("{folder}/menu.csv"),
     reservations: io.read_text("{folder}/reservations.csv"),
@@ -57,24 +59,52 @@ fn read_kitchen(folder: Path, days: kitchen.Days) -> Kitchen {
   }
 }
 
-// Needs both butchers' lists, since planning with only one would order the other's meat again.
-fn read_lines(servers: Butchers, steakhouse: Kitchen, sent: Journal) -> List<Line> {
-  var lines = List<Line>()
-  for butcher in Butcher.all {
-    listed = servers.list(butcher, steakhouse.first_day, steakhouse.last_day) catch e {
-      message = "can't get the {butcher.name} butcher's orders: {e.operator_message()}"
-      fail Failure { exit_code: exit_butcher_problem, message }
-    }
+fn read_lines(
+  servers: Butchers,
+  butcher: Butcher,
+  steakhouse: Kitchen,
+  sent: Journal,
+) -> List<Line> {
+  claim before Butchers.list(_, asked, from, to) {
+    (asked, from, to) == (butcher, steakhouse.first_day, steakhouse.last_day)
+  }
 
-    for order in listed {
-      lines.push(Line { butcher, order, unconfirmed: sent.unconfirmed_cases(butcher, order) })
+  // Each listed order has one line, which is marked if the journal has a doubt about it.
+  claim if succeeds {
+    last Butchers.list returned listed and result.size == listed.size and every at, line in result {
+      (line.butcher, line.order) == (butcher, listed[at])
+        and line.takes_more
+        and (line.unconfirmed is none)
+          == sent.unsettled.all(doubt => not journal.can_apply(doubt, butcher, listed[at]))
     }
   }
 
-  lines
+  listed = servers.list(butcher, steakhouse.first_day, steakhouse.last_day) catch e {
+    message = "can't get the {butcher.name} butcher's orders: {e.operator_message()}"
+    fail Failure { exit_code: exit_butcher_problem, message }
+  }
+
+  listed.map(order => Line { butcher, order, unconfirmed: sent.unconfirmed_cases(butcher, order) })
 }
 
 fn amend_orders(state: Path, servers: Butchers, steakhouse: Kitchen) -> (Plan, List<Exchange>) {
+  proved require steakhouse.has_distinct_cuts()
+
+  // What's amended is the plan of both butchers' lists, and what's returned is the amended plan.
+  claim before amending.amend_all(listed, _, _) {
+    any read_lines(_, one, _, _) returned first {
+      any read_lines(_, other, _, _) returned second {
+        one is :first and other is :second and listed.is_made_of(steakhouse, first + second)
+      }
+    }
+  }
+
+  claim if succeeds {
+    any amending.amend_all(listed, _, _) returned exchanges {
+      exchanges == result.1 and amending.is_amended(result.0, listed, exchanges)
+    }
+  }
+
   // A list that was fetched before a doubt was settled might miss the amendment's effect.
   claim before amending.withdraw(_, _, _, _) { not Butchers.list called }
 
@@ -85,7 +115,10 @@ fn amend_orders(state: Path, servers: Butchers, steakhouse: Kitchen) -> (Plan, L
   var sent = journal.open("{state}/unsettled.json")
   amending.withdraw_unsettled(edit sent, servers)
 
-  var week = Plan(steakhouse, read_lines(servers, steakhouse, sent))
+  // It needs both butchers' lists, since planning with only one would order the other's meat again.
+  lines =
+    read_lines(servers, :first, steakhouse, sent) + read_lines(servers, :second, steakhouse, sent)
+  var week = Plan(steakhouse, lines)
   exchanges = amending.amend_all(edit week, edit sent, servers)
   (week, exchanges)
 }

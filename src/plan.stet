@@ -46,8 +46,34 @@ pub data Supply { cut: Cut, last_day: Date, lines: List<Line> }
 // `off_menu` has the orders for cuts that the menu doesn't list, which are left as they are.
 pub data Plan { first_day: Date, last_day: Date, supplies: List<Supply>, off_menu: List<Line> }
 
+spec fn is_planned(line: Line, steakhouse: Kitchen) -> Bool {
+  line.order.delivery >= steakhouse.first_day and line.order.delivery <= steakhouse.last_day
+}
+
+spec fn is_for(line: Line, cut: Cut) -> Bool {
+  kitchen.cut_key(line.order.cut) == kitchen.cut_key(cut.name)
+}
+
+// Every cut has just its own orders, each as often as it's listed. The rest are off the menu.
+pub spec fn Plan.is_made_of(self, steakhouse: Kitchen, lines: [Line]) -> Bool {
+  @supplies.size == steakhouse.cuts.size
+    and @off_menu == lines.filter(line => {
+      is_planned(line, steakhouse) and not steakhouse.cuts.any(cut => is_for(line, cut))
+    })
+    and every at, supply in @supplies {
+      supply.cut == steakhouse.cuts[at]
+        and supply.last_day == steakhouse.last_day
+        and supply.lines == lines.filter(
+          line => is_planned(line, steakhouse) and is_for(line, steakhouse.cuts[at])
+        )
+    }
+}
+
 // Leaves out deliveries after the last day, and those before the first, which are in the stock.
 pub fn Plan.new(steakhouse: Kitchen, lines: [Line]) -> Plan {
+  proved require steakhouse.has_distinct_cuts()
+  claim result.is_made_of(steakhouse, lines)
+
   var supplies = Map.of(
     steakhouse.cuts,
     cut => (kitchen.cut_key(cut.name), Supply { cut, last_day: steakhouse.last_day, lines: [] }),
