@@ -39,7 +39,9 @@ const exit_may_run_out: u8 = 1
 const exit_local_problem: u8 = 2
 const exit_butcher_problem: u8 = 3
 
-data Failure { exit_code: u8, message: Text }
+type ProblemCode = u8 where it >= exit_local_problem
+
+data Failure { exit_code: ProblemCode, message: Text }
 
 fn local_problem(message: Str) -> Failure { Failure { exit_code: exit_local_problem, message } }
 
@@ -124,6 +126,14 @@ fn amend_orders(state: Path, servers: Butchers, steakhouse: Kitchen) -> (Plan, L
 }
 
 fn exit_code(week: Plan, exchanges: [Exchange]) -> u8 {
+  spec is_answered = (every exchange in exchanges { exchange.answer is :stands(_) })
+    and (every line in week.off_menu { line.unconfirmed is none })
+    and every supply in week.supplies {
+      every line in supply.lines { line.unconfirmed is none }
+    }
+
+  claim result == if not is_answered { 3 } else if week.may_run_out() { 1 } else { 0 }
+
   is_unanswered = exchanges.any(exchange => exchange.answer is not :stands(_))
     or week.lines().any(line => line.unconfirmed is not none)
   if is_unanswered {
@@ -136,6 +146,15 @@ fn exit_code(week: Plan, exchanges: [Exchange]) -> u8 {
 }
 
 fn run(folder: Path, days: kitchen.Days) -> u8 {
+  // The report and the exit code are both those of the plan as it was left by the amendments.
+  claim if succeeds {
+    last amend_orders returned (week, exchanges)
+      and result == exit_code(week, exchanges)
+      and any report.write(reported, listed, _) returned text {
+        reported == week and listed == exchanges and io.printed() == text.bytes
+      }
+  }
+
   servers = butchers.from_env() catch e { fail local_problem("{e}") }
   steakhouse = read_kitchen(folder, days)
   (week, exchanges) = amend_orders("{folder}/state", servers, steakhouse) catch e {
@@ -154,6 +173,10 @@ fn run(folder: Path, days: kitchen.Days) -> u8 {
 }
 
 fn main() -> u8 {
+  // A run that stops early can't be taken for one that found every evening covered.
+  claim every run(_, _) returned code { result == code }
+  claim if run failed _ { result >= 2 }
+
   options = cli.read<Options>("standing-orders") catch e { return cli.report(e) }
 
   // The pool is quiet because each failed call is reported in the manager's own terms.

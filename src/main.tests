@@ -61,6 +61,16 @@ test "it prints both butchers' deliveries, and exits with 1 if a cut may run out
   })
 }
 
+test "a single gram that's lacking, of the last cut on the last evening, is reported" {
+  with_kitchen("2027-03-01,2\n2027-03-02,2", () => {
+    write_file("kitchen/menu.csv", lomo_and_asado)
+    write_file("kitchen/stock.csv", "cut,kg,use_by\nLomo,2,2027-03-02\nAsado,1.999,2027-03-02")
+    run = run_command("kitchen")
+    expect run.exit_code == 1
+    expect run.stdout.contains("May run out:\n  Tue 2 Mar  Asado  lacks 0.001 kg of 1 kg\n\n")
+  })
+}
+
 test "a mistake in the options, the settings or the sheets exits with 2" {
   with_kitchen("2027-03-01,many", () => {
     expect run_command("kitchen --days 0").exit_code == 2

@@ -150,5 +150,19 @@ pub fn Supply.is_in_doubt(self) -> Bool { @lines.any(line => line.unconfirmed is
 pub fn Plan.lines(self) -> List<Line> { @supplies.flat_map(supply => supply.lines) + @off_menu }
 
 pub fn Plan.may_run_out(self) -> Bool {
+  claim result == any supply in @supplies {
+    any shortfall in supply.outlook().shortfalls { shortfall != 0 }
+  }
+
+  // It never gives the all-clear for an evening that needs more than the meat that's sure to be
+  // good.
+  claim result or every supply in @supplies {
+    every need in supply.cut.needs {
+      need.weight
+        <= projection.good_weight(supply.cut.stock, need.date)
+          + ordered_weight(supply.lines, supply.sure_cases(), need.date)
+    }
+  }
+
   @supplies.any(supply => supply.outlook().shortfalls.any(shortfall => shortfall > 0))
 }

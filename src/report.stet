@@ -2,9 +2,10 @@
 import time { Date }
 import unicode
 import zone
+import ./kitchen { Cut }
 import ./orders { Butcher, Cases, Exchange, Order }
 import ./plan { Line, Plan }
-import ./projection { Kg }
+import ./projection { Kg, Need, Weight }
 
 // A section's rows are sorted by their dates, which come before their cells.
 data Row { date: Date, cells: List<Text> }
@@ -16,6 +17,13 @@ fn kilos(weight: Kg) -> Text { "{weight.text().without_trailing_zeros()} kg" }
 fn count(cases: Cases) -> Text { cases.with_noun("case", "cases") }
 
 fn section(title: Str, rows: [Row]) -> Text {
+  // It ends with a table that has each row, and no others.
+  claim rows.is_empty() or any unicode.format_table(table, _) returned text {
+    result.ends_with(text)
+      and table.size == rows.size
+      and every row in rows { table.has(["  {day(row.date)}"] + row.cells) }
+  }
+
   if rows.is_empty() { return "\n{title}: none\n" }
 
   cells = rows.sorted_by(row => row.date).map(row => ["  {day(row.date)}"] + row.cells)
@@ -46,8 +54,21 @@ fn unconfirmed_row(line: Line) -> Row? {
   order_row(line.butcher, line.order, [either, "counted as {line.sure_cases()}"])
 }
 
+spec fn is_confirmed(line: Line) -> Bool { line.order.cases > 0 and line.unconfirmed is none }
+
 // Returns none unless the butcher has confirmed that something is coming.
 fn delivery_row(line: Line, now: Moment, remark: Str = "") -> Row? {
+  claim (result is not none) == is_confirmed(line)
+  claim if result is some(row) {
+    order = line.order
+    row.date == order.delivery
+      and row.cells.size == 6
+      and (row.cells[0], row.cells[2]) == (order.cut, order.id)
+      and row.cells[1] == "{line.butcher.name} butcher"
+      and row.cells[3] == "{count(order.cases)} of {kilos(order.case_kg)}"
+      and row.cells[4] == "use by {day(order.use_by)}"
+  }
+
   order = line.order
   if order.cases == 0 or line.unconfirmed is not none { return none }
 
@@ -59,11 +80,37 @@ fn delivery_row(line: Line, now: Moment, remark: Str = "") -> Row? {
 }
 
 fn delivery_rows(week: Plan, now: Moment) -> List<Row> {
+  claim result.size
+    == week.supplies.sum(supply => supply.lines.count(line => is_confirmed(line)))
+      + week.off_menu.count(line => is_confirmed(line))
+  claim every supply in week.supplies {
+    every line in supply.lines {
+      if delivery_row(line, now) is some(row) { result.has(row) }
+    }
+  }
+
   week.supplies.flat_map(supply => supply.lines.filter_map(line => delivery_row(line, now)))
     + week.off_menu.filter_map(line => delivery_row(line, now, ", not on the menu"))
 }
 
+spec fn tells_of(row: Row, cut: Cut, need: Need, shortfall: Weight) -> Bool {
+  row.date == need.date
+    and row.cells.size == 2
+    and row.cells[0] == cut.name
+    and row.cells[1] == "lacks {kilos(shortfall)} of {kilos(need.weight)}"
+}
+
 fn shortfall_rows(week: Plan) -> List<Row> {
+  // Each shortfall has a row, however small it is.
+  claim every supply in week.supplies {
+    every at, shortfall in supply.outlook().shortfalls {
+      shortfall == 0
+        or any row in result { tells_of(row, supply.cut, supply.cut.needs[at], shortfall) }
+    }
+  }
+
+  claim result.is_empty() == not week.may_run_out()
+
   var rows = List<Row>()
   for supply in week.supplies {
     for at, shortfall in supply.outlook().shortfalls {
@@ -95,6 +142,9 @@ fn waste_rows(week: Plan) -> List<Row> {
 }
 
 pub fn write(week: Plan, exchanges: [Exchange], now: Moment) -> Text {
+  claim result.contains(section("Confirmed deliveries", delivery_rows(week, now)))
+  claim result.contains(section("May run out", shortfall_rows(week)))
+
   unconfirmed = week.lines().filter_map(unconfirmed_row)
   "Plan for {day(week.first_day)} to {day(week.last_day)}\n"
     + section("Amendments", exchanges.map(exchange_row))
