@@ -41,4 +41,4 @@ SPEC.md is a short brief, so these were decided without the owner.
 - An amendment with no clear answer is printed as not confirmed, and its order counts as the smaller
   of its two totals. That cut isn't amended further until a later run has withdrawn the amendment,
   has seen the order change, or comes a minute or more after its cutoff.
-- Runs on the same folder take turns.
+- Runs on the same folder take turns, and each plans from the sheets as they are when its turn begins.

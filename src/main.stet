@@ -110,10 +110,6 @@ fn amend_orders(state: Path, servers: Butchers, steakhouse: Kitchen) -> (Plan, L
   // A list that was fetched before a doubt was settled might miss the amendment's effect.
   claim before amending.withdraw(_, _, _, _) { not Butchers.list called }
 
-  // Runs take turns, so that each sees what the last one ordered.
-  io.make_folders(state)
-  _lock = io.lock("{state}/lock")
-
   var sent = journal.open("{state}/unsettled.json")
   amending.withdraw_unsettled(edit sent, servers)
 
@@ -123,6 +119,23 @@ fn amend_orders(state: Path, servers: Butchers, steakhouse: Kitchen) -> (Plan, L
   var week = Plan(steakhouse, lines)
   exchanges = amending.amend_all(edit week, edit sent, servers)
   (week, exchanges)
+}
+
+// Runs take turns, so that each sees what the last one ordered. They don't go in the order that
+// they came, so each plans from the sheets as they are when its turn begins.
+fn amend_in_turn(folder: Path, days: kitchen.Days, servers: Butchers) -> (Plan, List<Exchange>) {
+  claim before journal.open(_) { io.lock returned _ }
+  claim before amend_orders(_, _, steakhouse) {
+    last read_kitchen returned latest and latest == steakhouse
+  }
+
+  claim if succeeds { last amend_orders returned amended and amended == result }
+
+  _ = read_kitchen(folder, days)  // A mistake is reported without waiting, or making any folder.
+  state: Path = "{folder}/state"
+  io.make_folders(state)
+  _lock = io.lock("{state}/lock")
+  amend_orders(state, servers, read_kitchen(folder, days))
 }
 
 fn exit_code(week: Plan, exchanges: [Exchange]) -> u8 {
@@ -148,7 +161,7 @@ fn exit_code(week: Plan, exchanges: [Exchange]) -> u8 {
 fn run(folder: Path, days: kitchen.Days) -> u8 {
   // The report and the exit code are both those of the plan as it was left by the amendments.
   claim if succeeds {
-    last amend_orders returned (week, exchanges)
+    last amend_in_turn returned (week, exchanges)
       and result == exit_code(week, exchanges)
       and any report.write(reported, listed, _) returned text {
         reported == week and listed == exchanges and io.printed() == text.bytes
@@ -156,8 +169,7 @@ fn run(folder: Path, days: kitchen.Days) -> u8 {
   }
 
   servers = butchers.from_env() catch e { fail local_problem("{e}") }
-  steakhouse = read_kitchen(folder, days)
-  (week, exchanges) = amend_orders("{folder}/state", servers, steakhouse) catch e {
+  (week, exchanges) = amend_in_turn(folder, days, servers) catch e {
     fail match e {
       Failure(failure) => failure
       journal.Damaged(damage) => local_problem("state/unsettled.json is damaged: {damage.reason}")

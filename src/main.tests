@@ -3,8 +3,8 @@
 import json
 import tasks
 import server/scenarios {
-  Behavior, CommandResult, Peers, checkpoint, move_clock, peer_address, remove_file, run_command,
-  set_peer, set_peer_behavior, set_disk_fault, wait, write_file,
+  Behavior, CommandResult, Peers, checkpoint, move_clock, peer_address, read_file, remove_file,
+  run_command, start_command, set_peer, set_peer_behavior, set_disk_fault, wait, write_file,
 }
 import ./fake_butchers { FakeButchers }
 import ./orders { Order }
@@ -441,5 +441,30 @@ test "two runs at once, with flaky butchers, add the increase once" {
     expect run_command("kitchen").exit_code == 0
     wait(1m)
     expect Peers.cases().sum() == 5
+  })
+}
+
+// Waiting runs don't go in order, so one with older sheets could undo what a later one has ordered.
+test "a run that waits its turn plans for the bookings as they are by then" {
+  with_kitchen("2027-03-02,20", () => {
+    Peers.add("first", lomo("a2", 2, 2, cases: 2))
+    set_peer("second", :slow(2s))
+    earlier = start_command("kitchen")
+    wait(500ms)
+
+    book("2027-03-02,10")
+    waiting = start_command("kitchen")
+    wait(500ms)
+
+    book("2027-03-02,20")
+    expect earlier.wait_for_exit(1m) == 0 and waiting.wait_for_exit(1m) == 0
+    expect Peers.cases() == [2]
+  })
+}
+
+test "a folder with no sheets is left as it is" {
+  with_kitchen("2027-03-02,20", () => {
+    expect run_command("kitchn").exit_code == 2
+    expect read_file("kitchn/state/lock") is none
   })
 }
