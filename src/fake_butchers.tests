@@ -1,5 +1,6 @@
 // The two butchers' servers, which behave well unless a test gives an order some trouble.
 import json
+import time { Date }
 import server/scenarios { FakeResponse, PeerRequest, Peers }
 import ./orders { Cases, Order }
 
@@ -22,11 +23,11 @@ pub data Entry {
   held: List<NewTotal> = [],
 }
 
-// `case_limit` is the most cases that all the orders together may ever have.
+// No increase may take a cut's deliveries on one day above `cases_needed`, and no decrease below.
 pub shared type FakeButchers {
   pub entries: List<Entry> = [],
   pub replies_to_lose: Int = 0,
-  pub case_limit: Int? = none,
+  pub cases_needed: Int? = none,
   pub clock_lag: Duration = 0s,  // how far the butchers' clocks are behind the kitchen's
 }
 
@@ -43,6 +44,13 @@ pub fn FakeButchers.add(
 // Returns the cases of each order, in the order that they were added.
 pub fn FakeButchers.cases(self) -> List<Cases> { @entries.map(entry => entry.order.cases) }
 
+// Returns the cases of this cut that both butchers together deliver on this day.
+pub fn FakeButchers.cases_of(self, cut: Str, delivery: Date) -> Int {
+  @entries
+    .filter(entry => entry.order.cut == cut and entry.order.delivery == delivery)
+    .sum(entry => Int(entry.order.cases))
+}
+
 // Returns the status of the response.
 fn Entry.amend(edit self, asked: NewTotal, now: Moment) -> Int {
   if asked.version != @order.version or now >= @order.cutoff { return 409 }
@@ -57,8 +65,13 @@ fn Entry.amend(edit self, asked: NewTotal, now: Moment) -> Int {
 }
 
 fn FakeButchers.amend(edit self, at: Size, asked: NewTotal, now: Moment) -> Int {
+  order = @entries[at].order
+  had = @cases_of(order.cut, order.delivery)
   status = @entries[at].amend(asked, now - @clock_lag)
-  if @case_limit is some(limit) { expect @cases().sum() <= limit }
+  if @cases_needed is some(needed) {
+    expect min(had, needed) <= @cases_of(order.cut, order.delivery) <= max(had, needed)
+  }
+
   status
 }
 

@@ -3,12 +3,13 @@
 import json
 import tasks
 import server/scenarios {
-  Behavior, CommandResult, Peers, checkpoint, move_clock, peer_address, read_file, remove_file,
-  run_command, start_command, set_peer, set_peer_behavior, set_disk_fault, wait, write_file,
+  Behavior, CommandResult, Peers, check_concurrent, checkpoint, move_clock, peer_address, read_file,
+  remove_file, run_command, start_command, set_peer, set_peer_behavior, set_disk_fault, wait,
+  write_file,
 }
 import ./fake_butchers { FakeButchers }
 import ./orders { Order }
-import ./samples { asado, lomo, morning }
+import ./samples { asado, lomo, march, morning }
 
 with scenarios
 with Peers = FakeButchers {}
@@ -129,7 +130,7 @@ fn with_busy_tuesday(story: fn()) {
   with_kitchen("2027-03-02,50", () => {
     Peers.add("first", lomo("a2", 2, 2, cases: 1), most: 2)
     Peers.add("second", lomo("b2", 2, 2, cases: 1))
-    Peers.case_limit = 5
+    Peers.cases_needed = 5
     story()
   })
 }
@@ -466,5 +467,98 @@ test "a folder with no sheets is left as it is" {
   with_kitchen("2027-03-02,20", () => {
     expect run_command("kitchn").exit_code == 2
     expect read_file("kitchn/state/lock") is none
+  })
+}
+
+// ## Several cuts and orders
+
+// Each cut needs five cases on Tuesday, and five more on Wednesday. Three of those fall short, and
+// the first butcher can't fill two of them. Wednesday has too much Asado. Both use the same ids.
+fn with_busy_week(story: fn()) {
+  with_kitchen("2027-03-02,50\n2027-03-03,50", () => {
+    write_file("kitchen/menu.csv", lomo_and_asado)
+    Peers.add("first", lomo("1", 2, 2, cases: 1), most: 2)
+    Peers.add("first", lomo("2", 3, 3, cases: 1))
+    Peers.add("first", asado("3", 2, 2, cases: 1), most: 1)
+    Peers.add("first", asado("4", 3, 3, cases: 4))
+    Peers.add("second", asado("1", 2, 2, cases: 1))
+    Peers.add("second", asado("2", 3, 3, cases: 4), least: 3)
+    Peers.add("second", lomo("3", 2, 2, cases: 1))
+    Peers.add("second", lomo("4", 3, 3, cases: 1))
+    Peers.cases_needed = 5
+    story()
+  })
+}
+
+// A doubt that was forgotten would now send the increase to the first butcher too.
+fn find_more_meat() {
+  for at in 0..Peers.entries.size { Peers.entries[at].most = 100 }
+}
+
+fn expect_week_to_settle() {
+  expect run_command("kitchen").exit_code == 0
+  wait(1m)
+  for cut in ["Lomo", "Asado"] {
+    expect Peers.cases_of(cut, march(2)) == 5 and Peers.cases_of(cut, march(3)) == 5
+  }
+}
+
+test "whatever fails, each cut gets what it needs each day, and no more" {
+  finds_more = each(false, true)
+  with_busy_week(() => {
+    simulate(() => {
+      _ = run_command("kitchen")
+      if finds_more { find_more_meat() }
+      _ = run_command("kitchen")
+    })
+
+    expect_week_to_settle()
+  })
+}
+
+test "whatever fails while two cuts' doubts are withdrawn, neither increase is added twice" {
+  with_busy_week(() => {
+    for at in [4, 6] { Peers.entries[at].trouble = :holds }
+    expect run_command("kitchen").exit_code == 3
+
+    for at in [4, 6] { Peers.entries[at].trouble = none }
+    find_more_meat()
+    _ = simulate(() => run_command("kitchen"))
+    Peers.deliver_held(Clock.now())
+    expect_week_to_settle()
+  })
+}
+
+test "a second run at any point of the first has the same effect as one after it" {
+  with_busy_week(() => check_concurrent("kitchen", "kitchen"))
+}
+
+test "of two runs at once, one makes every amendment" {
+  with_busy_tuesday(() => {
+    since = checkpoint()
+    runs = simulate(only: [], () => tasks.map_index(2, _ => run_command("kitchen")))
+    expect runs.all(run => run.exit_code == 0) and Peers.cases() == [2, 3]
+    expect since.outgoing_calls("PUT").size == 2
+  })
+}
+
+type Millis = Int where 0 <= it <= 5_000
+
+// A simulation of runs this long tries few orders, so the times at which they start are generated.
+test "three runs that overlap, with flaky butchers, add each increase once" (starts: [Millis; 3]) {
+  with_busy_week(() => {
+    set_peer("first", :flaky(20), optional: true)
+    set_peer("second", :flaky(20), optional: true)
+    codes = tasks.map_index(3, at => {
+      wait(Duration.from_ms(starts[at]))
+      code = run_command("kitchen").exit_code
+      find_more_meat()
+      code
+    })
+
+    expect codes.all(code => code is 0 | 3)
+    set_peer("first", :ok)
+    set_peer("second", :ok)
+    expect_week_to_settle()
   })
 }
