@@ -9,7 +9,9 @@ import server/scenarios {
 }
 import ./fake_butchers { FakeButchers }
 import ./orders { Order }
-import ./samples { asado, lomo, march, morning }
+import ./plain_report { Kilo }
+import ./projection { Kg }
+import ./samples { SmallAmount, SmallDay, asado, lomo, march, morning }
 
 with scenarios
 with Peers = FakeButchers {}
@@ -560,5 +562,83 @@ test "three runs that overlap, with flaky butchers, add each increase once" (sta
     set_peer("first", :ok)
     set_peer("second", :ok)
     expect_week_to_settle()
+  })
+}
+
+// ## Generated weeks
+
+type Meat = lomo | asado | chorizo  // There's no chorizo on the menu.
+type FewCases = Int where 0 <= it <= 3
+type SmallCase = Int where 1 <= it <= 4
+
+data Terms { delivery: SmallDay, keeps: FewCases, case_kg: SmallCase }
+
+// The butcher adds at most `spare` cases, and changes to the `revised` terms when it's amended.
+data Offer {
+  butcher: Butcher,
+  meat: Meat,
+  terms: Terms,
+  cases: FewCases,
+  least: FewCases,
+  spare: FewCases,
+  revised: Terms?,
+}
+
+type Offers = List<Offer> where it.size <= 10
+
+fn Offer.order(self, id: Str, terms: Terms) -> Order {
+  order = lomo(id, terms.delivery, terms.delivery + terms.keeps, @cases, Kg(terms.case_kg))
+  Order { ..order, cut: @meat.name }
+}
+
+// Each butcher numbers its own orders from 0.
+fn add_offer(offer: Offer) {
+  id = "{Peers.entries.count(entry => entry.butcher == offer.butcher.name)}"
+  Peers.add(
+    offer.butcher.name,
+    offer.order(id, offer.terms),
+    offer.least,
+    offer.cases + offer.spare,
+  )
+  Peers.entries[Peers.entries.size - 1].revised = offer.revised.map(terms => offer.order(id, terms))
+}
+
+test "the report and the exit code agree with the butchers' own books" (
+  offers: Offers,
+  needs: [SmallAmount; 5],
+  stock: (SmallDay, SmallAmount),
+) {
+  kilos = needs.map(need => Int(need))
+  with_kitchen(List.filled_by(5, at => "{march(at + 1)},{2 * kilos[at]}").join("\n"), () => {
+    write_file("kitchen/menu.csv", lomo_and_asado)
+    write_file("kitchen/stock.csv", "cut,kg,use_by\nAsado,{stock.1},{march(stock.0)}")
+    for offer in offers { add_offer(offer) }
+    listed = copy Peers.entries
+    run = run_command("kitchen")
+    books = copy Peers.entries
+
+    deliveries = books
+      .filter(entry => entry.order.cases > 0)
+      .map(entry => plain_report.delivery_row(entry, is_on_menu: entry.order.cut != "chorizo"))
+    expect plain_report.rows_under("Confirmed deliveries", run.stdout) == deliveries.sorted()
+
+    var shortfalls = List<Text>()
+    for (name, cut, in_stock) in [("Lomo", "lomo", 0), ("Asado", "asado", Int(stock.1))] {
+      cold_room = List.filled(in_stock, Kilo { arrives: 1, use_by: stock.0 })
+      lacks = plain_report.lacking(cut, kilos, cold_room, books)
+      shortfalls.append(plain_report.shortfall_rows(name, kilos, lacks))
+
+      // Unless a butcher changed the terms, no evening is worse off for the run.
+      if offers.any(offer => offer.meat.name == cut and offer.revised is not none) { continue }
+      for at, lacked in plain_report.lacking(cut, kilos, cold_room, listed) {
+        expect lacks[at] <= lacked
+      }
+    }
+
+    expect plain_report.rows_under("May run out", run.stdout) == shortfalls.sorted()
+    expect run.exit_code == if shortfalls.is_empty() { 0 } else { 1 }
+    for at, offer in offers {
+      if offer.terms.delivery == 1 or offer.meat is :chorizo { expect books[at] == listed[at] }
+    }
   })
 }

@@ -1,0 +1,61 @@
+// A slow, plain version of what the report has to say, worked out from the butchers' own books. It
+// shares no code with the program.
+import ./fake_butchers { Entry }
+
+// A kilo of meat, with the days of March on which it arrives and expires.
+pub data Kilo { arrives: Int, use_by: Int }
+
+fn day_name(day: Int) -> Text {
+  "{["Sun", "Mon", "Tue", "Wed", "Thu", "Fri", "Sat"][day % 7]} {day} Mar"
+}
+
+fn case_kilos(entry: Entry) -> Int { entry.order.case_kg.to_int(:floor) }
+
+// Returns the kilos that each evening lacks. Each kilo that's served is the one that expires first.
+pub fn lacking(cut: Str, needs: [Int], stock: [Kilo], entries: [Entry]) -> List<Int> {
+  var kilos = copy stock
+  for entry in entries {
+    if entry.order.cut != cut { continue }
+    kilo = Kilo { arrives: entry.order.delivery.day, use_by: entry.order.use_by.day }
+    kilos.grow_by(entry.order.cases * case_kilos(entry), kilo)
+  }
+
+  kilos.sort_by(kilo => kilo.use_by)
+  var lacks = copy needs
+  for at, need in needs {
+    for _ in 0..need {
+      good = kilos.find_where(kilo => kilo.arrives <= at + 1 <= kilo.use_by) else break
+      _ = kilos.remove(good)
+      lacks[at] -= 1
+    }
+  }
+
+  lacks
+}
+
+pub fn shortfall_rows(cut: Str, needs: [Int], lacks: [Int]) -> List<Text> {
+  var rows = List<Text>()
+  for at, lack in lacks {
+    if lack > 0 {
+      rows.push("{day_name(at + 1)} {cut} lacks {lack} kg of {needs[at]} kg")
+    }
+  }
+
+  rows
+}
+
+// It's the morning of March 1, so only that day's deliveries are fixed.
+pub fn delivery_row(entry: Entry, is_on_menu: Bool) -> Text {
+  order = entry.order
+  "{day_name(order.delivery.day)} {order.cut} {entry.butcher} butcher {order.id} "
+    + "{order.cases} {if order.cases == 1 { "case" } else { "cases" }} of {case_kilos(entry)} kg "
+    + "use by {day_name(order.use_by.day)} {if order.delivery.day == 1 { "fixed" } else { "open" }}"
+    + if is_on_menu { "" } else { ", not on the menu" }
+}
+
+// Returns the rows under a heading of the real report, sorted, and with single spaces.
+pub fn rows_under(heading: Str, report: Str) -> List<Text> {
+  section = report.split_text("\n\n").first_where(part => part.starts_with("{heading}:"))
+    else panic("the report has no such heading")
+  section.lines()[1..].map(row => row.words().list().join(" ")).sorted()
+}
