@@ -40,5 +40,7 @@ SPEC.md is a short brief, so these were decided without the owner.
 - A call is tried three times. An amendment that clearly failed counts as declined.
 - An amendment with no clear answer is printed as not confirmed, and its order counts as the smaller
   of its two totals. That cut isn't amended further until a later run has withdrawn the amendment,
-  has seen the order change, or comes a minute or more after its cutoff.
+  has seen the order change, or comes a minute or more after its cutoff. A withdrawal that's turned
+  away settles nothing. A run whose plan ends before that delivery isn't held up, and keeps the doubt.
+- A reply replaces the whole order, so its delivery day, use-by date and case weight count too.
 - Runs on the same folder take turns, and each plans from the sheets as they are when its turn begins.

@@ -105,6 +105,14 @@ fn amend_cut(edit supply: Supply, edit sent: Journal, servers: Butchers) -> List
     not send returned :unknown(_) and every line in old supply.lines { line.unconfirmed is none }
   }
 
+  // What's sent is the planner's latest change, so the planner's claims are true of it.
+  claim before send(amendment, _, _) {
+    last planner.next_change(planned, _) returned some(change)
+      and amendment.butcher == planned.lines[change.at].butcher
+      and amendment.order == planned.lines[change.at].order
+      and amendment.cases == change.cases
+  }
+
   claim if succeeds { is_cut_amended(supply, old supply, result) }
   claim if succeeds { were_sent(result) and marks_doubt(supply) }
 

@@ -385,6 +385,25 @@ test "an answer about one cut doesn't settle the same butcher's other cut" {
   })
 }
 
+test "a run whose plan ends before a doubtful delivery keeps the doubt for later" {
+  with_held_increase(() => {
+    Peers.entries[0].trouble = :refuses(403)
+    expect run_command("kitchen --days 1").exit_code == 0
+    expect run_command("kitchen").exit_code == 3 and Peers.cases() == [1, 1]
+  })
+}
+
+test "a decrease that an earlier run left in doubt still counts as made" {
+  with_kitchen("2027-03-02,20", () => {
+    Peers.add("first", lomo("a2", 2, 2, cases: 4))
+    Peers.entries[0].trouble = :holds
+    expect run_command("kitchen").exit_code == 3
+
+    book("2027-03-02,40")
+    expect run_command("kitchen").stdout.contains("Tue 2 Mar  Lomo  lacks 10 kg of 20 kg")
+  })
+}
+
 test "a doubt doesn't spread to the other butcher's order with the same id" {
   with_kitchen("2027-03-02,20", () => {
     write_file("kitchen/menu.csv", lomo_and_asado)

@@ -152,12 +152,13 @@ pub fn next_change(supply: Supply, now: Moment) -> Change? {
     any shortfall in supply.outlook().shortfalls { shortfall > 0 }
   }
 
-  // A decrease leaves no evening with less meat.
+  // A decrease leaves no evening with less meat, and as much for the days after the plan.
   claim if result is some(change) and change.cases < supply.lines[change.at].order.cases {
     if outlook_after(supply, supply.sure_cases(), change) returns lowered {
-      every evening, shortfall in supply.outlook().shortfalls {
-        lowered.shortfalls[evening] <= shortfall
-      }
+      lowered.kept_after(supply.last_day) >= supply.outlook().kept_after(supply.last_day)
+        and every evening, shortfall in supply.outlook().shortfalls {
+          lowered.shortfalls[evening] <= shortfall
+        }
     }
   }
 

@@ -99,5 +99,7 @@ pub fn Outlook.waste_through(self, date: Date) -> List<Lot> {
 
 // Returns how much goes uneaten and can still be served after this date.
 pub fn Outlook.kept_after(self, date: Date) -> Kg {
+  claim result == @left.sum(lot => if date < lot.use_by { Kg(lot.weight) } else { 0 })
+
   @left.filter(lot => lot.use_by > date).sum(lot => lot.weight)
 }
