@@ -24,6 +24,7 @@ claim never uses Butchers.amend except [amending.send, amending.withdraw]
 
 // Nothing else reaches a butcher, settles a doubt or changes the journal's file.
 claim never uses web.Client.send except [Butchers.amend, Butchers.list]
+claim never uses amending.send except [amending.amend_cut]
 claim never uses Journal.settle except [amending.send, amending.withdraw]
 claim never uses files except [files.read, io.make_folders, io.lock, Journal.record, Journal.settle]
 

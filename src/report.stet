@@ -83,6 +83,10 @@ fn delivery_rows(week: Plan, now: Moment) -> List<Row> {
   claim result.size
     == week.supplies.sum(supply => supply.lines.count(line => is_confirmed(line)))
       + week.off_menu.count(line => is_confirmed(line))
+  claim every line in week.off_menu {
+    if delivery_row(line, now, ", not on the menu") is some(row) { result.has(row) }
+  }
+
   claim every supply in week.supplies {
     every line in supply.lines {
       if delivery_row(line, now) is some(row) { result.has(row) }
