@@ -263,6 +263,17 @@ test "an increase that's turned away goes to the other butcher" {
   })
 }
 
+test "a butcher who says to come back in an hour doesn't cost the other's cutoff" {
+  status = each(429, 503)
+  with_busy_tuesday(() => {
+    Peers.entries[1].order.cutoff = morning() + 30m
+    headers: List<(Text, Text)> = [("retry-after", "3600")]
+    set_peer_behavior("first", Behavior { path: "/orders/a2", response: :status(status), headers })
+    exit_code = start_command("kitchen").wait_for_exit(3h)
+    expect Peers.cases() == [1, 4] and exit_code == 3
+  })
+}
+
 test "nothing is sent about an order once its cutoff has passed" {
   with_busy_tuesday(() => {
     move_clock(12h)
