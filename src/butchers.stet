@@ -88,10 +88,16 @@ pub fn Butchers.amend(self, amendment: Amendment, now: Moment) -> Answer {
   claim web.Client.send.calls.size <= 1
   claim before web.Client.send(client, _, request) {
     client.site == (if amendment.butcher is :first { @first.site } else { @second.site })
-      and client.retry is some(retries)
-      and retries.time_limit == amendment.order.cutoff - now
       and request.body is :json(text)
       and text == json.encode(NewTotal { cases: amendment.cases, version: amendment.order.version })
+  }
+
+  // It gives up by the cutoff, and soon enough for the other orders to have their turn.
+  claim before web.Client.send(client, _, _) {
+    client.retry is some(retries)
+      and retries.time_limit is some(limit)
+      and limit <= amendment.order.cutoff - now
+      and limit <= 1m
   }
 
   claim if now < amendment.order.cutoff {

@@ -380,6 +380,33 @@ test "a doubt outlasts its cutoff by a minute, in case the butcher's clock is be
   })
 }
 
+type Seconds = Int where 0 <= it <= 40_000
+
+// A run makes at most three calls to the first butcher: a withdrawal, a list and an increase.
+test "no call holds up a run for over a minute, however long a butcher asks or takes" (
+  asked: Seconds,
+  delay: Seconds?,
+  is_in_doubt: Bool,
+) {
+  path = each("/", "/orders/a2")
+  status = each(429, 503)
+  with_busy_tuesday(() => {
+    if is_in_doubt {
+      Peers.entries[0].trouble = :holds
+      expect run_command("kitchen").exit_code == 3
+    }
+
+    set_peer_behavior("first", Behavior {
+      path,
+      response: :status(status),
+      headers: [("retry-after", "{asked}")],
+      delay: Duration.from_seconds(delay else 0),
+    })
+
+    expect start_command("kitchen").wait_for_exit(3m) == 3
+  })
+}
+
 test "an answer about one cut doesn't settle the same butcher's other cut" {
   with_kitchen("2027-03-02,20", () => {
     write_file("kitchen/menu.csv", lomo_and_asado)
