@@ -37,7 +37,8 @@ SPEC.md is a short brief, so these were decided without the owner.
 - A cut's decreases wait for its increases. The earliest delivery is lowered first, and the second
   butcher's in a tie. An order can go down to no cases, and is then left out of the deliveries.
 - If either butcher's list can't be fetched, no order is raised or lowered, and there's no report.
-- A call is tried three times. An amendment that clearly failed counts as declined.
+- A call is tried up to three times, within a minute, even if the butcher asks for a longer wait. An
+  amendment that clearly failed counts as declined.
 - An amendment with no clear answer is printed as not confirmed, and its order counts as the smaller
   of its two totals. That cut isn't amended further until a later run has withdrawn the amendment,
   has seen the order change, or comes a minute or more after its cutoff. A withdrawal that's turned

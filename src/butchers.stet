@@ -9,6 +9,9 @@ pub type Butchers { first: web.Client, second: web.Client }
 
 const retry = web.Retry { max_attempts: 3, statuses: [429, 500, 502, 503, 504], first_delay: 1s }
 
+// This leaves room for three attempts of 10 s. A butcher's Retry-After is only obeyed within it.
+const max_amendment_time = 1m
+
 // Each token goes only to its own butcher.
 pub fn from_env() -> Butchers {
   first = web.from_env(url: "FIRST_BUTCHER_URL", bearer: "FIRST_BUTCHER_TOKEN")
@@ -109,8 +112,9 @@ pub fn Butchers.amend(self, amendment: Amendment, now: Moment) -> Answer {
   order = amendment.order
   if not order.is_open(now) { return :failed("its cutoff has passed") }
 
-  until_cutoff = web.Retry { ..retry, time_limit: order.cutoff - now, keep_last_response: true }
-  api = web.Client { ..@api(amendment.butcher), retry: until_cutoff }
+  time_limit = min(order.cutoff - now, max_amendment_time)
+  limited = web.Retry { ..retry, time_limit, keep_last_response: true }
+  api = web.Client { ..@api(amendment.butcher), retry: limited }
   body = json.encode(NewTotal { cases: amendment.cases, version: order.version })
   call = web.Request { method: "PUT", body: :json(body) }
   read_answer(order, api.send("/orders/{order.id}", call))

@@ -274,6 +274,19 @@ test "a butcher who says to come back in an hour doesn't cost the other's cutoff
   })
 }
 
+test "a butcher who stalls, or asks for a short wait, is tried three times" {
+  behavior = each(
+    Behavior { response: :stall },
+    Behavior { response: :status(429), headers: [("retry-after", "20")] },
+  )
+  with_busy_tuesday(() => {
+    set_peer_behavior("first", Behavior { ..behavior, path: "/orders/a2" })
+    since = checkpoint()
+    expect run_command("kitchen").exit_code == 3
+    expect since.outgoing_calls("PUT /orders/a2").size == 3
+  })
+}
+
 test "nothing is sent about an order once its cutoff has passed" {
   with_busy_tuesday(() => {
     move_clock(12h)
