@@ -104,6 +104,19 @@ test "one butcher can't be given as both" {
   })
 }
 
+test "one butcher can't be given as both, by writing the host in capitals" {
+  with_kitchen("2027-03-02,50", () => {
+    Peers.add("first", lomo("a2", 2, 2, cases: 5))
+    address = peer_address("first")
+    run = run_command(
+      "FIRST_BUTCHER_URL={address.replace("127.0.0.1", "localhost")} "
+        + "SECOND_BUTCHER_URL={address.replace("127.0.0.1", "LOCALHOST")} "
+        + "SECOND_BUTCHER_TOKEN=first-token kitchen"
+    )
+    expect Peers.cases() == [5] and run.exit_code == 2
+  })
+}
+
 test "there's no plan without both butchers' orders" {
   with_kitchen("2027-03-02,20", () => {
     Peers.add("first", lomo("a2", 2, 2, cases: 1))
