@@ -36,6 +36,7 @@ SPEC.md is a short brief, so these were decided without the owner.
   butcher has fallen short on a cut, the other's deliveries come first for the rest of the run.
 - A cut's decreases wait for its increases. The earliest delivery is lowered first, and the second
   butcher's in a tie. An order can go down to no cases, and is then left out of the deliveries.
+- The butchers' URLs are refused if they have the same host, port and path, whatever the host's case.
 - If either butcher's list can't be fetched, no order is raised or lowered, and there's no report.
 - A call is tried up to three times, within a minute, even if the butcher asks for a longer wait. An
   amendment that clearly failed counts as declined.

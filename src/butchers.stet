@@ -1,6 +1,7 @@
 // Calls the two butchers' servers, whose API is in README.md.
 import error
 import json { Json }
+import net
 import time { Date }
 import web
 import ./orders { Amendment, Answer, Butcher, Cases, Order }
@@ -12,13 +13,20 @@ const retry = web.Retry { max_attempts: 3, statuses: [429, 500, 502, 503, 504], 
 // This leaves room for three attempts of 10 s. A butcher's Retry-After is only obeyed within it.
 const max_amendment_time = 1m
 
+// Returns a site's host, port and path, in a form that doesn't depend on how its URL was spelled.
+fn location(site: web.Site) -> (Text, net.Port, Text) {
+  to = site.destination() else panic("a site that's made from a URL connects to its host")
+  (path, _) = to.path_and_query.cut('?')
+  (to.host.lower_ascii().trim_suffix("."), to.port, path.trim_chars("/"))
+}
+
 // Each token goes only to its own butcher.
 pub fn from_env() -> Butchers {
   first = web.from_env(url: "FIRST_BUTCHER_URL", bearer: "FIRST_BUTCHER_TOKEN")
   second = web.from_env(url: "SECOND_BUTCHER_URL", bearer: "SECOND_BUTCHER_TOKEN")
 
   // Each order would be counted twice, and then lowered as if it were a surplus.
-  if first.site.address_of("/orders") == second.site.address_of("/orders") {
+  if location(first.site) == location(second.site) {
     fail error.other("both butchers have the same URL")
   }
 

@@ -16,19 +16,34 @@ fn Server.url(self, spelling: Spelling) -> Text {
     + if spelling.has_final_slash { "/" } else { "" }
 }
 
+fn is_accepted(first: Str, second: Str) -> Bool {
+  vars: List<(Text, Text)> = [
+    ("FIRST_BUTCHER_URL", first),
+    ("FIRST_BUTCHER_TOKEN", "first-token"),
+    ("SECOND_BUTCHER_URL", second),
+    ("SECOND_BUTCHER_TOKEN", "second-token"),
+  ]
+  with Env = FakeEnv { vars: Map.of_pairs(vars) } {
+    _ = from_env() catch _ { return false }
+  }
+
+  true
+}
+
 test "two addresses are refused just when they're the same one, however they're spelled" (
   servers: [Server; 2],
   spellings: [Spelling; 2],
 ) {
   other = each(servers[0], servers[1])
-  with Env = FakeEnv {
-    vars: Map.of_pairs([
-      ("FIRST_BUTCHER_URL", servers[0].url(spellings[0])),
-      ("FIRST_BUTCHER_TOKEN", "first-token"),
-      ("SECOND_BUTCHER_URL", other.url(spellings[1])),
-      ("SECOND_BUTCHER_TOKEN", "second-token"),
-    ]),
-  } {
-    if other == servers[0] { expect from_env() fails _ } else { _ = from_env() }
-  }
+  expect is_accepted(servers[0].url(spellings[0]), other.url(spellings[1])) == (other != servers[0])
+}
+
+test "an odd path is compared like any other" {
+  ending = each("50%", "<a>", "api//", "api?key=1")
+  expect is_accepted("https://one.example", "https://one.example/{ending}")
+  expect not is_accepted("https://one.example/{ending}", "https://ONE.example/{ending}")
+}
+
+test "slashes at the end don't make another address" {
+  expect not is_accepted("https://one.example/api", "https://one.example/api//")
 }
