@@ -20,6 +20,18 @@ pub spec fn good_weight(lots: [Lot], date: Date) -> Kg {
   lots.sum(lot => if lot.arrives <= date and date <= lot.use_by { lot.weight } else { 0 })
 }
 
+// Returns the weight of the meat whose use-by date is this one or later.
+spec fn unexpired_weight(lots: [Lot], date: Date) -> Kg {
+  lots.sum(lot => if date <= lot.use_by { lot.weight } else { 0 })
+}
+
+// Returns the weight that's served on the evenings from this date on.
+spec fn served_from(needs: [Need], shortfalls: [Weight], date: Date) -> Kg {
+  range_list(0, min(needs.size, shortfalls.size)).sum(at => {
+    if date <= needs[at].date { needs[at].weight - shortfalls[at] } else { 0 }
+  })
+}
+
 // The lots are the same ones, with no more meat in any of them.
 spec fn is_drawn_from(left: [Lot], lots: [Lot]) -> Bool {
   left.size == lots.size and every at, lot in left {
@@ -44,6 +56,14 @@ fn serve(edit lots: List<Lot>, need: Need) -> Weight {
   claim result == max(need.weight - good_weight(old lots, need.date), 0)
   claim is_drawn_from(lots, old lots)
   claim lots.sum(lot => lot.weight) == (old lots).sum(lot => lot.weight) - (need.weight - result)
+  claim every at, lot in old lots {
+    (lot.arrives <= need.date and need.date <= lot.use_by) or lots[at] == lot
+  }
+
+  claim every date: Date {
+    unexpired_weight(lots, date) + (if date <= need.date { need.weight - result } else { 0 })
+      <= unexpired_weight(old lots, date)
+  }
 
   var lacking = need.weight
   for edit lot in lots {
@@ -65,6 +85,11 @@ pub fn project(lots: [Lot], needs: [Need]) -> Outlook {
     need.weight - good_weight(lots, need.date) <= result.shortfalls[at] <= need.weight
   }
 
+  // From any day on, the evenings together get no more than the meat that hasn't expired by then.
+  claim every date: Date {
+    served_from(needs, result.shortfalls, date) <= unexpired_weight(lots, date)
+  }
+
   // No meat is served twice, and none goes missing.
   claim needs.sum(need => need.weight) - result.shortfalls.sum()
     == lots.sum(lot => lot.weight) - result.left.sum(lot => lot.weight)
@@ -84,6 +109,11 @@ pub fn project(lots: [Lot], needs: [Need]) -> Outlook {
 
     invariant needs[..at].sum(done => done.weight) - shortfalls.sum()
       == lots.sum(lot => lot.weight) - left.sum(lot => lot.weight)
+
+    invariant every date: Date {
+      served_from(needs, shortfalls, date) + unexpired_weight(left, date)
+        <= unexpired_weight(lots, date)
+    }
 
     proof drawing_adds_nothing(left, sorted, need.date)
     shortfalls.push(serve(edit left, need))
