@@ -170,3 +170,35 @@ test "if everything is granted, some evening needs the last case of each increas
     expect supply.outlook_with(cases).shortfalls != supply.outlook().shortfalls
   }
 }
+
+// Returns what each evening would lack with another total on one line.
+fn Supply.lacks_with(self, cases: [Cases], at: Size, total: Cases) -> List<Weight> {
+  var changed = copy cases
+  changed[at] = total
+  @outlook_with(changed).shortfalls
+}
+
+test "whatever part is granted, no case is asked for needlessly, and no decrease costs a meal" (
+  offers: List<Offer>,
+  needs: [SmallAmount; 5],
+  stock: (SmallDay, SmallAmount),
+  least: FewCases,
+) {
+  var supply = drawn_supply(offers, needs, stock)
+  start = copy supply
+  var cases = supply.sure_cases()
+  negotiate(edit supply, change => {
+    had = cases[change.at]
+    most = offers[change.at].cases + offers[change.at].spare
+    granted = change.cases.clamp(min(least, had), most)
+    if change.cases > had {
+      expect start.lacks_with(cases, change.at, change.cases)
+        != start.lacks_with(cases, change.at, change.cases - 1)
+    } else {
+      expect start.lacks_with(cases, change.at, granted) == start.lacks_with(cases, change.at, had)
+    }
+
+    cases[change.at] = granted
+    granted
+  })
+}
