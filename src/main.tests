@@ -705,20 +705,22 @@ test "the report and the exit code agree with the butchers' own books" (
       .map(entry => plain_report.delivery_row(entry, is_on_menu: entry.order.cut != "chorizo"))
     expect plain_report.rows_under("Confirmed deliveries", run.stdout) == deliveries.sorted()
 
-    var shortfalls = List<Text>()
+    var shortfalls = List<Text>(), waste = List<Text>()
     for (name, cut, in_stock) in [("Lomo", "lomo", 0), ("Asado", "asado", Int(stock.1))] {
       cold_room = List.filled(in_stock, Kilo { arrives: 1, use_by: stock.0 })
-      lacks = plain_report.lacking(cut, kilos, cold_room, books)
-      shortfalls.append(plain_report.shortfall_rows(name, kilos, lacks))
+      served = plain_report.serve(cut, kilos, cold_room, books)
+      shortfalls.append(plain_report.shortfall_rows(name, kilos, served.lacks))
+      waste.append(plain_report.waste_rows(name, 5, served.left))
 
       // Unless a butcher changed the terms, no evening is worse off for the run.
       if offers.any(offer => offer.meat.name == cut and offer.revised is not none) { continue }
-      for at, lacked in plain_report.lacking(cut, kilos, cold_room, listed) {
-        expect lacks[at] <= lacked
+      for at, lacked in plain_report.serve(cut, kilos, cold_room, listed).lacks {
+        expect served.lacks[at] <= lacked
       }
     }
 
     expect plain_report.rows_under("May run out", run.stdout) == shortfalls.sorted()
+    expect plain_report.rows_under("May go to waste", run.stdout) == waste.sorted()
     expect run.exit_code == if shortfalls.is_empty() { 0 } else { 1 }
     for at, offer in offers {
       if offer.terms.delivery == 1 or offer.meat is :chorizo { expect books[at] == listed[at] }

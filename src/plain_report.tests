@@ -11,8 +11,11 @@ fn day_name(day: Int) -> Text {
 
 fn case_kilos(entry: Entry) -> Int { entry.order.case_kg.to_int(:floor) }
 
-// Returns the kilos that each evening lacks. Each kilo that's served is the one that expires first.
-pub fn lacking(cut: Str, needs: [Int], stock: [Kilo], entries: [Entry]) -> List<Int> {
+// The kilos that each evening lacks, and those that nobody ate.
+pub data Served { lacks: List<Int>, left: List<Kilo> }
+
+// Each kilo that's served is the one that expires first.
+pub fn serve(cut: Str, needs: [Int], stock: [Kilo], entries: [Entry]) -> Served {
   var kilos = copy stock
   for entry in entries {
     if entry.order.cut != cut { continue }
@@ -30,7 +33,7 @@ pub fn lacking(cut: Str, needs: [Int], stock: [Kilo], entries: [Entry]) -> List<
     }
   }
 
-  lacks
+  Served { lacks, left: kilos }
 }
 
 pub fn shortfall_rows(cut: Str, needs: [Int], lacks: [Int]) -> List<Text> {
@@ -38,6 +41,18 @@ pub fn shortfall_rows(cut: Str, needs: [Int], lacks: [Int]) -> List<Text> {
   for at, lack in lacks {
     if lack > 0 {
       rows.push("{day_name(at + 1)} {cut} lacks {lack} kg of {needs[at]} kg")
+    }
+  }
+
+  rows
+}
+
+pub fn waste_rows(cut: Str, last_day: Int, left: [Kilo]) -> List<Text> {
+  var rows = List<Text>()
+  for day in 1..=last_day {
+    wasted = left.count(kilo => kilo.use_by == day)
+    if wasted > 0 {
+      rows.push("{day_name(day)} {cut} {wasted} kg left at its use-by date")
     }
   }
 
