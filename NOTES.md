@@ -6,12 +6,34 @@ SPEC.md is a short brief, so these were decided without the owner.
 - **What do the butchers' servers look like?** The brief gives no API. The command assumes that both
   list their orders, and take an order's new total together with the version that it replaces. A
   butcher who only takes "add two cases" would need an adapter that can recognize a repeat.
+- **Can a cutoff move without the order's version going up?** It's assumed not, and that the butchers'
+  clocks are under a minute behind. Otherwise an unanswered increase can arrive after the other
+  butcher has been asked, and be added twice. A longer margin would help with the clocks, but a cutoff
+  that's put off can only be made safe by the butcher.
 - **When is the stock counted?** It's taken to be what was there this morning, before today's
-  deliveries and tonight's service. The command can't tell that a count is out of date.
+  deliveries and tonight's service. The command can't tell that a count is out of date. So a run just
+  after midnight counts the meat that was eaten that evening, and may cancel an order that's needed.
+  It could refuse a stock.csv that wasn't saved today.
+- **Is a day with no bookings closed, or not booked yet?** It's taken to have no guests. So one booking
+  months ahead stretches the plan to all its days, and cancels what the empty ones were to get, even
+  though their cutoffs are days away. It could lower an order only when its cutoff is near.
 - **Should an order be lowered if its meat keeps beyond the days that are planned?** It isn't, since
   guests who haven't booked yet may eat it. So a cut that keeps for weeks is only lowered by a plan
   that looks as far ahead.
 - **Should there be a margin for walk-ins?** None is added. The manager can book them as a row.
+- **Should one doubt stop a whole cut?** It does, so an unanswered decrease for Monday keeps the other
+  butcher from being asked for Friday's party. It could stop only what the doubt can affect. Yet a run
+  whose plan ends before the doubtful delivery doesn't mention it, and can exit with 0.
+- **Should the nearest cutoff go first, across cuts?** Cuts go in the menu's order. A butcher who
+  stalls costs up to a minute a call, so a run that starts just before a cutoff can miss it.
+- **Should an order that isn't on the menu stop the run?** It doesn't. If one butcher writes "Vacio"
+  for "Vacío", that meat isn't counted, and is ordered again from the other. Accents could be ignored.
+- **Can the butchers' settings be trusted?** One server under two names counts as two butchers, so
+  its orders are counted twice and may be canceled. If the two are swapped while an amendment isn't
+  confirmed, its withdrawal goes to the wrong one, and may change an order there with the same id.
+  An id for each butcher in the API would show both mistakes.
+- **Should it read a sheet as Excel saves it in Argentina?** Windows-1252 text and dates such as
+  09/01/2027 are refused. It could convert the text, and take the day to come first.
 
 ## Rules that must always hold
 1. Orders are always in whole cases.
@@ -45,4 +67,7 @@ SPEC.md is a short brief, so these were decided without the owner.
   has seen the order change, or comes a minute or more after its cutoff. A withdrawal that's turned
   away settles nothing. A run whose plan ends before that delivery isn't held up, and keeps the doubt.
 - A reply replaces the whole order, so its delivery day, use-by date and case weight count too.
+- An order isn't raised again in a run once an increase got any answer but just what was asked for,
+  even if that's only because someone had changed the order since it was listed. Nor is it lowered
+  again after such a decrease.
 - Runs on the same folder take turns, and each plans from the sheets as they are when its turn begins.
