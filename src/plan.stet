@@ -117,6 +117,12 @@ spec fn ordered_weight(lines: [Line], cases: [Cases], date: Date) -> Kg {
   })
 }
 
+spec fn unexpired_ordered_weight(lines: [Line], cases: [Cases], date: Date) -> Kg {
+  range_list(0, min(lines.size, cases.size)).sum(at => {
+    if date <= lines[at].order.use_by { lines[at].order.case_kg * cases[at] } else { 0 }
+  })
+}
+
 // Projects the cut as if each line had the cases at its position.
 pub fn Supply.outlook_with(self, cases: [Cases]) -> Outlook {
   require cases.size == @lines.size
@@ -130,11 +136,24 @@ pub fn Supply.outlook_with(self, cases: [Cases]) -> Outlook {
         - ordered_weight(@lines, cases, need.date)
   }
 
+  // From any day on, the evenings share the stock and the orders that haven't expired by then.
+  claim every date: Date {
+    projection.served_from(@cut.needs, result.shortfalls, date)
+      <= projection.unexpired_weight(@cut.stock, date)
+        + unexpired_ordered_weight(@lines, cases, date)
+  }
+
   var lots = copy @cut.stock
   for at, line in @lines {
     invariant every date: Date {
       projection.good_weight(lots, date)
         == projection.good_weight(@cut.stock, date) + ordered_weight(@lines[..at], cases, date)
+    }
+
+    invariant every date: Date {
+      projection.unexpired_weight(lots, date)
+        == projection.unexpired_weight(@cut.stock, date)
+          + unexpired_ordered_weight(@lines[..at], cases, date)
     }
 
     lots.push(line.order.lot(cases[at]))

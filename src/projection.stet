@@ -21,12 +21,12 @@ pub spec fn good_weight(lots: [Lot], date: Date) -> Kg {
 }
 
 // Returns the weight of the meat whose use-by date is this one or later.
-spec fn unexpired_weight(lots: [Lot], date: Date) -> Kg {
+pub spec fn unexpired_weight(lots: [Lot], date: Date) -> Kg {
   lots.sum(lot => if date <= lot.use_by { lot.weight } else { 0 })
 }
 
 // Returns the weight that's served on the evenings from this date on.
-spec fn served_from(needs: [Need], shortfalls: [Weight], date: Date) -> Kg {
+pub spec fn served_from(needs: [Need], shortfalls: [Weight], date: Date) -> Kg {
   range_list(0, min(needs.size, shortfalls.size)).sum(at => {
     if date <= needs[at].date { needs[at].weight - shortfalls[at] } else { 0 }
   })
