@@ -1,17 +1,19 @@
 // These tests run the real main against two fake butchers, on a simulated network, disk and clock.
-// Each begins on Monday, March 1, 2027, at 06:00 in Buenos Aires.
+// Unless it says otherwise, each begins on Monday, March 1, 2027, at 06:00 in Buenos Aires.
+import file_details
 import json
+import system { FileTime }
 import tasks
 import server/scenarios {
-  Behavior, CommandResult, Peers, check_concurrent, checkpoint, move_clock, peer_address, read_file,
-  remove_file, run_command, start_command, set_peer, set_peer_behavior, set_disk_fault, wait,
-  write_file,
+  Behavior, CommandResult, Peers, check_concurrent, checkpoint, main_host, move_clock, peer_address,
+  read_file, remove_file, run_command, start_command, set_peer, set_peer_behavior, set_disk_fault,
+  wait, write_file,
 }
 import ./fake_butchers { FakeButchers }
-import ./orders { Order }
+import ./orders { Cases, Order }
 import ./plain_report { Kilo }
 import ./projection { Kg }
-import ./samples { SmallAmount, SmallDay, asado, lomo, march, morning }
+import ./samples { SmallAmount, SmallDay, asado, january, lomo, march, midnight, morning }
 
 with scenarios
 with Peers = FakeButchers {}
@@ -552,6 +554,65 @@ test "a folder with no sheets is left as it is" {
   with_kitchen("2027-03-02,20", () => {
     expect run_command("kitchn").exit_code == 2
     expect read_file("kitchn/state/lock") is none
+  })
+}
+
+// ## The day of the count
+
+// It's 10:00 on Thursday, January 7, 2027, in Buenos Aires.
+fn with_thursday(reservations: Str, story: fn()) {
+  with_kitchen(reservations, () => {
+    move_clock(midnight(january(7)) + 10h - Clock.now())
+    save_stock("", Clock.now())
+    story()
+  })
+}
+
+fn save_stock(rows: Str, saved: Moment) {
+  write_file("kitchen/stock.csv", "cut,kg,use_by\n{rows}")
+  main_host().run_function(() => {
+    file_details.set_times("kitchen/stock.csv", FileTime.of(saved), FileTime.of(saved))
+  })
+}
+
+// Returns an order of Lomo in cases of 10 kg, whose cutoff is at 18:00 on the eve of its delivery.
+fn january_order(id: Str, delivery: Int, use_by: Int, cases: Cases) -> Order {
+  Order {
+    ..lomo(id, delivery, use_by, cases, case_kg: 10),
+    delivery: january(delivery),
+    use_by: january(use_by),
+    cutoff: midnight(january(delivery)) - 6h,
+  }
+}
+
+// The run exits with 2 and this message, and neither prints a report nor calls a butcher.
+fn expect_refusal(message: Str) {
+  since = checkpoint()
+  run = run_command("kitchen")
+  expect since.outgoing_calls("PUT").is_empty() and since.outgoing_calls("GET").is_empty()
+  expect run == CommandResult { exit_code: 2, stderr: "standing-orders: {message}\n" }
+}
+
+const counted_on_wednesday =
+  "stock.csv: it was last saved on 2027-01-06. Save today's count, and run this again"
+
+test "yesterday's count is refused, even if it has no rows" {
+  rows = each("Lomo,20,2027-01-08", "")
+  with_thursday("2027-01-06,40\n2027-01-08,40", () => {
+    save_stock(rows, midnight(january(7)) - 1s)
+    Peers.add("first", january_order("A", 8, 8, cases: 2))
+    expect_refusal(counted_on_wednesday)
+    expect Peers.cases() == [2]
+  })
+}
+
+test "a count that was saved on the stroke of midnight is today's" {
+  with_thursday("2027-01-06,40\n2027-01-08,40", () => {
+    save_stock("", midnight(january(7)))
+    Peers.add("first", january_order("A", 8, 8, cases: 2))
+    run = run_command("kitchen")
+    expect run.exit_code == 0 and run.stdout.contains("Amendments: none")
+    expect run.stdout.contains("deliveries:\n  Fri 8 Jan  Lomo  first butcher  A  2 cases of 10 kg")
   })
 }
 

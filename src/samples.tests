@@ -10,6 +10,11 @@ pub type SmallAmount = Int where 0 <= it <= 12
 // Returns a day of March 2027, the month in which a scenario begins.
 pub fn march(day: Int) -> Date { Date.of(2027, 3, day) else panic("March has no such day") }
 
+pub fn january(day: Int) -> Date { Date.of(2027, 1, day) else panic("January has no such day") }
+
+// Returns the moment at which this day begins in Buenos Aires.
+pub fn midnight(date: Date) -> Moment { date.start_of_day() + 3h }
+
 // It's 06:00 on March 1 in Buenos Aires, as it is when a scenario begins.
 pub fn morning() -> Moment { march(1).start_of_day() + 9h }
 
