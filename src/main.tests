@@ -4,6 +4,7 @@ import file_details
 import json
 import system { FileTime }
 import tasks
+import time { Date }
 import server/scenarios {
   Behavior, CommandResult, Peers, check_concurrent, checkpoint, main_host, move_clock, peer_address,
   read_file, remove_file, run_command, start_command, set_peer, set_peer_behavior, set_disk_fault,
@@ -593,15 +594,16 @@ fn expect_refusal(message: Str) {
   expect run == CommandResult { exit_code: 2, stderr: "standing-orders: {message}\n" }
 }
 
-const counted_on_wednesday =
-  "stock.csv: it was last saved on 2027-01-06. Save today's count, and run this again"
+fn stale_count(saved: Date) -> Text {
+  "stock.csv: it was last saved on {saved}. Save today's count, and run this again"
+}
 
 test "yesterday's count is refused, even if it has no rows" {
   rows = each("Lomo,20,2027-01-08", "")
   with_thursday("2027-01-06,40\n2027-01-08,40", () => {
     save_stock(rows, midnight(january(7)) - 1s)
     Peers.add("first", january_order("A", 8, 8, cases: 2))
-    expect_refusal(counted_on_wednesday)
+    expect_refusal(stale_count(january(6)))
     expect Peers.cases() == [2]
   })
 }
@@ -613,6 +615,52 @@ test "a count that was saved on the stroke of midnight is today's" {
     run = run_command("kitchen")
     expect run.exit_code == 0 and run.stdout.contains("Amendments: none")
     expect run.stdout.contains("deliveries:\n  Fri 8 Jan  Lomo  first butcher  A  2 cases of 10 kg")
+  })
+}
+
+type HourOfDay = Int where 0 <= it <= 23
+type DaysAgo = Int where -1 <= it <= 3
+
+// The order is too large or too small, and an earlier run may have left an amendment to withdraw.
+test "the butchers are called just when the count is no older than today" (
+  hour_of_run: HourOfDay,
+  days_ago: DaysAgo,
+  hour_of_count: HourOfDay,
+  is_surplus: Bool,
+  is_in_doubt: Bool,
+) {
+  past_the_hour = each(0s, 1h - 1ms)
+  with_thursday("2027-01-09,40", () => {
+    Peers.add("first", january_order("A", 9, 9, cases: if is_surplus { 3 } else { 1 }))
+    if is_in_doubt {
+      Peers.entries[0].trouble = :holds
+      expect run_command("kitchen").exit_code == 3
+      Peers.entries[0].trouble = none
+    }
+
+    counted = january(7 - days_ago)
+    save_stock("", midnight(counted) + 1h * hour_of_count + past_the_hour)
+    move_clock(midnight(january(7)) + 1h * hour_of_run - Clock.now())
+    if days_ago > 0 {
+      expect_refusal(stale_count(counted))
+    } else {
+      expect run_command("kitchen").exit_code == 0 and Peers.cases() == [2]
+    }
+  })
+}
+
+test "a count that goes out of date while a run waits its turn is refused" {
+  with_thursday("2027-01-07,40\n2027-01-09,40", () => {
+    save_stock("Lomo,20,2027-01-09", Clock.now())
+    Peers.add("first", january_order("A", 9, 9, cases: 2))
+    set_peer("second", :slow(5s))
+    move_clock(midnight(january(8)) - 2s - Clock.now())
+    earlier = start_command("kitchen")
+    wait(500ms)
+
+    waiting = start_command("kitchen")
+    expect earlier.wait_for_exit(1m) == 0 and waiting.wait_for_exit(1m) == 2
+    expect waiting.stderr().contains(stale_count(january(7))) and Peers.cases() == [2]
   })
 }
 
