@@ -10,10 +10,9 @@ SPEC.md is a short brief, so these were decided without the owner.
   clocks are under a minute behind. Otherwise an unanswered increase can arrive after the other
   butcher has been asked, and be added twice. A longer margin would help with the clocks, but a cutoff
   that's put off can only be made safe by the butcher.
-- **When is the stock counted?** It's taken to be what was there this morning, before today's
-  deliveries and tonight's service. The command can't tell that a count is out of date. So a run just
-  after midnight counts the meat that was eaten that evening, and may cancel an order that's needed.
-  It could refuse a stock.csv that wasn't saved today.
+- **Should a run that's under way at midnight stop?** It doesn't. "Today" is the day on which its turn
+  began, and its plan still takes that evening's meat from the count, so nothing is counted twice.
+  Stopping could leave the rest of an increase unasked, against rule 5.
 - **Is a day with no bookings closed, or not booked yet?** It's taken to have no guests. So one booking
   months ahead stretches the plan to all its days, and cancels what the empty ones were to get, even
   though their cutoffs are days away. It could lower an order only when its cutoff is near.
@@ -43,10 +42,12 @@ SPEC.md is a short brief, so these were decided without the owner.
 5. When one butcher accepts only part of an increase, the other is asked for the rest, and no more.
 6. Lowering an order never leaves an evening shorter of meat.
 7. A delivery is printed as confirmed only as the butcher gave it, and no shortage is hidden.
+8. No order is changed on a count that was saved before today.
 
 ## Other rules
 - An evening's portions are rounded up. The meat that expires first is served first, and a portion
   may come from two lots.
+- A stock.csv whose time is in the future is taken as today's count.
 - A day in the plan with no reservations has no guests. If the sheet has no row for today or later,
   it's refused as out of date.
 - Names of cuts match whatever their case, but accents count. Stock of a cut that isn't on the menu

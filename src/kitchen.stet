@@ -23,8 +23,8 @@ data MenuRow is csv.Csv {
 data ReservationRow is csv.Csv { date: Date, guests: Guests }
 data StockRow is csv.Csv { cut: Text, kg: StockWeight, use_by: Date }
 
-// The texts of menu.csv, reservations.csv and stock.csv.
-pub data Sheets { menu: Text, reservations: Text, stock: Text }
+// The texts of menu.csv, reservations.csv and stock.csv, and when stock.csv was last saved.
+pub data Sheets { menu: Text, reservations: Text, stock: Text, stock_saved: Moment }
 
 pub data SheetError { file: Text, reason: Text }
 
@@ -34,7 +34,9 @@ pub data Cut { name: Text, stock: List<Lot>, needs: List<Need> }
 pub data Kitchen { first_day: Date, last_day: Date, cuts: List<Cut> }
 
 // Argentina is three hours behind UTC all year.
-pub fn date_in_buenos_aires(now: Moment) -> Date { time.date(now - 3h) }
+const behind_utc = 3h
+
+pub fn date_in_buenos_aires(now: Moment) -> Date { time.date(now - behind_utc) }
 
 // Two names are the same cut if their keys are equal, as those of "Vacío" and "vacío " are.
 pub fn cut_key(name: Str) -> Text { unicode.name_key(name) }
@@ -107,10 +109,25 @@ fn read_menu(text: Str, today: Date, guests: [Int]) -> Map<Text, Cut> {
   cuts
 }
 
+// An earlier day's count has meat that has since been eaten, and lacks what has been delivered.
+fn check_count_is_fresh(saved: Moment, today: Date) {
+  claim succeeds == (saved >= today.start_of_day() + 3h)
+
+  if saved < today.start_of_day() + behind_utc {
+    day = date_in_buenos_aires(saved)
+    reason = "it was last saved on {day}. Save today's count, and run this again"
+    fail SheetError { file: "stock.csv", reason }
+  }
+}
+
 // Plans at most `days` evenings, beginning with today's.
 pub fn read(sheets: Sheets, today: Date, days: Days) -> Kitchen {
   claim if succeeds { result.has_distinct_cuts() }
+  claim if succeeds {
+    result.first_day == today and sheets.stock_saved >= today.start_of_day() + 3h
+  }
 
+  check_count_is_fresh(sheets.stock_saved, today)
   guests = read_guests(sheets.reservations, today, days)
   var cuts = read_menu(sheets.menu, today, guests)
 

@@ -1,4 +1,5 @@
-import ./samples { march }
+import system
+import ./samples { march, midnight }
 
 const menu_header = "cut,portion_grams,portions_per_guest\n"
 
@@ -7,11 +8,13 @@ fn read_sample(
   reservations: Str = "2027-03-02,8",
   stock: Str = "",
   days: Days = 7,
+  stock_saved: Moment = midnight(march(2)),
 ) -> Kitchen {
   sheets = Sheets {
     menu: menu_header + menu,
     reservations: "date,guests\n{reservations}",
     stock: "cut,kg,use_by\n{stock}",
+    stock_saved,
   }
 
   read(sheets, march(2), days)
@@ -42,6 +45,7 @@ test "a sheet may have semicolons and decimal commas, and columns of its own" {
     menu: "cut;portion_grams;portions_per_guest\r\nLomo;300;0,5\r\n",
     reservations: "name;date;guests\r\nPérez, Ana;2027-03-02;4\r\n",
     stock: "cut;kg;use_by\r\nLomo;1,500;2027-03-02\r\n",
+    stock_saved: midnight(march(2)),
   }
 
   kitchen = read(sheets, march(2), 7)
@@ -72,9 +76,17 @@ test "last week's reservations aren't taken for an empty restaurant" {
 }
 
 test "the day changes at midnight in Buenos Aires" {
-  midnight = march(2).start_of_day() + 3h
-  expect date_in_buenos_aires(midnight - 1ms) == march(1)
-  expect date_in_buenos_aires(midnight) == march(2)
+  expect date_in_buenos_aires(midnight(march(2)) - 1ms) == march(1)
+  expect date_in_buenos_aires(midnight(march(2))) == march(2)
+}
+
+test "a count is read or refused, whatever time the disk gives it" (seconds: Int) {
+  saved = system.FileTime.from_seconds(seconds).moment()
+  if saved < midnight(march(2)) {
+    expect read_sample(stock_saved: saved) fails SheetError { file: "stock.csv", .. }
+  } else {
+    expect read_sample(stock_saved: saved).first_day == march(2)
+  }
 }
 
 test "any text is either read or refused" (menu: Text, reservations: Text, stock: Text) {

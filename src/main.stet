@@ -6,6 +6,7 @@ import cli
 import client
 import io
 import system
+import time
 import web { Http }
 import ./amending
 import ./butchers { Butchers }
@@ -28,6 +29,9 @@ claim never uses amending.send except [amending.amend_cut]
 claim never uses Journal.settle except [amending.send, amending.withdraw]
 claim never uses files except [files.read, io.make_folders, io.lock, Journal.record, Journal.settle]
 
+// No butcher is called until the sheets have been accepted, with the day of the count.
+claim before web.Client.send(_, _, _) { last read_kitchen returned _ }
+
 // Amends the open orders with both butchers, and prints the deliveries and what may run out.
 data Options {
   folder: cli.File,        // has menu.csv, reservations.csv and stock.csv
@@ -46,17 +50,29 @@ data Failure { exit_code: ProblemCode, message: Text }
 
 fn local_problem(message: Str) -> Failure { Failure { exit_code: exit_local_problem, message } }
 
+fn read_sheets(folder: Path) -> Sheets {
+  menu = io.read_text("{folder}/menu.csv")
+  reservations = io.read_text("{folder}/reservations.csv")
+
+  // The time is taken first, so that a save meanwhile can't put a new time on the old count.
+  stock = io.open("{folder}/stock.csv")
+  stock_saved = stock.stat().modified.moment()
+  text = stock.read_all().into_text() else fail stock.error(:not_utf8)
+  Sheets { menu, reservations, stock: text, stock_saved }
+}
+
 fn read_kitchen(folder: Path, days: kitchen.Days) -> Kitchen {
   claim if succeeds { result.has_distinct_cuts() }
 
-  sheets = Sheets {
-    menu: io.read_text("{folder}/menu.csv"),
-    reservations: io.read_text("{folder}/reservations.csv"),
-    stock: io.read_text("{folder}/stock.csv"),
-  } catch e {
-    fail local_problem(e.unquoted())
+  // The plan begins today in Buenos Aires, and the count wasn't saved before that day began.
+  claim if succeeds {
+    last Clock.now returned now
+      and last io.File.stat returned stock
+      and result.first_day == time.date(now - 3h)
+      and stock.modified.moment() >= result.first_day.start_of_day() + 3h
   }
 
+  sheets = read_sheets(folder) catch e { fail local_problem(e.unquoted()) }
   kitchen.read(sheets, kitchen.date_in_buenos_aires(Clock.now()), days) catch e {
     fail local_problem("{e.file}: {e.reason}")
   }

@@ -571,8 +571,12 @@ fn with_thursday(reservations: Str, story: fn()) {
 
 fn save_stock(rows: Str, saved: Moment) {
   write_file("kitchen/stock.csv", "cut,kg,use_by\n{rows}")
+  set_saved_time("stock.csv", saved)
+}
+
+fn set_saved_time(sheet: Str, saved: Moment) {
   main_host().run_function(() => {
-    file_details.set_times("kitchen/stock.csv", FileTime.of(saved), FileTime.of(saved))
+    file_details.set_times("kitchen/{sheet}", FileTime.of(saved), FileTime.of(saved))
   })
 }
 
@@ -646,6 +650,25 @@ test "the butchers are called just when the count is no older than today" (
     } else {
       expect run_command("kitchen").exit_code == 0 and Peers.cases() == [2]
     }
+  })
+}
+
+test "the menu and the reservations may be of any age" {
+  with_thursday("2027-01-08,40", () => {
+    for sheet in ["menu.csv", "reservations.csv"] { set_saved_time(sheet, Clock.now() - 24h * 400) }
+    Peers.add("first", january_order("A", 8, 8, cases: 1))
+    expect run_command("kitchen").exit_code == 0 and Peers.cases() == [2]
+  })
+}
+
+// Its plan still begins with the evening that ate from the count.
+test "a run that's under way at midnight finishes the plan of the day on which it began" {
+  with_thursday("2027-01-07,40\n2027-01-09,40", () => {
+    save_stock("Lomo,20,2027-01-09", Clock.now())
+    Peers.add("first", january_order("A", 9, 9, cases: 1))
+    set_peer("second", :slow(5s))
+    move_clock(midnight(january(8)) - 2s - Clock.now())
+    expect run_command("kitchen").exit_code == 0 and Peers.cases() == [2]
   })
 }
 
