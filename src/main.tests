@@ -687,6 +687,55 @@ test "a count that goes out of date while a run waits its turn is refused" {
   })
 }
 
+// ## The end of the plan
+
+// There are two cases each for Friday, Sunday and Tuesday, which keep for a day.
+fn with_three_deliveries(reservations: Str, story: fn()) {
+  with_thursday(reservations, () => {
+    for (id, day) in [("A1", 8), ("A3", 10), ("A5", 12)] {
+      Peers.add("first", january_order(id, day, day + 1, cases: 2))
+    }
+
+    story()
+  })
+}
+
+test "a booking after the days that were asked for leaves the unbooked days' orders alone" {
+  later = each("2027-03-10", "2027-01-14")
+  with_three_deliveries("2027-01-08,40\n{later},12", () => {
+    run = run_command("kitchen")
+    expect Peers.cases() == [2, 2, 2]
+    stdout = """
+      Plan for Thu 7 Jan to Fri 8 Jan
+
+      Amendments: none
+
+      Confirmed deliveries:
+        Fri 8 Jan  Lomo  first butcher  A1  2 cases of 10 kg  use by Sat 9 Jan  open
+
+      May run out: none
+
+      May go to waste: none
+
+      """
+    expect run == CommandResult { stdout }
+  })
+}
+
+test "a row of no guests ends the plan, and the days before it with no row have none" {
+  with_three_deliveries("2027-01-08,40\n2027-03-10,12\n2027-01-13,0", () => {
+    run = run_command("kitchen")
+    expect run.stdout.starts_with("Plan for Thu 7 Jan to Wed 13 Jan\n")
+    expect run.exit_code == 0 and Peers.cases() == [2, 0, 0]
+  })
+}
+
+test "reservations with no row for the days that were asked for are refused" {
+  with_three_deliveries("2027-03-10,12", () => {
+    expect_refusal("reservations.csv: it has no row for the days from 2027-01-07 to 2027-01-13")
+  })
+}
+
 // ## Several cuts and orders
 
 // Each cut needs five cases on Tuesday, and five more on Wednesday. Three of those fall short, and
