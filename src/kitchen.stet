@@ -55,16 +55,32 @@ fn read_rows<Row: csv.Csv + Owned>(file: Str, text: Str) -> List<Row> {
 
 // Returns the guests of each evening that's planned. The plan ends with the sheet's last date,
 // since taking the days beyond it for empty ones would cancel their orders.
-fn read_guests(text: Str, today: Date, days: Days) -> List<Int> {
-  file = "reservations.csv"
+fn guests_by_evening(rows: [ReservationRow], today: Date, days: Days) -> List<Int> {
+  // An evening is planned just when it, or a later one of the days asked for, has a row.
+  claim every at in 0..days {
+    (at < result.size) == any row in rows { at <= time.days_between(today, row.date) < days }
+  }
+
+  // No other evening is planned, and each has the guests of its own rows.
+  claim result.size <= days
+  claim every at, guests in result {
+    guests == rows.sum(row => if time.days_between(today, row.date) == at { row.guests } else { 0 })
+  }
+
   var guests = List<Int>()
-  for row in read_rows<ReservationRow>(file, text) {
+  for row in rows {
     offset = time.days_between(today, row.date)
     if offset < 0 { continue }
     guests.grow_to(min(offset + 1, days), 0)
     if offset < days { guests[offset] += row.guests }
   }
 
+  guests
+}
+
+fn read_guests(text: Str, today: Date, days: Days) -> List<Int> {
+  file = "reservations.csv"
+  guests = guests_by_evening(read_rows<ReservationRow>(file, text), today, days)
   if guests.is_empty() {
     fail SheetError { file, reason: "it has no row for {today} or later" }
   }

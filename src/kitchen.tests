@@ -34,6 +34,23 @@ test "the plan ends with the last reservation, or after the days that were asked
   expect read_sample(reservations: "2027-03-03,4\n2027-03-04,8", days: 2).weights() == [0, 0.4]
 }
 
+type Booking { day: DayOfMarch, guests: samples.SmallAmount }
+type DayOfMarch = Int where 1 <= it <= 12
+
+fn read_bookings(bookings: [Booking], days: Days) -> Kitchen? {
+  reservations = bookings.map(booking => "{march(booking.day)},{booking.guests}").join("\n")
+  read_sample(reservations: reservations, days: days) catch SheetError(_) { return none }
+}
+
+// The orders are amended from the Kitchen alone.
+test "rows after the days that were asked for change nothing" (bookings: List<Booking>) {
+  days = each(1, 2, 7)
+  asked_for = bookings.filter(booking => 2 <= booking.day < 2 + days)
+  kitchen = read_bookings(bookings, days)
+  expect kitchen == read_bookings(asked_for, days)
+  expect kitchen?.last_day == asked_for.map(booking => march(booking.day)).max()
+}
+
 test "stock goes to its cut, however the name was typed" {
   kitchen = read_sample(menu: "Lomo,300,1\nVacío,400,1", stock: " VACÍO , 2.5, 2027-03-05")
   expect kitchen.cuts[0].stock.is_empty()
