@@ -13,9 +13,6 @@ SPEC.md is a short brief, so these were decided without the owner.
 - **Should a run that's under way at midnight stop?** It doesn't. "Today" is the day on which its turn
   began, and its plan still takes that evening's meat from the count, so nothing is counted twice.
   Stopping could leave the rest of an increase unasked, against rule 5.
-- **Is a day with no bookings closed, or not booked yet?** It's taken to have no guests. So one booking
-  months ahead stretches the plan to all its days, and cancels what the empty ones were to get, even
-  though their cutoffs are days away. It could lower an order only when its cutoff is near.
 - **Should an order be lowered if its meat keeps beyond the days that are planned?** It isn't, since
   guests who haven't booked yet may eat it. So a cut that keeps for weeks is only lowered by a plan
   that looks as far ahead.
@@ -43,13 +40,12 @@ SPEC.md is a short brief, so these were decided without the owner.
 6. Lowering an order never leaves an evening shorter of meat.
 7. A delivery is printed as confirmed only as the butcher gave it, and no shortage is hidden.
 8. No order is changed on a count that was saved before today.
+9. A booking after the days asked for never changes an order.
 
 ## Other rules
 - An evening's portions are rounded up. The meat that expires first is served first, and a portion
   may come from two lots.
 - A stock.csv whose time is in the future is taken as today's count.
-- A day in the plan with no reservations has no guests. If the sheet has no row for today or later,
-  it's refused as out of date.
 - Names of cuts match whatever their case, but accents count. Stock of a cut that isn't on the menu
   is refused. An order for one is printed and left alone.
 - A row may have up to 100,000 guests, 10,000 g a portion, 100 portions a guest or 1,000,000 kg.

@@ -53,8 +53,8 @@ fn read_rows<Row: csv.Csv + Owned>(file: Str, text: Str) -> List<Row> {
   }
 }
 
-// Returns the guests of each evening that's planned. The plan ends with the sheet's last date,
-// since taking the days beyond it for empty ones would cancel their orders.
+// Returns the guests of each evening that's planned. The plan ends with the last of the days asked
+// for that has a row, since taking the days beyond it for empty ones would cancel their orders.
 fn guests_by_evening(rows: [ReservationRow], today: Date, days: Days) -> List<Int> {
   // An evening is planned just when it, or a later one of the days asked for, has a row.
   claim every at in 0..days {
@@ -70,9 +70,9 @@ fn guests_by_evening(rows: [ReservationRow], today: Date, days: Days) -> List<In
   var guests = List<Int>()
   for row in rows {
     offset = time.days_between(today, row.date)
-    if offset < 0 { continue }
-    guests.grow_to(min(offset + 1, days), 0)
-    if offset < days { guests[offset] += row.guests }
+    if not (0 <= offset < days) { continue }
+    guests.grow_to(offset + 1, 0)
+    guests[offset] += row.guests
   }
 
   guests
@@ -82,7 +82,8 @@ fn read_guests(text: Str, today: Date, days: Days) -> List<Int> {
   file = "reservations.csv"
   guests = guests_by_evening(read_rows<ReservationRow>(file, text), today, days)
   if guests.is_empty() {
-    fail SheetError { file, reason: "it has no row for {today} or later" }
+    last = day_after(today, days - 1)
+    fail SheetError { file, reason: "it has no row for the days from {today} to {last}" }
   }
 
   guests
@@ -95,7 +96,7 @@ fn MenuRow.weight_for(self, guests: Int) -> Kg {
 }
 
 fn day_after(today: Date, offset: Int) -> Date {
-  today.plus_days(offset) else panic("the plan ends by a date in the reservations")
+  today.plus_days(offset) else panic("the days asked for end before the year 10000")
 }
 
 // Returns the cuts by their keys, with no stock yet.

@@ -28,9 +28,9 @@ test "an evening's bookings are added up before its portions are rounded up" {
   expect kitchen.cuts[0].needs.map(need => need.date) == [march(2), march(3), march(4)]
 }
 
-test "the plan ends with the last reservation, or after the days that were asked for" {
+test "the plan ends with the last row of the days that were asked for" {
   expect read_sample(reservations: "2027-03-03,0").last_day == march(3)
-  expect read_sample(reservations: "9999-12-31,4", days: 3).last_day == march(4)
+  expect read_sample(reservations: "9999-12-31,4\n2027-03-03,4", days: 3).last_day == march(3)
   expect read_sample(reservations: "2027-03-03,4\n2027-03-04,8", days: 2).weights() == [0, 0.4]
 }
 
@@ -88,7 +88,15 @@ test "a mistake in a sheet is refused" {
 test "last week's reservations aren't taken for an empty restaurant" {
   expect read_sample(reservations: "2027-03-01,40") fails SheetError {
     file: "reservations.csv",
-    reason: "it has no row for 2027-03-02 or later",
+    reason: "it has no row for the days from 2027-03-02 to 2027-03-08",
+  }
+}
+
+test "a row after the days that were asked for is still checked for mistakes" {
+  later = each("2027-06-01,many", "2027-06-01,100001", "2027-06-31,4")
+  expect read_sample(reservations: "2027-03-02,8\n{later}") fails SheetError {
+    file: "reservations.csv",
+    ..,
   }
 }
 

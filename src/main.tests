@@ -455,6 +455,7 @@ test "an answer about one cut doesn't settle the same butcher's other cut" {
 test "a run whose plan ends before a doubtful delivery keeps the doubt for later" {
   with_held_increase(() => {
     Peers.entries[0].trouble = :refuses(403)
+    book("2027-03-01,0\n2027-03-02,50")
     expect run_command("kitchen --days 1").exit_code == 0
     expect run_command("kitchen").exit_code == 3 and Peers.cases() == [1, 1]
   })

@@ -7,7 +7,7 @@ from butchers import Butcher, day, order, run, write_sheet
 cuts = [f"cut {n}" for n in range(20)]
 write_sheet("menu.csv", ["cut,portion_grams,portions_per_guest"] + [f"{cut},400,0.1" for cut in cuts])
 write_sheet("stock.csv", ["cut,kg,use_by"] + [f"{cut},1.5,{day(n % 5)}" for cut in cuts for n in range(50)])
-write_sheet("reservations.csv", ["date,guests"] + [f"{day(n)},4" for n in range(18) for _ in range(2000)] + [f"{day(40)},0"])
+write_sheet("reservations.csv", ["date,guests"] + [f"{day(n)},4" for n in range(18) for _ in range(2000)] + [f"{day(30)},0"])
 
 
 def butcher(name):
