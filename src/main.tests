@@ -737,6 +737,45 @@ test "reservations with no row for the days that were asked for are refused" {
   })
 }
 
+// ## Names and sheets as they're written here
+
+const vacio_and_entrana = "cut,portion_grams,portions_per_guest\nVacío,500,1\nEntraña,500,1\n"
+
+test "an order that's listed without its accent isn't ordered again from the other butcher" {
+  with_thursday("2027-01-08,40", () => {
+    write_file("kitchen/menu.csv", vacio_and_entrana)
+    for (id, listed, cut) in [("1", "VACIO", "Vacío"), ("2", "ENTRANA", "Entraña")] {
+      Peers.add("first", Order { ..january_order(id, 8, 8, cases: 2), cut: listed })
+      Peers.add("second", Order { ..january_order(id, 8, 8, cases: 0), cut, case_kg: 5 })
+    }
+
+    run = run_command("kitchen")
+    expect Peers.cases() == [2, 0, 2, 0]
+    stdout = """
+      Plan for Thu 7 Jan to Fri 8 Jan
+
+      Amendments: none
+
+      Confirmed deliveries:
+        Fri 8 Jan  VACIO    first butcher  1  2 cases of 10 kg  use by Fri 8 Jan  open
+        Fri 8 Jan  ENTRANA  first butcher  2  2 cases of 10 kg  use by Fri 8 Jan  open
+
+      May run out: none
+
+      May go to waste: none
+
+      """
+    expect run == CommandResult { stdout }
+  })
+}
+
+test "two rows of the menu that differ only in an accent are refused" {
+  with_thursday("2027-01-08,40", () => {
+    write_file("kitchen/menu.csv", "{vacio_and_entrana}Vacio,400,1\n")
+    expect_refusal("menu.csv: \"Vacio\" is listed twice")
+  })
+}
+
 // ## Several cuts and orders
 
 // Each cut needs five cases on Tuesday, and five more on Wednesday. Three of those fall short, and
