@@ -1,4 +1,5 @@
-import ./samples { asado, evenings, lomo, march }
+import unicode
+import ./samples { asado, evenings, lomo, march, midnight }
 
 test "each order goes to its own cut, however the butcher spells it" {
   cuts = ["Lomo", "Asado"].map(name => Cut { name, stock: [], needs: evenings([1, 1, 1]) })
@@ -14,4 +15,55 @@ test "each order goes to its own cut, however the butcher spells it" {
   expect week.supplies[0].lines == [lines[1], lines[3]]
   expect week.supplies[1].lines == [lines[0]]
   expect week.off_menu == [lines[4]]
+}
+
+// The menu has the first three. Lomo and loma differ in a letter, so they're never the same cut.
+type Meat = vacio | entrana | lomo | loma
+
+table Accent | mark: Str {
+  plain      | ""
+  acute      | "\u{301}"
+  grave      | "\u{300}"
+  circumflex | "\u{302}"
+  tilde      | "\u{303}"
+  diaeresis  | "\u{308}"
+}
+
+// An accented letter is one character if it's composed, and otherwise two.
+type Spelling { letters: [(Accent, Bool); 7], is_composed: Bool }
+
+fn Meat.spelled(self, spelling: Spelling) -> Text {
+  var name = ""
+  for at, letter in @name.char_list() {
+    (accent, is_capital) = spelling.letters[at]
+    name.add("{if is_capital { unicode.upper_char(letter) } else { letter }}{accent.mark}")
+  }
+
+  if spelling.is_composed { unicode.nfc(name) } else { name }
+}
+
+test "each order and lot counts once toward its cut, whatever its case and accents" (
+  on_menu: [Spelling; 3],
+  in_stock: Spelling,
+  listed: List<(Meat, Spelling)>,
+) {
+  names = List.filled_by(3, at => Meat.all[at].spelled(on_menu[at]))
+  sheets = kitchen.Sheets {
+    menu: "cut,portion_grams,portions_per_guest\n{names.map(name => "{name},500,1").join("\n")}",
+    reservations: "date,guests\n2027-03-01,4",
+    stock: "cut,kg,use_by\n{Meat.entrana.spelled(in_stock)},1,2027-03-01",
+    stock_saved: midnight(march(1)),
+  }
+
+  var lines = List<Line>(), expected = List.filled(Meat.all.size, List<Line>())
+  for at, (meat, spelling) in listed {
+    order = Order { ..lomo("{at}", 1, 1, cases: 1), cut: meat.spelled(spelling) }
+    lines.push(Line { butcher: :first, order })
+    expected[Int(meat)].push(Line { butcher: :first, order })
+  }
+
+  week = Plan(kitchen.read(sheets, march(1), 7), lines)
+  expect week.supplies.map(supply => supply.lines) + [week.off_menu] == expected
+  expect week.supplies.map(supply => supply.cut.stock.size) == [0, 1, 0]
+  expect week.supplies.map(supply => supply.cut.name) == names
 }
