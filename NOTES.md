@@ -22,8 +22,6 @@ SPEC.md is a short brief, so these were decided without the owner.
   whose plan ends before the doubtful delivery doesn't mention it, and can exit with 0.
 - **Should the nearest cutoff go first, across cuts?** Cuts go in the menu's order. A butcher who
   stalls costs up to a minute a call, so a run that starts just before a cutoff can miss it.
-- **Should an order that isn't on the menu stop the run?** It doesn't. If one butcher writes "Vacio"
-  for "Vacío", that meat isn't counted, and is ordered again from the other. Accents could be ignored.
 - **Can the butchers' settings be trusted?** One server under two names counts as two butchers, so
   its orders are counted twice and may be canceled. If the two are swapped while an amendment isn't
   confirmed, its withdrawal goes to the wrong one, and may change an order there with the same id.
@@ -41,13 +39,15 @@ SPEC.md is a short brief, so these were decided without the owner.
 7. A delivery is printed as confirmed only as the butcher gave it, and no shortage is hidden.
 8. No order is changed on a count that was saved before today.
 9. A booking after the days asked for never changes an order.
+10. An order for a cut on the menu is counted toward it exactly once, whatever its case or accents.
 
 ## Other rules
 - An evening's portions are rounded up. The meat that expires first is served first, and a portion
   may come from two lots.
 - A stock.csv whose time is in the future is taken as today's count.
-- Names of cuts match whatever their case, but accents count. Stock of a cut that isn't on the menu
-  is refused. An order for one is printed and left alone.
+- Stock of a cut that isn't on the menu is refused. An order for one is printed and left alone, so
+  meat that a butcher lists under other letters, such as "Vasío", is ordered again from the other.
+- A reply has to spell its cut just as that butcher's list did. Otherwise it's no clear answer.
 - A row may have up to 100,000 guests, 10,000 g a portion, 100 portions a guest or 1,000,000 kg.
 - An order is fixed from the very moment of its cutoff. Only orders that the butchers list are
   amended, and no new one is placed.

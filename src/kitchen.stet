@@ -1,6 +1,7 @@
 // Reads the kitchen's three sheets, and works out what each cut has in stock and needs each
 // evening.
 import csv
+import text_search
 import time { Date }
 import unicode
 import ./projection { Kg, Lot, Need }
@@ -38,8 +39,8 @@ const behind_utc = 3h
 
 pub fn date_in_buenos_aires(now: Moment) -> Date { time.date(now - behind_utc) }
 
-// Two names are the same cut if their keys are equal, as those of "Vacío" and "vacío " are.
-pub fn cut_key(name: Str) -> Text { unicode.name_key(name) }
+// Two names are the same cut if their keys are equal, as those of "Vacío" and "VACIO " are.
+pub fn cut_key(name: Str) -> Text { text_search.fold(unicode.name_key(name)) }
 
 // No two cuts have the same key, so an order can't belong to more than one.
 pub spec fn Kitchen.has_distinct_cuts(self) -> Bool { @cuts.all_distinct(cut => cut_key(cut.name)) }

@@ -80,7 +80,7 @@ test "a mistake in a sheet is refused" {
     ..,
   }
 
-  expect read_sample(stock: "Vacio,1,2027-03-05") fails SheetError { file: "stock.csv", .. }
+  expect read_sample(stock: "Vasío,1,2027-03-05") fails SheetError { file: "stock.csv", .. }
   expect read_sample(stock: "Vacío,-1,2027-03-05") fails SheetError { file: "stock.csv", .. }
   expect read_sample(stock: "Vacío,1,2027-02-30") fails SheetError { file: "stock.csv", .. }
 }

@@ -769,6 +769,31 @@ test "an order that's listed without its accent isn't ordered again from the oth
   })
 }
 
+test "an order is printed in its butcher's spelling, and a shortage or waste in the menu's" {
+  with_thursday("2027-01-08,60", () => {
+    write_file("kitchen/menu.csv", vacio_and_entrana)
+    save_stock("entrana,31,2027-01-08", Clock.now())
+    Peers.add("first", Order { ..january_order("A", 8, 8, cases: 1), cut: "VACIO" }, most: 2)
+    stdout = """
+      Plan for Thu 7 Jan to Fri 8 Jan
+
+      Amendments:
+        Fri 8 Jan  VACIO  first butcher  A  asked for 3 cases in place of 1  it stands at 2 cases
+
+      Confirmed deliveries:
+        Fri 8 Jan  VACIO  first butcher  A  2 cases of 10 kg  use by Fri 8 Jan  open
+
+      May run out:
+        Fri 8 Jan  Vacío  lacks 10 kg of 30 kg
+
+      May go to waste:
+        Fri 8 Jan  Entraña  1 kg left at its use-by date
+
+      """
+    expect run_command("kitchen") == CommandResult { exit_code: 1, stdout }
+  })
+}
+
 test "two rows of the menu that differ only in an accent are refused" {
   with_thursday("2027-01-08,40", () => {
     write_file("kitchen/menu.csv", "{vacio_and_entrana}Vacio,400,1\n")

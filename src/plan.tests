@@ -10,11 +10,12 @@ test "each order goes to its own cut, however the butcher spells it" {
     Line { butcher: :first, order: lomo("3", 4, 5, cases: 1) },
     Line { butcher: :second, order: Order { ..lomo("2", 3, 5, cases: 1), cut: " LOMO" } },
     Line { butcher: :second, order: Order { ..lomo("1", 2, 5, cases: 1), cut: "Lómo" } },
+    Line { butcher: :second, order: Order { ..lomo("3", 2, 5, cases: 1), cut: "Loma" } },
   ]
   week = Plan(steakhouse, lines)
-  expect week.supplies[0].lines == [lines[1], lines[3]]
+  expect week.supplies[0].lines == [lines[1], lines[3], lines[4]]
   expect week.supplies[1].lines == [lines[0]]
-  expect week.off_menu == [lines[4]]
+  expect week.off_menu == [lines[5]]
 }
 
 // The menu has the first three. Lomo and loma differ in a letter, so they're never the same cut.
