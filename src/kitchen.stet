@@ -1,5 +1,6 @@
 // Reads the kitchen's three sheets, and works out what each cut has in stock and needs each
 // evening.
+import charset
 import csv
 import text_search
 import time { Date }
@@ -44,6 +45,12 @@ pub fn cut_key(name: Str) -> Text { text_search.fold(unicode.name_key(name)) }
 
 // No two cuts have the same key, so an order can't belong to more than one.
 pub spec fn Kitchen.has_distinct_cuts(self) -> Bool { @cuts.all_distinct(cut => cut_key(cut.name)) }
+
+// Excel saves a sheet in Windows-1252 in Argentina, unless it's asked for UTF-8.
+pub fn decode_sheet(saved: [u8]) -> Text {
+  if saved.utf8() is some(text) { return text }
+  charset.table_for(:windows_1252).decode_lossy(saved)
+}
 
 // A spreadsheet that's set up for Argentina saves semicolons, and numbers such as 12,5.
 fn read_rows<Row: csv.Csv + Owned>(file: Str, text: Str) -> List<Row> {

@@ -70,6 +70,24 @@ test "a sheet may have semicolons and decimal commas, and columns of its own" {
   expect kitchen.cuts[0].stock[0].weight == 1.5
 }
 
+test "a sheet that's valid UTF-8 is read as it is" (text: Text) {
+  expect decode_sheet(text) == text
+}
+
+test "any other sheet is read as Windows-1252, from its first byte to its last" {
+  expect decode_sheet(concat(["Vac", [0xed], "o, ENTRA", [0xd1], "A"])) == "Vacío, ENTRAÑA"
+  expect decode_sheet([0x93, 0x80, 0x96, 0x94]) == "“€–”"  // Latin-1 has none of these.
+  expect decode_sheet(concat(["í", [0xf1]])) == "Ã\u{ad}ñ"
+}
+
+test "no byte of a sheet is dropped, and its ASCII stays as it is" (saved: List<u8>) {
+  letters = decode_sheet(saved + [0xff]).char_list()
+  expect letters.size == saved.size + 1
+  for at, byte in saved {
+    expect if byte < 0x80 { Int(letters[at]) == byte } else { Int(letters[at]) >= 0x80 }
+  }
+}
+
 test "a mistake in a sheet is refused" {
   expect read_sample(menu: "") fails SheetError { file: "menu.csv", reason: "it lists no cuts" }
   expect read_sample(menu: " ,300,1") fails SheetError { reason: "a cut has no name", .. }

@@ -51,14 +51,13 @@ data Failure { exit_code: ProblemCode, message: Text }
 fn local_problem(message: Str) -> Failure { Failure { exit_code: exit_local_problem, message } }
 
 fn read_sheets(folder: Path) -> Sheets {
-  menu = io.read_text("{folder}/menu.csv")
-  reservations = io.read_text("{folder}/reservations.csv")
+  menu = kitchen.decode_sheet(io.read("{folder}/menu.csv"))
+  reservations = kitchen.decode_sheet(io.read("{folder}/reservations.csv"))
 
   // The time is taken first, so that a save meanwhile can't put a new time on the old count.
   stock = io.open("{folder}/stock.csv")
   stock_saved = stock.stat().modified.moment()
-  text = stock.read_all().into_text() else fail stock.error(:not_utf8)
-  Sheets { menu, reservations, stock: text, stock_saved }
+  Sheets { menu, reservations, stock: kitchen.decode_sheet(stock.read_all()), stock_saved }
 }
 
 fn read_kitchen(folder: Path, days: kitchen.Days) -> Kitchen {

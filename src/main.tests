@@ -801,6 +801,25 @@ test "two rows of the menu that differ only in an accent are refused" {
   })
 }
 
+// These letters have the same numbers in Windows-1252 as in Unicode.
+fn windows_1252(text: Str) -> List<u8> { text.char_list().map(letter => u8(Int(letter))) }
+
+test "each sheet may be in UTF-8 or in Windows-1252, whatever the others are in" {
+  with_thursday("", () => {
+    for (sheet, text) in [
+      ("menu", "cut,portion_grams,portions_per_guest\nEntraña,500,1\n"),
+      ("reservations", "date,guests,name\n2027-01-08,4,Muñoz\n"),
+      ("stock", "cut,kg,use_by\nENTRAÑA,1.5,2027-01-08\n"),
+    ] {
+      saved = each(concat([text]), concat(["\u{feff}{text}"]), windows_1252(text))
+      write_file("kitchen/{sheet}.csv", saved)
+    }
+
+    run = run_command("kitchen")
+    expect run.exit_code == 1 and run.stdout.contains("Fri 8 Jan  Entraña  lacks 0.5 kg of 2 kg")
+  })
+}
+
 // ## Several cuts and orders
 
 // Each cut needs five cases on Tuesday, and five more on Wednesday. Three of those fall short, and
