@@ -26,8 +26,6 @@ SPEC.md is a short brief, so these were decided without the owner.
   its orders are counted twice and may be canceled. If the two are swapped while an amendment isn't
   confirmed, its withdrawal goes to the wrong one, and may change an order there with the same id.
   An id for each butcher in the API would show both mistakes.
-- **Should it read a sheet as Excel saves it in Argentina?** Dates such as 09/01/2027 are refused. It
-  could take the day to come first.
 
 ## Rules that must always hold
 1. Orders are always in whole cases.

@@ -52,11 +52,40 @@ pub fn decode_sheet(saved: [u8]) -> Text {
   charset.table_for(:windows_1252).decode_lossy(saved)
 }
 
-// A spreadsheet that's set up for Argentina saves semicolons, and numbers such as 12,5.
-fn read_rows<Row: csv.Csv + Owned>(file: Str, text: Str) -> List<Row> {
+// Reads a date such as 9/1/2027 or 09/01/2027.
+fn day_first_date(cell: Str) -> Date? {
+  [day, month, year] = cell.split('/').list() else return none
+  if day.size > 2 or month.size > 2 or year.size != 4 { return none }
+  Date.of(try year.parse_digits(10), try month.parse_digits(10), try day.parse_digits(10))
+}
+
+// Rewrites each day/month/year in one column of a sheet with semicolons as year-month-day. The rest
+// stays as it is, so that a mistake is still reported with its column and its line.
+fn with_year_first(text: Str, column: Str) -> Text {
+  var rows = csv.named_reader(text, ';'), changes = List<csv.Change>()
+  at = rows.names.find_where(name => name.trim() == column) else return text
+  while rows.next() {
+    if day_first_date(rows.row[at].trim()) is some(date) {
+      changes.push(:set(rows.row_number, at, "{date}"))
+    }
+  }
+
+  csv.with_changes(text, csv.Writer.for_programs(';'), changes)
+}
+
+// A spreadsheet that's set up for Argentina saves semicolons, numbers such as 12,5 and dates such
+// as 9/1/2027. In any other sheet, the month of such a date may come first, so it's refused.
+fn read_rows<Row: csv.Csv + Owned>(file: Str, text: Str, date_column: Str? = none) -> List<Row> {
   separator = csv.guess_separator(text)
   decimal_mark: csv.DecimalMark? = if separator == ';' { :comma } else { none }
-  csv.decode<Row>(text, separator, csv.RecordOptions { trim_cells: true, decimal_mark }) catch e {
+  options = csv.RecordOptions { trim_cells: true, decimal_mark }
+  {
+    if separator == ';' and date_column is some(column) {
+      return csv.decode<Row>(with_year_first(text, column), separator, options)
+    }
+
+    csv.decode<Row>(text, separator, options)
+  } catch e {
     fail SheetError { file, reason: "{e}" }
   }
 }
@@ -88,7 +117,8 @@ fn guests_by_evening(rows: [ReservationRow], today: Date, days: Days) -> List<In
 
 fn read_guests(text: Str, today: Date, days: Days) -> List<Int> {
   file = "reservations.csv"
-  guests = guests_by_evening(read_rows<ReservationRow>(file, text), today, days)
+  rows = read_rows<ReservationRow>(file, text, date_column: "date")
+  guests = guests_by_evening(rows, today, days)
   if guests.is_empty() {
     last = day_after(today, days - 1)
     fail SheetError { file, reason: "it has no row for the days from {today} to {last}" }
@@ -157,7 +187,7 @@ pub fn read(sheets: Sheets, today: Date, days: Days) -> Kitchen {
   var cuts = read_menu(sheets.menu, today, guests)
 
   file = "stock.csv"
-  for row in read_rows<StockRow>(file, sheets.stock) {
+  for row in read_rows<StockRow>(file, sheets.stock, date_column: "use_by") {
     // Skipping a misspelled cut would order meat that's already in the cold room.
     edit cut = cuts.get(cut_key(row.cut))
       else fail SheetError { file, reason: "\"{row.cut}\" isn't in menu.csv" }

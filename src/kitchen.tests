@@ -70,6 +70,70 @@ test "a sheet may have semicolons and decimal commas, and columns of its own" {
   expect kitchen.cuts[0].stock[0].weight == 1.5
 }
 
+fn read_dates(text: Str) -> List<Date> {
+  read_rows<ReservationRow>("reservations.csv", text, date_column: "date").map(row => row.date)
+}
+
+type DateForm = year_first | day_first(pads_day: Bool, pads_month: Bool)
+
+fn DateForm.write(self, date: Date) -> Text {
+  :day_first(pads_day, pads_month) = self else return "{date}"
+  day = Int(date.day).zero_pad(if pads_day { 2 } else { 1 })
+  month = Int(date.month).zero_pad(if pads_month { 2 } else { 1 })
+  "{day}/{month}/{Int(date.year).zero_pad(4)}"
+}
+
+test "a sheet with semicolons may mix the forms of dates, and no other may have the day first" (
+  written: List<(Date, DateForm)>,
+) {
+  separator = each(";", ",", "\t", "|")
+  text = "guests{separator}date\r\n"
+    + written.map(((date, form)) => "4{separator}{form.write(date)}\r\n").join("")
+  if separator == ";" or written.all(((_, form)) => form is :year_first) {
+    expect read_dates(text) == written.map(((date, _)) => date)
+  } else {
+    expect read_dates(text) fails SheetError { .. }
+  }
+}
+
+test "a date that isn't just day/month/year is refused, with its line" {
+  date = each(
+    "31/2/2027",
+    "29/2/2027",
+    "1/13/2027",
+    "0/1/2027",
+    "09/01/27",
+    "9/1/02027",
+    "009/1/2027",
+    "9/001/2027",
+    "+9/1/2027",
+    "9/1/-027",
+    "9/ 1/2027",
+    "/1/2027",
+    "9/1",
+    "9/1/2027/",
+    "2027/1/9",
+    "9-1-2027",
+  )
+  expect read_dates("date;guests\n8/1/2027;4\n\n{date};80") fails SheetError {
+    reason: "date: must be a date, such as 2026-01-02, on line 4",
+    ..,
+  }
+}
+
+test "each date stays with its row, past blank rows, quotes and other columns' dates" {
+  text = "\u{feff}booked; date ;guests;note\r\n\r\n"
+    + "1/2/2027; 2/3/2027 ;4;\"Ana;\r\n5/3/2027\"\r\n;;;\r\n"
+    + "9/2/2027;2027-03-03 00:00:00;2;\r\n\r\n"
+    + "3/2/2027;\"04/03/2027\";6;"
+  expect read_dates(text) == [march(2), march(3), march(4)]
+}
+
+test "any text with semicolons is either read or refused" (rows: Text) {
+  header = each("date;guests\n", "guests;note;date\n1;;2/3/2027\n", "day;guests\n")
+  _ = read_dates(header + rows) catch SheetError(_) {}
+}
+
 test "a sheet that's valid UTF-8 is read as it is" (text: Text) {
   expect decode_sheet(text) == text
 }

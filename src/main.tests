@@ -820,6 +820,44 @@ test "each sheet may be in UTF-8 or in Windows-1252, whatever the others are in"
   })
 }
 
+test "the sheets are read as Excel saves them in Argentina" {
+  with_thursday("", () => {
+    for (sheet, text) in [
+      ("menu", "cut;portion_grams;portions_per_guest\r\nVacío;500;0,5\r\n"),
+      ("reservations", "date;guests\r\n8/1/2027;40\r\n2027-01-09;80\r\n"),
+      ("stock", "cut;kg;use_by\r\nVacío;12,5;08/01/2027\r\n"),
+    ] {
+      write_file("kitchen/{sheet}.csv", windows_1252(text))
+    }
+
+    Peers.add("first", Order { ..january_order("A", 9, 9, cases: 1), cut: "Vacío" })
+    stdout = """
+      Plan for Thu 7 Jan to Sat 9 Jan
+
+      Amendments:
+        Sat 9 Jan  Vacío  first butcher  A  asked for 2 cases in place of 1  accepted
+
+      Confirmed deliveries:
+        Sat 9 Jan  Vacío  first butcher  A  2 cases of 10 kg  use by Sat 9 Jan  open
+
+      May run out: none
+
+      May go to waste:
+        Fri 8 Jan  Vacío  2.5 kg left at its use-by date
+
+      """
+    expect run_command("kitchen") == CommandResult { stdout } and Peers.cases() == [2]
+  })
+}
+
+test "a day-first date is refused among commas, or if it doesn't exist or has a short year" {
+  sheet = each("date,guests\n9/1/2027,80", "date;guests\n31/2/2027;80", "date;guests\n09/01/27;80")
+  with_thursday("", () => {
+    write_file("kitchen/reservations.csv", sheet)
+    expect_refusal("reservations.csv: date: must be a date, such as 2026-01-02, on line 2")
+  })
+}
+
 // ## Several cuts and orders
 
 // Each cut needs five cases on Tuesday, and five more on Wednesday. Three of those fall short, and
