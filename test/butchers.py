@@ -79,9 +79,9 @@ class Butcher(http.server.HTTPServer):
         return [each["cases"] for each in self.orders.values()]
 
 
-def write_sheet(name, rows):
+def write_sheet(name, rows, encoding="utf-8", newline="\n"):
     os.makedirs("kitchen", exist_ok=True)
-    with open(f"kitchen/{name}", "w", encoding="utf-8") as file:
+    with open(f"kitchen/{name}", "w", encoding=encoding, newline=newline) as file:
         file.writelines(f"{row}\n" for row in rows)
 
 
