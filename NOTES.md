@@ -1,31 +1,9 @@
 # Notes
 
 ## Open questions
-SPEC.md is a short brief, so these were decided without the owner.
-
-- **What do the butchers' servers look like?** The brief gives no API. The command assumes that both
-  list their orders, and take an order's new total together with the version that it replaces. A
-  butcher who only takes "add two cases" would need an adapter that can recognize a repeat.
-- **Can a cutoff move without the order's version going up?** It's assumed not, and that the butchers'
-  clocks are under a minute behind. Otherwise an unanswered increase can arrive after the other
-  butcher has been asked, and be added twice. A longer margin would help with the clocks, but a cutoff
-  that's put off can only be made safe by the butcher.
 - **Should a run that's under way at midnight stop?** It doesn't. "Today" is the day on which its turn
   began, and its plan still takes that evening's meat from the count, so nothing is counted twice.
   Stopping could leave the rest of an increase unasked, against rule 5.
-- **Should an order be lowered if its meat keeps beyond the days that are planned?** It isn't, since
-  guests who haven't booked yet may eat it. So a cut that keeps for weeks is only lowered by a plan
-  that looks as far ahead.
-- **Should there be a margin for walk-ins?** None is added. The manager can book them as a row.
-- **Should one doubt stop a whole cut?** It does, so an unanswered decrease for Monday keeps the other
-  butcher from being asked for Friday's party. It could stop only what the doubt can affect. Yet a run
-  whose plan ends before the doubtful delivery doesn't mention it, and can exit with 0.
-- **Should the nearest cutoff go first, across cuts?** Cuts go in the menu's order. A butcher who
-  stalls costs up to a minute a call, so a run that starts just before a cutoff can miss it.
-- **Can the butchers' settings be trusted?** One server under two names counts as two butchers, so
-  its orders are counted twice and may be canceled. If the two are swapped while an amendment isn't
-  confirmed, its withdrawal goes to the wrong one, and may change an order there with the same id.
-  An id for each butcher in the API would show both mistakes.
 
 ## Rules that must always hold
 1. Orders are always in whole cases.
@@ -46,21 +24,32 @@ SPEC.md is a short brief, so these were decided without the owner.
 - Stock of a cut that isn't on the menu is refused. An order for one is printed and left alone, so
   meat that a butcher lists under other letters, such as "Vasío", is ordered again from the other.
 - A reply has to spell its cut just as that butcher's list did. Otherwise it's no clear answer.
+- No margin is added for walk-ins. The manager can book them as a row.
 - A row may have up to 100,000 guests, 10,000 g a portion, 100 portions a guest or 1,000,000 kg.
 - An order is fixed from the very moment of its cutoff. Only orders that the butchers list are
   amended, and no new one is placed.
+- Cuts go in the menu's order, and not by the nearest cutoff. A butcher who stalls costs up to a
+  minute a call, so a run that starts just before a cutoff can miss it.
 - The freshest delivery that can serve an evening is raised, and the first butcher's in a tie. Once a
   butcher has fallen short on a cut, the other's deliveries come first for the rest of the run.
 - A cut's decreases wait for its increases. The earliest delivery is lowered first, and the second
   butcher's in a tie. An order can go down to no cases, and is then left out of the deliveries.
+- Meat that keeps beyond the plan isn't canceled, since guests who haven't booked yet may eat it. So a
+  cut that keeps for weeks is only lowered by a plan that looks as far ahead.
 - The butchers' URLs are refused if they have the same host, port and path, whatever the host's case.
+  Otherwise the settings are trusted. One server under two names counts as two butchers, so its orders
+  are counted twice and may be canceled. If the two are swapped while an amendment isn't confirmed, its
+  withdrawal goes to the wrong one, and may change an order there with the same id.
 - If either butcher's list can't be fetched, no order is raised or lowered, and there's no report.
 - A call is tried up to three times, within a minute, even if the butcher asks for a longer wait. An
   amendment that clearly failed counts as declined.
 - An amendment with no clear answer is printed as not confirmed, and its order counts as the smaller
   of its two totals. That cut isn't amended further until a later run has withdrawn the amendment,
   has seen the order change, or comes a minute or more after its cutoff. A withdrawal that's turned
-  away settles nothing. A run whose plan ends before that delivery isn't held up, and keeps the doubt.
+  away settles nothing.
+- A doubt stops its whole cut, so an unanswered decrease for Monday keeps the other butcher from being
+  asked for Friday's party. A run whose plan ends before that delivery isn't held up. It keeps the
+  doubt, doesn't mention it, and can exit with 0.
 - A reply replaces the whole order, so its delivery day, use-by date and case weight count too.
 - An order isn't raised again in a run once an increase got any answer but just what was asked for,
   even if that's only because someone had changed the order since it was listed. Nor is it lowered
