@@ -30,7 +30,9 @@ claim never uses Journal.settle except [amending.send, amending.withdraw]
 claim never uses files except [files.read, io.make_folders, io.lock, Journal.record, Journal.settle]
 
 // No butcher is called until the sheets have been accepted, with the day of the count.
-claim before web.Client.send(_, _, _) { last read_kitchen returned _ }
+claim before Butchers.list(_, _, _, _) { last read_kitchen returned _ }
+claim before Butchers.amend(_, _, _) { last read_kitchen returned _ }
+claim never uses network except [Butchers.amend, Butchers.list]
 
 // Amends the open orders with both butchers, and prints the deliveries and what may run out.
 data Options {
