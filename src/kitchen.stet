@@ -1,6 +1,5 @@
 // Reads the kitchen's three sheets, and works out what each cut has in stock and needs each
 // evening.
-import charset
 import csv
 import text_search
 import time { Date }
@@ -46,10 +45,21 @@ pub fn cut_key(name: Str) -> Text { text_search.fold(unicode.name_key(name)) }
 // No two cuts have the same key, so an order can't belong to more than one.
 pub spec fn Kitchen.has_distinct_cuts(self) -> Bool { @cuts.all_distinct(cut => cut_key(cut.name)) }
 
+// Windows-1252 has these for the bytes from 0x80 through 0x9f, of which five are unassigned. Any
+// other byte is the character with that number.
+const windows_1252_extras: List<Char> =
+  "€\u{fffd}‚ƒ„…†‡ˆ‰Š‹Œ\u{fffd}Ž\u{fffd}\u{fffd}‘’“”•–—˜™š›œ\u{fffd}žŸ".char_list()
+
 // Excel saves a sheet in Windows-1252 in Argentina, unless it's asked for UTF-8.
 pub fn decode_sheet(saved: [u8]) -> Text {
   if saved.utf8() is some(text) { return text }
-  charset.table_for(:windows_1252).decode_lossy(saved)
+
+  var text = ""
+  for byte in saved {
+    text.push_char(if byte is 0x80..=0x9f { windows_1252_extras[byte - 0x80] } else { Char(byte) })
+  }
+
+  text
 }
 
 // Reads a date such as 9/1/2027 or 09/01/2027.
