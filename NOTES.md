@@ -1,9 +1,7 @@
 # Notes
 
 ## Open questions
-- **Should a run that's under way at midnight stop?** It doesn't. "Today" is the day on which its turn
-  began, and its plan still takes that evening's meat from the count, so nothing is counted twice.
-  Stopping could leave the rest of an increase unasked, against rule 5.
+None.
 
 ## Rules that must always hold
 1. Orders are always in whole cases.
@@ -11,11 +9,16 @@
 3. Meat is never counted toward a day after its use-by date, or before it arrives.
 4. An order past its cutoff is never changed, and counts as it stands.
 5. When one butcher accepts only part of an increase, the other is asked for the rest, and no more.
-6. Lowering an order never leaves an evening shorter of meat.
+6. Lowering an order never leaves an evening shorter of meat. With usual.csv, that's an evening of the
+   plan or of the seven after it.
 7. A delivery is printed as confirmed only as the butcher gave it, and no shortage is hidden.
 8. No order is changed on a count that was saved before today.
-9. A booking after the days asked for never changes an order.
+9. A booking after the days asked for never changes an order, except that with usual.csv, one on the
+   seven evenings after them can hold a decrease back.
 10. An order for a cut on the menu is counted toward it exactly once, whatever its case or accents.
+11. With usual.csv, an evening is never planned for fewer guests than usually come, or than have booked
+    plus its walk-ins.
+12. No order is raised for an evening after the plan.
 
 ## Other rules
 - An evening's portions are rounded up. The meat that expires first is served first, and a portion
@@ -24,7 +27,9 @@
 - Stock of a cut that isn't on the menu is refused. An order for one is printed and left alone, so
   meat that a butcher lists under other letters, such as "Vasío", is ordered again from the other.
 - A reply has to spell its cut just as that butcher's list did. Otherwise it's no clear answer.
-- No margin is added for walk-ins. The manager can book them as a row.
+- Without usual.csv, no margin is added for walk-ins. The manager can book them as a row.
+- A row of usual.csv may have more walk-ins than guests. The evening then expects at least its walk-ins.
+- A usual.csv that's a link to nothing is there but can't be read, so it's refused.
 - A row may have up to 100,000 guests, 10,000 g a portion, 100 portions a guest or 1,000,000 kg.
 - An order is fixed from the very moment of its cutoff. Only orders that the butchers list are
   amended, and no new one is placed.
@@ -34,8 +39,10 @@
   butcher has fallen short on a cut, the other's deliveries come first for the rest of the run.
 - A cut's decreases wait for its increases. The earliest delivery is lowered first, and the second
   butcher's in a tie. An order can go down to no cases, and is then left out of the deliveries.
-- Meat that keeps beyond the plan isn't canceled, since guests who haven't booked yet may eat it. So a
-  cut that keeps for weeks is only lowered by a plan that looks as far ahead.
+- Without usual.csv, meat that keeps beyond the plan isn't canceled, since guests who haven't booked
+  yet may eat it. So a cut that keeps for weeks is only lowered by a plan that looks as far ahead.
+- With usual.csv, any case is canceled that neither the plan's evenings nor the seven after them need.
+  A delivery that a reply moves past the plan's end isn't counted toward those seven, or lowered.
 - The butchers' URLs are refused if they have the same host, port and path, whatever the host's case.
   Otherwise the settings are trusted. One server under two names counts as two butchers, so its orders
   are counted twice and may be canceled. If the two are swapped while an amendment isn't confirmed, its
@@ -55,3 +62,6 @@
   even if that's only because someone had changed the order since it was listed. Nor is it lowered
   again after such a decrease.
 - Runs on the same folder take turns, and each plans from the sheets as they are when its turn begins.
+- A run that's under way at midnight finishes, so it can amend an order just after midnight on the count
+  that it began with. "Today" is the day on which its turn began, and its plan still takes that evening's
+  meat from the count, so nothing is counted twice.
