@@ -1,5 +1,6 @@
-// Reads the kitchen's three sheets, and works out what each cut has in stock and needs each
-// evening.
+// Reads the kitchen's sheets, and works out what each cut has in stock and needs each evening.
+part usual
+
 import csv
 import text_search
 import time { Date }
@@ -24,8 +25,14 @@ data MenuRow is csv.Csv {
 data ReservationRow is csv.Csv { date: Date, guests: Guests }
 data StockRow is csv.Csv { cut: Text, kg: StockWeight, use_by: Date }
 
-// The texts of menu.csv, reservations.csv and stock.csv, and when stock.csv was last saved.
-pub data Sheets { menu: Text, reservations: Text, stock: Text, stock_saved: Moment }
+// The texts of the sheets, and when stock.csv was last saved. The folder needn't have a usual.csv.
+pub data Sheets {
+  menu: Text,
+  reservations: Text,
+  stock: Text,
+  stock_saved: Moment,
+  usual: Text? = none,
+}
 
 pub data SheetError { file: Text, reason: Text }
 
@@ -193,6 +200,7 @@ pub fn read(sheets: Sheets, today: Date, days: Days) -> Kitchen {
   }
 
   check_count_is_fresh(sheets.stock_saved, today)
+  if sheets.usual is some(text) { _ = read_usual(text) }
   guests = read_guests(sheets.reservations, today, days)
   var cuts = read_menu(sheets.menu, today, guests)
 

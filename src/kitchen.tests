@@ -1,5 +1,5 @@
 import system
-import ./samples { march, midnight }
+import ./samples { march, midnight, usual_sheet }
 
 const menu_header = "cut,portion_grams,portions_per_guest\n"
 
@@ -200,4 +200,63 @@ test "any text is either read or refused" (menu: Text, reservations: Text, stock
   _ = read_sample(menu: menu) catch SheetError(_) {}
   _ = read_sample(reservations: reservations) catch SheetError(_) {}
   _ = read_sample(stock: stock) catch SheetError(_) {}
+}
+
+// ## The guests who usually come
+
+fn semicolons(sheet: Str) -> Text { sheet.replace(",", ";") }
+
+test "a weekday is named in English or Spanish, whatever its case or accents" {
+  names: [Str] = each(
+    ["monday", "TUESDAY", " Wednesday ", "Thursday", "fríday", "Saturday", "SunDay"],
+    ["lunes", "martes", "miércoles", "jueves", "viernes", "sábado", "domingo"],
+    ["LUNES", "Martes", "MIERCOLES", "Jueves", "Viernes", "SA\u{301}BADO", "Domingo"],
+  )
+  rows = List.filled_by(7, at => "{names[at]},{at},0")
+  usual = read_usual("day,guests,walk_ins\n{rows.reversed().join("\n")}")
+  expect Weekday.all.map(weekday => Int(usual[:weekday(weekday)].guests)) == [0, 1, 2, 3, 4, 5, 6]
+}
+
+test "usual.csv takes just the dates that the reservations do" {
+  separator = each(",", ";", "\t")
+  cell = each(
+    "2027-03-09",
+    " 2027-03-09 ",
+    "\"2027-03-09\"",
+    "2027-03-09 00:00:00",
+    "2027-03-09T00:00:00Z",
+    "2027-03-09 20:30:00",
+    "9/3/2027",
+    "09/03/2027",
+    "9/3/27",
+    "31/2/2027",
+    "2027-02-30",
+    "2027/3/9",
+    "\"2027-03-09\n2027-03-10\"",
+    "",
+  )
+  sheet = usual_sheet(rows: "{cell},4,2").replace(",", separator)
+  dates = read_dates("date,guests\n{cell},4".replace(",", separator)) catch SheetError(_) {
+    expect read_usual(sheet) fails SheetError { file: "usual.csv", .. }
+    return
+  }
+
+  expect read_usual(sheet).keys()[7..] == dates.map(date => UsualDay.date(date))
+}
+
+test "one date can't have two rows, by being written in two forms" {
+  expect read_usual(
+    semicolons(usual_sheet(rows: "9/3/2027,0,0\n2027-03-09,0,0"))
+  ) fails SheetError { file: "usual.csv", reason: "2027-03-09 is listed twice" }
+}
+
+test "usual guests and walk-ins are whole numbers from 0 to 100,000" {
+  expect read_usual(usual_sheet(each("0,100000", "100000,0"))).size == 7
+  wrong = each("100001,0", "0,100001", "-1,0", "40.5,0", "40,0.5", "40,", ",10", "40")
+  expect read_usual(usual_sheet(wrong)) fails SheetError { file: "usual.csv", .. }
+}
+
+test "any usual.csv is either read or refused" (rows: Text) {
+  start = each("", usual_sheet(), semicolons(usual_sheet()))
+  _ = read_usual(start + rows) catch SheetError(_) {}
 }

@@ -36,7 +36,7 @@ claim never uses network except [Butchers.amend, Butchers.list]
 
 // Amends the open orders with both butchers, and prints the deliveries and what may run out.
 data Options {
-  folder: cli.File,        // has menu.csv, reservations.csv and stock.csv
+  folder: cli.File,        // has menu.csv, reservations.csv and stock.csv, and may have usual.csv
   days: kitchen.Days = 7,  // plan at most this many evenings, beginning with tonight
 }
 
@@ -56,10 +56,18 @@ fn read_sheets(folder: Path) -> Sheets {
   menu = kitchen.decode_sheet(io.read("{folder}/menu.csv"))
   reservations = kitchen.decode_sheet(io.read("{folder}/reservations.csv"))
 
+  // A link that leads nowhere is there but can't be read, so it isn't taken for a missing sheet.
+  usual_file: Path = "{folder}/usual.csv"
+  usual: Text? = if io.exists(usual_file) {
+    kitchen.decode_sheet(io.read(usual_file))
+  } else {
+    none
+  }
+
   // The time is taken first, so that a save meanwhile can't put a new time on the old count.
   stock = io.open("{folder}/stock.csv")
   stock_saved = stock.stat().modified.moment()
-  Sheets { menu, reservations, stock: kitchen.decode_sheet(stock.read_all()), stock_saved }
+  Sheets { menu, reservations, stock: kitchen.decode_sheet(stock.read_all()), stock_saved, usual }
 }
 
 fn read_kitchen(folder: Path, days: kitchen.Days) -> Kitchen {

@@ -14,7 +14,9 @@ import ./fake_butchers { FakeButchers }
 import ./orders { Cases, Order }
 import ./plain_report { Kilo }
 import ./projection { Kg }
-import ./samples { SmallAmount, SmallDay, asado, january, lomo, march, midnight, morning }
+import ./samples {
+  SmallAmount, SmallDay, asado, january, lomo, march, midnight, morning, usual_sheet,
+}
 
 with scenarios
 with Peers = FakeButchers {}
@@ -855,6 +857,43 @@ test "a day-first date is refused among commas, or if it doesn't exist or has a 
   with_thursday("", () => {
     write_file("kitchen/reservations.csv", sheet)
     expect_refusal("reservations.csv: date: must be a date, such as 2026-01-02, on line 2")
+  })
+}
+
+// ## The guests who usually come
+
+// On each weekday, 40 guests usually come and 10 walk in.
+fn with_usual_guests(reservations: Str, story: fn()) {
+  with_thursday(reservations, () => {
+    write_file("kitchen/usual.csv", usual_sheet())
+    story()
+  })
+}
+
+test "a mistake in usual.csv is refused before either butcher is called" {
+  no_day = "day: must be a weekday's full name in English or Spanish, or a date such as 2026-01-02"
+  (sheet, reason) = each(
+    (usual_sheet().replace("Sunday,40,10\n", ""), "it has no row for Sunday"),
+    (usual_sheet(rows: "lunes,40,10"), "Monday is listed twice"),
+    (usual_sheet().replace("Monday", "Mon"), "{no_day}, on line 2"),
+    (usual_sheet(rows: "2026-12-25,0,0\n2026-12-25,0,0"), "2026-12-25 is listed twice"),
+    (usual_sheet(rows: "9/1/2027,0,0"), "{no_day}, on line 9"),
+    (usual_sheet("40,-1"), "walk_ins: must be 0 to 100000, on line 2"),
+    ("", "day: there's no column with this name, on line 1"),
+  )
+  with_usual_guests("", () => {
+    write_file("kitchen/usual.csv", sheet)
+    expect_refusal("usual.csv: {reason}")
+  })
+}
+
+test "a usual.csv that's there but can't be read isn't taken for a missing one" {
+  with_thursday("2027-01-08,40", () => {
+    main_host().run_function(() => file_details.make_symlink("moved.csv", "kitchen/usual.csv"))
+    expect_refusal("kitchen/usual.csv: no such file or folder")
+
+    write_file("kitchen/moved.csv/sheet", usual_sheet())
+    expect_refusal("kitchen/usual.csv: it's a folder")
   })
 }
 

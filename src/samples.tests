@@ -44,3 +44,9 @@ pub fn evenings(weights: [Weight]) -> List<Need> {
 pub fn lot(arrives: Int, use_by: Int, weight: Weight) -> Lot {
   Lot { arrives: march(arrives), use_by: march(use_by), weight }
 }
+
+// Returns a usual.csv with the same guests and walk-ins on each weekday, and then any other rows.
+pub fn usual_sheet(each_weekday: Str = "40,10", rows: Str = "") -> Text {
+  names = ["Monday", "Tuesday", "Wednesday", "Thursday", "Friday", "Saturday", "Sunday"]
+  "day,guests,walk_ins\n{names.map(name => "{name},{each_weekday}\n").join("")}{rows}"
+}

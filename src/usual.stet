@@ -1,0 +1,73 @@
+// Reads usual.csv, which says how many guests usually come on each weekday and on some dates.
+part of kitchen
+
+table Weekday | english: Str | spanish: Str {
+  monday      | "Monday"     | "lunes"
+  tuesday     | "Tuesday"    | "martes"
+  wednesday   | "Wednesday"  | "miércoles"
+  thursday    | "Thursday"   | "jueves"
+  friday      | "Friday"     | "viernes"
+  saturday    | "Saturday"   | "sábado"
+  sunday      | "Sunday"     | "domingo"
+}
+
+// A weekday's name is matched as a cut's is, whatever its case or accents.
+const weekdays_by_key: Map<Text, Weekday> = Map.of_pairs(
+  Weekday.all.map(day => (cut_key(day.english), day))
+    + Weekday.all.map(day => (cut_key(day.spanish), day))
+)
+
+data DateCell is csv.Csv { date: Date }
+
+// The cell is read as a sheet of its own, so that it may have any form that a column of dates may,
+// such as 2027-01-09 00:00:00.
+fn date_in_cell(cell: Str) -> Date? {
+  var sheet = "date\n"
+  csv.add_exact_row(edit sheet, [cell], ',')
+  rows = csv.decode<DateCell>(sheet, ',') catch _ { return none }
+  rows.first()?.date
+}
+
+type UsualDay = weekday(Weekday) | date(Date)
+
+UsualDay is Shown {
+  fn text(self) -> Text {
+    match self {
+      :weekday(weekday) => weekday.english
+      :date(date) => "{date}"
+    }
+  }
+}
+
+UsualDay is FromText {
+  misfit = "must be a weekday's full name in English or Spanish, or a date such as 2026-01-02"
+
+  fn read(cell: Str) -> UsualDay? {
+    if weekdays_by_key.get(cut_key(cell)) is some(weekday) { return :weekday(weekday) }
+    :date(try date_in_cell(cell))
+  }
+}
+
+// `guests` usually come in all, and `walk_ins` turn up unbooked however many have booked.
+data UsualRow is csv.Csv { day: UsualDay, guests: Guests, walk_ins: Guests }
+
+// Returns the rows by their days, among which is every weekday.
+fn read_usual(text: Str) -> Map<UsualDay, UsualRow> {
+  file = "usual.csv"
+  var usual = Map<UsualDay, UsualRow>()
+  for row in read_rows<UsualRow>(file, text, date_column: "day") {
+    if usual.has(row.day) {
+      fail SheetError { file, reason: "{row.day} is listed twice" }
+    }
+
+    usual[row.day] = row
+  }
+
+  for weekday in Weekday.all {
+    if not usual.has(:weekday(weekday)) {
+      fail SheetError { file, reason: "it has no row for {weekday.english}" }
+    }
+  }
+
+  usual
+}
