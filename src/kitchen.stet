@@ -38,8 +38,9 @@ pub data SheetError { file: Text, reason: Text }
 
 pub data Cut { name: Text, stock: List<Lot>, needs: List<Need> }
 
-// Each cut has a need for every evening from `first_day` through `last_day`.
-pub data Kitchen { first_day: Date, last_day: Date, cuts: List<Cut> }
+// Each cut has a need for every evening from `first_day` through `last_day`. `evenings` has their
+// guests, and is empty without usual.csv.
+pub data Kitchen { first_day: Date, last_day: Date, cuts: List<Cut>, evenings: List<Evening> = [] }
 
 // Argentina is three hours behind UTC all year.
 const behind_utc = 3h
@@ -107,15 +108,14 @@ fn read_rows<Row: csv.Csv + Owned>(file: Str, text: Str, date_column: Str? = non
   }
 }
 
-// Returns the guests of each evening that's planned. The plan ends with the last of the days asked
-// for that has a row, since taking the days beyond it for empty ones would cancel their orders.
-fn guests_by_evening(rows: [ReservationRow], today: Date, days: Days) -> List<Int> {
-  // An evening is planned just when it, or a later one of the days asked for, has a row.
+// Returns the booked guests of each evening, through the last of these days that has a row.
+fn guests_by_evening(rows: [ReservationRow], today: Date, days: Size) -> List<Int> {
+  // An evening is counted just when it, or a later one of these days, has a row.
   claim every at in 0..days {
     (at < result.size) == any row in rows { at <= time.days_between(today, row.date) < days }
   }
 
-  // No other evening is planned, and each has the guests of its own rows.
+  // No other evening is counted, and each has the guests of its own rows.
   claim result.size <= days
   claim every at, guests in result {
     guests == rows.sum(row => if time.days_between(today, row.date) == at { row.guests } else { 0 })
@@ -132,13 +132,13 @@ fn guests_by_evening(rows: [ReservationRow], today: Date, days: Days) -> List<In
   guests
 }
 
-fn read_guests(text: Str, today: Date, days: Days) -> List<Int> {
-  file = "reservations.csv"
-  rows = read_rows<ReservationRow>(file, text, date_column: "date")
-  guests = guests_by_evening(rows, today, days)
+// Without usual.csv, the plan ends with the last of the days asked for that has a row, since taking
+// the days beyond it for empty ones would cancel their orders.
+fn booked_guests(bookings: [ReservationRow], today: Date, days: Days) -> List<Int> {
+  guests = guests_by_evening(bookings, today, days)
   if guests.is_empty() {
-    last = day_after(today, days - 1)
-    fail SheetError { file, reason: "it has no row for the days from {today} to {last}" }
+    reason = "it has no row for the days from {today} to {day_after(today, days - 1)}"
+    fail SheetError { file: "reservations.csv", reason }
   }
 
   guests
@@ -192,7 +192,7 @@ fn check_count_is_fresh(saved: Moment, today: Date) {
   }
 }
 
-// Plans at most `days` evenings, beginning with today's.
+// Plans `days` evenings, beginning with today's. Without usual.csv, it may plan fewer.
 pub fn read(sheets: Sheets, today: Date, days: Days) -> Kitchen {
   claim if succeeds { result.has_distinct_cuts() }
   claim if succeeds {
@@ -200,8 +200,18 @@ pub fn read(sheets: Sheets, today: Date, days: Days) -> Kitchen {
   }
 
   check_count_is_fresh(sheets.stock_saved, today)
-  if sheets.usual is some(text) { _ = read_usual(text) }
-  guests = read_guests(sheets.reservations, today, days)
+  bookings = read_rows<ReservationRow>("reservations.csv", sheets.reservations, date_column: "date")
+  var evenings = List<Evening>()
+  if sheets.usual is some(text) {
+    evenings = expected_evenings(read_usual(text), bookings, today, days)
+  }
+
+  guests = if sheets.usual is none {
+    booked_guests(bookings, today, days)
+  } else {
+    evenings.map(evening => evening.expected)
+  }
+
   var cuts = read_menu(sheets.menu, today, guests)
 
   file = "stock.csv"
@@ -212,5 +222,6 @@ pub fn read(sheets: Sheets, today: Date, days: Days) -> Kitchen {
     cut.stock.push(Lot { arrives: today, use_by: row.use_by, weight: row.kg })
   }
 
-  Kitchen { first_day: today, last_day: day_after(today, guests.size - 1), cuts: cuts.values() }
+  last_day = day_after(today, guests.size - 1)
+  Kitchen { first_day: today, last_day, cuts: cuts.values(), evenings }
 }

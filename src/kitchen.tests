@@ -9,12 +9,14 @@ fn read_sample(
   stock: Str = "",
   days: Days = 7,
   stock_saved: Moment = midnight(march(2)),
+  usual: Str? = none,
 ) -> Kitchen {
   sheets = Sheets {
     menu: menu_header + menu,
     reservations: "date,guests\n{reservations}",
     stock: "cut,kg,use_by\n{stock}",
     stock_saved,
+    usual,
   }
 
   read(sheets, march(2), days)
@@ -259,4 +261,45 @@ test "usual guests and walk-ins are whole numbers from 0 to 100,000" {
 test "any usual.csv is either read or refused" (rows: Text) {
   start = each("", usual_sheet(), semicolons(usual_sheet()))
   _ = read_usual(start + rows) catch SheetError(_) {}
+}
+
+test "an evening expects its usual guests, or its bookings and walk-ins if those are more" {
+  kitchen = read_sample(
+    menu: "Lomo,1000,1",
+    reservations: "2027-03-03,30\n2027-03-04,11\n2027-03-04,20\n2027-03-05,12",
+    days: 6,
+    usual: usual_sheet(rows: "2027-03-05,0,0\n2027-03-06,0,0\n2027-03-07,2,5"),
+  )
+  expect kitchen.weights() == [40, 40, 41, 12, 0, 5]
+}
+
+data Habit { guests: samples.SmallAmount, walk_ins: samples.SmallAmount }
+
+// March 1 is a Monday.
+test "each evening's meat is for the guests that its own rows lead one to expect" (
+  weekdays: [Habit; 7],
+  dates: [Habit?; 12],
+  bookings: List<Booking>,
+  days: Days,
+) {
+  var sheet = "day,guests,walk_ins\n"
+  for at, habit in dates {
+    if habit is some(own) { sheet.add("{march(at + 1)},{own.guests},{own.walk_ins}\n") }
+  }
+
+  for at, name in ["lunes", "martes", "miércoles", "jueves", "viernes", "sábado", "domingo"] {
+    sheet.add("{name},{weekdays[at].guests},{weekdays[at].walk_ins}\n")
+  }
+
+  reservations = bookings.map(booking => "{march(booking.day)},{booking.guests}").join("\n")
+  kitchen = read_sample(menu: "Lomo,1000,1", reservations: reservations, days: days, usual: sheet)
+  expect kitchen.weights().size == days and kitchen.last_day == march(1).plus_days(days)
+  for at, need in kitchen.cuts[0].needs {
+    day = at + 2
+    habit = (if day <= 12 { dates[day - 1] } else { none }) else weekdays[(day - 1) % 7]
+    booked = bookings.filter(booking => booking.day == day).sum(booking => Int(booking.guests))
+    expected = max(habit.guests, booked + habit.walk_ins)
+    expect need.date == march(1).plus_days(day - 1) and need.weight == Kg(expected)
+    expect kitchen.evenings[at] == Evening { date: need.date, booked, expected }
+  }
 }

@@ -897,6 +897,93 @@ test "a usual.csv that's there but can't be read isn't taken for a missing one" 
   })
 }
 
+// There are two cases each for Thursday, Friday and Saturday, which don't keep.
+fn with_daily_deliveries(reservations: Str, story: fn()) {
+  with_usual_guests(reservations, () => {
+    for day in 7..=9 { Peers.add("first", open_order("A{day}", day, day, cases: 2)) }
+    story()
+  })
+}
+
+// Returns an order that's still open on Thursday morning, even if it's delivered that day.
+fn open_order(id: Str, delivery: Int, use_by: Int, cases: Cases) -> Order {
+  Order { ..january_order(id, delivery, use_by, cases), cutoff: midnight(january(delivery)) + 12h }
+}
+
+test "each of the days asked for is planned, for the guests that it expects" {
+  with_daily_deliveries("2027-01-07,20\n2027-01-08,50", () => {
+    set_saved_time("usual.csv", Clock.now() - 24h * 400)
+    stdout = """
+      Plan for Thu 7 Jan to Sat 9 Jan
+
+      Amendments:
+        Fri 8 Jan  Lomo  first butcher  A8  asked for 3 cases in place of 2  accepted
+
+      Confirmed deliveries:
+        Thu 7 Jan  Lomo  first butcher  A7  2 cases of 10 kg  use by Thu 7 Jan  open
+        Fri 8 Jan  Lomo  first butcher  A8  3 cases of 10 kg  use by Fri 8 Jan  open
+        Sat 9 Jan  Lomo  first butcher  A9  2 cases of 10 kg  use by Sat 9 Jan  open
+
+      May run out: none
+
+      May go to waste: none
+
+      """
+    expect run_command("kitchen --days 3") == CommandResult { stdout }
+    expect Peers.cases() == [2, 3, 2]
+  })
+}
+
+test "without usual.csv, only the booked guests are planned for" {
+  with_daily_deliveries("2027-01-07,20\n2027-01-08,50", () => {
+    remove_file("kitchen/usual.csv")
+    run = run_command("kitchen --days 3")
+    expect run.stdout.starts_with("Plan for Thu 7 Jan to Fri 8 Jan\n\nAmendments:\n")
+    expect run.exit_code == 0 and Peers.cases() == [1, 3, 2]
+  })
+}
+
+test "a date's row replaces its weekday's, and a party on a closed day is still fed" {
+  with_daily_deliveries("2027-01-09,12", () => {
+    weekdays = ["lunes", "Martes", "miércoles", "JUEVES", "viernes", "sabado", "Sunday"]
+    sheet = "day;guests;walk_ins\r\n"
+      + weekdays.map(name => "{name};40;10\r\n").join("")
+      + "8/1/2027;0;0\r\n2027-01-09;0;0\r\n"
+    write_file("kitchen/usual.csv", windows_1252(sheet))
+    run = run_command("kitchen --days 3")
+    expect run.exit_code == 0 and Peers.cases() == [2, 0, 1]
+    expect run.stdout.ends_with("waste:\n  Sat 9 Jan  Lomo  4 kg left at its use-by date\n")
+  })
+}
+
+test "both butchers are asked for the usual guests' meat, and what's lacking is reported" {
+  with_usual_guests("", () => {
+    write_file("kitchen/usual.csv", usual_sheet().replace("Thursday,40", "Thursday,100"))
+    Peers.add("first", open_order("A", 7, 7, cases: 2), most: 3)
+    Peers.add("second", Order { ..open_order("B", 7, 7, cases: 0), case_kg: 5 }, most: 2)
+    run = run_command("kitchen --days 1")
+    expect run.exit_code == 1 and Peers.cases() == [3, 2]
+    expect run.stdout.contains("A  asked for 5 cases in place of 2  it stands at 3 cases\n")
+    expect run.stdout.contains("B  asked for 4 cases in place of 0  it stands at 2 cases\n")
+    expect run.stdout.contains("May run out:\n  Thu 7 Jan  Lomo  lacks 10 kg of 50 kg\n\n")
+  })
+}
+
+test "a run that waits its turn plans from usual.csv as it is by then" {
+  with_daily_deliveries("", () => {
+    set_peer("second", :slow(2s))
+    earlier = start_command("kitchen --days 3")
+    wait(500ms)
+
+    waiting = start_command("kitchen --days 3")
+    wait(500ms)
+
+    write_file("kitchen/usual.csv", usual_sheet("60,10"))
+    expect earlier.wait_for_exit(1m) == 0 and waiting.wait_for_exit(1m) == 0
+    expect Peers.cases() == [3, 3, 3]
+  })
+}
+
 // ## Several cuts and orders
 
 // Each cut needs five cases on Tuesday, and five more on Wednesday. Three of those fall short, and

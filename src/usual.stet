@@ -1,6 +1,7 @@
-// Reads usual.csv, which says how many guests usually come on each weekday and on some dates.
+// Reads usual.csv, and works out how many guests each evening expects.
 part of kitchen
 
+// These are in the order of `Date.weekday`.
 table Weekday | english: Str | spanish: Str {
   monday      | "Monday"     | "lunes"
   tuesday     | "Tuesday"    | "martes"
@@ -51,10 +52,12 @@ UsualDay is FromText {
 // `guests` usually come in all, and `walk_ins` turn up unbooked however many have booked.
 data UsualRow is csv.Csv { day: UsualDay, guests: Guests, walk_ins: Guests }
 
-// Returns the rows by their days, among which is every weekday.
-fn read_usual(text: Str) -> Map<UsualDay, UsualRow> {
+// The rows by their days, among which is every weekday.
+type Usual = Map<UsualDay, UsualRow>
+
+fn read_usual(text: Str) -> Usual {
   file = "usual.csv"
-  var usual = Map<UsualDay, UsualRow>()
+  var usual: Usual = Map()
   for row in read_rows<UsualRow>(file, text, date_column: "day") {
     if usual.has(row.day) {
       fail SheetError { file, reason: "{row.day} is listed twice" }
@@ -70,4 +73,31 @@ fn read_usual(text: Str) -> Map<UsualDay, UsualRow> {
   }
 
   usual
+}
+
+// A date's own row replaces its weekday's.
+fn usual_on(usual: Usual, date: Date) -> UsualRow {
+  usual.get(:date(date)) else usual[:weekday(Weekday.all[date.weekday() - 1])]
+}
+
+pub data Evening { date: Date, booked: Int, expected: Int }
+
+// Returns this many evenings, beginning with today's, whether or not they have any bookings.
+fn expected_evenings(
+  usual: Usual,
+  bookings: [ReservationRow],
+  today: Date,
+  count: Size,
+) -> List<Evening> {
+  var booked = guests_by_evening(bookings, today, count)
+  booked.grow_to(count, 0)
+  List.filled_by(count, offset => {
+    date = day_after(today, offset)
+    row = usual_on(usual, date)
+    Evening {
+      date,
+      booked: booked[offset],
+      expected: max(row.guests, booked[offset] + row.walk_ins),
+    }
+  })
 }
