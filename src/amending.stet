@@ -132,7 +132,8 @@ fn amend_cut(edit supply: Supply, edit sent: Journal, servers: Butchers) -> List
 }
 
 pub spec fn is_amended(week: Plan, listed: Plan, exchanges: [Exchange]) -> Bool {
-  week.off_menu == listed.off_menu
+  week.evenings == listed.evenings
+    and week.off_menu == listed.off_menu
     and week.supplies.size == listed.supplies.size
     and every at, supply in week.supplies { is_cut_amended(supply, listed.supplies[at], exchanges) }
 }

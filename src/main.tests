@@ -916,6 +916,11 @@ test "each of the days asked for is planned, for the guests that it expects" {
     stdout = """
       Plan for Thu 7 Jan to Sat 9 Jan
 
+      Guests:
+        Thu 7 Jan  20 booked  40 expected
+        Fri 8 Jan  50 booked  60 expected
+        Sat 9 Jan  0 booked   40 expected
+
       Amendments:
         Fri 8 Jan  Lomo  first butcher  A8  asked for 3 cases in place of 2  accepted
 
@@ -952,6 +957,13 @@ test "a date's row replaces its weekday's, and a party on a closed day is still 
     write_file("kitchen/usual.csv", windows_1252(sheet))
     run = run_command("kitchen --days 3")
     expect run.exit_code == 0 and Peers.cases() == [2, 0, 1]
+    expect run.stdout.contains("""
+      Guests:
+        Thu 7 Jan  0 booked   40 expected
+        Fri 8 Jan  0 booked   0 expected
+        Sat 9 Jan  12 booked  12 expected
+
+      """)
     expect run.stdout.ends_with("waste:\n  Sat 9 Jan  Lomo  4 kg left at its use-by date\n")
   })
 }

@@ -1,6 +1,6 @@
 // Sets the butchers' orders beside each cut's stock and needs.
 import time { Date }
-import ./kitchen { Cut, Kitchen }
+import ./kitchen { Cut, Evening, Kitchen }
 import ./orders { Amendment, Answer, Butcher, Cases, Order }
 import ./projection { Kg, Outlook }
 
@@ -44,7 +44,13 @@ pub fn Line.learn(edit self, cases: Cases, answer: Answer) {
 pub data Supply { cut: Cut, last_day: Date, lines: List<Line> }
 
 // `off_menu` has the orders for cuts that the menu doesn't list, which are left as they are.
-pub data Plan { first_day: Date, last_day: Date, supplies: List<Supply>, off_menu: List<Line> }
+pub data Plan {
+  first_day: Date,
+  last_day: Date,
+  evenings: List<Evening>,
+  supplies: List<Supply>,
+  off_menu: List<Line>,
+}
 
 spec fn is_planned(line: Line, steakhouse: Kitchen) -> Bool {
   line.order.delivery >= steakhouse.first_day and line.order.delivery <= steakhouse.last_day
@@ -56,7 +62,8 @@ spec fn is_for(line: Line, cut: Cut) -> Bool {
 
 // Every cut has just its own orders, each as often as it's listed. The rest are off the menu.
 pub spec fn Plan.is_made_of(self, steakhouse: Kitchen, lines: [Line]) -> Bool {
-  @supplies.size == steakhouse.cuts.size
+  @evenings == steakhouse.evenings
+    and @supplies.size == steakhouse.cuts.size
     and @off_menu == lines.filter(line => {
       is_planned(line, steakhouse) and not steakhouse.cuts.any(cut => is_for(line, cut))
     })
@@ -91,6 +98,7 @@ pub fn Plan.new(steakhouse: Kitchen, lines: [Line]) -> Plan {
   Plan {
     first_day: steakhouse.first_day,
     last_day: steakhouse.last_day,
+    evenings: steakhouse.evenings,
     supplies: supplies.values(),
     off_menu,
   }

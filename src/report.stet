@@ -2,7 +2,7 @@
 import time { Date }
 import unicode
 import zone
-import ./kitchen { Cut }
+import ./kitchen { Cut, Evening }
 import ./orders { Butcher, Cases, Exchange, Order }
 import ./plan { Line, Plan }
 import ./projection { Kg, Need, Weight }
@@ -28,6 +28,10 @@ fn section(title: Str, rows: [Row]) -> Text {
 
   cells = rows.sorted_by(row => row.date).map(row => ["  {day(row.date)}"] + row.cells)
   "\n{title}:\n{unicode.format_table(cells, [])}"
+}
+
+fn guests_row(evening: Evening) -> Row {
+  Row { date: evening.date, cells: ["{evening.booked} booked", "{evening.expected} expected"] }
 }
 
 fn order_row(butcher: Butcher, order: Order, take details: List<Text>) -> Row {
@@ -151,6 +155,7 @@ pub fn write(week: Plan, exchanges: [Exchange], now: Moment) -> Text {
 
   unconfirmed = week.lines().filter_map(unconfirmed_row)
   "Plan for {day(week.first_day)} to {day(week.last_day)}\n"
+    + (if week.evenings.is_empty() { "" } else { section("Guests", week.evenings.map(guests_row)) })
     + section("Amendments", exchanges.map(exchange_row))
     + section("Confirmed deliveries", delivery_rows(week, now))
     + (if unconfirmed.is_empty() { "" } else { section("Not confirmed", unconfirmed) })
