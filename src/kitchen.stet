@@ -36,7 +36,12 @@ pub data Sheets {
 
 pub data SheetError { file: Text, reason: Text }
 
-pub data Cut { name: Text, stock: List<Lot>, needs: List<Need> }
+// Every standing order comes again within this many days.
+const days_between_orders = 7
+
+// `later_needs` has the seven evenings after the plan. Without usual.csv their guests aren't known,
+// and it's empty.
+pub data Cut { name: Text, stock: List<Lot>, needs: List<Need>, later_needs: List<Need> = [] }
 
 // Each cut has a need for every evening from `first_day` through `last_day`. `evenings` has their
 // guests, and is empty without usual.csv.
@@ -154,8 +159,16 @@ fn day_after(today: Date, offset: Int) -> Date {
   today.plus_days(offset) else panic("the days asked for end before the year 10000")
 }
 
+// Returns what these guests will eat, on one evening after another from `first_day` on.
+fn MenuRow.needs(self, first_day: Date, guests: [Int]) -> List<Need> {
+  List.filled_by(guests.size, offset => Need {
+    date: day_after(first_day, offset),
+    weight: @weight_for(guests[offset]),
+  })
+}
+
 // Returns the cuts by their keys, with no stock yet.
-fn read_menu(text: Str, today: Date, guests: [Int]) -> Map<Text, Cut> {
+fn read_menu(text: Str, today: Date, guests: [Int], later_guests: [Int]) -> Map<Text, Cut> {
   claim if succeeds {
     every key, cut in result { key == cut_key(cut.name) }
   }
@@ -169,12 +182,12 @@ fn read_menu(text: Str, today: Date, guests: [Int]) -> Map<Text, Cut> {
       fail SheetError { file, reason: "\"{row.cut}\" is listed twice" }
     }
 
-    needs = List.filled_by(guests.size, offset => Need {
-      date: day_after(today, offset),
-      weight: row.weight_for(guests[offset]),
-    })
-
-    cuts[key] = Cut { name: row.cut, stock: [], needs }
+    cuts[key] = Cut {
+      name: row.cut,
+      stock: [],
+      needs: row.needs(today, guests),
+      later_needs: row.needs(day_after(today, guests.size), later_guests),
+    }
   }
 
   if cuts.is_empty() { fail SheetError { file, reason: "it lists no cuts" } }
@@ -201,9 +214,10 @@ pub fn read(sheets: Sheets, today: Date, days: Days) -> Kitchen {
 
   check_count_is_fresh(sheets.stock_saved, today)
   bookings = read_rows<ReservationRow>("reservations.csv", sheets.reservations, date_column: "date")
-  var evenings = List<Evening>()
+  var evenings = List<Evening>(), later_guests = List<Int>()
   if sheets.usual is some(text) {
-    evenings = expected_evenings(read_usual(text), bookings, today, days)
+    evenings = expected_evenings(read_usual(text), bookings, today, days + days_between_orders)
+    later_guests = evenings.split_off(days).map(evening => evening.expected)
   }
 
   guests = if sheets.usual is none {
@@ -212,7 +226,7 @@ pub fn read(sheets: Sheets, today: Date, days: Days) -> Kitchen {
     evenings.map(evening => evening.expected)
   }
 
-  var cuts = read_menu(sheets.menu, today, guests)
+  var cuts = read_menu(sheets.menu, today, guests, later_guests)
 
   file = "stock.csv"
   for row in read_rows<StockRow>(file, sheets.stock, date_column: "use_by") {

@@ -39,9 +39,11 @@ test "the plan ends with the last row of the days that were asked for" {
 type Booking { day: DayOfMarch, guests: samples.SmallAmount }
 type DayOfMarch = Int where 1 <= it <= 12
 
-fn read_bookings(bookings: [Booking], days: Days) -> Kitchen? {
+fn read_bookings(bookings: [Booking], days: Days, usual: Str? = none) -> Kitchen? {
   reservations = bookings.map(booking => "{march(booking.day)},{booking.guests}").join("\n")
-  read_sample(reservations: reservations, days: days) catch SheetError(_) { return none }
+  read_sample(reservations: reservations, days: days, usual: usual) catch SheetError(_) {
+    return none
+  }
 }
 
 // The orders are amended from the Kitchen alone.
@@ -294,12 +296,20 @@ test "each evening's meat is for the guests that its own rows lead one to expect
   reservations = bookings.map(booking => "{march(booking.day)},{booking.guests}").join("\n")
   kitchen = read_sample(menu: "Lomo,1000,1", reservations: reservations, days: days, usual: sheet)
   expect kitchen.weights().size == days and kitchen.last_day == march(1).plus_days(days)
-  for at, need in kitchen.cuts[0].needs {
+  expect kitchen.evenings.size == days and kitchen.cuts[0].later_needs.size == 7
+  for at, need in kitchen.cuts[0].needs + kitchen.cuts[0].later_needs {
     day = at + 2
     habit = (if day <= 12 { dates[day - 1] } else { none }) else weekdays[(day - 1) % 7]
     booked = bookings.filter(booking => booking.day == day).sum(booking => Int(booking.guests))
     expected = max(habit.guests, booked + habit.walk_ins)
     expect need.date == march(1).plus_days(day - 1) and need.weight == Kg(expected)
-    expect kitchen.evenings[at] == Evening { date: need.date, booked, expected }
+    expect at >= days or kitchen.evenings[at] == Evening { date: need.date, booked, expected }
   }
+}
+
+test "rows after the seven evenings that follow the plan change nothing" (bookings: List<Booking>) {
+  days = each(1, 2)
+  rows = bookings.filter(booking => 2 <= booking.day < 2 + days + 7)
+  expect read_bookings(bookings, days, usual_sheet("4,1"))
+    == read_bookings(rows, days, usual_sheet("4,1"))
 }

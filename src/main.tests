@@ -996,6 +996,94 @@ test "a run that waits its turn plans from usual.csv as it is by then" {
   })
 }
 
+// ## Meat that keeps
+
+// Each evening eats two cases. The plan has Thursday and Friday, so the 15th is the seventh after
+// it.
+fn with_meat_that_keeps(cases: Cases, reservations: Str, story: fn()) {
+  with_usual_guests(reservations, () => {
+    Peers.add("first", open_order("A", 7, 28, cases))
+    story()
+  })
+}
+
+fn expect_two_days_to_leave(cases: [Cases]) {
+  run = run_command("kitchen --days 2")
+  expect run.exit_code == 0 and Peers.cases() == cases
+  expect run.stdout.ends_with("May run out: none\n\nMay go to waste: none\n")
+}
+
+test "meat that keeps is lowered to what the plan and the next seven evenings eat by its date" {
+  (use_by, cases) = each((28, 18), (11, 10))
+  with_meat_that_keeps(30, "", () => {
+    Peers.entries[0].order.use_by = january(use_by)
+    expect_two_days_to_leave([cases])
+    expect run_command("kitchen --days 2").stdout.contains("Amendments: none")
+  })
+}
+
+test "without usual.csv, meat that keeps isn't lowered" {
+  with_meat_that_keeps(30, "2027-01-08,40", () => {
+    remove_file("kitchen/usual.csv")
+    expect_two_days_to_leave([30])
+  })
+}
+
+test "a party on the seventh evening after the plan holds a decrease back, but not on the eighth" {
+  (day, cases) = each((15, 22), (16, 18))
+  with_meat_that_keeps(30, "{january(day)},110", () => {
+    run = run_command("kitchen --days 2")
+    expect run.exit_code == 0 and Peers.cases() == [cases] and not run.stdout.contains("{day} Jan")
+  })
+}
+
+test "nothing is raised for the evenings after the plan, and they never run out" {
+  (listed, cases) = each((6, 6), (3, 4))
+  with_meat_that_keeps(listed, "", () => {
+    since = checkpoint()
+    expect_two_days_to_leave([cases])
+    expect since.outgoing_calls("PUT").size == if listed == cases { 0 } else { 1 }
+  })
+}
+
+test "meat that keeps isn't lowered past its cutoff" {
+  with_meat_that_keeps(30, "", () => {
+    Peers.entries[0].order.cutoff = Clock.now()
+    since = checkpoint()
+    expect_two_days_to_leave([30])
+    expect since.outgoing_calls("PUT").is_empty()
+  })
+}
+
+test "meat that doesn't keep stays on order if it spares what a later evening needs" {
+  with_meat_that_keeps(15, "", () => {
+    Peers.entries[0].order.cutoff = Clock.now()
+    Peers.add("second", open_order("B", 7, 8, cases: 9))
+    expect_two_days_to_leave([15, 3])
+  })
+}
+
+test "the earliest delivery is lowered first, and one after the plan is left out" {
+  with_usual_guests("", () => {
+    for (day, cases) in [(7, 10), (9, 20), (12, 50)] {
+      Peers.add("first", open_order("A{day}", day, 28, cases))
+    }
+
+    run = run_command("kitchen --days 3")
+    expect run.exit_code == 0 and Peers.cases() == [4, 16, 50] and not run.stdout.contains("A12")
+  })
+}
+
+test "a delivery that a reply moves past the plan is neither counted nor lowered again" {
+  with_meat_that_keeps(30, "", () => {
+    Peers.add("second", open_order("B", 7, 28, cases: 0))
+    Peers.add("second", open_order("C", 8, 28, cases: 30))
+    Peers.entries[0].revised = open_order("A", 9, 28, cases: 0)
+    Peers.entries[0].least = 20
+    expect_two_days_to_leave([20, 2, 16])
+  })
+}
+
 // ## Several cuts and orders
 
 // Each cut needs five cases on Tuesday, and five more on Wednesday. Three of those fall short, and

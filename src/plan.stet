@@ -172,6 +172,12 @@ pub fn Supply.outlook_with(self, cases: [Cases]) -> Outlook {
 
 pub fn Supply.outlook(self) -> Outlook { @outlook_with(@sure_cases()) }
 
+// Serves the evenings after the plan from what the plan's own leave. A delivery that a butcher's
+// reply has moved past the plan's end isn't counted, just as if it had been listed for that day.
+pub fn Supply.later_outlook(self, planned: Outlook) -> Outlook {
+  projection.project(planned.left.filter(lot => lot.arrives <= @last_day), @cut.later_needs)
+}
+
 pub fn Supply.is_in_doubt(self) -> Bool { @lines.any(line => line.unconfirmed is not none) }
 
 pub fn Plan.lines(self) -> List<Line> { @supplies.flat_map(supply => supply.lines) + @off_menu }

@@ -111,12 +111,17 @@ fn next_increase(supply: Supply, now: Moment) -> Change? {
   Change { at, cases: wanted[at] }
 }
 
-// Returns a decrease that only saves waste. It takes nothing from any evening, or from the meat
-// that keeps for the days after the plan, whose guests aren't known yet.
+// Returns a decrease that takes nothing from any evening, of the plan or of the seven after it. If
+// the later guests aren't known, it takes nothing from the meat that keeps for them.
 fn next_decrease(supply: Supply, now: Moment) -> Change? {
   cases = supply.sure_cases()
   outlook = supply.outlook_with(cases)
   kept = outlook.kept_after(supply.last_day)
+  later: Outlook? = if supply.cut.later_needs.is_empty() {
+    none
+  } else {
+    supply.later_outlook(outlook)
+  }
 
   // Lowering the earliest delivery leaves the fresher meat. In a tie, the first butcher's stays.
   by_delivery = positions(supply)
@@ -124,9 +129,15 @@ fn next_decrease(supply: Supply, now: Moment) -> Change? {
   for at in by_delivery {
     if not can_lower(supply.lines[at], now) { continue }
 
+    // A reply may have moved this delivery past the plan, where other evenings will rely on it.
+    if later is not none and supply.lines[at].order.delivery > supply.last_day { continue }
+
     fewest = fewest_cases(0, cases[at], fewer => {
       lowered = outlook_after(supply, cases, Change { at, cases: fewer })
-      feeds_as_well(lowered, outlook) and lowered.kept_after(supply.last_day) >= kept
+      feeds_as_well(lowered, outlook) and match later {
+        some(before) => feeds_as_well(supply.later_outlook(lowered), before)
+        none => lowered.kept_after(supply.last_day) >= kept
+      }
     })
 
     if fewest < cases[at] { return Change { at, cases: fewest } }
@@ -152,12 +163,19 @@ pub fn next_change(supply: Supply, now: Moment) -> Change? {
     any shortfall in supply.outlook().shortfalls { shortfall > 0 }
   }
 
-  // A decrease leaves no evening with less meat, and as much for the days after the plan.
+  // A decrease leaves no evening with less meat, in the plan or after it. If the later guests
+  // aren't known, it leaves as much for the days after the plan.
   claim if result is some(change) and change.cases < supply.lines[change.at].order.cases {
     if outlook_after(supply, supply.sure_cases(), change) returns lowered {
-      lowered.kept_after(supply.last_day) >= supply.outlook().kept_after(supply.last_day)
-        and every evening, shortfall in supply.outlook().shortfalls {
-          lowered.shortfalls[evening] <= shortfall
+      (every evening, shortfall in supply.outlook().shortfalls {
+        lowered.shortfalls[evening] <= shortfall
+      })
+        and if supply.cut.later_needs.is_empty() {
+          lowered.kept_after(supply.last_day) >= supply.outlook().kept_after(supply.last_day)
+        } else {
+          every evening, shortfall in supply.later_outlook(supply.outlook()).shortfalls {
+            supply.later_outlook(lowered).shortfalls[evening] <= shortfall
+          }
         }
     }
   }

@@ -83,6 +83,12 @@ test "meat that keeps beyond the plan isn't given up, or eaten in place of what 
   expect next([0, 5], lines) is none
 }
 
+test "a delivery that was moved past the plan while it was being raised isn't lowered" {
+  var supply = supply_of([0, 0], [Line { ..first(lomo("a", 3, 20, cases: 4)), takes_more: false }])
+  supply.cut.later_needs = evenings([0; 9])[2..]
+  expect next_change(supply, morning()) is none
+}
+
 test "the earliest delivery is lowered, and the second butcher's if there's a tie" {
   lines = [
     second(lomo("b3", 3, 3, cases: 1)),
