@@ -10,7 +10,7 @@ import server/scenarios {
   read_file, remove_file, run_command, start_command, set_peer, set_peer_behavior, set_disk_fault,
   wait, write_file,
 }
-import ./fake_butchers { FakeButchers }
+import ./fake_butchers { Entry, FakeButchers }
 import ./orders { Cases, Order }
 import ./plain_report { Kilo }
 import ./projection { Kg }
@@ -1254,5 +1254,129 @@ test "the report and the exit code agree with the butchers' own books" (
     for at, offer in offers {
       if offer.terms.delivery == 1 or offer.meat is :chorizo { expect books[at] == listed[at] }
     }
+  })
+}
+
+// ## Generated weeks with usual.csv
+
+type FewGuests = Int where 0 <= it <= 4
+type LongKeeping = Int where 0 <= it <= 14
+type ManyCases = Int where 0 <= it <= 20
+
+data Crowd { usual: FewGuests, walk_ins: FewGuests, booked: FewGuests }
+
+// An order of Lomo, which may keep well beyond the plan, and be far too large.
+data LongOffer {
+  butcher: Butcher,
+  delivery: SmallDay,
+  keeps: LongKeeping,
+  case_kg: SmallCase,
+  cases: ManyCases,
+  least: FewCases,
+  spare: FewCases,
+}
+
+type LongOffers = List<LongOffer> where it.size <= 6
+
+// The crowds are those of March 1 and the days after it. Each guest eats a kilo.
+fn with_crowds(crowds: [Crowd], offers: [LongOffer], story: fn()) {
+  bookings = List.filled_by(crowds.size, at => "{march(at + 1)},{crowds[at].booked}")
+  with_kitchen(bookings.join("\n"), () => {
+    rows =
+      List.filled_by(crowds.size, at => "{march(at + 1)},{crowds[at].usual},{crowds[at].walk_ins}")
+    write_file("kitchen/usual.csv", usual_sheet(rows: rows.join("\n")))
+    write_file("kitchen/menu.csv", "cut,portion_grams,portions_per_guest\nLomo,1000,1")
+    for at, offer in offers {
+      use_by = offer.delivery + offer.keeps
+      order = lomo("{at}", offer.delivery, use_by, offer.cases, Kg(offer.case_kg))
+      Peers.add(offer.butcher.name, order, offer.least, offer.cases + offer.spare)
+    }
+
+    story()
+  })
+}
+
+fn Crowd.expected(self) -> Int { plain_report.expected_guests(@usual, @walk_ins, @booked) }
+
+test "with usual.csv, the report has the plan's evenings alone, as the butchers' books feed them" (
+  offers: LongOffers,
+  crowds: [Crowd; 12],
+  days: SmallDay,
+) {
+  with_crowds(crowds, offers, () => {
+    run = run_command("kitchen --days {days}")
+    books = Peers.entries.filter(entry => entry.order.delivery.day <= days)
+    kilos = crowds[..days].map(crowd => crowd.expected())
+    served = plain_report.serve("Lomo", kilos, [], books)
+    guests =
+      List.filled_by(days, at => plain_report.guests_row(at + 1, crowds[at].booked, kilos[at]))
+    deliveries = books
+      .filter(entry => entry.order.cases > 0)
+      .map(entry => plain_report.delivery_row(entry, is_on_menu: true))
+    for (heading, rows) in [
+      ("Guests", guests),
+      ("Confirmed deliveries", deliveries),
+      ("May run out", plain_report.shortfall_rows("Lomo", kilos, served.lacks)),
+      ("May go to waste", plain_report.waste_rows("Lomo", days, served.left)),
+    ] {
+      expect plain_report.rows_under(heading, run.stdout) == rows.sorted()
+    }
+
+    expect run.exit_code == if served.lacks.sum() == 0 { 0 } else { 1 }
+  })
+}
+
+// Returns what the plan's evenings and the seven after them lack, with the plan's deliveries alone.
+fn lacks_through_next_week(crowds: [Crowd], days: Int, stock: [Kilo], books: [Entry]) -> List<Int> {
+  kilos = crowds[..days + 7].map(crowd => crowd.expected())
+  planned = books.filter(entry => entry.order.delivery.day <= days)
+  plain_report.serve("Lomo", kilos, stock, planned).lacks
+}
+
+test "with usual.csv, just the cases are canceled that no evening through the next week needs" (
+  offers: LongOffers,
+  crowds: [Crowd; 12],
+  days: SmallDay,
+  stock: (LongKeeping, SmallAmount),
+) {
+  cold_room = List.filled(stock.1, Kilo { arrives: 1, use_by: 1 + stock.0 })
+  with_crowds(crowds, offers, () => {
+    write_file("kitchen/stock.csv", "cut,kg,use_by\nLomo,{stock.1},{march(1 + stock.0)}")
+    listed = copy Peers.entries
+    _ = run_command("kitchen --days {days}")
+    books = copy Peers.entries
+
+    lacks = lacks_through_next_week(crowds, days, cold_room, books)
+    lacked = lacks_through_next_week(crowds, days, cold_room, listed)
+    for at, lack in lacks { expect lack <= lacked[at] }
+    if lacked[..days].sum() == 0 {
+      for at, offer in offers { expect books[at].order.cases <= offer.cases }
+    }
+
+    for at, offer in offers {
+      if offer.delivery == 1 or offer.delivery > days {
+        expect books[at] == listed[at]
+      } else if books[at].order.cases > offer.least {
+        var lowered = copy books
+        lowered[at].order.cases -= 1
+        expect lacks_through_next_week(crowds, days, cold_room, lowered) != lacks
+      }
+    }
+  })
+}
+
+// Tuesday needs five cases, and so does the Tuesday after it.
+test "whatever fails, meat that keeps ends at what's needed, and is never lowered below it" {
+  with_kitchen("2027-03-02,50\n2027-03-09,50", () => {
+    write_file("kitchen/usual.csv", usual_sheet("0,0"))
+    Peers.add("first", lomo("a2", 2, 20, cases: 8))
+    Peers.add("second", lomo("b2", 2, 20, cases: 8), least: 4)
+    Peers.cases_needed = 10
+    _ = simulate(() => run_command("kitchen --days 2"))
+    expect run_command("kitchen --days 2").exit_code == 0
+    wait(1m)
+
+    // If one butcher is down, the other's order is lowered instead.
+    expect Peers.cases().sum() == 10
   })
 }

@@ -36,6 +36,15 @@ pub fn serve(cut: Str, needs: [Int], stock: [Kilo], entries: [Entry]) -> Served 
   Served { lacks, left: kilos }
 }
 
+// An evening expects its usual guests, or else its booked guests and its walk-ins if they're more.
+pub fn expected_guests(usual: Int, walk_ins: Int, booked: Int) -> Int {
+  if booked + walk_ins > usual { booked + walk_ins } else { usual }
+}
+
+pub fn guests_row(day: Int, booked: Int, expected: Int) -> Text {
+  "{day_name(day)} {booked} booked {expected} expected"
+}
+
 pub fn shortfall_rows(cut: Str, needs: [Int], lacks: [Int]) -> List<Text> {
   var rows = List<Text>()
   for at, lack in lacks {

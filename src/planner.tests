@@ -208,3 +208,27 @@ test "whatever part is granted, no case is asked for needlessly, and no decrease
     granted
   })
 }
+
+test "the evenings after the plan make no difference to what's raised" (
+  offers: List<Offer>,
+  needs: [SmallAmount; 10],
+  stock: (SmallDay, SmallAmount),
+) {
+  var supply = drawn_supply(offers.filter(offer => offer.delivery <= 3), needs[..3], stock)
+  var looking_ahead = copy supply
+  looking_ahead.cut.later_needs = evenings(needs.map(need => Weight(Kg(need))))[3..]
+  expect increases_asked(edit looking_ahead) == increases_asked(edit supply)
+}
+
+// Negotiates with butchers who add at most one case to an order.
+fn increases_asked(edit supply: Supply) -> List<Change> {
+  listed = supply.sure_cases()
+  var cases = copy listed, increases = List<Change>()
+  negotiate(edit supply, change => {
+    if change.cases > cases[change.at] { increases.push(change) }
+    cases[change.at] = min(change.cases, listed[change.at] + 1)
+    cases[change.at]
+  })
+
+  increases
+}
