@@ -159,18 +159,42 @@ fn day_after(today: Date, offset: Int) -> Date {
   today.plus_days(offset) else panic("the days asked for end before the year 10000")
 }
 
+// The evenings run on from this day, and each has its guests' meat, and less than a portion more.
+spec fn MenuRow.feeds(self, needs: [Need], first_day: Int, guests: [Int]) -> Bool {
+  needs.size == guests.size and every at, need in needs {
+    spare = need.weight.units * 1000 - @portions_per_guest.units * guests[at] * @portion_grams
+    need.date.day_number() == first_day + at and 0 <= spare < @portion_grams * 1000
+  }
+}
+
 // Returns what these guests will eat, on one evening after another from `first_day` on.
 fn MenuRow.needs(self, first_day: Date, guests: [Int]) -> List<Need> {
+  claim @feeds(result, first_day.day_number(), guests)
+
   List.filled_by(guests.size, offset => Need {
     date: day_after(first_day, offset),
     weight: @weight_for(guests[offset]),
   })
 }
 
+// The cut's needs are those of its row of the menu, for these guests and then for the later ones.
+spec fn Cut.is_for(self, menu: [MenuRow], today: Date, guests: [Int], later_guests: [Int]) -> Bool {
+  any row in menu {
+    row.cut == @name
+      and row.feeds(@needs, today.day_number(), guests)
+      and row.feeds(@later_needs, today.day_number() + guests.size, later_guests)
+  }
+}
+
 // Returns the cuts by their keys, with no stock yet.
 fn read_menu(text: Str, today: Date, guests: [Int], later_guests: [Int]) -> Map<Text, Cut> {
   claim if succeeds {
     every key, cut in result { key == cut_key(cut.name) }
+  }
+
+  claim if succeeds {
+    last read_rows<MenuRow> returned menu
+      and every _, cut in result { cut.is_for(menu, today, guests, later_guests) }
   }
 
   file = "menu.csv"
@@ -210,6 +234,30 @@ pub fn read(sheets: Sheets, today: Date, days: Days) -> Kitchen {
   claim if succeeds { result.has_distinct_cuts() }
   claim if succeeds {
     result.first_day == today and sheets.stock_saved >= today.start_of_day() + 3h
+  }
+
+  // With usual.csv, every cut is planned for the expected guests of each of the days asked for, and
+  // of the seven evenings after them.
+  claim if succeeds and sheets.usual is not none {
+    last read_usual returned usual
+      and last read_rows<ReservationRow> returned bookings
+      and last read_rows<MenuRow> returned menu
+      and last expected_evenings(by_usual, by_bookings, from, count) returned evenings
+      and (by_usual, by_bookings, from, count) == (usual, bookings, today, days + 7)
+      and result.evenings == evenings[..days]
+      and time.days_between(today, result.last_day) == days - 1
+      and every cut in result.cuts {
+        cut.is_for(
+          menu,
+          today,
+          evenings[..days].map(evening => evening.expected),
+          evenings[days..].map(evening => evening.expected),
+        )
+      }
+  }
+
+  claim if succeeds and sheets.usual is none {
+    result.evenings.is_empty() and result.cuts.all(cut => cut.later_needs.is_empty())
   }
 
   check_count_is_fresh(sheets.stock_saved, today)

@@ -175,6 +175,22 @@ pub fn Supply.outlook(self) -> Outlook { @outlook_with(@sure_cases()) }
 // Serves the evenings after the plan from what the plan's own leave. A delivery that a butcher's
 // reply has moved past the plan's end isn't counted, just as if it had been listed for that day.
 pub fn Supply.later_outlook(self, planned: Outlook) -> Outlook {
+  spec left = planned.left.filter(lot => lot.arrives <= @last_day)
+
+  // No meat that's left is held back from them, or it would look as if it could be canceled.
+  claim result == projection.project(left, @cut.later_needs)
+
+  // They only get meat that was there by the plan's end, and none that has expired.
+  claim result.shortfalls.size == @cut.later_needs.size
+  claim every at, need in @cut.later_needs {
+    result.shortfalls[at] >= need.weight - projection.good_weight(left, need.date)
+  }
+
+  claim every date: Date {
+    projection.served_from(@cut.later_needs, result.shortfalls, date)
+      <= projection.unexpired_weight(left, date)
+  }
+
   projection.project(planned.left.filter(lot => lot.arrives <= @last_day), @cut.later_needs)
 }
 

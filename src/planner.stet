@@ -111,6 +111,14 @@ fn next_increase(supply: Supply, now: Moment) -> Change? {
   Change { at, cases: wanted[at] }
 }
 
+// No order is raised for an evening after the plan, since what those need makes no difference.
+pub proof fn later_needs_raise_nothing(supply: Supply, other: Supply, now: Moment) {
+  require supply.lines == other.lines
+  require supply.cut.stock == other.cut.stock and supply.cut.needs == other.cut.needs
+
+  claim next_increase(supply, now) == next_increase(other, now)
+}
+
 // Returns a decrease that takes nothing from any evening, of the plan or of the seven after it. If
 // the later guests aren't known, it takes nothing from the meat that keeps for them.
 fn next_decrease(supply: Supply, now: Moment) -> Change? {
@@ -178,6 +186,11 @@ pub fn next_change(supply: Supply, now: Moment) -> Change? {
           }
         }
     }
+  }
+
+  // Meat that keeps isn't lowered if it's delivered after the plan.
+  claim if result is some(change) and change.cases < supply.lines[change.at].order.cases {
+    supply.cut.later_needs.is_empty() or supply.lines[change.at].order.delivery <= supply.last_day
   }
 
   // An increase that got no answer may have been granted, so asking elsewhere could add it twice.

@@ -150,6 +150,8 @@ fn waste_rows(week: Plan) -> List<Row> {
 }
 
 pub fn write(week: Plan, exchanges: [Exchange], now: Moment) -> Text {
+  claim week.evenings.is_empty()
+    or result.contains(section("Guests", week.evenings.map(guests_row)))
   claim result.contains(section("Confirmed deliveries", delivery_rows(week, now)))
   claim result.contains(section("May run out", shortfall_rows(week)))
 

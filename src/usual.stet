@@ -77,6 +77,14 @@ fn read_usual(text: Str) -> Usual {
 
 // A date's own row replaces its weekday's.
 fn usual_on(usual: Usual, date: Date) -> UsualRow {
+  claim if usual.get(:date(date)) is some(own) {
+    result == own
+  } else {
+    any weekday: Weekday {
+      Int(weekday) + 1 == date.weekday() and usual.get(:weekday(weekday)) == result
+    }
+  }
+
   usual.get(:date(date)) else usual[:weekday(Weekday.all[date.weekday() - 1])]
 }
 
@@ -89,6 +97,21 @@ fn expected_evenings(
   today: Date,
   count: Size,
 ) -> List<Evening> {
+  claim result.size == count
+  claim every at, evening in result {
+    time.days_between(today, evening.date) == at
+      and evening.booked
+        == bookings.sum(row => if row.date == evening.date { row.guests } else { 0 })
+  }
+
+  // No evening expects fewer than usually come, or than have booked plus its walk-ins, or any more
+  // than the larger of the two.
+  claim every evening in result {
+    if usual_on(usual, evening.date) returns row {
+      evening.expected == max(row.guests, evening.booked + row.walk_ins)
+    }
+  }
+
   var booked = guests_by_evening(bookings, today, count)
   booked.grow_to(count, 0)
   List.filled_by(count, offset => {
