@@ -1,7 +1,13 @@
 # Notes
 
 ## Open questions
-None.
+1. Should the other butcher be asked for the same meat as an increase that isn't confirmed? The ticket on
+   silent butchers counts that order as its smaller total, so he would be. But the increase may have been
+   granted, and would then be added twice, against rule 2 and SPEC.md. So he's only asked for what would
+   still be lacking if it was granted. An evening can run short that he could have supplied.
+2. Should the report mention an unconfirmed amendment to a delivery after the plan's end? By rule 13 it
+   stops that butcher's orders of the cut even then. The report and the exit codes were to stay as they
+   are, so that run doesn't say why he wasn't asked.
 
 ## Rules that must always hold
 1. Orders are always in whole cases.
@@ -19,6 +25,8 @@ None.
 11. With usual.csv, an evening is never planned for fewer guests than usually come, or than have booked
     plus its walk-ins.
 12. No order is raised for an evening after the plan.
+13. A butcher is asked nothing new about a cut while one of his amendments to it isn't confirmed.
+14. An evening is never reported as covered by cases that aren't confirmed.
 
 ## Other rules
 - An evening's portions are rounded up. The meat that expires first is served first, and a portion
@@ -51,12 +59,13 @@ None.
 - A call is tried up to three times, within a minute, even if the butcher asks for a longer wait. An
   amendment that clearly failed counts as declined.
 - An amendment with no clear answer is printed as not confirmed, and its order counts as the smaller
-  of its two totals. That cut isn't amended further until a later run has withdrawn the amendment,
-  has seen the order change, or comes a minute or more after its cutoff. A withdrawal that's turned
-  away settles nothing.
-- A doubt stops its whole cut, so an unanswered decrease for Monday keeps the other butcher from being
-  asked for Friday's party. A run whose plan ends before that delivery isn't held up. It keeps the
-  doubt, doesn't mention it, and can exit with 0.
+  of its two totals. That butcher's orders of the cut aren't amended further until a later run has
+  withdrawn the amendment, sees that the order has changed or gone, or comes a minute or more after its
+  cutoff. A withdrawal that's turned away settles nothing.
+- Meanwhile the other butcher's orders of the cut are amended as if the silent one's were past their
+  cutoffs. Only in working out an increase does an unconfirmed increase count as granted.
+- A run whose plan ends before an unconfirmed delivery can't see whether that order has changed. Unless
+  it withdraws the amendment, it keeps the doubt, doesn't mention it, and can exit with 0.
 - A reply replaces the whole order, so its delivery day, use-by date and case weight count too.
 - An order isn't raised again in a run once an increase got any answer but just what was asked for,
   even if that's only because someone had changed the order since it was listed. Nor is it lowered
