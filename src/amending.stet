@@ -100,9 +100,14 @@ spec fn is_cut_amended(supply: Supply, listed: Supply, exchanges: [Exchange]) ->
 // This ends because an amendment that's granted either lessens a shortfall or removes cases
 // without adding to one, and one that isn't granted rules out asking the same of that order again.
 fn amend_cut(edit supply: Supply, edit sent: Journal, servers: Butchers) -> List<Exchange> {
-  // Neither butcher is asked anything more once there's a doubt, from this run or an earlier one.
-  claim before send(_, _, _) {
-    not send returned :unknown(_) and every line in old supply.lines { line.unconfirmed is none }
+  // A butcher is asked nothing more once he's left a doubt, in this run or an earlier one.
+  claim before send(amendment, _, _) {
+    (every send(earlier, _, _) returned answer {
+      earlier.butcher != amendment.butcher or answer is not :unknown(_)
+    })
+      and every line in old supply.lines {
+        line.butcher != amendment.butcher or line.unconfirmed is none
+      }
   }
 
   // What's sent is the planner's latest change, so the planner's claims are true of it.

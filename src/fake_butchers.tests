@@ -41,6 +41,17 @@ pub fn FakeButchers.add(
   @entries.push(Entry { butcher, order, least, most })
 }
 
+// The butcher still lists his orders, but neither applies nor answers any amendment.
+pub fn FakeButchers.silence(edit self, butcher: Str) {
+  for edit entry in @entries {
+    if entry.butcher == butcher { entry.trouble = :holds }
+  }
+}
+
+pub fn FakeButchers.answer_again(edit self) {
+  for edit entry in @entries { entry.trouble = none }
+}
+
 // Returns the cases of each order, in the order that they were added.
 pub fn FakeButchers.cases(self) -> List<Cases> { @entries.map(entry => entry.order.cases) }
 

@@ -10,7 +10,7 @@ import server/scenarios {
   read_file, remove_file, run_command, start_command, set_peer, set_peer_behavior, set_disk_fault,
   wait, write_file,
 }
-import ./fake_butchers { Entry, FakeButchers }
+import ./fake_butchers { Entry, FakeButchers, NewTotal }
 import ./orders { Cases, Order }
 import ./plain_report { Kilo }
 import ./projection { Kg }
@@ -358,7 +358,7 @@ test "an increase that's still on its way is withdrawn before the next run order
   })
 }
 
-test "a cut stays as it is until its doubt is settled, by an answer or by the cutoff" {
+test "an increase isn't ordered elsewhere until its doubt is settled, by an answer or by the cutoff" {
   with_kitchen("2027-03-03,50", () => {
     Peers.add("first", lomo("a2", 2, 3, cases: 1))
     set_peer_behavior("first", Behavior { path: "/orders/a2", response: :status(500) })
@@ -1081,6 +1081,165 @@ test "a delivery that a reply moves past the plan is neither counted nor lowered
     Peers.entries[0].revised = open_order("A", 9, 28, cases: 0)
     Peers.entries[0].least = 20
     expect_two_days_to_leave([20, 2, 16])
+  })
+}
+
+// ## A silent butcher
+
+// Each order is given by its id and cases. "A8" is the first butcher's for the 8th and "B8" the
+// second's, and neither keeps.
+fn add_orders(listed: [(Str, Cases)]) {
+  for (id, cases) in listed {
+    day = id[1..].to_int() else panic("an id ends with its day")
+    Peers.add(if id.starts_with("A") { "first" } else { "second" }, open_order(id, day, day, cases))
+  }
+}
+
+// The run exits with 3, and has just these amendments and these orders that aren't confirmed.
+fn expect_doubts(amendments: [Str], unconfirmed: [Str], options: Str = "") -> Text {
+  run = run_command("kitchen{options}")
+  asked = plain_report.rows_under("Amendments", run.stdout).map(row => {
+    row.cut_text(" butcher ").1?.cut_text(" in place of").0 else panic("a row names its butcher")
+  })
+
+  expect run.exit_code == 3 and asked.sorted().join(", ") == amendments.join(", ")
+  expect plain_report.rows_under("Not confirmed", run.stdout).join("\n") == unconfirmed.join("\n")
+  run.stdout
+}
+
+const friday_lowered = "Fri 8 Jan Lomo first butcher A8 3 or the 1 case asked for counted as 1"
+const nothing_lacks = "May run out: none\n"
+
+// Friday and Saturday need a case each.
+fn with_two_surpluses(story: fn()) {
+  with_thursday("2027-01-08,20\n2027-01-09,20", () => {
+    add_orders([("A8", 3), ("A9", 0), ("B8", 0), ("B9", 3)])
+    story()
+  })
+}
+
+fn with_unanswered_decrease(story: fn()) {
+  with_two_surpluses(() => {
+    Peers.silence("first")
+    report = expect_doubts(["A8 asked for 1 case", "B9 asked for 1 case"], [friday_lowered])
+    expect report.contains(nothing_lacks) and Peers.cases() == [3, 0, 0, 1]
+    story()
+  })
+}
+
+test "a silent butcher is only sent the withdrawal, and the other is asked for another evening" {
+  with_unanswered_decrease(() => {
+    book("2027-01-08,20\n2027-01-09,80")
+    Peers.entries[0].held = []
+    report = expect_doubts(["B9 asked for 4 cases"], [friday_lowered])
+    expect report.contains(nothing_lacks) and Peers.cases() == [3, 0, 0, 4]
+    expect Peers.entries[0].held == [NewTotal { cases: 3, version: 1 }; 3]
+    expect Peers.entries[1].held.is_empty()
+  })
+}
+
+test "the other butcher makes up for an unconfirmed decrease, until it's withdrawn" {
+  with_unanswered_decrease(() => {
+    book("2027-01-08,60\n2027-01-09,20")
+    report = expect_doubts(["B8 asked for 2 cases"], [friday_lowered])
+    expect report.contains(nothing_lacks) and Peers.cases() == [3, 0, 2, 1]
+
+    Peers.answer_again()
+    run = run_command("kitchen")
+    expect run.exit_code == 0 and Peers.cases() == [3, 0, 0, 1]
+    expect run.stdout.contains("first butcher   A8  3 cases of 10 kg")
+    expect run.stdout.ends_with("open\n\nMay run out: none\n\nMay go to waste: none\n")
+  })
+}
+
+test "what the other butcher can't make up for is lacking" {
+  with_unanswered_decrease(() => {
+    book("2027-01-08,60\n2027-01-09,20")
+    Peers.entries[2].most = 1
+    report = expect_doubts(["B8 asked for 2 cases"], [friday_lowered])
+    expect report.contains("it stands at 1 case\n") and Peers.cases() == [3, 0, 1, 1]
+    expect report.contains("May run out:\n  Fri 8 Jan  Lomo  lacks 10 kg of 30 kg\n\n")
+  })
+}
+
+test "a silent butcher's other orders aren't lowered, and are still printed as open" {
+  with_thursday("2027-01-08,40\n2027-01-09,20", () => {
+    add_orders([("A8", 3), ("B8", 3), ("B9", 3)])
+    Peers.silence("second")
+    report = expect_doubts(
+      ["A8 asked for 2 cases", "B8 asked for 0 cases"],
+      ["Fri 8 Jan Lomo second butcher B8 3 or the 0 cases asked for counted as 0"],
+    )
+    expect Peers.cases() == [2, 3, 3] and Peers.entries[2].held.is_empty()
+    expect report.contains("second butcher  B9  3 cases of 10 kg  use by Sat 9 Jan  open\n")
+    expect report.contains(nothing_lacks)
+    expect report.ends_with("waste:\n  Sat 9 Jan  Lomo  20 kg left at its use-by date\n")
+  })
+}
+
+test "if both butchers are silent, neither is asked anything new until they answer" {
+  doubts: [Str] = [
+    friday_lowered,
+    "Sat 9 Jan Lomo second butcher B9 3 or the 1 case asked for counted as 1",
+  ]
+  with_two_surpluses(() => {
+    for butcher in ["first", "second"] { Peers.silence(butcher) }
+    _ = expect_doubts(["A8 asked for 1 case", "B9 asked for 1 case"], doubts)
+    if each(false, true) {
+      book("2027-01-08,80\n2027-01-09,80")
+      _ = expect_doubts([], doubts)
+      book("2027-01-08,20\n2027-01-09,20")
+    }
+
+    Peers.answer_again()
+    expect run_command("kitchen").exit_code == 0 and Peers.cases() == [1, 0, 0, 1]
+
+    // Each was withdrawn, and then amended.
+    expect Peers.entries.map(entry => entry.order.version) == [3, 1, 1, 3]
+  })
+}
+
+test "the other butcher's meat that keeps is lowered while one is silent" {
+  with_usual_guests("", () => {
+    Peers.add("first", open_order("A7", 7, 28, cases: 10))
+    Peers.add("second", open_order("B8", 8, 28, cases: 20))
+    Peers.silence("first")
+    report = expect_doubts(
+      ["A7 asked for 2 cases", "B8 asked for 16 cases"],
+      ["Thu 7 Jan Lomo first butcher A7 10 or the 2 cases asked for counted as 2"],
+      " --days 2",
+    )
+    expect report.contains(nothing_lacks) and Peers.cases() == [10, 16]
+  })
+}
+
+const friday_raised = "Fri 8 Jan Lomo first butcher A8 1 or the 3 cases asked for counted as 1"
+
+test "an unanswered increase isn't added twice, and doesn't hold up what's needed besides" {
+  with_thursday("2027-01-08,60\n2027-01-09,40", () => {
+    add_orders([("A8", 1), ("A9", 0), ("B8", 0), ("B9", 0)])
+    Peers.silence("first")
+    report = expect_doubts(["A8 asked for 3 cases", "B9 asked for 2 cases"], [friday_raised])
+    expect report.contains("May run out:\n  Fri 8 Jan  Lomo  lacks 20 kg of 30 kg\n\n")
+
+    book("2027-01-08,80\n2027-01-09,20")
+    later = expect_doubts(["B8 asked for 1 case", "B9 asked for 1 case"], [friday_raised])
+    expect later.contains("May run out:\n  Fri 8 Jan  Lomo  lacks 20 kg of 40 kg\n\n")
+
+    Peers.deliver_held(Clock.now())
+    expect Peers.cases() == [3, 0, 1, 1]
+  })
+}
+
+test "the other butcher's order isn't lowered for the cases of an unanswered increase" {
+  with_thursday("2027-01-08,120", () => {
+    add_orders([("A8", 1), ("B8", 3)])
+    Peers.silence("first")
+    _ = expect_doubts(["A8 asked for 3 cases"], [friday_raised])
+
+    book("2027-01-08,60")
+    report = expect_doubts(["B8 asked for 2 cases"], [friday_raised])
+    expect report.contains(nothing_lacks) and Peers.cases() == [1, 2]
   })
 }
 

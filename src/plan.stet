@@ -194,7 +194,28 @@ pub fn Supply.later_outlook(self, planned: Outlook) -> Outlook {
   projection.project(planned.left.filter(lot => lot.arrives <= @last_day), @cut.later_needs)
 }
 
-pub fn Supply.is_in_doubt(self) -> Bool { @lines.any(line => line.unconfirmed is not none) }
+// One of this butcher's amendments to the cut isn't confirmed.
+pub fn Supply.is_waiting_for(self, butcher: Butcher) -> Bool {
+  @lines.any(line => line.butcher == butcher and line.unconfirmed is not none)
+}
+
+// Returns the cut as it would be if each unconfirmed amendment had been granted in full.
+pub fn Supply.as_asked(self) -> Supply {
+  claim result.cut == @cut and result.last_day == @last_day and result.lines.size == @lines.size
+  claim every at, line in @lines {
+    result.lines[at] == Line {
+      ..line,
+      order: Order { ..line.order, cases: line.unconfirmed else line.order.cases },
+    }
+  }
+
+  var supply = copy self
+  for edit line in supply.lines {
+    if line.unconfirmed is some(asked) { line.order.cases = asked }
+  }
+
+  supply
+}
 
 pub fn Plan.lines(self) -> List<Line> { @supplies.flat_map(supply => supply.lines) + @off_menu }
 

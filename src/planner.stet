@@ -8,9 +8,18 @@ import ./projection { Outlook }
 // A new total for the line at this position in a Supply.
 pub data Change { at: Size, cases: Cases }
 
-fn can_raise(line: Line, now: Moment) -> Bool { line.order.is_open(now) and line.takes_more }
+// A silent butcher's orders of the cut are left alone, as if they were past their cutoffs.
+fn can_amend(supply: Supply, line: Line, now: Moment) -> Bool {
+  line.order.is_open(now) and not supply.is_waiting_for(line.butcher)
+}
 
-fn can_lower(line: Line, now: Moment) -> Bool { line.order.is_open(now) and line.takes_fewer }
+fn can_raise(supply: Supply, at: Size, now: Moment) -> Bool {
+  supply.lines[at].takes_more and can_amend(supply, supply.lines[at], now)
+}
+
+fn can_lower(supply: Supply, at: Size, now: Moment) -> Bool {
+  supply.lines[at].takes_fewer and can_amend(supply, supply.lines[at], now)
+}
 
 fn has_fallen_short(supply: Supply, butcher: Butcher) -> Bool {
   supply.lines.any(line => line.butcher == butcher and not line.takes_more)
@@ -26,7 +35,7 @@ fn feeds_as_well(outlook: Outlook, other: Outlook) -> Bool {
 // that has expired by then comes last, but can still help by sparing meat that keeps longer.
 fn lines_to_raise(supply: Supply, date: Date, now: Moment) -> List<Size> {
   positions(supply)
-    .filter(at => can_raise(supply.lines[at], now) and supply.lines[at].order.delivery <= date)
+    .filter(at => supply.lines[at].order.delivery <= date and can_raise(supply, at, now))
     .sorted_by(at => {
       line = supply.lines[at]
       age = time.days_between(line.order.delivery, date)
@@ -68,9 +77,10 @@ fn pare_down(supply: Supply, edit cases: List<Cases>, at: Size, low: Cases) {
   })
 }
 
-// No evening lacks anything, and no amendment is in doubt.
+// No evening lacks anything, with each order counted as it stands.
 spec fn is_covered(supply: Supply) -> Bool {
-  not supply.is_in_doubt() and supply.outlook().shortfalls.all(shortfall => shortfall == 0)
+  supply.lines.all(line => line.sure_cases() == line.order.cases)
+    and supply.outlook().shortfalls.all(shortfall => shortfall == 0)
 }
 
 // Returns the cases that each line should have, if every increase is granted.
@@ -100,13 +110,13 @@ fn wanted_cases(supply: Supply, now: Moment) -> List<Cases> {
 fn next_increase(supply: Supply, now: Moment) -> Change? {
   claim if result is some(change) {
     change.at < supply.lines.size
-      and supply.lines[change.at].order.is_open(now)
+      and can_amend(supply, supply.lines[change.at], now)
       and change.cases > supply.lines[change.at].order.cases
   }
 
   wanted = wanted_cases(supply, now)
   at = try positions(supply)
-    .filter(at => can_raise(supply.lines[at], now) and wanted[at] > supply.lines[at].order.cases)
+    .filter(at => wanted[at] > supply.lines[at].order.cases and can_raise(supply, at, now))
     .min_by(at => supply.lines[at].order.cutoff)
   Change { at, cases: wanted[at] }
 }
@@ -116,7 +126,7 @@ pub proof fn later_needs_raise_nothing(supply: Supply, other: Supply, now: Momen
   require supply.lines == other.lines
   require supply.cut.stock == other.cut.stock and supply.cut.needs == other.cut.needs
 
-  claim next_increase(supply, now) == next_increase(other, now)
+  claim next_increase(supply.as_asked(), now) == next_increase(other.as_asked(), now)
 }
 
 // Returns a decrease that takes nothing from any evening, of the plan or of the seven after it. If
@@ -135,7 +145,7 @@ fn next_decrease(supply: Supply, now: Moment) -> Change? {
   by_delivery = positions(supply)
     .sorted_by(at => (supply.lines[at].order.delivery, -Int(supply.lines[at].butcher)))
   for at in by_delivery {
-    if not can_lower(supply.lines[at], now) { continue }
+    if not can_lower(supply, at, now) { continue }
 
     // A reply may have moved this delivery past the plan, where other evenings will rely on it.
     if later is not none and supply.lines[at].order.delivery > supply.last_day { continue }
@@ -161,14 +171,18 @@ pub fn next_change(supply: Supply, now: Moment) -> Change? {
     change.at < supply.lines.size and now < supply.lines[change.at].order.cutoff
   }
 
-  // Nothing is asked of either butcher while one of the cut's amendments is in doubt.
-  claim if result is not none {
-    every line in supply.lines { line.unconfirmed is none }
+  // Nothing is asked of a butcher while one of his amendments to the cut is in doubt.
+  claim if result is some(change) {
+    every line in supply.lines {
+      line.butcher != supply.lines[change.at].butcher or line.unconfirmed is none
+    }
   }
 
-  // Once every evening is covered, nothing more is ordered, however often the command is run.
+  // Once every evening is covered, or would be by what's been asked for and isn't confirmed,
+  // nothing more is ordered, however often the command is run.
   claim if result is some(change) and change.cases >= supply.lines[change.at].order.cases {
-    any shortfall in supply.outlook().shortfalls { shortfall > 0 }
+    result == next_increase(supply.as_asked(), now)
+      and any shortfall in supply.as_asked().outlook().shortfalls { shortfall > 0 }
   }
 
   // A decrease leaves no evening with less meat, in the plan or after it. If the later guests
@@ -193,8 +207,7 @@ pub fn next_change(supply: Supply, now: Moment) -> Change? {
     supply.cut.later_needs.is_empty() or supply.lines[change.at].order.delivery <= supply.last_day
   }
 
-  // An increase that got no answer may have been granted, so asking elsewhere could add it twice.
-  if supply.is_in_doubt() { return none }
-
-  next_increase(supply, now) else next_decrease(supply, now)
+  // An increase that got no answer may have been granted, so asking the other butcher for the same
+  // meat could add it twice. But it may not have been, so no decrease relies on it.
+  next_increase(supply.as_asked(), now) else next_decrease(supply, now)
 }
