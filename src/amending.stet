@@ -71,6 +71,7 @@ spec fn is_as_given(line: Line, listed: Line, exchanges: [Exchange]) -> Bool {
   (line.butcher, line.order.id) == (listed.butcher, listed.order.id)
     and (line.order == listed.order or is_answer)
     and (listed.unconfirmed is none or line == listed)
+    and line.is_held_up == listed.is_held_up
 }
 
 // These are the amendments that were sent, each with its answer.
@@ -106,7 +107,7 @@ fn amend_cut(edit supply: Supply, edit sent: Journal, servers: Butchers) -> List
       earlier.butcher != amendment.butcher or answer is not :unknown(_)
     })
       and every line in old supply.lines {
-        line.butcher != amendment.butcher or line.unconfirmed is none
+        line.butcher != amendment.butcher or (line.unconfirmed is none and not line.is_held_up)
       }
   }
 

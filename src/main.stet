@@ -12,7 +12,7 @@ import ./amending
 import ./butchers { Butchers }
 import ./journal { Journal }
 import ./kitchen { Kitchen, Sheets }
-import ./orders { Butcher, Exchange }
+import ./orders { Amendment, Butcher, Exchange, Order }
 import ./plan { Line, Plan }
 import ./report
 
@@ -87,6 +87,13 @@ fn read_kitchen(folder: Path, days: kitchen.Days) -> Kitchen {
   }
 }
 
+// The list doesn't reach this amendment's day, so it can't show that the doubt is over, unless the
+// order has been moved into it.
+fn is_out_of_sight(doubt: Amendment, steakhouse: Kitchen, listed: [Order]) -> Bool {
+  not (steakhouse.first_day <= doubt.order.delivery <= steakhouse.last_day)
+    and not listed.any(order => order.id == doubt.order.id and order.version != doubt.order.version)
+}
+
 fn read_lines(
   servers: Butchers,
   butcher: Butcher,
@@ -108,12 +115,31 @@ fn read_lines(
     }
   }
 
+  // It's held up just if the butcher has a doubt about its cut that the list doesn't reach.
+  claim if succeeds {
+    last Butchers.list returned listed and every line in result {
+      line.is_held_up == any doubt in sent.unsettled {
+        doubt.butcher == butcher
+          and kitchen.cut_key(doubt.order.cut) == kitchen.cut_key(line.order.cut)
+          and is_out_of_sight(doubt, steakhouse, listed)
+      }
+    }
+  }
+
   listed = servers.list(butcher, steakhouse.first_day, steakhouse.last_day) catch e {
     message = "can't get the {butcher.name} butcher's orders: {e.operator_message()}"
     fail Failure { exit_code: exit_butcher_problem, message }
   }
 
-  listed.map(order => Line { butcher, order, unconfirmed: sent.unconfirmed_cases(butcher, order) })
+  unseen = sent.unsettled.filter(
+    doubt => doubt.butcher == butcher and is_out_of_sight(doubt, steakhouse, listed)
+  )
+  listed.map(order => Line {
+    butcher,
+    order,
+    unconfirmed: sent.unconfirmed_cases(butcher, order),
+    is_held_up: unseen.any(doubt => kitchen.cut_key(doubt.order.cut) == kitchen.cut_key(order.cut)),
+  })
 }
 
 fn amend_orders(state: Path, servers: Butchers, steakhouse: Kitchen) -> (Plan, List<Exchange>) {

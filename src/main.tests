@@ -1243,6 +1243,48 @@ test "the other butcher's order isn't lowered for the cases of an unanswered inc
   })
 }
 
+// The first butcher hasn't confirmed Saturday's decrease, and turns its withdrawal away. Then the
+// plan ends on Friday, which needs two cases of each cut.
+fn with_doubt_after_the_plan(story: fn()) {
+  with_thursday("2027-01-09,20", () => {
+    Peers.add("first", Order { ..open_order("A9", 9, 9, cases: 3), cut: "LOMO" })
+    Peers.silence("first")
+    expect run_command("kitchen").exit_code == 3
+
+    Peers.entries[0].trouble = :refuses(403)
+    write_file("kitchen/menu.csv", lomo_and_asado)
+    book("2027-01-08,40")
+    add_orders([("A8", 0), ("B8", 0)])
+    Peers.add("first", Order { ..open_order("C8", 8, 8, cases: 0), cut: "Asado" })
+    story()
+  })
+}
+
+test "a doubt after the plan's end stops its butcher's orders of that cut, and no others" {
+  with_doubt_after_the_plan(() => {
+    expect run_command("kitchen").exit_code == 0 and Peers.cases() == [3, 0, 2, 2]
+
+    Peers.answer_again()
+    book("2027-01-08,60")
+    expect run_command("kitchen").exit_code == 0 and Peers.cases() == [3, 1, 2, 3]
+  })
+}
+
+test "a doubt after the plan's end is over if the list shows that its order has changed" {
+  with_doubt_after_the_plan(() => {
+    Peers.entries[0].order = Order { ..january_order("A9", 7, 7, cases: 3), version: 2 }
+    expect run_command("kitchen").exit_code == 0 and Peers.cases() == [3, 2, 0, 2]
+  })
+}
+
+test "a doubt is over if its order has gone from the list for its day" {
+  with_doubt_after_the_plan(() => {
+    _ = Peers.entries.remove(0)
+    book("2027-01-08,40\n2027-01-09,0")
+    expect run_command("kitchen").exit_code == 0 and Peers.cases() == [2, 0, 2]
+  })
+}
+
 // ## Several cuts and orders
 
 // Each cut needs five cases on Tuesday, and five more on Wednesday. Three of those fall short, and

@@ -11,6 +11,7 @@ pub data Line {
   takes_more: Bool = true,     // The butcher hasn't turned down any part of an increase.
   takes_fewer: Bool = true,    // Nor of a decrease.
   unconfirmed: Cases? = none,  // This total was asked for, and no answer came.
+  is_held_up: Bool = false,    // The butcher left a doubt about this cut on a day outside the plan.
 }
 
 // Returns the cases that will come whether or not an unconfirmed amendment was applied.
@@ -23,7 +24,7 @@ pub fn Line.amendment(self, cases: Cases) -> Amendment {
 // Takes in the butcher's answer to a request for this many cases.
 pub fn Line.learn(edit self, cases: Cases, answer: Answer) {
   // The butcher's order is taken whole, with its dates and its case weight.
-  claim @butcher == old @butcher
+  claim @butcher == old @butcher and @is_held_up == old @is_held_up
   claim @order == if answer is :stands(order) { order } else { old @order }
   claim @unconfirmed == if answer is :unknown(_) { some(cases) } else { old @unconfirmed }
 
@@ -196,7 +197,7 @@ pub fn Supply.later_outlook(self, planned: Outlook) -> Outlook {
 
 // One of this butcher's amendments to the cut isn't confirmed.
 pub fn Supply.is_waiting_for(self, butcher: Butcher) -> Bool {
-  @lines.any(line => line.butcher == butcher and line.unconfirmed is not none)
+  @lines.any(line => line.butcher == butcher and (line.unconfirmed is not none or line.is_held_up))
 }
 
 // Returns the cut as it would be if each unconfirmed amendment had been granted in full.

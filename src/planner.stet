@@ -174,7 +174,8 @@ pub fn next_change(supply: Supply, now: Moment) -> Change? {
   // Nothing is asked of a butcher while one of his amendments to the cut is in doubt.
   claim if result is some(change) {
     every line in supply.lines {
-      line.butcher != supply.lines[change.at].butcher or line.unconfirmed is none
+      line.butcher != supply.lines[change.at].butcher
+        or (line.unconfirmed is none and not line.is_held_up)
     }
   }
 
