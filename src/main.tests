@@ -1344,6 +1344,33 @@ test "whatever fails while two cuts' doubts are withdrawn, neither increase is a
   })
 }
 
+test "whatever fails while an increase is in doubt, the other butcher covers just the next day" {
+  with_held_increase(() => {
+    book("2027-03-02,50\n2027-03-03,50")
+    Peers.add("first", lomo("a3", 3, 3, cases: 1))
+    Peers.add("second", lomo("b3", 3, 3, cases: 1))
+    _ = simulate(() => run_command("kitchen"))
+    expect run_command("kitchen").exit_code == 3
+    wait(1m)
+    expect Peers.cases() == [1, 1, 1, 4]
+
+    find_more_meat()
+    Peers.answer_again()
+    Peers.deliver_held(Clock.now())
+    expect run_command("kitchen").exit_code == 0 and Peers.cases() == [4, 1, 1, 4]
+  })
+}
+
+test "of two runs at once beside a silent butcher, one raises the other's order" {
+  with_unanswered_decrease(() => {
+    book("2027-01-08,60\n2027-01-09,20")
+    since = checkpoint()
+    runs = simulate(only: [], () => tasks.map_index(2, _ => run_command("kitchen")))
+    expect runs.all(run => run.exit_code == 3) and Peers.cases() == [3, 0, 2, 1]
+    expect since.outgoing_calls("PUT /orders/B8").size == 1 and Peers.entries[1].held.is_empty()
+  })
+}
+
 test "a second run at any point of the first has the same effect as one after it" {
   with_busy_week(() => check_concurrent("kitchen", "kitchen"))
 }
@@ -1456,6 +1483,53 @@ test "the report and the exit code agree with the butchers' own books" (
       if offer.terms.delivery == 1 or offer.meat is :chorizo { expect books[at] == listed[at] }
     }
   })
+}
+
+// The bookings change between the runs, and the second may have a shorter plan.
+test "a silent butcher is asked one thing about each cut, and only confirmed cases are counted" (
+  offers: Offers,
+  earlier_needs: [SmallAmount; 5],
+  needs: [SmallAmount; 5],
+  days: SmallDay,
+  silent: Butcher,
+) {
+  with_kitchen("", () => {
+    write_file("kitchen/menu.csv", lomo_and_asado)
+    for offer in offers { add_offer(offer) }
+    Peers.silence(silent.name)
+    book_kilos(earlier_needs)
+    _ = run_command("kitchen")
+    book_kilos(needs)
+    run = run_command("kitchen --days {days}")
+
+    // A withdrawal asks for the total that's already there, so any other is a new amendment.
+    var sure = copy Peers.entries, asked_about = List<Text>(), has_doubt = false
+    for edit entry in sure {
+      totals = Set.of(entry.held.map(asked => asked.cases)).keys()
+      for total in totals.filter(total => total != entry.order.cases) {
+        asked_about.push(entry.order.cut)
+        entry.order.cases = min(entry.order.cases, total)
+        has_doubt = has_doubt or entry.order.delivery.day <= days
+      }
+    }
+
+    expect Set.of(asked_about).size == asked_about.size
+
+    kilos = needs[..days].map(need => Int(need))
+    shortfalls = ["Lomo", "Asado"].flat_map(name => {
+      lacks = plain_report.serve(name.lower_ascii(), kilos, [], sure).lacks
+      plain_report.shortfall_rows(name, kilos, lacks)
+    })
+
+    expect plain_report.rows_under("May run out", run.stdout) == shortfalls.sorted()
+    expect run.stdout.contains("Not confirmed:") == has_doubt
+    expect run.exit_code == if has_doubt { 3 } else if shortfalls.is_empty() { 0 } else { 1 }
+  })
+}
+
+// Books the guests who eat these kilos of each cut, from March 1 on.
+fn book_kilos(needs: [SmallAmount]) {
+  book(List.filled_by(needs.size, at => "{march(at + 1)},{2 * needs[at]}").join("\n"))
 }
 
 // ## Generated weeks with usual.csv

@@ -232,3 +232,75 @@ fn increases_asked(edit supply: Supply) -> List<Change> {
 
   increases
 }
+
+// ## A silent butcher
+
+test "beside an unconfirmed decrease, it asks as if that butcher's cutoffs had passed" (
+  offers: List<Offer>,
+  needs: [SmallAmount; 5],
+  stock: (SmallDay, SmallAmount),
+  silent: Offer,
+  asked: FewCases,
+) {
+  fixed = [Offer { ..silent, cases: asked }] + offers
+  var past_cutoffs = drawn_supply(fixed, needs, stock)
+  var in_doubt = copy past_cutoffs
+  in_doubt.lines[0].order.cases = asked + 1 + silent.spare
+  in_doubt.lines[0].learn(asked, :unknown("no answer"))
+  for edit line in past_cutoffs.lines {
+    if line.butcher == silent.butcher { line.order.cutoff = morning() }
+  }
+
+  expect changes_asked(edit in_doubt, fixed) == changes_asked(edit past_cutoffs, fixed)
+}
+
+fn changes_asked(edit supply: Supply, offers: [Offer]) -> List<Change> {
+  var changes = List<Change>()
+  negotiate(edit supply, change => {
+    changes.push(change)
+    offer = offers[change.at]
+    change.cases.clamp(if offer.is_firm { offer.cases } else { 0 }, offer.cases + offer.spare)
+  })
+
+  changes
+}
+
+test "beside an unconfirmed increase, no case is added twice, and no decrease costs a meal" (
+  offers: List<Offer>,
+  needs: [SmallAmount; 5],
+  stock: (SmallDay, SmallAmount),
+  silent: Offer,
+) {
+  all_offers = [silent] + offers
+  asked: Cases = silent.cases + 1 + silent.spare
+  var supply = drawn_supply(all_offers, needs, stock)
+  start = copy supply
+  var cases = supply.sure_cases()
+  supply.lines[0].learn(asked, :unknown("no answer"))
+  for change in changes_asked(edit supply, all_offers) {
+    offer = all_offers[change.at]
+    expect offer.butcher != silent.butcher
+
+    // These hold however much of the increase was granted.
+    for granted in silent.cases..=asked {
+      cases[0] = granted
+      lacks = start.lacks_with(cases, change.at, change.cases)
+      if change.cases > cases[change.at] {
+        expect lacks != start.lacks_with(cases, change.at, change.cases - 1)
+      } else {
+        expect lacks == start.outlook_with(cases).shortfalls
+      }
+    }
+
+    least = if offer.is_firm { offer.cases } else { 0 }
+    cases[change.at] = change.cases.clamp(least, offer.cases + offer.spare)
+  }
+
+  // The other butcher has given all that would help if the increase was granted.
+  most = all_offers.map(offer => {
+    is_asked = offer.butcher != silent.butcher and offer.delivery > 1
+    Cases(offer.cases + if is_asked { offer.spare } else { 0 })
+  })
+
+  expect start.lacks_with(supply.sure_cases(), 0, asked) == start.lacks_with(most, 0, asked)
+}
