@@ -41,6 +41,9 @@ class Handler(http.server.BaseHTTPRequestHandler):
         found = self.server.orders[self.path.removeprefix("/orders/")]
         assert isinstance(asked["cases"], int)
         assert datetime.datetime.now(BUENOS_AIRES) < datetime.datetime.fromisoformat(found["cutoff"])
+        if self.server.is_silent:
+            return self.server.ignored.append((found["id"], asked["cases"]))
+
         if asked["version"] != found["version"]:
             return self.reply(409, found)
 
@@ -73,6 +76,8 @@ class Butcher(http.server.HTTPServer):
         self.orders = {each["id"]: each for each in orders}
         self.most = {each["id"]: each["cases"] + spare for each in orders}
         self.replies_to_lose = 0
+        self.is_silent = False  # He hangs up on each amendment, and only notes it in `ignored`.
+        self.ignored = []
         threading.Thread(target=self.serve_forever, daemon=True).start()
 
     def cases(self):
