@@ -210,12 +210,11 @@ pub fn Supply.as_asked(self) -> Supply {
     }
   }
 
-  var supply = copy self
-  for edit line in supply.lines {
-    if line.unconfirmed is some(asked) { line.order.cases = asked }
-  }
+  lines = @lines.map(line => {
+    Line { ..line, order: Order { ..line.order, cases: line.unconfirmed else line.order.cases } }
+  })
 
-  supply
+  Supply { ..self, lines }
 }
 
 pub fn Plan.lines(self) -> List<Line> { @supplies.flat_map(supply => supply.lines) + @off_menu }
