@@ -9,6 +9,8 @@ pub type Trouble =
   | refuses(status: Int)  // It's turned away, and has no effect.
   | holds                 // It gets no reply, and only arrives when the test calls `deliver_held`.
   | holds_then_refuses(status: Int)
+  | dropped              // It gets a 404, and the order isn't listed.
+  | dropped_once_listed  // The order is dropped just after it's next listed.
 
 pub data NewTotal { cases: Int, version: Int }
 
@@ -101,10 +103,13 @@ pub FakeButchers is Peers {
 
     match request.route {
       ["GET", "orders"] => {
-        listed = @entries
-          .filter(entry => entry.butcher == request.peer)
-          .map(entry => entry.order)
-          .filter(order => is_asked_for(order, request))
+        listed = @entries.filter(entry => entry.is_listed_for(request)).map(entry => entry.order)
+        for edit entry in @entries {
+          if entry.trouble == :dropped_once_listed and entry.is_listed_for(request) {
+            entry.trouble = :dropped
+          }
+        }
+
         FakeResponse { body: "\{\"orders\":{json.encode(listed)}\}" }
       }
       ["PUT", "orders", id] => {
@@ -116,6 +121,7 @@ pub FakeButchers is Peers {
         expect asked.cases >= 0
         match @entries[at].trouble {
           some(:refuses(status)) => return FakeResponse { status }
+          some(:dropped | :dropped_once_listed) => return FakeResponse { status: 404 }
           some(:holds_then_refuses(status)) if not @entries[at].held.is_empty() => {
             return FakeResponse { status }
           }
@@ -139,6 +145,8 @@ pub FakeButchers is Peers {
   }
 }
 
-fn is_asked_for(order: Order, request: PeerRequest) -> Bool {
-  request.query["from"] <= "{order.delivery}" <= request.query["to"]
+fn Entry.is_listed_for(self, request: PeerRequest) -> Bool {
+  @butcher == request.peer
+    and @trouble != :dropped
+    and request.query["from"] <= "{@order.delivery}" <= request.query["to"]
 }

@@ -1285,6 +1285,99 @@ test "a doubt is over if its order has gone from the list for its day" {
   })
 }
 
+// ## A dropped order
+
+// The run exits with 3, and prints just these rows under each of these headings.
+fn expect_trouble(sections: [(Str, [Str])], options: Str = "") {
+  run = run_command("kitchen{options}")
+  expect run.exit_code == 3
+  for (heading, rows) in sections {
+    expect plain_report.rows_under(heading, run.stdout).join("\n") == rows.join("\n")
+  }
+}
+
+test "an order isn't canceled in place of one that has been dropped" {
+  with_thursday("2027-01-08,60", () => {
+    add_orders([("A8", 3), ("B8", 3)])
+    Peers.entries[1].trouble = :dropped_once_listed
+    stdout = """
+      Plan for Thu 7 Jan to Fri 8 Jan
+
+      Amendments:
+        Fri 8 Jan  Lomo  second butcher  B8  asked for 0 cases in place of 3  not amended: answered 404
+
+      Confirmed deliveries:
+        Fri 8 Jan  Lomo  first butcher  A8  3 cases of 10 kg  use by Fri 8 Jan  open
+
+      May run out: none
+
+      May go to waste: none
+
+      """
+    expect run_command("kitchen") == CommandResult { exit_code: 3, stdout }
+    expect Peers.entries[0].order.version == 1
+  })
+}
+
+test "the other butcher is asked for a dropped order's cases, as well as for its increase" {
+  (most, lacks): (Cases, [Str]) = each((3, []), (2, ["Fri 8 Jan Lomo lacks 10 kg of 30 kg"]))
+  with_thursday("2027-01-08,60", () => {
+    add_orders([("A8", 1), ("B8", 0)])
+    Peers.entries[0].trouble = :dropped_once_listed
+    Peers.entries[1].most = most
+    delivery = "Fri 8 Jan Lomo second butcher B8 {most} cases of 10 kg use by Fri 8 Jan open"
+    since = checkpoint()
+    expect_trouble([("Confirmed deliveries", [delivery]), ("May run out", lacks)])
+    expect since.outgoing_calls("PUT /orders/A8").size == 1 and Peers.cases()[1] == most
+  })
+}
+
+test "an order that was lowered is raised again if the one that was to replace it is gone" {
+  with_thursday("2027-01-08,40", () => {
+    add_orders([("A8", 3), ("B8", 3)])
+    Peers.entries[0].trouble = :dropped_once_listed
+    expect_trouble([("May run out", [])])
+    expect Peers.cases()[1] == 2 and Peers.entries[1].order.version == 3
+  })
+}
+
+test "a 404 for a decrease doesn't put that butcher's other deliveries last" {
+  with_thursday("2027-01-09,20", () => {
+    Peers.add("first", open_order("A8", 8, 9, cases: 3))
+    add_orders([("A9", 0), ("B9", 0)])
+    Peers.entries[0].trouble = :dropped_once_listed
+    expect_trouble([("May run out", [])])
+    expect Peers.cases()[1..] == [1, 0]
+  })
+}
+
+test "an increase that may have had an effect before its 404 is neither counted nor ordered again" {
+  with_thursday("2027-01-08,60", () => {
+    add_orders([("A8", 1), ("B8", 0)])
+    Peers.entries[0].trouble = :holds_then_refuses(404)
+    report = expect_doubts(
+      ["A8 asked for 3 cases"],
+      ["Fri 8 Jan Lomo first butcher A8 1 or the 3 cases asked for counted as 0"],
+    )
+    expect report.contains("Fri 8 Jan  Lomo  lacks 30 kg of 30 kg\n") and Peers.cases()[1] == 0
+
+    Peers.entries[0].trouble = :dropped
+    expect run_command("kitchen").exit_code == 0 and Peers.cases()[1] == 3
+  })
+}
+
+test "the other butcher makes up for an order that's gone after a decrease that isn't confirmed" {
+  with_thursday("2027-01-08,20", () => {
+    add_orders([("A8", 3), ("B8", 0)])
+    Peers.entries[0].trouble = :holds_then_refuses(404)
+    report = expect_doubts(
+      ["A8 asked for 1 case", "B8 asked for 1 case"],
+      ["Fri 8 Jan Lomo first butcher A8 3 or the 1 case asked for counted as 0"],
+    )
+    expect report.contains(nothing_lacks) and Peers.cases()[1] == 1
+  })
+}
+
 // ## Several cuts and orders
 
 // Each cut needs five cases on Tuesday, and five more on Wednesday. Three of those fall short, and
