@@ -25,9 +25,13 @@ pub data Entry {
   held: List<NewTotal> = [],
 }
 
+// An attempt at amending the entry at this position, with the entry as it was then.
+pub data Attempt { at: Size, entry: Entry, asked: NewTotal }
+
 // No increase may take a cut's deliveries on one day above `cases_needed`, and no decrease below.
 pub shared type FakeButchers {
   pub entries: List<Entry> = [],
+  pub attempts: List<Attempt> = [],
   pub replies_to_lose: Int = 0,
   pub cases_needed: Int? = none,
   pub clock_lag: Duration = 0s,  // how far the butchers' clocks are behind the kitchen's
@@ -119,6 +123,7 @@ pub FakeButchers is Peers {
         // This fails the test unless the cases are a whole number.
         asked = NewTotal { cases: request.int_at("cases"), version: request.int_at("version") }
         expect asked.cases >= 0
+        @attempts.push(Attempt { at, entry: @entries[at], asked })
         match @entries[at].trouble {
           some(:refuses(status)) => return FakeResponse { status }
           some(:dropped | :dropped_once_listed) => return FakeResponse { status: 404 }

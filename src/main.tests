@@ -10,7 +10,7 @@ import server/scenarios {
   read_file, remove_file, run_command, start_command, set_peer, set_peer_behavior, set_disk_fault,
   wait, write_file,
 }
-import ./fake_butchers { Entry, FakeButchers, NewTotal }
+import ./fake_butchers { Attempt, Entry, FakeButchers, NewTotal }
 import ./orders { Cases, Order }
 import ./plain_report { Kilo }
 import ./projection { Kg }
@@ -1575,6 +1575,61 @@ test "the report and the exit code agree with the butchers' own books" (
     for at, offer in offers {
       if offer.terms.delivery == 1 or offer.meat is :chorizo { expect books[at] == listed[at] }
     }
+  })
+}
+
+type Fate = stays | dropped | dropped_after_a_lost_call
+
+type FatedOffers = List<(Offer, Fate)> where it.size <= 10
+
+test "once an order has had a 404, no row and no decrease relies on it" (
+  offers: FatedOffers,
+  needs: [SmallAmount; 5],
+) {
+  kilos = needs.map(need => Int(need))
+  with_kitchen("", () => {
+    book_kilos(needs)
+    for at, (offer, fate) in offers {
+      add_offer(Offer { ..offer, meat: :lomo, revised: none })
+      Peers.entries[at].trouble = match fate {
+        :stays => none
+        :dropped => :dropped_once_listed
+        :dropped_after_a_lost_call => :holds_then_refuses(404)
+      }
+    }
+
+    // The books are kept call by call, from what the butchers have said by then.
+    var books = copy Peers.entries, gone = Set<Size>()
+    run = run_command("kitchen")
+    for Attempt { at, entry, asked } in Peers.attempts {
+      expect not gone.has(at)
+      if entry.trouble == :holds_then_refuses(404) and entry.held.is_empty() { continue }
+
+      had = entry.order.cases
+      lacked = plain_report.serve("lomo", kilos, [], books).lacks
+      if entry.trouble is none {
+        books[at].order.cases = asked.cases.clamp(min(entry.least, had), entry.most)
+        expect asked.cases > had or plain_report.serve("lomo", kilos, [], books).lacks == lacked
+      } else {
+        books[at].order.cases = 0
+        gone.add(at)
+      }
+    }
+
+    served = plain_report.serve("lomo", kilos, [], books)
+    deliveries = books
+      .filter(entry => entry.order.cases > 0)
+      .map(entry => plain_report.delivery_row(entry, is_on_menu: true))
+    for (heading, rows) in [
+      ("Confirmed deliveries", deliveries),
+      ("May run out", plain_report.shortfall_rows("Lomo", kilos, served.lacks)),
+      ("May go to waste", plain_report.waste_rows("Lomo", 5, served.left)),
+    ] {
+      expect plain_report.rows_under(heading, run.stdout) == rows.sorted()
+    }
+
+    expect run.exit_code
+      == if not gone.is_empty() { 3 } else if served.lacks.sum() > 0 { 1 } else { 0 }
   })
 }
 
