@@ -27,6 +27,8 @@
 12. No order is raised for an evening after the plan.
 13. A butcher is asked nothing new about a cut while one of his amendments to it isn't confirmed.
 14. An evening is never reported as covered by cases that aren't confirmed.
+15. No evening is reported as covered by an order that its butcher has said is gone, and no other order is
+    lowered on the strength of it.
 
 ## Other rules
 - An evening's portions are rounded up. The meat that expires first is served first, and a portion
@@ -59,13 +61,15 @@
 - A call is tried up to three times, within a minute, even if the butcher asks for a longer wait. An
   amendment that clearly failed counts as declined.
 - An amendment with no clear answer is printed as not confirmed, and its order counts as the smaller
-  of its two totals. That butcher's orders of the cut aren't amended further until a later run has
-  withdrawn the amendment, sees that the order has changed or gone, or comes a minute or more after its
-  cutoff. A withdrawal that's turned away settles nothing.
+  of its two totals, or as none if the last attempt got a 404. That butcher's orders of the cut aren't
+  amended further until a later run has withdrawn the amendment, sees that the order has changed or gone,
+  or comes a minute or more after its cutoff. A withdrawal that's turned away settles nothing.
 - Meanwhile the other butcher's orders of the cut are amended as if the silent one's were past their
   cutoffs. Only in working out an increase does an unconfirmed increase count as granted.
 - A run whose plan ends before an unconfirmed delivery can't see whether that order has changed. Unless
   it withdraws the amendment, it keeps the doubt, doesn't mention it, and can exit with 0.
+- An order that gets a 404 for an increase has fallen short, but not one that gets it for a decrease. An
+  order that was lowered before the 404 can be raised again, unless it has already fallen short.
 - A reply replaces the whole order, so its delivery day, use-by date and case weight count too.
 - An order isn't raised again in a run once an increase got any answer but just what was asked for,
   even if that's only because someone had changed the order since it was listed. Nor is it lowered

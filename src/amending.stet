@@ -62,16 +62,22 @@ fn send(amendment: Amendment, edit sent: Journal, servers: Butchers) -> Answer {
 }
 
 // It's still the same butcher's order, either as it was listed or as that butcher has answered. A
-// doubt from an earlier run is still there.
+// doubt from an earlier run is still there, and only his word makes an order gone.
 spec fn is_as_given(line: Line, listed: Line, exchanges: [Exchange]) -> Bool {
   is_answer = exchanges.any(exchange => {
     exchange.amendment.butcher == line.butcher and exchange.answer == :stands(line.order)
+  })
+
+  was_turned_away = exchanges.any(exchange => {
+    (exchange.amendment.butcher, exchange.amendment.order) == (line.butcher, line.order)
+      and exchange.answer.is_gone()
   })
 
   (line.butcher, line.order.id) == (listed.butcher, listed.order.id)
     and (line.order == listed.order or is_answer)
     and (listed.unconfirmed is none or line == listed)
     and line.is_held_up == listed.is_held_up
+    and (line.is_gone == listed.is_gone or was_turned_away)
 }
 
 // These are the amendments that were sent, each with its answer.
@@ -87,6 +93,15 @@ spec fn marks_doubt(supply: Supply) -> Bool {
   every send(asked, _, _) returned answer {
     answer is not :unknown(_) or any line in supply.lines {
       (line.butcher, line.order) == (asked.butcher, asked.order) and line.unconfirmed == asked.cases
+    }
+  }
+}
+
+// The order of an amendment that got a 404 is marked as gone.
+spec fn marks_gone(supply: Supply) -> Bool {
+  every send(asked, _, _) returned answer {
+    not answer.is_gone() or any line in supply.lines {
+      (line.butcher, line.order) == (asked.butcher, asked.order) and line.is_gone
     }
   }
 }
@@ -120,12 +135,14 @@ fn amend_cut(edit supply: Supply, edit sent: Journal, servers: Butchers) -> List
   }
 
   claim if succeeds { is_cut_amended(supply, old supply, result) }
-  claim if succeeds { were_sent(result) and marks_doubt(supply) }
+  claim if succeeds {
+    were_sent(result) and marks_doubt(supply) and marks_gone(supply)
+  }
 
   var exchanges = List<Exchange>()
   while planner.next_change(supply, Clock.now()) is some(change) {
     invariant is_cut_amended(supply, old supply, exchanges)
-    invariant were_sent(exchanges) and marks_doubt(supply)
+    invariant were_sent(exchanges) and marks_doubt(supply) and marks_gone(supply)
 
     edit line = supply.lines[change.at]
     amendment = line.amendment(change.cases)

@@ -4,7 +4,7 @@ import json { Json }
 import net
 import time { Date }
 import web
-import ./orders { Amendment, Answer, Butcher, Cases, Order }
+import ./orders { Amendment, Answer, Butcher, Cases, Order, Setback }
 
 pub type Butchers { first: web.Client, second: web.Client }
 
@@ -74,19 +74,28 @@ fn read_answer(sent: Order, outcome: web.SendResult) -> Answer {
   // It only counts as failed if no attempt can have had an effect.
   claim if result is :failed(_) { outcome.shows_not_done() }
 
+  // A 404 says that the order is gone, whatever an earlier attempt may have done.
+  claim result.is_gone() == (outcome.status() == 404)
+
   if outcome is :response(response) and response.status is 200 | 409 {
-    order = response.parse_json<Order>() catch e { return :unknown(e.operator_message()) }
-    if order.id != sent.id or order.cut != sent.cut { return :unknown("it gave another order") }
+    order = response.parse_json<Order>() catch e {
+      return :unknown(Setback { reason: e.operator_message() })
+    }
+
+    if order.id != sent.id or order.cut != sent.cut {
+      return :unknown(Setback { reason: "it gave another order" })
+    }
 
     // If the version stayed, a copy of the request that's still on its way could be applied.
     if response.status == 200 and order.version <= sent.version {
-      return :unknown("the order's version didn't go up")
+      return :unknown(Setback { reason: "the order's version didn't go up" })
     }
 
     return :stands(order)
   }
 
-  if outcome.shows_not_done() { :failed(outcome.describe()) } else { :unknown(outcome.describe()) }
+  setback = Setback { reason: outcome.describe(), is_gone: outcome.status() == 404 }
+  if outcome.shows_not_done() { :failed(setback) } else { :unknown(setback) }
 }
 
 // Sends an amendment, and retries it until the cutoff at the latest. A retry of one that was
@@ -118,7 +127,7 @@ pub fn Butchers.amend(self, amendment: Amendment, now: Moment) -> Answer {
   }
 
   order = amendment.order
-  if not order.is_open(now) { return :failed("its cutoff has passed") }
+  if not order.is_open(now) { return :failed(Setback { reason: "its cutoff has passed" }) }
 
   time_limit = min(order.cutoff - now, max_amendment_time)
   limited = web.Retry { ..retry, time_limit, keep_last_response: true }

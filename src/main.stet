@@ -109,6 +109,7 @@ fn read_lines(
     last Butchers.list returned listed and result.size == listed.size and every at, line in result {
       (line.butcher, line.order) == (butcher, listed[at])
         and line.takes_more
+        and not line.is_gone
         and line.unconfirmed == sent.unconfirmed_cases(butcher, listed[at])
         and (line.unconfirmed is none)
           == sent.unsettled.all(doubt => not journal.can_apply(doubt, butcher, listed[at]))

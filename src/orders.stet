@@ -35,10 +35,20 @@ pub fn Order.lot(self, cases: Cases) -> Lot {
 pub data Amendment { butcher: Butcher, order: Order, cases: Cases }
 pub Amendment is Json
 
+// Why the butcher didn't answer with the order. It's gone if he said that he has no such order.
+pub data Setback { reason: Text, is_gone: Bool = false }
+
 pub type Answer =
-  | stands(Order)  // This is the order now, and no copy of the amendment can change it later.
-  | failed(Text)   // The amendment had no effect.
-  | unknown(Text)  // It may have had an effect, or may still have one.
+  | stands(Order)     // This is the order now, and no copy of the amendment can change it later.
+  | failed(Setback)   // The amendment had no effect.
+  | unknown(Setback)  // It may have had an effect, or may still have one.
+
+pub fn Answer.is_gone(self) -> Bool {
+  match self {
+    :stands(_) => false
+    :failed(setback) | :unknown(setback) => setback.is_gone
+  }
+}
 
 pub data Exchange { amendment: Amendment, answer: Answer }
 

@@ -12,10 +12,13 @@ pub data Line {
   takes_fewer: Bool = true,    // Nor of a decrease.
   unconfirmed: Cases? = none,  // This total was asked for, and no answer came.
   is_held_up: Bool = false,    // The butcher left a doubt about this cut on a day outside the plan.
+  is_gone: Bool = false,       // The butcher has said that he has no such order.
 }
 
 // Returns the cases that will come whether or not an unconfirmed amendment was applied.
-pub fn Line.sure_cases(self) -> Cases { min(@order.cases, @unconfirmed else @order.cases) }
+pub fn Line.sure_cases(self) -> Cases {
+  if @is_gone { 0 } else { min(@order.cases, @unconfirmed else @order.cases) }
+}
 
 pub fn Line.amendment(self, cases: Cases) -> Amendment {
   Amendment { butcher: @butcher, order: @order, cases }
@@ -27,6 +30,7 @@ pub fn Line.learn(edit self, cases: Cases, answer: Answer) {
   claim @butcher == old @butcher and @is_held_up == old @is_held_up
   claim @order == if answer is :stands(order) { order } else { old @order }
   claim @unconfirmed == if answer is :unknown(_) { some(cases) } else { old @unconfirmed }
+  claim @is_gone == (old @is_gone or answer.is_gone())
 
   // An order that fell short isn't asked again, which leaves the rest to the other orders.
   claim if cases > old @order.cases and @order.cases < cases { not @takes_more }
@@ -35,6 +39,7 @@ pub fn Line.learn(edit self, cases: Cases, answer: Answer) {
     if cases > @order.cases { @takes_more = false } else { @takes_fewer = false }
   }
 
+  if answer.is_gone() { @is_gone = true }
   match answer {
     :stands(order) => @order = order
     :failed(_) => {}
@@ -109,7 +114,9 @@ pub fn Plan.new(steakhouse: Kitchen, lines: [Line]) -> Plan {
 pub fn Supply.sure_cases(self) -> List<Cases> {
   claim result.size == @lines.size
   claim every at, line in @lines {
-    if line.unconfirmed is some(asked) {
+    if line.is_gone {
+      result[at] == 0
+    } else if line.unconfirmed is some(asked) {
       result[at] == min(asked, line.order.cases)
     } else {
       result[at] == line.order.cases
@@ -200,18 +207,22 @@ pub fn Supply.is_waiting_for(self, butcher: Butcher) -> Bool {
   @lines.any(line => line.butcher == butcher and (line.unconfirmed is not none or line.is_held_up))
 }
 
-// Returns the cut as it would be if each unconfirmed amendment had been granted in full.
+// Returns the cut as it would be if each unconfirmed amendment had been granted in full. Such an
+// increase counts even if its order was then said to be gone, so that it's never ordered twice.
 pub fn Supply.as_asked(self) -> Supply {
   claim result.cut == @cut and result.last_day == @last_day and result.lines.size == @lines.size
   claim every at, line in @lines {
     result.lines[at] == Line {
       ..line,
       order: Order { ..line.order, cases: line.unconfirmed else line.order.cases },
+      is_gone: line.is_gone and not (line.unconfirmed is some(asked) and asked > line.order.cases),
     }
   }
 
   lines = @lines.map(line => {
-    Line { ..line, order: Order { ..line.order, cases: line.unconfirmed else line.order.cases } }
+    cases = line.unconfirmed else line.order.cases
+    is_gone = line.is_gone and cases <= line.order.cases
+    Line { ..line, order: Order { ..line.order, cases }, is_gone }
   })
 
   Supply { ..self, lines }

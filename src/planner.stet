@@ -10,7 +10,7 @@ pub data Change { at: Size, cases: Cases }
 
 // A silent butcher's orders of the cut are left alone, as if they were past their cutoffs.
 fn can_amend(supply: Supply, line: Line, now: Moment) -> Bool {
-  line.order.is_open(now) and not supply.is_waiting_for(line.butcher)
+  line.order.is_open(now) and not line.is_gone and not supply.is_waiting_for(line.butcher)
 }
 
 fn can_raise(supply: Supply, at: Size, now: Moment) -> Bool {
@@ -77,10 +77,9 @@ fn pare_down(supply: Supply, edit cases: List<Cases>, at: Size, low: Cases) {
   })
 }
 
-// No evening lacks anything, with each order counted as it stands.
+// No evening lacks anything.
 spec fn is_covered(supply: Supply) -> Bool {
-  supply.lines.all(line => line.sure_cases() == line.order.cases)
-    and supply.outlook().shortfalls.all(shortfall => shortfall == 0)
+  supply.outlook().shortfalls.all(shortfall => shortfall == 0)
 }
 
 // Returns the cases that each line should have, if every increase is granted.
@@ -101,7 +100,7 @@ fn wanted_cases(supply: Supply, now: Moment) -> List<Cases> {
   }
 
   // What's spare in a case that was added for a later evening may cover an earlier one too.
-  for at, line in supply.lines { pare_down(supply, edit cases, at, line.order.cases) }
+  for at, line in supply.lines { pare_down(supply, edit cases, at, line.sure_cases()) }
 
   cases
 }
@@ -170,6 +169,9 @@ pub fn next_change(supply: Supply, now: Moment) -> Change? {
   claim if result is some(change) {
     change.at < supply.lines.size and now < supply.lines[change.at].order.cutoff
   }
+
+  // Nor is one that's gone.
+  claim if result is some(change) { not supply.lines[change.at].is_gone }
 
   // Nothing is asked of a butcher while one of his amendments to the cut is in doubt.
   claim if result is some(change) {

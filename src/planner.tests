@@ -1,5 +1,5 @@
 import ./kitchen { Cut }
-import ./orders { Order }
+import ./orders { Order, Setback }
 import ./projection { Kg, Lot, Weight }
 import ./samples { SmallAmount, SmallDay, evenings, lomo, lot, march, morning }
 
@@ -246,7 +246,7 @@ test "beside an unconfirmed decrease, it asks as if that butcher's cutoffs had p
   var past_cutoffs = drawn_supply(fixed, needs, stock)
   var in_doubt = copy past_cutoffs
   in_doubt.lines[0].order.cases = asked + 1 + silent.spare
-  in_doubt.lines[0].learn(asked, :unknown("no answer"))
+  in_doubt.lines[0].learn(asked, :unknown(Setback { reason: "no answer" }))
   for edit line in past_cutoffs.lines {
     if line.butcher == silent.butcher { line.order.cutoff = morning() }
   }
@@ -276,7 +276,7 @@ test "beside an unconfirmed increase, no case is added twice, and no decrease co
   var supply = drawn_supply(all_offers, needs, stock)
   start = copy supply
   var cases = supply.sure_cases()
-  supply.lines[0].learn(asked, :unknown("no answer"))
+  supply.lines[0].learn(asked, :unknown(Setback { reason: "no answer" }))
   for change in changes_asked(edit supply, all_offers) {
     offer = all_offers[change.at]
     expect offer.butcher != silent.butcher

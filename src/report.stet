@@ -44,8 +44,8 @@ fn exchange_row(exchange: Exchange) -> Row {
   outcome = match exchange.answer {
     :stands(_) if amendment.is_granted(exchange.answer) => "accepted"
     :stands(order) => "it stands at {count(order.cases)}"
-    :failed(reason) => "not amended: {reason}"
-    :unknown(reason) => "not confirmed: {reason}"
+    :failed(setback) => "not amended: {setback.reason}"
+    :unknown(setback) => "not confirmed: {setback.reason}"
   }
 
   asked = "asked for {count(amendment.cases)} in place of {amendment.order.cases}"
@@ -58,7 +58,9 @@ fn unconfirmed_row(line: Line) -> Row? {
   order_row(line.butcher, line.order, [either, "counted as {line.sure_cases()}"])
 }
 
-spec fn is_confirmed(line: Line) -> Bool { line.order.cases > 0 and line.unconfirmed is none }
+spec fn is_confirmed(line: Line) -> Bool {
+  line.order.cases > 0 and line.unconfirmed is none and not line.is_gone
+}
 
 // Returns none unless the butcher has confirmed that something is coming.
 fn delivery_row(line: Line, now: Moment, remark: Str = "") -> Row? {
@@ -74,7 +76,7 @@ fn delivery_row(line: Line, now: Moment, remark: Str = "") -> Row? {
   }
 
   order = line.order
-  if order.cases == 0 or line.unconfirmed is not none { return none }
+  if order.cases == 0 or line.unconfirmed is not none or line.is_gone { return none }
 
   order_row(line.butcher, order, [
     "{count(order.cases)} of {kilos(order.case_kg)}",
