@@ -9,6 +9,7 @@ pub type Trouble =
   | refuses(status: Int)  // It's turned away, and has no effect.
   | holds                 // It gets no reply, and only arrives when the test calls `deliver_held`.
   | holds_then_refuses(status: Int)
+  | applies_then_refuses(status: Int)
   | dropped              // It gets a 404, and the order isn't listed.
   | dropped_once_listed  // The order is dropped just after it's next listed.
 
@@ -126,6 +127,10 @@ pub FakeButchers is Peers {
         @attempts.push(Attempt { at, entry: @entries[at], asked })
         match @entries[at].trouble {
           some(:refuses(status)) => return FakeResponse { status }
+          some(:applies_then_refuses(status)) => {
+            _ = @amend(at, asked, request.at)
+            return FakeResponse { status }
+          }
           some(:dropped | :dropped_once_listed) => return FakeResponse { status: 404 }
           some(:holds_then_refuses(status)) if not @entries[at].held.is_empty() => {
             return FakeResponse { status }

@@ -10,7 +10,7 @@ import server/scenarios {
   read_file, remove_file, run_command, start_command, set_peer, set_peer_behavior, set_disk_fault,
   wait, write_file,
 }
-import ./fake_butchers { Attempt, Entry, FakeButchers, NewTotal }
+import ./fake_butchers { Attempt, Entry, FakeButchers, NewTotal, Trouble }
 import ./orders { Cases, Order }
 import ./plain_report { Kilo }
 import ./projection { Kg }
@@ -1282,6 +1282,53 @@ test "a doubt is over if its order has gone from the list for its day" {
     _ = Peers.entries.remove(0)
     book("2027-01-08,40\n2027-01-09,0")
     expect run_command("kitchen").exit_code == 0 and Peers.cases() == [2, 0, 2]
+  })
+}
+
+// Friday and Tuesday need a case each, and Tuesday's decrease has met this trouble.
+fn with_doubt_about_tuesday(trouble: Trouble, story: fn()) {
+  with_thursday("2027-01-08,20\n2027-01-12,20", () => {
+    add_orders([("A8", 1), ("A12", 3)])
+    Peers.entries[1].trouble = trouble
+    _ = expect_doubts(
+      ["A12 asked for 1 case"],
+      ["Tue 12 Jan Lomo first butcher A12 3 or the 1 case asked for counted as 1"],
+    )
+    story()
+  })
+}
+
+fn expect_friday_to_grow() {
+  book("2027-01-08,80\n2027-01-12,20")
+  run = run_command("kitchen --days 2")
+  expect run.exit_code == 0 and not run.stdout.contains("Not confirmed") and Peers.cases()[0] == 4
+}
+
+test "a doubt stays settled in a shorter plan, once a run has seen that its order has gone" {
+  with_doubt_about_tuesday(:refuses(504), () => {
+    Peers.entries[1].trouble = :dropped
+    book("2027-01-08,40\n2027-01-12,0")
+    expect run_command("kitchen").exit_code == 0 and Peers.cases()[0] == 2
+    expect_friday_to_grow()
+  })
+}
+
+test "a doubt stays settled in a shorter plan, once a run has seen that its order has changed" {
+  with_doubt_about_tuesday(:applies_then_refuses(504), () => {
+    book("2027-01-08,40\n2027-01-12,20")
+    run = run_command("kitchen")
+    expect run.exit_code == 0 and Peers.cases() == [2, 1]
+    expect run.stdout.contains("A12  1 case of 10 kg   use by Tue 12 Jan  open\n")
+    expect_friday_to_grow()
+  })
+}
+
+test "a doubt stays settled even if the run that saw it can't get the other butcher's list" {
+  with_doubt_about_tuesday(:applies_then_refuses(504), () => {
+    set_peer("second", :down)
+    expect run_command("kitchen").stdout == ""
+    set_peer("second", :ok)
+    expect_friday_to_grow()
   })
 }
 
