@@ -1722,6 +1722,48 @@ test "a silent butcher is asked one thing about each cut, and only confirmed cas
   })
 }
 
+// The doubtful order is dropped, or changes, or its butcher answers about it again.
+type Event = run(days: SmallDay) | drop | change | answer
+
+type Events = List<Event> where it.size <= 8
+type DaysAhead = Int where 1 <= it <= 4
+
+// Each run needs another case for tonight, from the butcher who left the doubt.
+test "a butcher is stopped until some run has seen his doubt settled, and never after" (
+  ahead: DaysAhead,
+  events: Events,
+) {
+  doubtful = "{january(7 + ahead)},20"
+  with_thursday(doubtful, () => {
+    add_orders([("A{7 + ahead}", 3), ("A7", 0)])
+    Peers.entries[0].trouble = :refuses(504)
+    expect run_command("kitchen").exit_code == 3
+
+    var is_over = false, is_settled = false, needed = 0
+    for event in events {
+      match event {
+        :drop => {
+          Peers.entries[0].trouble = :dropped
+          is_over = true
+        }
+        :change => {
+          Peers.entries[0].order.cases = 1
+          Peers.entries[0].order.version += 1
+          is_over = true
+        }
+        :answer => if Peers.entries[0].trouble != :dropped { Peers.entries[0].trouble = none }
+        :run(days) => {
+          is_settled = is_settled or Peers.entries[0].trouble is none or (is_over and days > ahead)
+          needed += 1
+          book("{january(7)},{20 * needed}\n{doubtful}")
+          _ = run_command("kitchen --days {days}")
+          expect Peers.cases()[1] == if is_settled { needed } else { 0 }
+        }
+      }
+    }
+  })
+}
+
 // Books the guests who eat these kilos of each cut, from March 1 on.
 fn book_kilos(needs: [SmallAmount]) {
   book(List.filled_by(needs.size, at => "{march(at + 1)},{2 * needs[at]}").join("\n"))
