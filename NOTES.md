@@ -29,6 +29,7 @@
 14. An evening is never reported as covered by cases that aren't confirmed.
 15. No evening is reported as covered by an order that its butcher has said is gone, and no other order is
     lowered on the strength of it.
+16. Once a run has seen an amendment settled, it stays settled, however many days a later run plans.
 
 ## Other rules
 - An evening's portions are rounded up. The meat that expires first is served first, and a portion
@@ -64,6 +65,8 @@
   of its two totals, or as none if the last attempt got a 404. That butcher's orders of the cut aren't
   amended further until a later run has withdrawn the amendment, sees that the order has changed or gone,
   or comes a minute or more after its cutoff. A withdrawal that's turned away settles nothing.
+- An order that's missing from the list for its day has gone for good. If it's listed again with the same
+  version, as it could be after a move to another day, its amendment is no longer in doubt.
 - Meanwhile the other butcher's orders of the cut are amended as if the silent one's were past their
   cutoffs. Only in working out an increase does an unconfirmed increase count as granted.
 - A run whose plan ends before an unconfirmed delivery can't see whether that order has changed. Unless

@@ -1,7 +1,8 @@
 // Asks the butchers for each change that the planner wants, until it wants no more.
 import ./butchers { Butchers }
 import ./journal { Journal }
-import ./orders { Amendment, Answer, Exchange }
+import ./kitchen { Kitchen }
+import ./orders { Amendment, Answer, Butcher, Exchange, Order }
 import ./plan { Line, Plan, Supply }
 import ./planner
 
@@ -34,6 +35,31 @@ pub fn withdraw_unsettled(edit sent: Journal, servers: Butchers) {
   claim before withdraw(amendment, _, _, _) { (old sent.unsettled).has(amendment) }
 
   for amendment in copy sent.unsettled { withdraw(amendment, edit sent, servers, Clock.now()) }
+}
+
+// This butcher's list for the plan's days shows that the doubt's order has changed, or has gone.
+pub fn is_seen_over(
+  doubt: Amendment,
+  butcher: Butcher,
+  steakhouse: Kitchen,
+  listed: [Order],
+) -> Bool {
+  // It's never true of an amendment that could be applied to a listed order.
+  claim not result or listed.all(order => not journal.can_apply(doubt, butcher, order))
+
+  same = listed.filter(order => order.id == doubt.order.id)
+  doubt.butcher == butcher
+    and same.all(order => order.version != doubt.order.version)
+    and (not same.is_empty() or steakhouse.first_day <= doubt.order.delivery <= steakhouse.last_day)
+}
+
+// Takes what the list has settled out of the journal, since a shorter plan couldn't see it again.
+pub fn settle_listed(edit sent: Journal, butcher: Butcher, steakhouse: Kitchen, listed: [Order]) {
+  claim before Journal.settle(_, settled) { is_seen_over(settled, butcher, steakhouse, listed) }
+
+  for doubt in sent.unsettled.filter(doubt => is_seen_over(doubt, butcher, steakhouse, listed)) {
+    sent.settle(doubt)
+  }
 }
 
 fn send(amendment: Amendment, edit sent: Journal, servers: Butchers) -> Answer {

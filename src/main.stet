@@ -26,7 +26,7 @@ claim never uses Butchers.amend except [amending.send, amending.withdraw]
 // Nothing else reaches a butcher, settles a doubt or changes the journal's file.
 claim never uses web.Client.send except [Butchers.amend, Butchers.list]
 claim never uses amending.send except [amending.amend_cut]
-claim never uses Journal.settle except [amending.send, amending.withdraw]
+claim never uses Journal.settle except [amending.send, amending.withdraw, amending.settle_listed]
 claim never uses files except [files.read, io.make_folders, io.lock, Journal.record, Journal.settle]
 
 // No butcher is called until the sheets have been accepted, with the day of the count.
@@ -87,21 +87,23 @@ fn read_kitchen(folder: Path, days: kitchen.Days) -> Kitchen {
   }
 }
 
-// The list doesn't reach this amendment's day, so it can't show that the doubt is over, unless the
-// order has been moved into it.
-fn is_out_of_sight(doubt: Amendment, steakhouse: Kitchen, listed: [Order]) -> Bool {
-  not (steakhouse.first_day <= doubt.order.delivery <= steakhouse.last_day)
-    and not listed.any(order => order.id == doubt.order.id and order.version != doubt.order.version)
-}
-
 fn read_lines(
   servers: Butchers,
   butcher: Butcher,
   steakhouse: Kitchen,
-  sent: Journal,
+  edit sent: Journal,
 ) -> List<Line> {
   claim before Butchers.list(_, asked, from, to) {
     (asked, from, to) == (butcher, steakhouse.first_day, steakhouse.last_day)
+  }
+
+  // The doubts that are left are just those that his own list doesn't show to be over.
+  claim if succeeds {
+    last Butchers.list returned listed and every doubt: Amendment {
+      sent.unsettled.has(doubt)
+        == ((old sent.unsettled).has(doubt)
+          and not amending.is_seen_over(doubt, butcher, steakhouse, listed))
+    }
   }
 
   // Each listed order has one line, which is marked if the journal has a doubt about it.
@@ -116,13 +118,12 @@ fn read_lines(
     }
   }
 
-  // It's held up just if the butcher has a doubt about its cut that the list doesn't reach.
+  // It's held up just if the butcher has a doubt about its cut, whatever its day.
   claim if succeeds {
-    last Butchers.list returned listed and every line in result {
+    every line in result {
       line.is_held_up == any doubt in sent.unsettled {
         doubt.butcher == butcher
           and kitchen.cut_key(doubt.order.cut) == kitchen.cut_key(line.order.cut)
-          and is_out_of_sight(doubt, steakhouse, listed)
       }
     }
   }
@@ -132,14 +133,13 @@ fn read_lines(
     fail Failure { exit_code: exit_butcher_problem, message }
   }
 
-  unseen = sent.unsettled.filter(
-    doubt => doubt.butcher == butcher and is_out_of_sight(doubt, steakhouse, listed)
-  )
+  amending.settle_listed(edit sent, butcher, steakhouse, listed)
+  doubts = sent.unsettled.filter(doubt => doubt.butcher == butcher)
   listed.map(order => Line {
     butcher,
     order,
     unconfirmed: sent.unconfirmed_cases(butcher, order),
-    is_held_up: unseen.any(doubt => kitchen.cut_key(doubt.order.cut) == kitchen.cut_key(order.cut)),
+    is_held_up: doubts.any(doubt => kitchen.cut_key(doubt.order.cut) == kitchen.cut_key(order.cut)),
   })
 }
 
@@ -168,8 +168,8 @@ fn amend_orders(state: Path, servers: Butchers, steakhouse: Kitchen) -> (Plan, L
   amending.withdraw_unsettled(edit sent, servers)
 
   // It needs both butchers' lists, since planning with only one would order the other's meat again.
-  lines =
-    read_lines(servers, :first, steakhouse, sent) + read_lines(servers, :second, steakhouse, sent)
+  lines = read_lines(servers, :first, steakhouse, edit sent)
+    + read_lines(servers, :second, steakhouse, edit sent)
   var week = Plan(steakhouse, lines)
   exchanges = amending.amend_all(edit week, edit sent, servers)
   (week, exchanges)

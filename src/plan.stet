@@ -11,7 +11,7 @@ pub data Line {
   takes_more: Bool = true,     // The butcher hasn't turned down any part of an increase.
   takes_fewer: Bool = true,    // Nor of a decrease.
   unconfirmed: Cases? = none,  // This total was asked for, and no answer came.
-  is_held_up: Bool = false,    // The butcher left a doubt about this cut on a day outside the plan.
+  is_held_up: Bool = false,    // An earlier run left a doubt with this butcher about this cut.
   is_gone: Bool = false,       // The butcher has said that he has no such order.
 }
 
