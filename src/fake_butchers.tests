@@ -8,6 +8,7 @@ import ./orders { Cases, Order }
 pub type Trouble =
   | refuses(status: Int)  // It's turned away, and has no effect.
   | holds                 // It gets no reply, and only arrives when the test calls `deliver_held`.
+  | stalls                // It has no effect, and is kept waiting until it's given up.
   | holds_then_refuses(status: Int)
   | applies_then_refuses(status: Int)
   | dropped              // It gets a 404, and the order isn't listed.
@@ -49,9 +50,9 @@ pub fn FakeButchers.add(
 }
 
 // The butcher still lists his orders, but neither applies nor answers any amendment.
-pub fn FakeButchers.silence(edit self, butcher: Str) {
+pub fn FakeButchers.silence(edit self, butcher: Str, trouble: Trouble = :holds) {
   for edit entry in @entries {
-    if entry.butcher == butcher { entry.trouble = :holds }
+    if entry.butcher == butcher { entry.trouble = trouble }
   }
 }
 
@@ -131,6 +132,7 @@ pub FakeButchers is Peers {
             _ = @amend(at, asked, request.at)
             return FakeResponse { status }
           }
+          some(:stalls) => return FakeResponse { status: 504, delay_ms: 60_000 }
           some(:dropped | :dropped_once_listed) => return FakeResponse { status: 404 }
           some(:holds_then_refuses(status)) if not @entries[at].held.is_empty() => {
             return FakeResponse { status }

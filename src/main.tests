@@ -1425,6 +1425,102 @@ test "the other butcher makes up for an order that's gone after a decrease that 
   })
 }
 
+// ## A stalling butcher
+
+const five_cuts: List<Text> = ["Asado", "Bife", "Cuadril", "Lomo", "Matambre"]
+
+fn write_menu(cuts: [Text]) {
+  rows = cuts.map(cut => "{cut},500,1").join("\n")
+  write_file("kitchen/menu.csv", "cut,portion_grams,portions_per_guest\n{rows}")
+}
+
+// Each cut has 3 cases from the first butcher on Friday, and 1 from the second on Saturday.
+fn with_five_cuts(reservations: Str, story: fn()) {
+  with_thursday(reservations, () => {
+    write_menu(five_cuts)
+    for at, cut in five_cuts {
+      Peers.add("first", Order { ..open_order("A8-{at}", 8, 8, cases: 3), cut })
+      Peers.add("second", Order { ..open_order("B9-{at}", 9, 9, cases: 1), cut })
+    }
+
+    story()
+  })
+}
+
+// From now on the first butcher keeps each amendment waiting, and the second has two minutes left.
+fn stall_before_cutoffs() {
+  Peers.silence("first", :stalls)
+  Peers.attempts = []
+  for at in 0..Peers.entries.size {
+    if Peers.entries[at].butcher == "second" { Peers.entries[at].order.cutoff = Clock.now() + 2m }
+  }
+}
+
+// Returns each call that the first butcher got, however many attempts it took.
+fn calls_to_first() -> List<Text> {
+  attempts = Peers.attempts.filter(attempt => attempt.entry.butcher == "first")
+  Set.of(attempts.map(attempt => "{attempt.entry.order.id} for {attempt.asked.cases}")).keys()
+}
+
+fn friday_doubts(count: Size) -> List<Text> {
+  List.filled_by(count, at => {
+    "Fri 8 Jan {five_cuts[at]} first butcher A8-{at} 3 or the 1 case asked for counted as 1"
+  })
+}
+
+const kept_back = "not amended: the butcher isn't answering"
+
+test "a butcher who has stalled for a minute is sent no more amendments, until the next run" {
+  with_five_cuts("2027-01-08,20\n2027-01-09,80", () => {
+    stall_before_cutoffs()
+    run = run_command("kitchen")
+    expect Peers.cases() == [3, 4, 3, 4, 3, 4, 3, 4, 3, 4]
+    expect calls_to_first() == ["A8-0 for 1", "A8-1 for 1"]
+    expect run.exit_code == 3 and run.stdout.contains(nothing_lacks)
+    expect plain_report.rows_under("Not confirmed", run.stdout) == friday_doubts(2)
+    for at in 2..5 {
+      order = "Fri 8 Jan {five_cuts[at]} first butcher A8-{at}"
+      expect plain_report.rows_under("Amendments", run.stdout)
+        .has("{order} asked for 1 case in place of 3 {kept_back}")
+      expect plain_report.rows_under("Confirmed deliveries", run.stdout)
+        .has("{order} 3 cases of 10 kg use by Fri 8 Jan open")
+    }
+
+    Peers.answer_again()
+    Peers.attempts = []
+    expect run_command("kitchen").exit_code == 0 and Peers.cases() == [1, 4, 1, 4, 1, 4, 1, 4, 1, 4]
+    expect calls_to_first().filter(call => call.ends_with("for 3")) == ["A8-0 for 3", "A8-1 for 3"]
+  })
+}
+
+test "a butcher who has stalled for a minute is sent no more withdrawals, and those stay in doubt" {
+  with_five_cuts("2027-01-08,20\n2027-01-09,20", () => {
+    Peers.silence("first")
+    earlier = run_command("kitchen")
+    expect earlier.exit_code == 3
+    expect plain_report.rows_under("Not confirmed", earlier.stdout) == friday_doubts(5)
+
+    book("2027-01-08,20\n2027-01-09,80")
+    stall_before_cutoffs()
+    run = run_command("kitchen")
+    expect Peers.cases() == [3, 4, 3, 4, 3, 4, 3, 4, 3, 4]
+    expect calls_to_first() == ["A8-0 for 3", "A8-1 for 3"]
+    expect run.exit_code == 3 and run.stdout.contains(nothing_lacks)
+    expect plain_report.rows_under("Not confirmed", run.stdout) == friday_doubts(5)
+  })
+}
+
+test "the other butcher is asked for an increase that's kept back from one who has stalled" {
+  with_five_cuts("2027-01-08,20\n2027-01-09,20", () => {
+    Peers.add("first", Order { ..open_order("A9", 9, 9, cases: 0), cut: "Matambre" })
+    Peers.entries[9].order.cases = 0
+    stall_before_cutoffs()
+    run = run_command("kitchen")
+    expect run.stdout.contains("asked for 1 case in place of 0  {kept_back}\n")
+    expect run.stdout.contains(nothing_lacks) and Peers.cases()[9..] == [1, 0]
+  })
+}
+
 // ## Several cuts and orders
 
 // Each cut needs five cases on Tuesday, and five more on Wednesday. Three of those fall short, and
