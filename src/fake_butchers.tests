@@ -23,6 +23,7 @@ pub data Entry {
   least: Cases,
   most: Cases,
   trouble: Trouble? = none,
+  delay: Duration = 0s,    // It takes this long to answer, or to be turned away.
   revised: Order? = none,  // The order takes these terms when it's amended.
   held: List<NewTotal> = [],
 }
@@ -126,8 +127,9 @@ pub FakeButchers is Peers {
         asked = NewTotal { cases: request.int_at("cases"), version: request.int_at("version") }
         expect asked.cases >= 0
         @attempts.push(Attempt { at, entry: @entries[at], asked })
+        delay_ms = @entries[at].delay.ms()
         match @entries[at].trouble {
-          some(:refuses(status)) => return FakeResponse { status }
+          some(:refuses(status)) => return FakeResponse { status, delay_ms }
           some(:applies_then_refuses(status)) => {
             _ = @amend(at, asked, request.at)
             return FakeResponse { status }
@@ -150,7 +152,7 @@ pub FakeButchers is Peers {
           return FakeResponse { status: 0 }
         }
 
-        FakeResponse { status, body: json.encode(@entries[at].order) }
+        FakeResponse { status, body: json.encode(@entries[at].order), delay_ms }
       }
       else => FakeResponse { status: 404 }
     }

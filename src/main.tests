@@ -1456,9 +1456,9 @@ fn stall_before_cutoffs() {
   }
 }
 
-// Returns each call that the first butcher got, however many attempts it took.
-fn calls_to_first() -> List<Text> {
-  attempts = Peers.attempts.filter(attempt => attempt.entry.butcher == "first")
+// Returns each call that this butcher got, however many attempts it took.
+fn calls_to(butcher: Str) -> List<Text> {
+  attempts = Peers.attempts.filter(attempt => attempt.entry.butcher == butcher)
   Set.of(attempts.map(attempt => "{attempt.entry.order.id} for {attempt.asked.cases}")).keys()
 }
 
@@ -1475,7 +1475,7 @@ test "a butcher who has stalled for a minute is sent no more amendments, until t
     stall_before_cutoffs()
     run = run_command("kitchen")
     expect Peers.cases() == [3, 4, 3, 4, 3, 4, 3, 4, 3, 4]
-    expect calls_to_first() == ["A8-0 for 1", "A8-1 for 1"]
+    expect calls_to("first") == ["A8-0 for 1", "A8-1 for 1"]
     expect run.exit_code == 3 and run.stdout.contains(nothing_lacks)
     expect plain_report.rows_under("Not confirmed", run.stdout) == friday_doubts(2)
     for at in 2..5 {
@@ -1489,7 +1489,7 @@ test "a butcher who has stalled for a minute is sent no more amendments, until t
     Peers.answer_again()
     Peers.attempts = []
     expect run_command("kitchen").exit_code == 0 and Peers.cases() == [1, 4, 1, 4, 1, 4, 1, 4, 1, 4]
-    expect calls_to_first().filter(call => call.ends_with("for 3")) == ["A8-0 for 3", "A8-1 for 3"]
+    expect calls_to("first").filter(call => call.ends_with("for 3")) == ["A8-0 for 3", "A8-1 for 3"]
   })
 }
 
@@ -1504,7 +1504,7 @@ test "a butcher who has stalled for a minute is sent no more withdrawals, and th
     stall_before_cutoffs()
     run = run_command("kitchen")
     expect Peers.cases() == [3, 4, 3, 4, 3, 4, 3, 4, 3, 4]
-    expect calls_to_first() == ["A8-0 for 3", "A8-1 for 3"]
+    expect calls_to("first") == ["A8-0 for 3", "A8-1 for 3"]
     expect run.exit_code == 3 and run.stdout.contains(nothing_lacks)
     expect plain_report.rows_under("Not confirmed", run.stdout) == friday_doubts(5)
   })
@@ -1518,6 +1518,88 @@ test "the other butcher is asked for an increase that's kept back from one who h
     run = run_command("kitchen")
     expect run.stdout.contains("asked for 1 case in place of 0  {kept_back}\n")
     expect run.stdout.contains(nothing_lacks) and Peers.cases()[9..] == [1, 0]
+  })
+}
+
+test "the minute is up at 60 s, and not before" {
+  (delay, calls) = each((5_900ms, 11), (6s, 10))
+  with_thursday("2027-01-08,0", () => {
+    for at in 0..12 {
+      Peers.add("first", open_order("A{at}", 8, 8, cases: 1))
+      Peers.entries[at].delay = delay
+    }
+
+    Peers.silence("first", :refuses(403))
+    expect run_command("kitchen").exit_code == 3 and calls_to("first").size == calls
+  })
+}
+
+// A butcher takes 8 s to answer or to refuse, and a stalled call is given up after some 32 s.
+table Manner | seconds_lost: Int {
+  answers    | 0
+  refuses    | 8
+  stalls     | 32
+}
+
+// How a butcher treats one order, and whether an earlier run left its decrease in doubt.
+data Treatment { manner: Manner, is_in_doubt: Bool }
+
+// Each cut has an order from each butcher.
+type Treatments = List<[Treatment; 2]> where 1 <= it.size <= 8
+
+test "each butcher is called just until he has lost a minute, whatever the calls are for" (
+  cuts: Treatments,
+) {
+  with_thursday("2027-01-08,20\n2027-01-09,20", () => {
+    write_menu(List.filled_by(cuts.size, at => "cut {at}"))
+    for at, treatments in cuts {
+      for butcher, day in [8, 9] {
+        cases: Cases = if treatments[butcher].is_in_doubt { 3 } else { 1 }
+        order = Order { ..open_order("{at}", day, day, cases), cut: "cut {at}" }
+        Peers.add(Butcher.all[butcher].name, order)
+        Peers.silence(Butcher.all[butcher].name)
+      }
+    }
+
+    _ = run_command("kitchen")
+    for at in 0..Peers.entries.size {
+      Peers.entries[at].order.cases = 3
+      Peers.entries[at].delay = 8s
+      Peers.entries[at].trouble = match cuts[at / 2][at % 2].manner {
+        :answers => none
+        :refuses => :refuses(403)
+        :stalls => :stalls
+      }
+    }
+
+    Peers.attempts = []
+    report = run_command("kitchen").stdout
+    var kept = 0, doubts = 0
+    for butcher in Butcher.all {
+      var own = cuts.map(treatments => treatments[Int(butcher)]), lost = 0, calls = List<Text>()
+      for at, edit order in own {
+        if not order.is_in_doubt or lost >= 60 { continue }
+        calls.push("{at} for 3")
+        lost += order.manner.seconds_lost
+        order.is_in_doubt = order.manner is not :answers
+      }
+
+      for at, order in own {
+        if order.is_in_doubt {
+          doubts += 1
+        } else if lost >= 60 {
+          kept += 1
+        } else {
+          calls.push("{at} for 1")
+          lost += order.manner.seconds_lost
+          if order.manner is :stalls { doubts += 1 }
+        }
+      }
+
+      expect calls_to(butcher.name) == calls
+    }
+
+    expect report.count(kept_back) == kept and report.count("counted as") == doubts
   })
 }
 
