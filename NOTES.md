@@ -30,6 +30,8 @@
 15. No evening is reported as covered by an order that its butcher has said is gone, and no other order is
     lowered on the strength of it.
 16. Once a run has seen an amendment settled, it stays settled, however many days a later run plans.
+17. Once a butcher's failed and unconfirmed amendments and withdrawals have taken a minute in all, he's
+    sent no more in that run. For rule 5, an amendment that's kept back was asked for and declined.
 
 ## Other rules
 - An evening's portions are rounded up. The meat that expires first is served first, and a portion
@@ -44,8 +46,8 @@
 - A row may have up to 100,000 guests, 10,000 g a portion, 100 portions a guest or 1,000,000 kg.
 - An order is fixed from the very moment of its cutoff. Only orders that the butchers list are
   amended, and no new one is placed.
-- Cuts go in the menu's order, and not by the nearest cutoff. A butcher who stalls costs up to a
-  minute a call, so a run that starts just before a cutoff can miss it.
+- Cuts go in the menu's order, and not by the nearest cutoff. Withdrawals go before them, oldest first.
+- A butcher who has used up his minute is still asked for his list, and it can still settle a doubt.
 - The freshest delivery that can serve an evening is raised, and the first butcher's in a tie. Once a
   butcher has fallen short on a cut, the other's deliveries come first for the rest of the run.
 - A cut's decreases wait for its increases. The earliest delivery is lowered first, and the second
@@ -59,8 +61,8 @@
   are counted twice and may be canceled. If the two are swapped while an amendment isn't confirmed, its
   withdrawal goes to the wrong one, and may change an order there with the same id.
 - If either butcher's list can't be fetched, no order is raised or lowered, and there's no report.
-- A call is tried up to three times, within a minute, even if the butcher asks for a longer wait. An
-  amendment that clearly failed counts as declined.
+- A call is tried up to three times, within a minute, or a little more for a list, even if the butcher
+  asks for a longer wait. An amendment that clearly failed counts as declined.
 - An amendment with no clear answer is printed as not confirmed, and its order counts as the smaller
   of its two totals, or as none if the last attempt got a 404. That butcher's orders of the cut aren't
   amended further until a later run has withdrawn the amendment, sees that the order has changed or gone,

@@ -2,7 +2,7 @@
 import ./butchers { Butchers }
 import ./journal { Journal }
 import ./kitchen { Kitchen }
-import ./orders { Amendment, Answer, Butcher, Exchange, Order }
+import ./orders { Amendment, Answer, Butcher, Exchange, Order, Setback }
 import ./plan { Line, Plan, Supply }
 import ./planner
 
@@ -11,7 +11,7 @@ const clock_margin = 1m
 
 // Settles a doubt by asking for the order to stay as it was. Either that uses up the order's
 // version, so that the old amendment can't be applied, or it already has been.
-fn withdraw(amendment: Amendment, edit sent: Journal, servers: Butchers, now: Moment) {
+fn withdraw(amendment: Amendment, edit sent: Journal, edit servers: Butchers, now: Moment) {
   claim before Butchers.amend(_, asked, _) {
     asked.butcher == amendment.butcher
       and asked.order == amendment.order
@@ -25,16 +25,16 @@ fn withdraw(amendment: Amendment, edit sent: Journal, servers: Butchers, now: Mo
   }
 
   unchanged = Amendment { ..amendment, cases: amendment.order.cases }
-  if now >= amendment.order.cutoff + clock_margin or servers.amend(unchanged, now) is :stands(_) {
-    sent.settle(amendment)
-  }
+  is_settled = now >= amendment.order.cutoff + clock_margin
+    or (not servers.has_stalled(amendment.butcher) and servers.amend(unchanged, now) is :stands(_))
+  if is_settled { sent.settle(amendment) }
 }
 
 // Settles what earlier runs left in doubt, as far as it can.
-pub fn withdraw_unsettled(edit sent: Journal, servers: Butchers) {
+pub fn withdraw_unsettled(edit sent: Journal, edit servers: Butchers) {
   claim before withdraw(amendment, _, _, _) { (old sent.unsettled).has(amendment) }
 
-  for amendment in copy sent.unsettled { withdraw(amendment, edit sent, servers, Clock.now()) }
+  for amendment in copy sent.unsettled { withdraw(amendment, edit sent, edit servers, Clock.now()) }
 }
 
 // This butcher's list for the plan's days shows that the doubt's order has changed, or has gone.
@@ -62,7 +62,7 @@ pub fn settle_listed(edit sent: Journal, butcher: Butcher, steakhouse: Kitchen, 
   }
 }
 
-fn send(amendment: Amendment, edit sent: Journal, servers: Butchers) -> Answer {
+fn send(amendment: Amendment, edit sent: Journal, edit servers: Butchers) -> Answer {
   // It's on disk before it's sent, and stays there unless its outcome is known.
   claim before Butchers.amend(_, asked, _) { Journal.record(_, asked) returned _ }
   claim before Journal.settle(_, settled) {
@@ -75,10 +75,17 @@ fn send(amendment: Amendment, edit sent: Journal, servers: Butchers) -> Answer {
 
   claim if succeeds and result is :stands(order) { order.id == amendment.order.id }
 
-  // It's sent once, and the answer is the butcher's.
+  // It's sent once, and the answer is the butcher's. If it's kept back, it fails and leaves no
+  // doubt.
   claim Butchers.amend.calls.size <= 1
-  claim if succeeds {
+  claim if (old servers).has_stalled(amendment.butcher) {
+    succeeds and result is :failed(_) and not result.is_gone() and Journal.record never called
+  } else if succeeds {
     last Butchers.amend(_, asked, _) returned answer and asked == amendment and answer == result
+  }
+
+  if servers.has_stalled(amendment.butcher) {
+    return :failed(Setback { reason: "the butcher isn't answering" })
   }
 
   sent.record(amendment)
@@ -106,7 +113,7 @@ spec fn is_as_given(line: Line, listed: Line, exchanges: [Exchange]) -> Bool {
     and (line.is_gone == listed.is_gone or was_turned_away)
 }
 
-// These are the amendments that were sent, each with its answer.
+// These are the amendments that were sent or kept back, each with its answer.
 spec fn were_sent(exchanges: [Exchange]) -> Bool {
   (every send(amendment, _, _) returned answer { exchanges.has(Exchange { amendment, answer }) })
     and every exchange in exchanges {
@@ -141,7 +148,7 @@ spec fn is_cut_amended(supply: Supply, listed: Supply, exchanges: [Exchange]) ->
 
 // This ends because an amendment that's granted either lessens a shortfall or removes cases
 // without adding to one, and one that isn't granted rules out asking the same of that order again.
-fn amend_cut(edit supply: Supply, edit sent: Journal, servers: Butchers) -> List<Exchange> {
+fn amend_cut(edit supply: Supply, edit sent: Journal, edit servers: Butchers) -> List<Exchange> {
   // A butcher is asked nothing more once he's left a doubt, in this run or an earlier one.
   claim before send(amendment, _, _) {
     (every send(earlier, _, _) returned answer {
@@ -172,7 +179,7 @@ fn amend_cut(edit supply: Supply, edit sent: Journal, servers: Butchers) -> List
 
     edit line = supply.lines[change.at]
     amendment = line.amendment(change.cases)
-    answer = send(amendment, edit sent, servers)
+    answer = send(amendment, edit sent, edit servers)
     line.learn(change.cases, answer)
     exchanges.push(Exchange { amendment, answer })
   }
@@ -187,10 +194,13 @@ pub spec fn is_amended(week: Plan, listed: Plan, exchanges: [Exchange]) -> Bool 
     and every at, supply in week.supplies { is_cut_amended(supply, listed.supplies[at], exchanges) }
 }
 
-pub fn amend_all(edit week: Plan, edit sent: Journal, servers: Butchers) -> List<Exchange> {
+pub fn amend_all(edit week: Plan, edit sent: Journal, edit servers: Butchers) -> List<Exchange> {
   claim if succeeds { is_amended(week, old week, result) and were_sent(result) }
 
   var exchanges = List<Exchange>()
-  for edit supply in week.supplies { exchanges.append(amend_cut(edit supply, edit sent, servers)) }
+  for edit supply in week.supplies {
+    exchanges.append(amend_cut(edit supply, edit sent, edit servers))
+  }
+
   exchanges
 }

@@ -6,12 +6,17 @@ import time { Date }
 import web
 import ./orders { Amendment, Answer, Butcher, Cases, Order, Setback }
 
-pub type Butchers { first: web.Client, second: web.Client }
+// `time_lost` has how long each butcher's calls have taken in this run, if they didn't end with the
+// order.
+pub type Butchers { first: web.Client, second: web.Client, time_lost: [Duration; 2] = [0s, 0s] }
 
 const retry = web.Retry { max_attempts: 3, statuses: [429, 500, 502, 503, 504], first_delay: 1s }
 
 // This leaves room for three attempts of 10 s. A butcher's Retry-After is only obeyed within it.
 const max_amendment_time = 1m
+
+// A butcher who has lost this much time is sent no more, so that the other's cutoffs aren't missed.
+const max_time_lost = 1m
 
 // Returns a site's host, port and path, in a form that doesn't depend on how its URL was spelled.
 fn location(site: web.Site) -> (Text, net.Port, Text) {
@@ -38,6 +43,12 @@ fn Butchers.api(self, butcher: Butcher) -> read web.Client {
     :first => @first
     :second => @second
   }
+}
+
+pub fn Butchers.has_stalled(self, butcher: Butcher) -> Bool {
+  claim result == (@time_lost[Int(butcher)] >= 1m)
+
+  @time_lost[Int(butcher)] >= max_time_lost
 }
 
 data Listing is Json { orders: List<Order> }
@@ -100,14 +111,22 @@ fn read_answer(sent: Order, outcome: web.SendResult) -> Answer {
 
 // Sends an amendment, and retries it until the cutoff at the latest. A retry of one that was
 // applied gets a 409 with the order as it stands, which is how a lost reply is recovered.
-pub fn Butchers.amend(self, amendment: Amendment, now: Moment) -> Answer {
+pub fn Butchers.amend(edit self, amendment: Amendment, now: Moment) -> Answer {
+  proved require not @has_stalled(amendment.butcher)
+
+  // A call only counts against its own butcher, and not at all if he answers with the order.
+  claim every butcher: Butcher {
+    @time_lost[Int(butcher)] == (old @time_lost)[Int(butcher)]
+      or (butcher == amendment.butcher and result is not :stands(_))
+  }
+
   // Nothing is sent at or after the cutoff.
   claim if now >= amendment.order.cutoff { web.Client.send never called }
 
   // Every attempt asks that butcher for the same total, and names the version that it replaces.
   claim web.Client.send.calls.size <= 1
   claim before web.Client.send(client, _, request) {
-    client.site == (if amendment.butcher is :first { @first.site } else { @second.site })
+    client.site == (if amendment.butcher is :first { old @first.site } else { old @second.site })
       and request.body is :json(text)
       and text == json.encode(NewTotal { cases: amendment.cases, version: amendment.order.version })
   }
@@ -134,5 +153,11 @@ pub fn Butchers.amend(self, amendment: Amendment, now: Moment) -> Answer {
   api = web.Client { ..@api(amendment.butcher), retry: limited }
   body = json.encode(NewTotal { cases: amendment.cases, version: order.version })
   call = web.Request { method: "PUT", body: :json(body) }
-  read_answer(order, api.send("/orders/{order.id}", call))
+  started = Clock.monotonic()
+  answer = read_answer(order, api.send("/orders/{order.id}", call))
+  if answer is not :stands(_) {
+    @time_lost[Int(amendment.butcher)] += Clock.monotonic() - started
+  }
+
+  answer
 }

@@ -143,7 +143,11 @@ fn read_lines(
   })
 }
 
-fn amend_orders(state: Path, servers: Butchers, steakhouse: Kitchen) -> (Plan, List<Exchange>) {
+fn amend_orders(
+  state: Path,
+  edit servers: Butchers,
+  steakhouse: Kitchen,
+) -> (Plan, List<Exchange>) {
   proved require steakhouse.has_distinct_cuts()
 
   // What's amended is the plan of both butchers' lists, and what's returned is the amended plan.
@@ -165,19 +169,23 @@ fn amend_orders(state: Path, servers: Butchers, steakhouse: Kitchen) -> (Plan, L
   claim before amending.withdraw(_, _, _, _) { not Butchers.list called }
 
   var sent = journal.open("{state}/unsettled.json")
-  amending.withdraw_unsettled(edit sent, servers)
+  amending.withdraw_unsettled(edit sent, edit servers)
 
   // It needs both butchers' lists, since planning with only one would order the other's meat again.
   lines = read_lines(servers, :first, steakhouse, edit sent)
     + read_lines(servers, :second, steakhouse, edit sent)
   var week = Plan(steakhouse, lines)
-  exchanges = amending.amend_all(edit week, edit sent, servers)
+  exchanges = amending.amend_all(edit week, edit sent, edit servers)
   (week, exchanges)
 }
 
 // Runs take turns, so that each sees what the last one ordered. They don't go in the order that
 // they came, so each plans from the sheets as they are when its turn begins.
-fn amend_in_turn(folder: Path, days: kitchen.Days, servers: Butchers) -> (Plan, List<Exchange>) {
+fn amend_in_turn(
+  folder: Path,
+  days: kitchen.Days,
+  edit servers: Butchers,
+) -> (Plan, List<Exchange>) {
   claim before journal.open(_) { io.lock returned _ }
   claim before amend_orders(_, _, steakhouse) {
     last read_kitchen returned latest and latest == steakhouse
@@ -189,7 +197,7 @@ fn amend_in_turn(folder: Path, days: kitchen.Days, servers: Butchers) -> (Plan, 
   state: Path = "{folder}/state"
   io.make_folders(state)
   _lock = io.lock("{state}/lock")
-  amend_orders(state, servers, read_kitchen(folder, days))
+  amend_orders(state, edit servers, read_kitchen(folder, days))
 }
 
 fn exit_code(week: Plan, exchanges: [Exchange]) -> u8 {
@@ -222,8 +230,8 @@ fn run(folder: Path, days: kitchen.Days) -> u8 {
       }
   }
 
-  servers = butchers.from_env() catch e { fail local_problem("{e}") }
-  (week, exchanges) = amend_in_turn(folder, days, servers) catch e {
+  var servers = butchers.from_env() catch e { fail local_problem("{e}") }
+  (week, exchanges) = amend_in_turn(folder, days, edit servers) catch e {
     fail match e {
       Failure(failure) => failure
       journal.Damaged(damage) => local_problem("state/unsettled.json is damaged: {damage.reason}")

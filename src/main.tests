@@ -1534,6 +1534,26 @@ test "the minute is up at 60 s, and not before" {
   })
 }
 
+type FewSeconds = Int where 0 <= it <= 70
+
+// He takes some time to turn each attempt away, and then asks for a wait.
+test "however he stalls, a butcher's amendments hold up a run for under two minutes" (
+  waits: [(FewSeconds, FewSeconds); 5],
+) {
+  with_five_cuts("2027-01-08,20\n2027-01-09,20", () => {
+    for at, (delay, asked) in waits {
+      set_peer_behavior("first", Behavior {
+        path: "/orders/A8-{at}",
+        response: :status(429),
+        headers: [("retry-after", "{asked}")],
+        delay: Duration.from_seconds(delay),
+      })
+    }
+
+    expect start_command("kitchen").wait_for_exit(2m) == 3
+  })
+}
+
 // A butcher takes 8 s to answer or to refuse, and a stalled call is given up after some 32 s.
 table Manner | seconds_lost: Int {
   answers    | 0
