@@ -1332,6 +1332,39 @@ test "a doubt stays settled even if the run that saw it can't get the other butc
   })
 }
 
+test "a doubt after the plan's end is printed, whether or not an evening lacks for it" {
+  (guests, lacks): (Int, [Str]) = each((60, ["Fri 8 Jan Lomo lacks 20 kg of 30 kg"]), (20, []))
+  with_doubt_about_tuesday(:refuses(504), () => {
+    book("2027-01-08,{guests}\n2027-01-12,20")
+    run = run_command("kitchen --days 2")
+    row = "Tue 12 Jan  Lomo  first butcher  A12  3 or the 1 case asked for  after the plan"
+    expect run.stdout.contains("\nNot confirmed:\n  {row}\n\n") and run.exit_code == 3
+    expect run.stdout.contains("Amendments: none") and Peers.cases() == [1, 3]
+    expect plain_report.rows_under("May run out", run.stdout).join("\n") == lacks.join("\n")
+  })
+}
+
+test "a doubt about yesterday's delivery is printed until its cutoff is a minute past" {
+  with_thursday("2027-01-07,20\n2027-01-09,0", () => {
+    Peers.add("first", Order { ..open_order("A7", 7, 9, cases: 3), cutoff: midnight(january(8)) })
+    Peers.silence("first")
+    expect run_command("kitchen").exit_code == 3
+
+    move_clock(midnight(january(8)) + 10s - Clock.now())
+    save_stock("", Clock.now())
+    book("2027-01-09,20")
+    add_orders([("A9", 0)])
+    report = expect_doubts(
+      [],
+      ["Thu 7 Jan Lomo first butcher A7 3 or the 1 case asked for before the plan"],
+    )
+    expect report.contains("Sat 9 Jan  Lomo  lacks 10 kg of 10 kg\n")
+
+    move_clock(1m)
+    expect run_command("kitchen").exit_code == 0 and Peers.cases() == [3, 1]
+  })
+}
+
 // ## A dropped order
 
 // The run exits with 3, and prints just these rows under each of these headings.
