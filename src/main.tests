@@ -1929,13 +1929,13 @@ test "a silent butcher is asked one thing about each cut, and only confirmed cas
     run = run_command("kitchen --days {days}")
 
     // A withdrawal asks for the total that's already there, so any other is a new amendment.
-    var sure = copy Peers.entries, asked_about = List<Text>(), has_doubt = false
+    var sure = copy Peers.entries, asked_about = List<Text>(), doubts = List<Text>()
     for edit entry in sure {
       totals = Set.of(entry.held.map(asked => asked.cases)).keys()
       for total in totals.filter(total => total != entry.order.cases) {
         asked_about.push(entry.order.cut)
+        doubts.push(plain_report.doubt_row(entry, total, days))
         entry.order.cases = min(entry.order.cases, total)
-        has_doubt = has_doubt or entry.order.delivery.day <= days
       }
     }
 
@@ -1948,8 +1948,14 @@ test "a silent butcher is asked one thing about each cut, and only confirmed cas
     })
 
     expect plain_report.rows_under("May run out", run.stdout) == shortfalls.sorted()
-    expect run.stdout.contains("Not confirmed:") == has_doubt
-    expect run.exit_code == if has_doubt { 3 } else if shortfalls.is_empty() { 0 } else { 1 }
+    if doubts.is_empty() {
+      expect not run.stdout.contains("Not confirmed:")
+    } else {
+      expect plain_report.rows_under("Not confirmed", run.stdout) == doubts.sorted()
+    }
+
+    expect run.exit_code
+      == if not doubts.is_empty() { 3 } else if shortfalls.is_empty() { 0 } else { 1 }
   })
 }
 
@@ -1987,8 +1993,12 @@ test "a butcher is stopped until some run has seen his doubt settled, and never 
           is_settled = is_settled or Peers.entries[0].trouble is none or (is_over and days > ahead)
           needed += 1
           book("{january(7)},{20 * needed}\n{doubtful}")
-          _ = run_command("kitchen --days {days}")
+          run = run_command("kitchen --days {days}")
           expect Peers.cases()[1] == if is_settled { needed } else { 0 }
+
+          // Whenever he's stopped, the report says why.
+          expect run.stdout.count("3 or the 1 case asked for") == if is_settled { 0 } else { 1 }
+          expect run.exit_code == if is_settled { 0 } else { 3 }
         }
       }
     }

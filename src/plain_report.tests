@@ -9,6 +9,8 @@ fn day_name(day: Int) -> Text {
   "{["Sun", "Mon", "Tue", "Wed", "Thu", "Fri", "Sat"][day % 7]} {day} Mar"
 }
 
+fn cases_text(cases: Int) -> Text { "{cases} {if cases == 1 { "case" } else { "cases" }}" }
+
 fn case_kilos(entry: Entry) -> Int { entry.order.case_kg.to_int(:floor) }
 
 // The kilos that each evening lacks, and those that nobody ate.
@@ -72,9 +74,20 @@ pub fn waste_rows(cut: Str, last_day: Int, left: [Kilo]) -> List<Text> {
 pub fn delivery_row(entry: Entry, is_on_menu: Bool) -> Text {
   order = entry.order
   "{day_name(order.delivery.day)} {order.cut} {entry.butcher} butcher {order.id} "
-    + "{order.cases} {if order.cases == 1 { "case" } else { "cases" }} of {case_kilos(entry)} kg "
+    + "{cases_text(order.cases)} of {case_kilos(entry)} kg "
     + "use by {day_name(order.use_by.day)} {if order.delivery.day == 1 { "fixed" } else { "open" }}"
     + if is_on_menu { "" } else { ", not on the menu" }
+}
+
+pub fn doubt_row(entry: Entry, asked: Int, last_day: Int) -> Text {
+  order = entry.order
+  "{day_name(order.delivery.day)} {order.cut} {entry.butcher} butcher {order.id} "
+    + "{order.cases} or the {cases_text(asked)} asked for "
+    + if order.delivery.day > last_day {
+      "after the plan"
+    } else {
+      "counted as {min(order.cases, asked)}"
+    }
 }
 
 // Returns the rows under a heading of the real report, sorted, and with single spaces.
