@@ -1,13 +1,12 @@
 # Notes
 
 ## Open questions
-1. Should the other butcher be asked for the same meat as an increase that isn't confirmed? The ticket on
-   silent butchers counts that order as its smaller total, so he would be. But the increase may have been
-   granted, and would then be added twice, against rule 2 and SPEC.md. So he's only asked for what would
-   still be lacking if it was granted. An evening can run short that he could have supplied.
-2. Should the report mention an unconfirmed amendment to a delivery after the plan's end? By rule 13 it
-   stops that butcher's orders of the cut even then. The report and the exit codes were to stay as they
-   are, so that run doesn't say why he wasn't asked.
+1. What does an order count as if its amendment may have had an effect, and then got a 404? The amendment
+   isn't confirmed, which would make that the smaller of its totals, but rule 15 makes it none. So it
+   counts as none. If that was an increase, the evening is reported as short until the next run.
+2. Can a butcher move a delivery to another day without raising its version? README.md asks that he
+   doesn't. If he moves it past the plan, it looks gone, and by rule 16 its amendment is settled for good,
+   though it could still be applied.
 
 ## Rules that must always hold
 1. Orders are always in whole cases.
@@ -32,6 +31,7 @@
 16. Once a run has seen an amendment settled, it stays settled, however many days a later run plans.
 17. Once a butcher's failed and unconfirmed amendments and withdrawals have taken a minute in all, he's
     sent no more in that run. For rule 5, an amendment that's kept back was asked for and declined.
+18. An amendment that stops a butcher is always in the report.
 
 ## Other rules
 - An evening's portions are rounded up. The meat that expires first is served first, and a portion
@@ -67,12 +67,11 @@
   of its two totals, or as none if the last attempt got a 404. That butcher's orders of the cut aren't
   amended further until a later run has withdrawn the amendment, sees that the order has changed or gone,
   or comes a minute or more after its cutoff. A withdrawal that's turned away settles nothing.
-- An order that's missing from the list for its day has gone for good. If it's listed again with the same
-  version, as it could be after a move to another day, its amendment is no longer in doubt.
 - Meanwhile the other butcher's orders of the cut are amended as if the silent one's were past their
   cutoffs. Only in working out an increase does an unconfirmed increase count as granted.
 - A run whose plan ends before an unconfirmed delivery can't see whether that order has changed. Unless
-  it withdraws the amendment, it keeps the doubt, doesn't mention it, and can exit with 0.
+  it withdraws the amendment, it keeps the doubt, and prints the order as it was when it was amended.
+- A doubt about a delivery before today is printed in the same way, and its row ends with "before the plan".
 - An order that gets a 404 for an increase has fallen short, but not one that gets it for a decrease. An
   order that was lowered before the 404 can be raised again, unless it has already fallen short.
 - A reply replaces the whole order, so its delivery day, use-by date and case weight count too.

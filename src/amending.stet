@@ -50,7 +50,7 @@ pub fn is_seen_over(
   same = listed.filter(order => order.id == doubt.order.id)
   doubt.butcher == butcher
     and same.all(order => order.version != doubt.order.version)
-    and (not same.is_empty() or steakhouse.first_day <= doubt.order.delivery <= steakhouse.last_day)
+    and (not same.is_empty() or steakhouse.has_day(doubt.order.delivery))
 }
 
 // Takes what the list has settled out of the journal, since a shorter plan couldn't see it again.
@@ -190,6 +190,7 @@ fn amend_cut(edit supply: Supply, edit sent: Journal, edit servers: Butchers) ->
 pub spec fn is_amended(week: Plan, listed: Plan, exchanges: [Exchange]) -> Bool {
   week.evenings == listed.evenings
     and week.off_menu == listed.off_menu
+    and week.doubts_outside == listed.doubts_outside
     and week.supplies.size == listed.supplies.size
     and every at, supply in week.supplies { is_cut_amended(supply, listed.supplies[at], exchanges) }
 }

@@ -47,6 +47,8 @@ pub data Cut { name: Text, stock: List<Lot>, needs: List<Need>, later_needs: Lis
 // guests, and is empty without usual.csv.
 pub data Kitchen { first_day: Date, last_day: Date, cuts: List<Cut>, evenings: List<Evening> = [] }
 
+pub fn Kitchen.has_day(self, date: Date) -> Bool { @first_day <= date <= @last_day }
+
 // Argentina is three hours behind UTC all year.
 const behind_utc = 3h
 

@@ -87,6 +87,10 @@ fn read_kitchen(folder: Path, days: kitchen.Days) -> Kitchen {
   }
 }
 
+spec fn shows(line: Line, doubt: Amendment) -> Bool {
+  journal.can_apply(doubt, line.butcher, line.order) and line.unconfirmed is not none
+}
+
 fn read_lines(
   servers: Butchers,
   butcher: Butcher,
@@ -106,25 +110,39 @@ fn read_lines(
     }
   }
 
-  // Each listed order has one line, which is marked if the journal has a doubt about it.
+  // Each listed order has one line, which is marked if the journal has a doubt about it. It's held
+  // up just if the butcher has a doubt about its cut, whatever its day.
   claim if succeeds {
-    last Butchers.list returned listed and result.size == listed.size and every at, line in result {
-      (line.butcher, line.order) == (butcher, listed[at])
-        and line.takes_more
-        and not line.is_gone
-        and line.unconfirmed == sent.unconfirmed_cases(butcher, listed[at])
-        and (line.unconfirmed is none)
-          == sent.unsettled.all(doubt => not journal.can_apply(doubt, butcher, listed[at]))
+    last Butchers.list returned listed
+      and result.size >= listed.size
+      and every at, order in listed {
+        line = result[at]
+        (line.butcher, line.order) == (butcher, order)
+          and line.takes_more
+          and not line.is_gone
+          and line.unconfirmed == sent.unconfirmed_cases(butcher, order)
+          and (line.unconfirmed is none)
+            == sent.unsettled.all(doubt => not journal.can_apply(doubt, butcher, order))
+          and line.is_held_up == any doubt in sent.unsettled {
+            doubt.butcher == butcher
+              and kitchen.cut_key(doubt.order.cut) == kitchen.cut_key(order.cut)
+          }
+      }
+  }
+
+  // Any other line is for a doubt outside the plan, and no doubt of his is left without a line.
+  claim if succeeds {
+    last Butchers.list returned listed and every at, line in result {
+      at < listed.size
+        or (not (steakhouse.first_day <= line.order.delivery <= steakhouse.last_day)
+          and line.unconfirmed is some(asked)
+          and sent.unsettled.has(line.amendment(asked)))
     }
   }
 
-  // It's held up just if the butcher has a doubt about its cut, whatever its day.
   claim if succeeds {
-    every line in result {
-      line.is_held_up == any doubt in sent.unsettled {
-        doubt.butcher == butcher
-          and kitchen.cut_key(doubt.order.cut) == kitchen.cut_key(line.order.cut)
-      }
+    every doubt in sent.unsettled {
+      doubt.butcher != butcher or any line in result { shows(line, doubt) }
     }
   }
 
@@ -135,12 +153,15 @@ fn read_lines(
 
   amending.settle_listed(edit sent, butcher, steakhouse, listed)
   doubts = sent.unsettled.filter(doubt => doubt.butcher == butcher)
-  listed.map(order => Line {
+  lines = listed.map(order => Line {
     butcher,
     order,
     unconfirmed: sent.unconfirmed_cases(butcher, order),
     is_held_up: doubts.any(doubt => kitchen.cut_key(doubt.order.cut) == kitchen.cut_key(order.cut)),
   })
+
+  unlisted = doubts.filter(doubt => listed.all(order => order.id != doubt.order.id))
+  lines + unlisted.map(doubt => Line { butcher, order: doubt.order, unconfirmed: doubt.cases })
 }
 
 fn amend_orders(
@@ -202,6 +223,7 @@ fn amend_in_turn(
 
 fn exit_code(week: Plan, exchanges: [Exchange]) -> u8 {
   spec is_answered = (every exchange in exchanges { exchange.answer is :stands(_) })
+    and week.doubts_outside.is_empty()
     and (every line in week.off_menu { line.unconfirmed is none })
     and every supply in week.supplies {
       every line in supply.lines { line.unconfirmed is none }
@@ -211,6 +233,7 @@ fn exit_code(week: Plan, exchanges: [Exchange]) -> u8 {
 
   is_unanswered = exchanges.any(exchange => exchange.answer is not :stands(_))
     or week.lines().any(line => line.unconfirmed is not none)
+    or not week.doubts_outside.is_empty()
   if is_unanswered {
     exit_butcher_problem
   } else if week.may_run_out() {

@@ -458,7 +458,7 @@ test "a run whose plan ends before a doubtful delivery keeps the doubt for later
   with_held_increase(() => {
     Peers.entries[0].trouble = :refuses(403)
     book("2027-03-01,0\n2027-03-02,50")
-    expect run_command("kitchen --days 1").exit_code == 0
+    expect run_command("kitchen --days 1").exit_code == 3
     expect run_command("kitchen").exit_code == 3 and Peers.cases() == [1, 1]
   })
 }
@@ -1262,7 +1262,7 @@ fn with_doubt_after_the_plan(story: fn()) {
 
 test "a doubt after the plan's end stops its butcher's orders of that cut, and no others" {
   with_doubt_after_the_plan(() => {
-    expect run_command("kitchen").exit_code == 0 and Peers.cases() == [3, 0, 2, 2]
+    expect run_command("kitchen").exit_code == 3 and Peers.cases() == [3, 0, 2, 2]
 
     Peers.answer_again()
     book("2027-01-08,60")
@@ -1998,7 +1998,8 @@ test "a butcher is stopped until some run has seen his doubt settled, and never 
 
           // Whenever he's stopped, the report says why.
           expect run.stdout.count("3 or the 1 case asked for") == if is_settled { 0 } else { 1 }
-          expect run.exit_code == if is_settled { 0 } else { 3 }
+          runs_out = Peers.entries[0].trouble == :dropped and days > ahead
+          expect run.exit_code == if not is_settled { 3 } else if runs_out { 1 } else { 0 }
         }
       }
     }

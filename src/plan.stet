@@ -50,12 +50,14 @@ pub fn Line.learn(edit self, cases: Cases, answer: Answer) {
 pub data Supply { cut: Cut, last_day: Date, lines: List<Line> }
 
 // `off_menu` has the orders for cuts that the menu doesn't list, which are left as they are.
+// `doubts_outside` has the unconfirmed orders of other days, which count toward no evening.
 pub data Plan {
   first_day: Date,
   last_day: Date,
   evenings: List<Evening>,
   supplies: List<Supply>,
   off_menu: List<Line>,
+  doubts_outside: List<Line>,
 }
 
 spec fn is_planned(line: Line, steakhouse: Kitchen) -> Bool {
@@ -73,6 +75,9 @@ pub spec fn Plan.is_made_of(self, steakhouse: Kitchen, lines: [Line]) -> Bool {
     and @off_menu == lines.filter(line => {
       is_planned(line, steakhouse) and not steakhouse.cuts.any(cut => is_for(line, cut))
     })
+    and @doubts_outside == lines.filter(line => {
+      not is_planned(line, steakhouse) and line.unconfirmed is not none
+    })
     and every at, supply in @supplies {
       supply.cut == steakhouse.cuts[at]
         and supply.last_day == steakhouse.last_day
@@ -82,7 +87,7 @@ pub spec fn Plan.is_made_of(self, steakhouse: Kitchen, lines: [Line]) -> Bool {
     }
 }
 
-// Leaves out deliveries after the last day, and those before the first, which are in the stock.
+// Counts no delivery after the last day, and none before the first, since those are in the stock.
 pub fn Plan.new(steakhouse: Kitchen, lines: [Line]) -> Plan {
   proved require steakhouse.has_distinct_cuts()
   claim result.is_made_of(steakhouse, lines)
@@ -93,7 +98,7 @@ pub fn Plan.new(steakhouse: Kitchen, lines: [Line]) -> Plan {
   )
   var off_menu = List<Line>()
   for line in lines {
-    if not (steakhouse.first_day <= line.order.delivery <= steakhouse.last_day) { continue }
+    if not steakhouse.has_day(line.order.delivery) { continue }
     if edit supplies.get(kitchen.cut_key(line.order.cut)) is some(supply) {
       supply.lines.push(line)
     } else {
@@ -107,6 +112,9 @@ pub fn Plan.new(steakhouse: Kitchen, lines: [Line]) -> Plan {
     evenings: steakhouse.evenings,
     supplies: supplies.values(),
     off_menu,
+    doubts_outside: lines.filter(line => {
+      not steakhouse.has_day(line.order.delivery) and line.unconfirmed is not none
+    }),
   }
 }
 

@@ -52,10 +52,18 @@ fn exchange_row(exchange: Exchange) -> Row {
   order_row(amendment.butcher, amendment.order, [asked, outcome])
 }
 
-fn unconfirmed_row(line: Line) -> Row? {
+fn unconfirmed_row(line: Line, ending: Str) -> Row? {
   asked = try line.unconfirmed
   either = "{line.order.cases} or the {count(asked)} asked for"
-  order_row(line.butcher, line.order, [either, "counted as {line.sure_cases()}"])
+  order_row(line.butcher, line.order, [either, ending])
+}
+
+fn unconfirmed_rows(week: Plan) -> List<Row> {
+  week.lines().filter_map(line => unconfirmed_row(line, "counted as {line.sure_cases()}"))
+    + week.doubts_outside.filter_map(line => {
+      side = if line.order.delivery < week.first_day { "before" } else { "after" }
+      unconfirmed_row(line, "{side} the plan")
+    })
 }
 
 spec fn is_confirmed(line: Line) -> Bool {
@@ -157,7 +165,7 @@ pub fn write(week: Plan, exchanges: [Exchange], now: Moment) -> Text {
   claim result.contains(section("Confirmed deliveries", delivery_rows(week, now)))
   claim result.contains(section("May run out", shortfall_rows(week)))
 
-  unconfirmed = week.lines().filter_map(unconfirmed_row)
+  unconfirmed = unconfirmed_rows(week)
   "Plan for {day(week.first_day)} to {day(week.last_day)}\n"
     + (if week.evenings.is_empty() { "" } else { section("Guests", week.evenings.map(guests_row)) })
     + section("Amendments", exchanges.map(exchange_row))
