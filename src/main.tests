@@ -852,6 +852,30 @@ test "the sheets are read as Excel saves them in Argentina" {
   })
 }
 
+test "reservations are read whatever other separators their notes have" {
+  sheet = each(
+    "date;guests;Apellido, nombre, tel, mesa\n8/1/2027;60;Pérez, Ana, 4555, 3\n",
+    "date;guests;notas\n8/1/2027;60;\"Sin sal, sin ajo\nTorta, velas\nMesa 3, ventana\"\n",
+    "date,guests,notas\n2027-01-08,60,\"Sin sal; sin ajo\nTorta; velas\nMesa 3; ventana\"\n",
+  )
+  with_thursday("", () => {
+    write_file("kitchen/reservations.csv", sheet)
+    add_orders([("A8", 1)])
+    expect run_command("kitchen").exit_code == 0 and Peers.cases() == [3]
+  })
+}
+
+test "the count is read whatever commas the heading of its notes has" {
+  with_thursday("2027-01-08,60", () => {
+    header = "cut;kg;use_by;Notas (lote, proveedor, cámara, estante, etc.)"
+    write_file("kitchen/stock.csv", "{header}\nLomo;12,5;8/1/2027;\n")
+    add_orders([("A8", 1)])
+    run = run_command("kitchen")
+    expect run.exit_code == 0 and Peers.cases() == [2]
+    expect run.stdout.ends_with("waste:\n  Fri 8 Jan  Lomo  2.5 kg left at its use-by date\n")
+  })
+}
+
 test "a day-first date is refused among commas, or if it doesn't exist or has a short year" {
   sheet = each("date,guests\n9/1/2027,80", "date;guests\n31/2/2027;80", "date;guests\n09/01/27;80")
   with_thursday("", () => {
