@@ -133,6 +133,52 @@ test "each date stays with its row, past blank rows, quotes and other columns' d
   expect read_dates(text) == [march(2), march(3), march(4)]
 }
 
+table Mark  | text: Str {
+  comma     | ","
+  semicolon | ";"
+  tab       | "\t"
+  bar       | "|"
+  new_line  | "\n"
+  quote     | "\""
+  letter    | "a"
+  digit     | "4"
+}
+
+type Note = List<Mark>
+type Column = Int where 0 <= it <= 2
+
+fn written(note: Note) -> Text { note.map(mark => mark.text).join("") }
+
+test "a column of notes changes nothing, whatever is in it or in its heading" (
+  heading: Note,
+  rows: List<(Booking, Note)>,
+  column: Column,
+) {
+  separator: csv.Separator = each(',', ';', '\t', '|')
+  var text = ""
+  add_row(edit text, ["date", "guests"], column, heading, separator)
+  for (booking, note) in rows {
+    add_row(edit text, ["{march(booking.day)}", "{booking.guests}"], column, note, separator)
+  }
+
+  expect read_rows<ReservationRow>("reservations.csv", text, date_column: "date")
+    == rows.map(((booking, _)) => ReservationRow {
+      date: march(booking.day),
+      guests: booking.guests,
+    })
+}
+
+fn add_row(
+  edit text: Text,
+  take cells: List<Text>,
+  column: Column,
+  note: Note,
+  separator: csv.Separator,
+) {
+  cells.insert(column, written(note))
+  csv.add_exact_row(edit text, cells, separator)
+}
+
 test "any text with semicolons is either read or refused" (rows: Text) {
   header = each("date;guests\n", "guests;note;date\n1;;2/3/2027\n", "day;guests\n")
   _ = read_dates(header + rows) catch SheetError(_) {}
