@@ -98,10 +98,30 @@ fn with_year_first(text: Str, column: Str) -> Text {
   csv.with_changes(text, csv.Writer.for_programs(';'), changes)
 }
 
+const separators: List<csv.Separator> = [',', ';', '\t', '|']
+
+// Returns how many of these columns the header has, if it's split at this separator.
+fn columns_found(text: Str, separator: csv.Separator, columns: [Text]) -> Int {
+  var rows = csv.reader(text, separator)
+  _ = rows.next() catch _ { return 0 }  // The header's quotes don't fit this separator.
+  columns.count(column => rows.row.any(name => name.trim() == column))
+}
+
+// Notes can mislead a guess from the shape of the rows, so the separator is the one that finds the
+// most of the sheet's columns in its header. The guess only wins a tie.
+fn find_separator(text: Str, columns: [Text]) -> csv.Separator {
+  var best = csv.guess_separator(text)
+  for other in separators {
+    if columns_found(text, other, columns) > columns_found(text, best, columns) { best = other }
+  }
+
+  best
+}
+
 // A spreadsheet that's set up for Argentina saves semicolons, numbers such as 12,5 and dates such
 // as 9/1/2027. In any other sheet, the month of such a date may come first, so it's refused.
 fn read_rows<Row: csv.Csv + Owned>(file: Str, text: Str, date_column: Str? = none) -> List<Row> {
-  separator = csv.guess_separator(text)
+  separator = find_separator(text, csv.column_names<Row>())
   decimal_mark: csv.DecimalMark? = if separator == ';' { :comma } else { none }
   options = csv.RecordOptions { trim_cells: true, decimal_mark }
   {

@@ -179,6 +179,17 @@ fn add_row(
   csv.add_exact_row(edit text, cells, separator)
 }
 
+test "a sheet whose notes have commas is refused for the column that it really lacks" {
+  expect read_dates("date;gests;a, b, c, d\n8/1/2027;60;a, b, c, d") fails SheetError { reason, .. }
+    and reason.starts_with("guests: there's no column")
+}
+
+test "a header that has the columns either way is split as its rows are" {
+  header = "date,guests,x;date;guests"
+  expect read_dates("{header}\n2027-03-02,4,") == [march(2)]
+  expect read_dates("{header}\n;3/3/2027;4") == [march(3)]
+}
+
 test "any text with semicolons is either read or refused" (rows: Text) {
   header = each("date;guests\n", "guests;note;date\n1;;2/3/2027\n", "day;guests\n")
   _ = read_dates(header + rows) catch SheetError(_) {}
