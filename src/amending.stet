@@ -44,20 +44,40 @@ pub fn is_seen_over(
   steakhouse: Kitchen,
   listed: [Order],
 ) -> Bool {
-  // It's never true of an amendment that could be applied to a listed order.
-  claim not result or listed.all(order => not journal.can_apply(doubt, butcher, order))
+  // It's never true of an amendment that could be applied to a listed order, or to one that the
+  // list doesn't reach.
+  claim if result {
+    doubt.butcher == butcher
+      and listed.all(order => not journal.can_apply(doubt, butcher, order))
+      and (steakhouse.first_day <= doubt.order.delivery <= steakhouse.last_day
+        or listed.any(order => order.id == doubt.order.id))
+  }
 
-  same = listed.filter(order => order.id == doubt.order.id)
-  doubt.butcher == butcher
-    and same.all(order => order.version != doubt.order.version)
-    and (not same.is_empty() or steakhouse.has_day(doubt.order.delivery))
+  if doubt.butcher != butcher { return false }
+  if listed.all(order => order.id != doubt.order.id) {
+    return steakhouse.has_day(doubt.order.delivery)
+  }
+
+  listed.all(order => order.id != doubt.order.id or order.version != doubt.order.version)
 }
 
 // Takes what the list has settled out of the journal, since a shorter plan couldn't see it again.
 pub fn settle_listed(edit sent: Journal, butcher: Butcher, steakhouse: Kitchen, listed: [Order]) {
   claim before Journal.settle(_, settled) { is_seen_over(settled, butcher, steakhouse, listed) }
+  claim if succeeds {
+    every doubt: Amendment {
+      sent.unsettled.has(doubt)
+        == ((old sent.unsettled).has(doubt)
+          and not is_seen_over(doubt, butcher, steakhouse, listed))
+    }
+  }
 
-  for doubt in sent.unsettled.filter(doubt => is_seen_over(doubt, butcher, steakhouse, listed)) {
+  over = sent.unsettled.filter(doubt => is_seen_over(doubt, butcher, steakhouse, listed))
+  for at, doubt in over {
+    invariant every other: Amendment {
+      sent.unsettled.has(other) == ((old sent.unsettled).has(other) and not over[..at].has(other))
+    }
+
     sent.settle(doubt)
   }
 }

@@ -186,6 +186,13 @@ fn amend_orders(
     }
   }
 
+  // Every amendment that's still in doubt is in the plan, and so in the report.
+  claim before amending.amend_all(listed, sent, _) {
+    every doubt in sent.unsettled {
+      any line: Line { listed.has(line) and shows(line, doubt) }
+    }
+  }
+
   // A list that was fetched before a doubt was settled might miss the amendment's effect.
   claim before amending.withdraw(_, _, _, _) { not Butchers.list called }
 
@@ -196,6 +203,7 @@ fn amend_orders(
   lines = read_lines(servers, :first, steakhouse, edit sent)
     + read_lines(servers, :second, steakhouse, edit sent)
   var week = Plan(steakhouse, lines)
+  proof plan.no_doubt_is_left_out(week, steakhouse, lines)
   exchanges = amending.amend_all(edit week, edit sent, edit servers)
   (week, exchanges)
 }

@@ -87,6 +87,12 @@ pub spec fn Plan.is_made_of(self, steakhouse: Kitchen, lines: [Line]) -> Bool {
     }
 }
 
+pub proof fn no_doubt_is_left_out(week: Plan, steakhouse: Kitchen, lines: [Line]) {
+  require week.is_made_of(steakhouse, lines)
+
+  claim every line in lines { line.unconfirmed is none or week.has(line) }
+}
+
 // Counts no delivery after the last day, and none before the first, since those are in the stock.
 pub fn Plan.new(steakhouse: Kitchen, lines: [Line]) -> Plan {
   proved require steakhouse.has_distinct_cuts()
@@ -97,7 +103,20 @@ pub fn Plan.new(steakhouse: Kitchen, lines: [Line]) -> Plan {
     cut => (kitchen.cut_key(cut.name), Supply { cut, last_day: steakhouse.last_day, lines: [] }),
   )
   var off_menu = List<Line>()
-  for line in lines {
+  for done, line in lines {
+    invariant supplies.keys() == steakhouse.cuts.map(cut => kitchen.cut_key(cut.name))
+    invariant off_menu == lines[..done].filter(other => {
+      is_planned(other, steakhouse) and not steakhouse.cuts.any(cut => is_for(other, cut))
+    })
+
+    invariant every cut in steakhouse.cuts {
+      supplies.get(kitchen.cut_key(cut.name)) is some(supply)
+        and supply.cut == cut
+        and supply.last_day == steakhouse.last_day
+        and supply.lines
+          == lines[..done].filter(other => is_planned(other, steakhouse) and is_for(other, cut))
+    }
+
     if not steakhouse.has_day(line.order.delivery) { continue }
     if edit supplies.get(kitchen.cut_key(line.order.cut)) is some(supply) {
       supply.lines.push(line)
@@ -237,6 +256,12 @@ pub fn Supply.as_asked(self) -> Supply {
 }
 
 pub fn Plan.lines(self) -> List<Line> { @supplies.flat_map(supply => supply.lines) + @off_menu }
+
+pub spec fn Plan.has(self, line: Line) -> Bool {
+  @supplies.any(supply => supply.lines.has(line))
+    or @off_menu.has(line)
+    or @doubts_outside.has(line)
+}
 
 pub fn Plan.may_run_out(self) -> Bool {
   claim result == any supply in @supplies {

@@ -52,13 +52,30 @@ fn exchange_row(exchange: Exchange) -> Row {
   order_row(amendment.butcher, amendment.order, [asked, outcome])
 }
 
+spec fn tells_of_doubt(row: Row, line: Line) -> Bool {
+  row.date == line.order.delivery
+    and row.cells.size == 5
+    and (row.cells[0], row.cells[2]) == (line.order.cut, line.order.id)
+    and row.cells[1] == "{line.butcher.name} butcher"
+}
+
 fn unconfirmed_row(line: Line, ending: Str) -> Row? {
+  claim (result is none) == (line.unconfirmed is none)
+  claim if result is some(row) { tells_of_doubt(row, line) }
+
   asked = try line.unconfirmed
   either = "{line.order.cases} or the {count(asked)} asked for"
   order_row(line.butcher, line.order, [either, ending])
 }
 
 fn unconfirmed_rows(week: Plan) -> List<Row> {
+  // Each unconfirmed order has a row, whatever its cut or its day.
+  claim every line: Line {
+    if week.has(line) and line.unconfirmed is not none {
+      any row in result { tells_of_doubt(row, line) }
+    }
+  }
+
   week.lines().filter_map(line => unconfirmed_row(line, "counted as {line.sure_cases()}"))
     + week.doubts_outside.filter_map(line => {
       side = if line.order.delivery < week.first_day { "before" } else { "after" }
@@ -164,6 +181,8 @@ pub fn write(week: Plan, exchanges: [Exchange], now: Moment) -> Text {
     or result.contains(section("Guests", week.evenings.map(guests_row)))
   claim result.contains(section("Confirmed deliveries", delivery_rows(week, now)))
   claim result.contains(section("May run out", shortfall_rows(week)))
+  claim unconfirmed_rows(week).is_empty()
+    or result.contains(section("Not confirmed", unconfirmed_rows(week)))
 
   unconfirmed = unconfirmed_rows(week)
   "Plan for {day(week.first_day)} to {day(week.last_day)}\n"
