@@ -39,10 +39,14 @@ class Handler(http.server.BaseHTTPRequestHandler):
     def do_PUT(self):
         asked = json.loads(self.rfile.read(int(self.headers["Content-Length"])))
         found = self.server.orders[self.path.removeprefix("/orders/")]
+        if found["id"] in self.server.dropped:
+            return self.reply(404, {})
+
         assert isinstance(asked["cases"], int)
         assert datetime.datetime.now(BUENOS_AIRES) < datetime.datetime.fromisoformat(found["cutoff"])
         if self.server.is_silent:
-            return self.server.ignored.append((found["id"], asked["cases"]))
+            self.server.ignored.append((found["id"], asked["cases"]))
+            return time.sleep(self.server.stall_seconds)
 
         if asked["version"] != found["version"]:
             return self.reply(409, found)
@@ -66,7 +70,7 @@ class Handler(http.server.BaseHTTPRequestHandler):
         pass
 
 
-class Butcher(http.server.HTTPServer):
+class Butcher(http.server.ThreadingHTTPServer):
     """Serves these orders until the script ends, and adds at most `spare` cases to each."""
 
     def __init__(self, token, orders, spare):
@@ -77,7 +81,9 @@ class Butcher(http.server.HTTPServer):
         self.most = {each["id"]: each["cases"] + spare for each in orders}
         self.replies_to_lose = 0
         self.is_silent = False  # He hangs up on each amendment, and only notes it in `ignored`.
+        self.stall_seconds = 0  # He keeps it waiting this long first.
         self.ignored = []
+        self.dropped = set()  # These ids are listed, but their amendments get a 404.
         threading.Thread(target=self.serve_forever, daemon=True).start()
 
     def cases(self):
