@@ -36,8 +36,8 @@
 ## Other rules
 - An evening's portions are rounded up. The meat that expires first is served first, and a portion
   may come from two lots.
-- A sheet's separator is whichever of a comma, a semicolon, a tab or a bar finds the most of its columns in
-  the header. In a tie, it's guessed from the rows.
+- A sheet's separator is whichever of a comma, a semicolon, a tab or a bar reads it. If none does, its
+  mistake is reported under the one that finds the most of its columns in the header.
 - A stock.csv whose time is in the future is taken as today's count.
 - Stock of a cut that isn't on the menu is refused. An order for one is printed and left alone, so
   meat that a butcher lists under other letters, such as "Vasío", is ordered again from the other.

@@ -107,30 +107,37 @@ fn columns_found(text: Str, separator: csv.Separator, columns: [Text]) -> Int {
   columns.count(column => rows.row.any(name => name.trim() == column))
 }
 
-// Notes can mislead a guess from the shape of the rows, so the separator is the one that finds the
-// most of the sheet's columns in its header. The guess only wins a tie.
-fn find_separator(text: Str, columns: [Text]) -> csv.Separator {
-  var best = csv.guess_separator(text)
-  for other in separators {
-    if columns_found(text, other, columns) > columns_found(text, best, columns) { best = other }
-  }
-
-  best
+// Notes can mislead a guess from the shape of the rows, so the separators go by how many of the
+// sheet's columns they find in its header. The guess only wins a tie.
+fn likeliest_separators(text: Str, columns: [Text]) -> List<csv.Separator> {
+  guess = csv.guess_separator(text)
+  separators.sorted_by(separator => (-columns_found(text, separator, columns), separator != guess))
 }
 
 // A spreadsheet that's set up for Argentina saves semicolons, numbers such as 12,5 and dates such
 // as 9/1/2027. In any other sheet, the month of such a date may come first, so it's refused.
-fn read_rows<Row: csv.Csv + Owned>(file: Str, text: Str, date_column: Str? = none) -> List<Row> {
-  separator = find_separator(text, csv.column_names<Row>())
+fn decode_rows<Row: csv.Csv + Owned>(
+  text: Str,
+  separator: csv.Separator,
+  date_column: Str?,
+) -> List<Row> {
   decimal_mark: csv.DecimalMark? = if separator == ';' { :comma } else { none }
   options = csv.RecordOptions { trim_cells: true, decimal_mark }
-  {
-    if separator == ';' and date_column is some(column) {
-      return csv.decode<Row>(with_year_first(text, column), separator, options)
+  if separator == ';' and date_column is some(column) {
+    return csv.decode<Row>(with_year_first(text, column), separator, options)
+  }
+
+  csv.decode<Row>(text, separator, options)
+}
+
+// A sheet is only refused if no separator reads it, and then for its mistake under the likeliest.
+fn read_rows<Row: csv.Csv + Owned>(file: Str, text: Str, date_column: Str? = none) -> List<Row> {
+  likeliest = likeliest_separators(text, csv.column_names<Row>())
+  decode_rows<Row>(text, likeliest[0], date_column) catch e {
+    for other in likeliest[1..] {
+      return decode_rows<Row>(text, other, date_column) catch _ { continue }
     }
 
-    csv.decode<Row>(text, separator, options)
-  } catch e {
     fail SheetError { file, reason: "{e}" }
   }
 }

@@ -188,6 +188,7 @@ test "a header that has the columns either way is split as its rows are" {
   header = "date,guests,x;date;guests"
   expect read_dates("{header}\n2027-03-02,4,") == [march(2)]
   expect read_dates("{header}\n;3/3/2027;4") == [march(3)]
+  expect read_dates("date\t,,,\tguests\n2027-03-01\t,\t0") == [march(1)]
 }
 
 test "any text with semicolons is either read or refused" (rows: Text) {
