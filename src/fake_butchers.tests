@@ -13,6 +13,7 @@ pub type Trouble =
   | applies_then_refuses(status: Int)
   | dropped              // It gets a 404, and the order isn't listed.
   | dropped_once_listed  // The order is dropped just after it's next listed.
+  | changed_once_listed  // Its version goes up just after it's next listed, and that's all.
 
 pub data NewTotal { cases: Int, version: Int }
 
@@ -112,9 +113,7 @@ pub FakeButchers is Peers {
       ["GET", "orders"] => {
         listed = @entries.filter(entry => entry.is_listed_for(request)).map(entry => entry.order)
         for edit entry in @entries {
-          if entry.trouble == :dropped_once_listed and entry.is_listed_for(request) {
-            entry.trouble = :dropped
-          }
+          if entry.is_listed_for(request) { entry.after_listing() }
         }
 
         FakeResponse { body: "\{\"orders\":{json.encode(listed)}\}" }
@@ -143,7 +142,7 @@ pub FakeButchers is Peers {
             @entries[at].held.push(asked)
             return FakeResponse { status: 0 }
           }
-          none => {}
+          some(:changed_once_listed) | none => {}
         }
 
         status = @amend(at, asked, request.at)
@@ -163,4 +162,12 @@ fn Entry.is_listed_for(self, request: PeerRequest) -> Bool {
   @butcher == request.peer
     and @trouble != :dropped
     and request.query["from"] <= "{@order.delivery}" <= request.query["to"]
+}
+
+fn Entry.after_listing(edit self) {
+  if @trouble == :dropped_once_listed { @trouble = :dropped }
+  if @trouble == :changed_once_listed {
+    @order.version += 1
+    @trouble = none
+  }
 }

@@ -100,6 +100,27 @@ test "a mistake in the options, the settings or the sheets exits with 2" {
   })
 }
 
+test "of several mistakes, each run names one, and always in the same order" {
+  with_thursday("2027-01-08,many", () => {
+    save_stock("Vasío,1,2027-01-08", Clock.now() - 24h)
+    write_file("kitchen/usual.csv", usual_sheet().replace("Sunday,40,10\n", ""))
+    write_file("kitchen/menu.csv", "cut,portion_grams,portions_per_guest\nLomo,0,1")
+    expect_refusal(stale_count(january(6)))
+
+    set_saved_time("stock.csv", Clock.now())
+    expect_refusal("reservations.csv: guests: must be a whole number, on line 2")
+
+    book("2027-01-08,60")
+    expect_refusal("usual.csv: it has no row for Sunday")
+
+    write_file("kitchen/usual.csv", usual_sheet())
+    expect_refusal("menu.csv: portion_grams: must be 1 to 10000, on line 2")
+
+    write_menu(["Lomo"])
+    expect_refusal("stock.csv: \"Vasío\" isn't in menu.csv")
+  })
+}
+
 test "one butcher can't be given as both" {
   with_kitchen("2027-03-02,20", () => {
     expect run_command("SECOND_BUTCHER_URL={peer_address("first")} kitchen") == CommandResult {
@@ -145,6 +166,19 @@ test "a list with half a case, or with the same order twice, is refused" {
   })
 }
 
+test "a list is refused if a case's weight has over three decimals, even off the menu" {
+  with_thursday("2027-01-08,60", () => {
+    add_orders([("A8", 1)])
+    chorizo = json.encode(Order { ..open_order("B8", 8, 8, cases: 1), cut: "Chorizo" })
+    listed = chorizo.replace(`"case_kg":10.000`, `"case_kg":4.53592`)
+    set_peer_behavior("second", Behavior { body: "\{\"orders\":[{listed}]\}" })
+    run = run_command("kitchen")
+    expect run.exit_code == 3 and run.stdout == "" and Peers.attempts.is_empty()
+    expect run.stderr.contains("can't get the second butcher's orders")
+    expect run.stderr.contains("must have at most 3 digits after the point")
+  })
+}
+
 // Tuesday needs 25 kg, and 10 kg are on order. The first butcher has one more case to give.
 fn with_busy_tuesday(story: fn()) {
   with_kitchen("2027-03-02,50", () => {
@@ -176,6 +210,36 @@ test "when one butcher accepts part of an increase, the other is asked for the r
     expect run_command("kitchen") == CommandResult { stdout }
     expect Peers.cases() == [2, 3]
     expect run_command("kitchen").stdout.contains("Amendments: none")
+  })
+}
+
+test "the increase with the earlier cutoff is sent first, and the report goes by the deliveries" {
+  with_thursday("2027-01-08,40\n2027-01-09,60", () => {
+    add_orders([("A8", 1), ("A9", 1)])
+    Peers.entries[1].order.cutoff = Peers.entries[0].order.cutoff - 1h
+    run = run_command("kitchen")
+    expect run.exit_code == 0 and Peers.cases() == [2, 3]
+    expect calls_to("first") == ["A9 for 3", "A8 for 2"]
+    expect run.stdout.contains("""
+      Amendments:
+        Fri 8 Jan  Lomo  first butcher  A8  asked for 2 cases in place of 1  accepted
+        Sat 9 Jan  Lomo  first butcher  A9  asked for 3 cases in place of 1  accepted
+
+      """)
+  })
+}
+
+test "an increase that meets someone else's change waits for the next run" {
+  with_thursday("2027-01-08,60", () => {
+    add_orders([("A8", 1)])
+    Peers.entries[0].trouble = :changed_once_listed
+    run = run_command("kitchen")
+    expect run.exit_code == 1 and Peers.cases() == [1]
+    expect Peers.attempts.map(attempt => attempt.asked) == [NewTotal { cases: 3, version: 1 }]
+    expect run.stdout.contains("A8  asked for 3 cases in place of 1  it stands at 1 case\n")
+    expect run.stdout.contains("May run out:\n  Fri 8 Jan  Lomo  lacks 20 kg of 30 kg\n\n")
+
+    expect run_command("kitchen").exit_code == 0 and Peers.cases() == [3]
   })
 }
 
@@ -796,6 +860,17 @@ test "an order is printed in its butcher's spelling, and a shortage or waste in 
   })
 }
 
+test "a doubled space makes another cut" {
+  with_thursday("2027-01-08,60", () => {
+    write_menu(["Bife de chorizo"])
+    Peers.add("first", Order { ..open_order("A8", 8, 8, cases: 3), cut: "Bife  de chorizo" })
+    Peers.add("second", Order { ..open_order("B8", 8, 8, cases: 0), cut: "Bife de chorizo" })
+    run = run_command("kitchen")
+    expect run.exit_code == 0 and Peers.cases() == [3, 3] and calls_to("first").is_empty()
+    expect run.stdout.contains("A8  3 cases of 10 kg  use by Fri 8 Jan  open, not on the menu\n")
+  })
+}
+
 test "two rows of the menu that differ only in an accent are refused" {
   with_thursday("2027-01-08,40", () => {
     write_file("kitchen/menu.csv", "{vacio_and_entrana}Vacio,400,1\n")
@@ -1309,6 +1384,47 @@ test "a doubt is over if its order has gone from the list for its day" {
   })
 }
 
+test "a doubt about a cut that has left the menu is still printed" {
+  with_thursday("2027-01-08,20", () => {
+    add_orders([("A8", 3)])
+    Peers.entries[0].trouble = :refuses(504)
+    _ = expect_doubts(["A8 asked for 1 case"], [friday_lowered])
+
+    write_menu(["Asado"])
+    book("2027-01-08,0")
+    expect_trouble([
+      ("Amendments", []),
+      ("Confirmed deliveries", []),
+      ("Not confirmed", [friday_lowered]),
+      ("May run out", []),
+    ])
+  })
+}
+
+// The text is written out, so that a change to the journal's form can't go unnoticed.
+test "a journal that an earlier release saved stops its butcher until he answers" {
+  saved = `{"unsettled":[{"butcher":"first","order":{"id":"A12","version":1,"cut":"Lomo",`
+    + `"delivery":"2027-01-12","use_by":"2027-01-12","cutoff":"2027-01-11T21:00:00.000Z",`
+    + `"case_kg":10.000,"cases":3},"cases":1}]}`
+  with_thursday("2027-01-08,60", () => {
+    add_orders([("A8", 1), ("B8", 0), ("A12", 3)])
+    Peers.entries[2].order.cutoff = midnight(january(11)) + 18h
+    Peers.entries[2].trouble = :refuses(504)
+    write_file("kitchen/state/unsettled.json", saved)
+    report = expect_doubts(
+      ["B8 asked for 2 cases"],
+      ["Tue 12 Jan Lomo first butcher A12 3 or the 1 case asked for after the plan"],
+    )
+    expect report.contains(nothing_lacks) and Peers.cases() == [1, 2, 3]
+    expect calls_to("first") == ["A12 for 3"] and read_file("kitchen/state/unsettled.json") == saved
+
+    Peers.answer_again()
+    run = run_command("kitchen")
+    expect run.exit_code == 0 and run.stdout.contains("Amendments: none")
+    expect not run.stdout.contains("Not confirmed")
+  })
+}
+
 // Friday and Tuesday need a case each, and Tuesday's decrease has met this trouble.
 fn with_doubt_about_tuesday(trouble: Trouble, story: fn()) {
   with_thursday("2027-01-08,20\n2027-01-12,20", () => {
@@ -1442,6 +1558,18 @@ test "an order that was lowered is raised again if the one that was to replace i
     Peers.entries[0].trouble = :dropped_once_listed
     expect_trouble([("May run out", [])])
     expect Peers.cases()[1] == 2 and Peers.entries[1].order.version == 3
+  })
+}
+
+test "an order that was lowered before another's 404 is only raised for the plan's own evenings" {
+  with_usual_guests("", () => {
+    Peers.add("first", open_order("A7", 7, 28, cases: 10))
+    Peers.add("second", open_order("B8", 8, 28, cases: 20))
+    Peers.entries[1].trouble = :dropped_once_listed
+    expect_trouble([("May run out", [])], " --days 2")
+    expect Peers.attempts.map(attempt => (attempt.at, attempt.asked.cases))
+      == [(0, 2), (1, 16), (0, 4)]
+    expect Peers.cases()[0] == 4
   })
 }
 
