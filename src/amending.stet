@@ -1,6 +1,6 @@
 // Asks the butchers for each change that the planner wants, until it wants no more.
 import ./butchers { Butchers }
-import ./journal { Journal }
+import ./journal { Journal, can_apply }
 import ./kitchen { Kitchen }
 import ./orders { Amendment, Answer, Butcher, Exchange, Order, Setback }
 import ./plan { Line, Plan, Supply }
@@ -11,7 +11,7 @@ const clock_margin = 1m
 
 // Settles a doubt by asking for the order to stay as it was. Either that uses up the order's
 // version, so that the old amendment can't be applied, or it already has been.
-fn withdraw(amendment: Amendment, edit sent: Journal, edit servers: Butchers, now: Moment) {
+fn withdraw(amendment: Amendment, edit journal: Journal, edit servers: Butchers, now: Moment) {
   claim before Butchers.amend(_, asked, _) {
     asked.butcher == amendment.butcher
       and asked.order == amendment.order
@@ -27,14 +27,16 @@ fn withdraw(amendment: Amendment, edit sent: Journal, edit servers: Butchers, no
   unchanged = Amendment { ..amendment, cases: amendment.order.cases }
   is_settled = now >= amendment.order.cutoff + clock_margin
     or (not servers.has_stalled(amendment.butcher) and servers.amend(unchanged, now) is :stands(_))
-  if is_settled { sent.settle(amendment) }
+  if is_settled { journal.settle(amendment) }
 }
 
 // Settles what earlier runs left in doubt, as far as it can.
-pub fn withdraw_unsettled(edit sent: Journal, edit servers: Butchers) {
-  claim before withdraw(amendment, _, _, _) { (old sent.unsettled).has(amendment) }
+pub fn withdraw_unsettled(edit journal: Journal, edit servers: Butchers) {
+  claim before withdraw(amendment, _, _, _) { (old journal.unsettled).has(amendment) }
 
-  for amendment in copy sent.unsettled { withdraw(amendment, edit sent, edit servers, Clock.now()) }
+  for amendment in copy journal.unsettled {
+    withdraw(amendment, edit journal, edit servers, Clock.now())
+  }
 }
 
 // This butcher's list for the plan's days shows that the doubt's order has changed, or has gone.
@@ -48,7 +50,7 @@ pub fn is_seen_over(
   // list doesn't reach.
   claim if result {
     doubt.butcher == butcher
-      and listed.all(order => not journal.can_apply(doubt, butcher, order))
+      and listed.all(order => not can_apply(doubt, butcher, order))
       and (steakhouse.first_day <= doubt.order.delivery <= steakhouse.last_day
         or listed.any(order => order.id == doubt.order.id))
   }
@@ -62,27 +64,33 @@ pub fn is_seen_over(
 }
 
 // Takes what the list has settled out of the journal, since a shorter plan couldn't see it again.
-pub fn settle_listed(edit sent: Journal, butcher: Butcher, steakhouse: Kitchen, listed: [Order]) {
+pub fn settle_listed(
+  edit journal: Journal,
+  butcher: Butcher,
+  steakhouse: Kitchen,
+  listed: [Order],
+) {
   claim before Journal.settle(_, settled) { is_seen_over(settled, butcher, steakhouse, listed) }
   claim if succeeds {
     every doubt: Amendment {
-      sent.unsettled.has(doubt)
-        == ((old sent.unsettled).has(doubt)
+      journal.unsettled.has(doubt)
+        == ((old journal.unsettled).has(doubt)
           and not is_seen_over(doubt, butcher, steakhouse, listed))
     }
   }
 
-  over = sent.unsettled.filter(doubt => is_seen_over(doubt, butcher, steakhouse, listed))
+  over = journal.unsettled.filter(doubt => is_seen_over(doubt, butcher, steakhouse, listed))
   for at, doubt in over {
     invariant every other: Amendment {
-      sent.unsettled.has(other) == ((old sent.unsettled).has(other) and not over[..at].has(other))
+      journal.unsettled.has(other)
+        == ((old journal.unsettled).has(other) and not over[..at].has(other))
     }
 
-    sent.settle(doubt)
+    journal.settle(doubt)
   }
 }
 
-fn send(amendment: Amendment, edit sent: Journal, edit servers: Butchers) -> Answer {
+fn send(amendment: Amendment, edit journal: Journal, edit servers: Butchers) -> Answer {
   // It's on disk before it's sent, and stays there unless its outcome is known.
   claim before Butchers.amend(_, asked, _) { Journal.record(_, asked) returned _ }
   claim before Journal.settle(_, settled) {
@@ -91,7 +99,9 @@ fn send(amendment: Amendment, edit sent: Journal, edit servers: Butchers) -> Ans
       and answer is not :unknown(_)
   }
 
-  claim if succeeds and result is :unknown(_) { sent.unsettled == old sent.unsettled + [amendment] }
+  claim if succeeds and result is :unknown(_) {
+    journal.unsettled == old journal.unsettled + [amendment]
+  }
 
   claim if succeeds and result is :stands(order) { order.id == amendment.order.id }
 
@@ -108,9 +118,9 @@ fn send(amendment: Amendment, edit sent: Journal, edit servers: Butchers) -> Ans
     return :failed(Setback { reason: "the butcher isn't answering" })
   }
 
-  sent.record(amendment)
+  journal.record(amendment)
   answer = servers.amend(amendment, Clock.now())
-  if answer is not :unknown(_) { sent.settle(amendment) }
+  if answer is not :unknown(_) { journal.settle(amendment) }
   answer
 }
 
@@ -168,7 +178,7 @@ spec fn is_cut_amended(supply: Supply, listed: Supply, exchanges: [Exchange]) ->
 
 // This ends because an amendment that's granted either lessens a shortfall or removes cases
 // without adding to one, and one that isn't granted rules out asking the same of that order again.
-fn amend_cut(edit supply: Supply, edit sent: Journal, edit servers: Butchers) -> List<Exchange> {
+fn amend_cut(edit supply: Supply, edit journal: Journal, edit servers: Butchers) -> List<Exchange> {
   // A butcher is asked nothing more once he's left a doubt, in this run or an earlier one.
   claim before send(amendment, _, _) {
     (every send(earlier, _, _) returned answer {
@@ -199,7 +209,7 @@ fn amend_cut(edit supply: Supply, edit sent: Journal, edit servers: Butchers) ->
 
     edit line = supply.lines[change.at]
     amendment = line.amendment(change.cases)
-    answer = send(amendment, edit sent, edit servers)
+    answer = send(amendment, edit journal, edit servers)
     line.learn(change.cases, answer)
     exchanges.push(Exchange { amendment, answer })
   }
@@ -207,20 +217,20 @@ fn amend_cut(edit supply: Supply, edit sent: Journal, edit servers: Butchers) ->
   exchanges
 }
 
-pub spec fn is_amended(week: Plan, listed: Plan, exchanges: [Exchange]) -> Bool {
-  week.evenings == listed.evenings
-    and week.off_menu == listed.off_menu
-    and week.doubts_outside == listed.doubts_outside
-    and week.supplies.size == listed.supplies.size
-    and every at, supply in week.supplies { is_cut_amended(supply, listed.supplies[at], exchanges) }
+pub spec fn is_amended(plan: Plan, listed: Plan, exchanges: [Exchange]) -> Bool {
+  plan.evenings == listed.evenings
+    and plan.off_menu == listed.off_menu
+    and plan.doubts_outside == listed.doubts_outside
+    and plan.supplies.size == listed.supplies.size
+    and every at, supply in plan.supplies { is_cut_amended(supply, listed.supplies[at], exchanges) }
 }
 
-pub fn amend_all(edit week: Plan, edit sent: Journal, edit servers: Butchers) -> List<Exchange> {
-  claim if succeeds { is_amended(week, old week, result) and were_sent(result) }
+pub fn amend_all(edit plan: Plan, edit journal: Journal, edit servers: Butchers) -> List<Exchange> {
+  claim if succeeds { is_amended(plan, old plan, result) and were_sent(result) }
 
   var exchanges = List<Exchange>()
-  for edit supply in week.supplies {
-    exchanges.append(amend_cut(edit supply, edit sent, edit servers))
+  for edit supply in plan.supplies {
+    exchanges.append(amend_cut(edit supply, edit journal, edit servers))
   }
 
   exchanges

@@ -11,7 +11,7 @@ pub data Damaged { reason: Text }
 
 pub type Journal { file: Path, pub readonly unsettled: List<Amendment> }
 
-pub fn open(file: Path) -> Journal {
+pub fn Journal.open(file: Path) -> Journal {
   // It only starts empty if there's no file. Otherwise it has all that the file lists.
   claim if succeeds { result.file == file }
   claim if succeeds {
@@ -66,14 +66,14 @@ pub spec fn can_apply(amendment: Amendment, butcher: Butcher, order: Order) -> B
 // Returns the total of an amendment that could still be applied to this version of the order.
 pub fn Journal.unconfirmed_cases(self, butcher: Butcher, order: Order) -> Cases? {
   claim match result {
-    some(cases) => any sent in @unsettled {
-      can_apply(sent, butcher, order) and sent.cases == cases
+    some(cases) => any doubt in @unsettled {
+      can_apply(doubt, butcher, order) and doubt.cases == cases
     }
-    none => every sent in @unsettled { not can_apply(sent, butcher, order) }
+    none => every doubt in @unsettled { not can_apply(doubt, butcher, order) }
   }
 
-  amendment = try @unsettled.first_where(sent => {
-    sent.butcher == butcher and sent.order.id == order.id and sent.order.version == order.version
+  amendment = try @unsettled.first_where(doubt => {
+    doubt.butcher == butcher and doubt.order.id == order.id and doubt.order.version == order.version
   })
 
   amendment.cases

@@ -11,28 +11,28 @@ fn increase(butcher: Butcher, id: Str, cases: Cases) -> Amendment {
 
 test "settling one amendment leaves the others for the next run" {
   amendments = [increase(:first, "a", 2), increase(:first, "b", 2), increase(:second, "a", 2)]
-  var sent = open(path)
-  for amendment in amendments { sent.record(amendment) }
+  var journal = Journal.open(path)
+  for amendment in amendments { journal.record(amendment) }
 
-  sent.settle(amendments[0])
-  expect open(path).unsettled == [amendments[1], amendments[2]]
+  journal.settle(amendments[0])
+  expect Journal.open(path).unsettled == [amendments[1], amendments[2]]
 }
 
 test "a doubt is about one version of one butcher's order" {
-  var sent = open(path)
-  sent.record(increase(:first, "a", 4))
+  var journal = Journal.open(path)
+  journal.record(increase(:first, "a", 4))
   order = lomo("a", 2, 2, cases: 1)
-  expect sent.unconfirmed_cases(:first, order) == 4
-  expect sent.unconfirmed_cases(:first, lomo("a", 3, 4, cases: 1)) == 4
-  expect sent.unconfirmed_cases(:second, order) is none
-  expect sent.unconfirmed_cases(:first, Order { ..order, id: "b" }) is none
-  expect sent.unconfirmed_cases(:first, Order { ..order, version: 2 }) is none
+  expect journal.unconfirmed_cases(:first, order) == 4
+  expect journal.unconfirmed_cases(:first, lomo("a", 3, 4, cases: 1)) == 4
+  expect journal.unconfirmed_cases(:second, order) is none
+  expect journal.unconfirmed_cases(:first, Order { ..order, id: "b" }) is none
+  expect journal.unconfirmed_cases(:first, Order { ..order, version: 2 }) is none
 }
 
 test "any amendments read back as they were recorded" (amendments: List<Amendment>) {
-  var sent = open(path)
-  for amendment in amendments { sent.record(amendment) }
-  expect open(path).unsettled == amendments
+  var journal = Journal.open(path)
+  for amendment in amendments { journal.record(amendment) }
+  expect Journal.open(path).unsettled == amendments
 }
 
 test "an order with an odd cutoff reads back as it was recorded" {
@@ -40,7 +40,7 @@ test "an order with an odd cutoff reads back as it was recorded" {
   listed = json.encode(lomo("a", 2, 2, cases: 1)).replace("2027-03-01T21:00:00.000Z", cutoff)
   expect listed.contains(cutoff)
   amendment = Amendment { butcher: :first, order: json.decode<Order>(listed), cases: 2 }
-  var sent = open(path)
-  sent.record(amendment)
-  expect open(path).unsettled == [amendment]
+  var journal = Journal.open(path)
+  journal.record(amendment)
+  expect Journal.open(path).unsettled == [amendment]
 }

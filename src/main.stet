@@ -10,10 +10,10 @@ import time
 import web { Http }
 import ./amending
 import ./butchers { Butchers }
-import ./journal { Journal }
+import ./journal { Journal, can_apply }
 import ./kitchen { Kitchen, Sheets }
 import ./orders { Amendment, Butcher, Exchange, Order }
-import ./plan { Line, Plan }
+import ./plan { Line, Plan, no_doubt_is_left_out }
 import ./report
 
 // An amendment's cutoff is always compared with the latest reading of the clock.
@@ -88,14 +88,14 @@ fn read_kitchen(folder: Path, days: kitchen.Days) -> Kitchen {
 }
 
 spec fn shows(line: Line, doubt: Amendment) -> Bool {
-  journal.can_apply(doubt, line.butcher, line.order) and line.unconfirmed is not none
+  can_apply(doubt, line.butcher, line.order) and line.unconfirmed is not none
 }
 
 fn read_lines(
   servers: Butchers,
   butcher: Butcher,
   steakhouse: Kitchen,
-  edit sent: Journal,
+  edit journal: Journal,
 ) -> List<Line> {
   claim before Butchers.list(_, asked, from, to) {
     (asked, from, to) == (butcher, steakhouse.first_day, steakhouse.last_day)
@@ -104,8 +104,8 @@ fn read_lines(
   // The doubts that are left are just those that his own list doesn't show to be over.
   claim if succeeds {
     last Butchers.list returned listed and every doubt: Amendment {
-      sent.unsettled.has(doubt)
-        == ((old sent.unsettled).has(doubt)
+      journal.unsettled.has(doubt)
+        == ((old journal.unsettled).has(doubt)
           and not amending.is_seen_over(doubt, butcher, steakhouse, listed))
     }
   }
@@ -120,10 +120,10 @@ fn read_lines(
         (line.butcher, line.order) == (butcher, order)
           and line.takes_more
           and not line.is_gone
-          and line.unconfirmed == sent.unconfirmed_cases(butcher, order)
+          and line.unconfirmed == journal.unconfirmed_cases(butcher, order)
           and (line.unconfirmed is none)
-            == sent.unsettled.all(doubt => not journal.can_apply(doubt, butcher, order))
-          and line.is_held_up == any doubt in sent.unsettled {
+            == journal.unsettled.all(doubt => not can_apply(doubt, butcher, order))
+          and line.is_held_up == any doubt in journal.unsettled {
             doubt.butcher == butcher
               and kitchen.cut_key(doubt.order.cut) == kitchen.cut_key(order.cut)
           }
@@ -136,12 +136,12 @@ fn read_lines(
       at < listed.size
         or (not (steakhouse.first_day <= line.order.delivery <= steakhouse.last_day)
           and line.unconfirmed is some(asked)
-          and sent.unsettled.has(line.amendment(asked)))
+          and journal.unsettled.has(line.amendment(asked)))
     }
   }
 
   claim if succeeds {
-    every doubt in sent.unsettled {
+    every doubt in journal.unsettled {
       doubt.butcher != butcher or any line in result { shows(line, doubt) }
     }
   }
@@ -151,12 +151,12 @@ fn read_lines(
     fail Failure { exit_code: exit_butcher_problem, message }
   }
 
-  amending.settle_listed(edit sent, butcher, steakhouse, listed)
-  doubts = sent.unsettled.filter(doubt => doubt.butcher == butcher)
+  amending.settle_listed(edit journal, butcher, steakhouse, listed)
+  doubts = journal.unsettled.filter(doubt => doubt.butcher == butcher)
   lines = listed.map(order => Line {
     butcher,
     order,
-    unconfirmed: sent.unconfirmed_cases(butcher, order),
+    unconfirmed: journal.unconfirmed_cases(butcher, order),
     is_held_up: doubts.any(doubt => kitchen.cut_key(doubt.order.cut) == kitchen.cut_key(order.cut)),
   })
 
@@ -187,8 +187,8 @@ fn amend_orders(
   }
 
   // Every amendment that's still in doubt is in the plan, and so in the report.
-  claim before amending.amend_all(listed, sent, _) {
-    every doubt in sent.unsettled {
+  claim before amending.amend_all(listed, journal, _) {
+    every doubt in journal.unsettled {
       any line: Line { listed.has(line) and shows(line, doubt) }
     }
   }
@@ -196,16 +196,16 @@ fn amend_orders(
   // A list that was fetched before a doubt was settled might miss the amendment's effect.
   claim before amending.withdraw(_, _, _, _) { not Butchers.list called }
 
-  var sent = journal.open("{state}/unsettled.json")
-  amending.withdraw_unsettled(edit sent, edit servers)
+  var journal = Journal.open("{state}/unsettled.json")
+  amending.withdraw_unsettled(edit journal, edit servers)
 
   // It needs both butchers' lists, since planning with only one would order the other's meat again.
-  lines = read_lines(servers, :first, steakhouse, edit sent)
-    + read_lines(servers, :second, steakhouse, edit sent)
-  var week = Plan(steakhouse, lines)
-  proof plan.no_doubt_is_left_out(week, steakhouse, lines)
-  exchanges = amending.amend_all(edit week, edit sent, edit servers)
-  (week, exchanges)
+  lines = read_lines(servers, :first, steakhouse, edit journal)
+    + read_lines(servers, :second, steakhouse, edit journal)
+  var plan = Plan(steakhouse, lines)
+  proof no_doubt_is_left_out(plan, steakhouse, lines)
+  exchanges = amending.amend_all(edit plan, edit journal, edit servers)
+  (plan, exchanges)
 }
 
 // Runs take turns, so that each sees what the last one ordered. They don't go in the order that
@@ -215,7 +215,7 @@ fn amend_in_turn(
   days: kitchen.Days,
   edit servers: Butchers,
 ) -> (Plan, List<Exchange>) {
-  claim before journal.open(_) { io.lock returned _ }
+  claim before Journal.open(_) { io.lock returned _ }
   claim before amend_orders(_, _, steakhouse) {
     last read_kitchen returned latest and latest == steakhouse
   }
@@ -229,22 +229,22 @@ fn amend_in_turn(
   amend_orders(state, edit servers, read_kitchen(folder, days))
 }
 
-fn exit_code(week: Plan, exchanges: [Exchange]) -> u8 {
+fn exit_code(plan: Plan, exchanges: [Exchange]) -> u8 {
   spec is_answered = (every exchange in exchanges { exchange.answer is :stands(_) })
-    and week.doubts_outside.is_empty()
-    and (every line in week.off_menu { line.unconfirmed is none })
-    and every supply in week.supplies {
+    and plan.doubts_outside.is_empty()
+    and (every line in plan.off_menu { line.unconfirmed is none })
+    and every supply in plan.supplies {
       every line in supply.lines { line.unconfirmed is none }
     }
 
-  claim result == if not is_answered { 3 } else if week.may_run_out() { 1 } else { 0 }
+  claim result == if not is_answered { 3 } else if plan.may_run_out() { 1 } else { 0 }
 
   is_unanswered = exchanges.any(exchange => exchange.answer is not :stands(_))
-    or week.lines().any(line => line.unconfirmed is not none)
-    or not week.doubts_outside.is_empty()
+    or plan.lines().any(line => line.unconfirmed is not none)
+    or not plan.doubts_outside.is_empty()
   if is_unanswered {
     exit_butcher_problem
-  } else if week.may_run_out() {
+  } else if plan.may_run_out() {
     exit_may_run_out
   } else {
     0
@@ -254,15 +254,15 @@ fn exit_code(week: Plan, exchanges: [Exchange]) -> u8 {
 fn run(folder: Path, days: kitchen.Days) -> u8 {
   // The report and the exit code are both those of the plan as it was left by the amendments.
   claim if succeeds {
-    last amend_in_turn returned (week, exchanges)
-      and result == exit_code(week, exchanges)
+    last amend_in_turn returned (plan, exchanges)
+      and result == exit_code(plan, exchanges)
       and any report.write(reported, listed, _) returned text {
-        reported == week and listed == exchanges and io.printed() == text.bytes
+        reported == plan and listed == exchanges and io.printed() == text.bytes
       }
   }
 
   var servers = butchers.from_env() catch e { fail local_problem("{e}") }
-  (week, exchanges) = amend_in_turn(folder, days, edit servers) catch e {
+  (plan, exchanges) = amend_in_turn(folder, days, edit servers) catch e {
     fail match e {
       Failure(failure) => failure
       journal.Damaged(damage) => local_problem("state/unsettled.json is damaged: {damage.reason}")
@@ -270,11 +270,11 @@ fn run(folder: Path, days: kitchen.Days) -> u8 {
     }
   }
 
-  io.write_stdout(report.write(week, exchanges, Clock.now())) catch e {
+  io.write_stdout(report.write(plan, exchanges, Clock.now())) catch e {
     fail local_problem("the report is incomplete: {e.unquoted()}")
   }
 
-  exit_code(week, exchanges)
+  exit_code(plan, exchanges)
 }
 
 fn main() -> u8 {

@@ -87,10 +87,10 @@ pub spec fn Plan.is_made_of(self, steakhouse: Kitchen, lines: [Line]) -> Bool {
     }
 }
 
-pub proof fn no_doubt_is_left_out(week: Plan, steakhouse: Kitchen, lines: [Line]) {
-  require week.is_made_of(steakhouse, lines)
+pub proof fn no_doubt_is_left_out(plan: Plan, steakhouse: Kitchen, lines: [Line]) {
+  require plan.is_made_of(steakhouse, lines)
 
-  claim every line in lines { line.unconfirmed is none or week.has(line) }
+  claim every line in lines { line.unconfirmed is none or plan.has(line) }
 }
 
 // Counts no delivery after the last day, and none before the first, since those are in the stock.

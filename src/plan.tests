@@ -12,10 +12,10 @@ test "each order goes to its own cut, however the butcher spells it" {
     Line { butcher: :second, order: Order { ..lomo("1", 2, 5, cases: 1), cut: "Lómo" } },
     Line { butcher: :second, order: Order { ..lomo("3", 2, 5, cases: 1), cut: "Loma" } },
   ]
-  week = Plan(steakhouse, lines)
-  expect week.supplies[0].lines == [lines[1], lines[3], lines[4]]
-  expect week.supplies[1].lines == [lines[0]]
-  expect week.off_menu == [lines[5]]
+  plan = Plan(steakhouse, lines)
+  expect plan.supplies[0].lines == [lines[1], lines[3], lines[4]]
+  expect plan.supplies[1].lines == [lines[0]]
+  expect plan.off_menu == [lines[5]]
 }
 
 // The menu has the first three. Lomo and loma differ in a letter, so they're never the same cut.
@@ -63,8 +63,8 @@ test "each order and lot counts once toward its cut, whatever its case and accen
     expected[Int(meat)].push(Line { butcher: :first, order })
   }
 
-  week = Plan(kitchen.read(sheets, march(1), 7), lines)
-  expect week.supplies.map(supply => supply.lines) + [week.off_menu] == expected
-  expect week.supplies.map(supply => supply.cut.stock.size) == [0, 1, 0]
-  expect week.supplies.map(supply => supply.cut.name) == names
+  plan = Plan(kitchen.read(sheets, march(1), 7), lines)
+  expect plan.supplies.map(supply => supply.lines) + [plan.off_menu] == expected
+  expect plan.supplies.map(supply => supply.cut.stock.size) == [0, 1, 0]
+  expect plan.supplies.map(supply => supply.cut.name) == names
 }

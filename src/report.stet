@@ -68,17 +68,17 @@ fn unconfirmed_row(line: Line, ending: Str) -> Row? {
   order_row(line.butcher, line.order, [either, ending])
 }
 
-fn unconfirmed_rows(week: Plan) -> List<Row> {
+fn unconfirmed_rows(plan: Plan) -> List<Row> {
   // Each unconfirmed order has a row, whatever its cut or its day.
   claim every line: Line {
-    if week.has(line) and line.unconfirmed is not none {
+    if plan.has(line) and line.unconfirmed is not none {
       any row in result { tells_of_doubt(row, line) }
     }
   }
 
-  week.lines().filter_map(line => unconfirmed_row(line, "counted as {line.sure_cases()}"))
-    + week.doubts_outside.filter_map(line => {
-      side = if line.order.delivery < week.first_day { "before" } else { "after" }
+  plan.lines().filter_map(line => unconfirmed_row(line, "counted as {line.sure_cases()}"))
+    + plan.doubts_outside.filter_map(line => {
+      side = if line.order.delivery < plan.first_day { "before" } else { "after" }
       unconfirmed_row(line, "{side} the plan")
     })
 }
@@ -110,22 +110,22 @@ fn delivery_row(line: Line, now: Moment, remark: Str = "") -> Row? {
   ])
 }
 
-fn delivery_rows(week: Plan, now: Moment) -> List<Row> {
+fn delivery_rows(plan: Plan, now: Moment) -> List<Row> {
   claim result.size
-    == week.supplies.sum(supply => supply.lines.count(line => is_confirmed(line)))
-      + week.off_menu.count(line => is_confirmed(line))
-  claim every line in week.off_menu {
+    == plan.supplies.sum(supply => supply.lines.count(line => is_confirmed(line)))
+      + plan.off_menu.count(line => is_confirmed(line))
+  claim every line in plan.off_menu {
     if delivery_row(line, now, ", not on the menu") is some(row) { result.has(row) }
   }
 
-  claim every supply in week.supplies {
+  claim every supply in plan.supplies {
     every line in supply.lines {
       if delivery_row(line, now) is some(row) { result.has(row) }
     }
   }
 
-  week.supplies.flat_map(supply => supply.lines.filter_map(line => delivery_row(line, now)))
-    + week.off_menu.filter_map(line => delivery_row(line, now, ", not on the menu"))
+  plan.supplies.flat_map(supply => supply.lines.filter_map(line => delivery_row(line, now)))
+    + plan.off_menu.filter_map(line => delivery_row(line, now, ", not on the menu"))
 }
 
 spec fn tells_of(row: Row, cut: Cut, need: Need, shortfall: Weight) -> Bool {
@@ -135,19 +135,19 @@ spec fn tells_of(row: Row, cut: Cut, need: Need, shortfall: Weight) -> Bool {
     and row.cells[1] == "lacks {kilos(shortfall)} of {kilos(need.weight)}"
 }
 
-fn shortfall_rows(week: Plan) -> List<Row> {
+fn shortfall_rows(plan: Plan) -> List<Row> {
   // Each shortfall has a row, however small it is.
-  claim every supply in week.supplies {
+  claim every supply in plan.supplies {
     every at, shortfall in supply.outlook().shortfalls {
       shortfall == 0
         or any row in result { tells_of(row, supply.cut, supply.cut.needs[at], shortfall) }
     }
   }
 
-  claim result.is_empty() == not week.may_run_out()
+  claim result.is_empty() == not plan.may_run_out()
 
   var rows = List<Row>()
-  for supply in week.supplies {
+  for supply in plan.supplies {
     for at, shortfall in supply.outlook().shortfalls {
       if shortfall == 0 { continue }
       need = supply.cut.needs[at]
@@ -159,16 +159,16 @@ fn shortfall_rows(week: Plan) -> List<Row> {
   rows
 }
 
-fn waste_rows(week: Plan) -> List<Row> {
+fn waste_rows(plan: Plan) -> List<Row> {
   var rows = List<Row>()
-  for supply in week.supplies {
+  for supply in plan.supplies {
     var by_date = Map<Date, Kg>()
-    for lot in supply.outlook().waste_through(week.last_day) {
+    for lot in supply.outlook().waste_through(plan.last_day) {
       by_date.get_or_insert(lot.use_by, 0) += lot.weight
     }
 
     for date, weight in by_date {
-      state = if date < week.first_day { "already expired" } else { "left at its use-by date" }
+      state = if date < plan.first_day { "already expired" } else { "left at its use-by date" }
       rows.push(Row { date, cells: [supply.cut.name, "{kilos(weight)} {state}"] })
     }
   }
@@ -176,20 +176,20 @@ fn waste_rows(week: Plan) -> List<Row> {
   rows
 }
 
-pub fn write(week: Plan, exchanges: [Exchange], now: Moment) -> Text {
-  claim week.evenings.is_empty()
-    or result.contains(section("Guests", week.evenings.map(guests_row)))
-  claim result.contains(section("Confirmed deliveries", delivery_rows(week, now)))
-  claim result.contains(section("May run out", shortfall_rows(week)))
-  claim unconfirmed_rows(week).is_empty()
-    or result.contains(section("Not confirmed", unconfirmed_rows(week)))
+pub fn write(plan: Plan, exchanges: [Exchange], now: Moment) -> Text {
+  claim plan.evenings.is_empty()
+    or result.contains(section("Guests", plan.evenings.map(guests_row)))
+  claim result.contains(section("Confirmed deliveries", delivery_rows(plan, now)))
+  claim result.contains(section("May run out", shortfall_rows(plan)))
+  claim unconfirmed_rows(plan).is_empty()
+    or result.contains(section("Not confirmed", unconfirmed_rows(plan)))
 
-  unconfirmed = unconfirmed_rows(week)
-  "Plan for {day(week.first_day)} to {day(week.last_day)}\n"
-    + (if week.evenings.is_empty() { "" } else { section("Guests", week.evenings.map(guests_row)) })
+  unconfirmed = unconfirmed_rows(plan)
+  "Plan for {day(plan.first_day)} to {day(plan.last_day)}\n"
+    + (if plan.evenings.is_empty() { "" } else { section("Guests", plan.evenings.map(guests_row)) })
     + section("Amendments", exchanges.map(exchange_row))
-    + section("Confirmed deliveries", delivery_rows(week, now))
+    + section("Confirmed deliveries", delivery_rows(plan, now))
     + (if unconfirmed.is_empty() { "" } else { section("Not confirmed", unconfirmed) })
-    + section("May run out", shortfall_rows(week))
-    + section("May go to waste", waste_rows(week))
+    + section("May run out", shortfall_rows(plan))
+    + section("May go to waste", waste_rows(plan))
 }

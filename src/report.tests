@@ -42,8 +42,8 @@ test "the report lists deliveries, shortfalls and waste by date" {
 test "a delivery from before today isn't counted again beside the stock" {
   cut = Cut { name: "Lomo", stock: [], needs: [Need { date: march(2), weight: 10 }] }
   steakhouse = Kitchen { first_day: march(2), last_day: march(2), cuts: [cut] }
-  week = Plan(steakhouse, [Line { butcher: :first, order: lomo("a1", 1, 5, cases: 2) }])
-  expect write(week, [], morning()).contains("Tue 2 Mar  Lomo  lacks 10 kg of 10 kg")
+  plan = Plan(steakhouse, [Line { butcher: :first, order: lomo("a1", 1, 5, cases: 2) }])
+  expect write(plan, [], morning()).contains("Tue 2 Mar  Lomo  lacks 10 kg of 10 kg")
 }
 
 test "a butcher's text can't move the cursor or add a line" {
