@@ -239,10 +239,7 @@ fn exit_code(plan: Plan, exchanges: [Exchange]) -> u8 {
 
   claim result == if not is_answered { 3 } else if plan.may_run_out() { 1 } else { 0 }
 
-  is_unanswered = exchanges.any(exchange => exchange.answer is not :stands(_))
-    or plan.lines().any(line => line.unconfirmed is not none)
-    or not plan.doubts_outside.is_empty()
-  if is_unanswered {
+  if exchanges.any(exchange => exchange.answer is not :stands(_)) or not plan.doubts().is_empty() {
     exit_butcher_problem
   } else if plan.may_run_out() {
     exit_may_run_out

@@ -24,6 +24,9 @@ pub fn Line.amendment(self, cases: Cases) -> Amendment {
   Amendment { butcher: @butcher, order: @order, cases }
 }
 
+// Returns the amendment to this order that isn't confirmed, if there is one.
+fn Line.doubt(self) -> Amendment? { @amendment(try @unconfirmed) }
+
 // Takes in the butcher's answer to a request for this many cases.
 pub fn Line.learn(edit self, cases: Cases, answer: Answer) {
   // The butcher's order is taken whole, with its dates and its case weight.
@@ -255,7 +258,22 @@ pub fn Supply.as_asked(self) -> Supply {
   Supply { ..self, lines }
 }
 
-pub fn Plan.lines(self) -> List<Line> { @supplies.flat_map(supply => supply.lines) + @off_menu }
+// An amendment that isn't confirmed, and the cases that the plan counts on in spite of it.
+// `counted_as` is none if the delivery is outside the plan.
+pub data Doubt { amendment: Amendment, counted_as: Cases? }
+
+// Returns every doubt, whatever its cut or its day. The report and the exit code both go by these.
+pub fn Plan.doubts(self) -> List<Doubt> {
+  claim every line: Line {
+    if @has(line) and line.unconfirmed is some(asked) {
+      any doubt in result { doubt.amendment == line.amendment(asked) }
+    }
+  }
+
+  lines = @supplies.flat_map(supply => supply.lines) + @off_menu
+  lines.filter_map(line => Doubt { amendment: try line.doubt(), counted_as: line.sure_cases() })
+    + @doubts_outside.filter_map(line => Doubt { amendment: try line.doubt(), counted_as: none })
+}
 
 pub spec fn Plan.has(self, line: Line) -> Bool {
   @supplies.any(supply => supply.lines.has(line))

@@ -3,8 +3,8 @@ import time { Date }
 import unicode
 import zone
 import ./kitchen { Cut, Evening }
-import ./orders { Butcher, Cases, Exchange, Order }
-import ./plan { Line, Plan }
+import ./orders { Amendment, Butcher, Cases, Exchange, Order }
+import ./plan { Doubt, Line, Plan }
 import ./projection { Kg, Need, Weight }
 
 // A section's rows are sorted by their dates, which come before their cells.
@@ -52,35 +52,32 @@ fn exchange_row(exchange: Exchange) -> Row {
   order_row(amendment.butcher, amendment.order, [asked, outcome])
 }
 
-spec fn tells_of_doubt(row: Row, line: Line) -> Bool {
-  row.date == line.order.delivery
+spec fn tells_of_doubt(row: Row, amendment: Amendment) -> Bool {
+  row.date == amendment.order.delivery
     and row.cells.size == 5
-    and (row.cells[0], row.cells[2]) == (line.order.cut, line.order.id)
-    and row.cells[1] == "{line.butcher.name} butcher"
+    and (row.cells[0], row.cells[2]) == (amendment.order.cut, amendment.order.id)
+    and row.cells[1] == "{amendment.butcher.name} butcher"
 }
 
-fn unconfirmed_row(line: Line, ending: Str) -> Row? {
-  claim (result is none) == (line.unconfirmed is none)
-  claim if result is some(row) { tells_of_doubt(row, line) }
+fn unconfirmed_row(doubt: Doubt, first_day: Date) -> Row {
+  claim tells_of_doubt(result, doubt.amendment)
 
-  asked = try line.unconfirmed
-  either = "{line.order.cases} or the {count(asked)} asked for"
-  order_row(line.butcher, line.order, [either, ending])
+  order = doubt.amendment.order
+  either = "{order.cases} or the {count(doubt.amendment.cases)} asked for"
+  ending = match doubt.counted_as {
+    some(cases) => "counted as {cases}"
+    none => if order.delivery < first_day { "before the plan" } else { "after the plan" }
+  }
+
+  order_row(doubt.amendment.butcher, order, [either, ending])
 }
 
 fn unconfirmed_rows(plan: Plan) -> List<Row> {
-  // Each unconfirmed order has a row, whatever its cut or its day.
-  claim every line: Line {
-    if plan.has(line) and line.unconfirmed is not none {
-      any row in result { tells_of_doubt(row, line) }
-    }
-  }
+  // Each doubt has a row, and nothing else has.
+  claim result.size == plan.doubts().size
+  claim every at, doubt in plan.doubts() { tells_of_doubt(result[at], doubt.amendment) }
 
-  plan.lines().filter_map(line => unconfirmed_row(line, "counted as {line.sure_cases()}"))
-    + plan.doubts_outside.filter_map(line => {
-      side = if line.order.delivery < plan.first_day { "before" } else { "after" }
-      unconfirmed_row(line, "{side} the plan")
-    })
+  plan.doubts().map(doubt => unconfirmed_row(doubt, plan.first_day))
 }
 
 spec fn is_confirmed(line: Line) -> Bool {
