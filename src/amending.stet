@@ -1,4 +1,5 @@
-// Asks the butchers for each change that the planner wants, until it wants no more.
+// Settles what earlier runs left in doubt, and then asks the butchers for each change that the
+// planner wants, until it wants no more.
 import ./butchers { Butchers }
 import ./journal { Journal, can_apply }
 import ./kitchen { Kitchen }
@@ -40,12 +41,7 @@ pub fn withdraw_unsettled(edit journal: Journal, edit servers: Butchers) {
 }
 
 // This butcher's list for the plan's days shows that the doubt's order has changed, or has gone.
-pub fn is_seen_over(
-  doubt: Amendment,
-  butcher: Butcher,
-  steakhouse: Kitchen,
-  listed: [Order],
-) -> Bool {
+fn is_seen_over(doubt: Amendment, butcher: Butcher, steakhouse: Kitchen, listed: [Order]) -> Bool {
   // It's never true of an amendment that could be applied to a listed order, or to one that the
   // list doesn't reach.
   claim if result {
@@ -64,12 +60,7 @@ pub fn is_seen_over(
 }
 
 // Takes what the list has settled out of the journal, since a shorter plan couldn't see it again.
-pub fn settle_listed(
-  edit journal: Journal,
-  butcher: Butcher,
-  steakhouse: Kitchen,
-  listed: [Order],
-) {
+fn settle_listed(edit journal: Journal, butcher: Butcher, steakhouse: Kitchen, listed: [Order]) {
   claim before Journal.settle(_, settled) { is_seen_over(settled, butcher, steakhouse, listed) }
   claim if succeeds {
     every doubt: Amendment {
@@ -88,6 +79,47 @@ pub fn settle_listed(
 
     journal.settle(doubt)
   }
+}
+
+pub data NoList { butcher: Butcher, reason: Text }
+
+// Fetches a butcher's orders for the plan's days, and settles the doubts that they show to be over.
+pub fn list_and_settle(
+  butcher: Butcher,
+  steakhouse: Kitchen,
+  edit journal: Journal,
+  servers: Butchers,
+) -> List<Order> {
+  claim before Butchers.list(_, asked, from, to) {
+    (asked, from, to) == (butcher, steakhouse.first_day, steakhouse.last_day)
+  }
+
+  claim if succeeds { last Butchers.list returned listed and result == listed }
+
+  // The doubts that are left are just those that his own list doesn't show to be over.
+  claim if succeeds {
+    every doubt: Amendment {
+      journal.unsettled.has(doubt)
+        == ((old journal.unsettled).has(doubt)
+          and not is_seen_over(doubt, butcher, steakhouse, result))
+    }
+  }
+
+  // So each of his is about a listed order, or about a day outside the plan.
+  claim if succeeds {
+    every doubt in journal.unsettled {
+      doubt.butcher != butcher
+        or result.any(order => can_apply(doubt, butcher, order))
+        or not (steakhouse.first_day <= doubt.order.delivery <= steakhouse.last_day)
+    }
+  }
+
+  listed = servers.list(butcher, steakhouse.first_day, steakhouse.last_day) catch e {
+    fail NoList { butcher, reason: e.operator_message() }
+  }
+
+  settle_listed(edit journal, butcher, steakhouse, listed)
+  listed
 }
 
 fn send(amendment: Amendment, edit journal: Journal, edit servers: Butchers) -> Answer {
@@ -139,7 +171,6 @@ spec fn is_as_given(line: Line, listed: Line, exchanges: [Exchange]) -> Bool {
   (line.butcher, line.order.id) == (listed.butcher, listed.order.id)
     and (line.order == listed.order or is_answer)
     and (listed.unconfirmed is none or line == listed)
-    and line.is_held_up == listed.is_held_up
     and (line.is_gone == listed.is_gone or was_turned_away)
 }
 
@@ -172,6 +203,7 @@ spec fn marks_gone(supply: Supply) -> Bool {
 // The cut has the same stock, needs and orders, apart from what these exchanges did to the orders.
 spec fn is_cut_amended(supply: Supply, listed: Supply, exchanges: [Exchange]) -> Bool {
   supply.cut == listed.cut
+    and supply.held_up == listed.held_up
     and supply.lines.size == listed.lines.size
     and every at, line in supply.lines { is_as_given(line, listed.lines[at], exchanges) }
 }
@@ -184,8 +216,9 @@ fn amend_cut(edit supply: Supply, edit journal: Journal, edit servers: Butchers)
     (every send(earlier, _, _) returned answer {
       earlier.butcher != amendment.butcher or answer is not :unknown(_)
     })
+      and not (old supply.held_up).has(amendment.butcher)
       and every line in old supply.lines {
-        line.butcher != amendment.butcher or (line.unconfirmed is none and not line.is_held_up)
+        line.butcher != amendment.butcher or line.unconfirmed is none
       }
   }
 

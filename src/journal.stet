@@ -72,9 +72,5 @@ pub fn Journal.unconfirmed_cases(self, butcher: Butcher, order: Order) -> Cases?
     none => every doubt in @unsettled { not can_apply(doubt, butcher, order) }
   }
 
-  amendment = try @unsettled.first_where(doubt => {
-    doubt.butcher == butcher and doubt.order.id == order.id and doubt.order.version == order.version
-  })
-
-  amendment.cases
+  @unsettled.first_where(doubt => doubt.is_for(butcher, order))?.cases
 }

@@ -12,8 +12,8 @@ import ./amending
 import ./butchers { Butchers }
 import ./journal { Journal, can_apply }
 import ./kitchen { Kitchen, Sheets }
-import ./orders { Amendment, Butcher, Exchange, Order }
-import ./plan { Line, Plan, no_doubt_is_left_out }
+import ./orders { Amendment, Exchange }
+import ./plan { Plan, lines_of, no_doubt_is_left_out }
 import ./report
 
 // An amendment's cutoff is always compared with the latest reading of the clock.
@@ -26,7 +26,7 @@ claim never uses Butchers.amend except [amending.send, amending.withdraw]
 // Nothing else reaches a butcher, settles a doubt or changes the journal's file.
 claim never uses web.Client.send except [Butchers.amend, Butchers.list]
 claim never uses amending.send except [amending.amend_cut]
-claim never uses Journal.settle except [amending.send, amending.withdraw, amending.settle_listed]
+claim never uses Journal.settle except [amending.send, amending.withdraw, amending.list_and_settle]
 claim never uses files except [files.read, io.make_folders, io.lock, Journal.record, Journal.settle]
 
 // No butcher is called until the sheets have been accepted, with the day of the count.
@@ -87,83 +87,6 @@ fn read_kitchen(folder: Path, days: kitchen.Days) -> Kitchen {
   }
 }
 
-spec fn shows(line: Line, doubt: Amendment) -> Bool {
-  can_apply(doubt, line.butcher, line.order) and line.unconfirmed is not none
-}
-
-fn read_lines(
-  servers: Butchers,
-  butcher: Butcher,
-  steakhouse: Kitchen,
-  edit journal: Journal,
-) -> List<Line> {
-  claim before Butchers.list(_, asked, from, to) {
-    (asked, from, to) == (butcher, steakhouse.first_day, steakhouse.last_day)
-  }
-
-  // The doubts that are left are just those that his own list doesn't show to be over.
-  claim if succeeds {
-    last Butchers.list returned listed and every doubt: Amendment {
-      journal.unsettled.has(doubt)
-        == ((old journal.unsettled).has(doubt)
-          and not amending.is_seen_over(doubt, butcher, steakhouse, listed))
-    }
-  }
-
-  // Each listed order has one line, which is marked if the journal has a doubt about it. It's held
-  // up just if the butcher has a doubt about its cut, whatever its day.
-  claim if succeeds {
-    last Butchers.list returned listed
-      and result.size >= listed.size
-      and every at, order in listed {
-        line = result[at]
-        (line.butcher, line.order) == (butcher, order)
-          and line.takes_more
-          and not line.is_gone
-          and line.unconfirmed == journal.unconfirmed_cases(butcher, order)
-          and (line.unconfirmed is none)
-            == journal.unsettled.all(doubt => not can_apply(doubt, butcher, order))
-          and line.is_held_up == any doubt in journal.unsettled {
-            doubt.butcher == butcher
-              and kitchen.cut_key(doubt.order.cut) == kitchen.cut_key(order.cut)
-          }
-      }
-  }
-
-  // Any other line is for a doubt outside the plan, and no doubt of his is left without a line.
-  claim if succeeds {
-    last Butchers.list returned listed and every at, line in result {
-      at < listed.size
-        or (not (steakhouse.first_day <= line.order.delivery <= steakhouse.last_day)
-          and line.unconfirmed is some(asked)
-          and journal.unsettled.has(line.amendment(asked)))
-    }
-  }
-
-  claim if succeeds {
-    every doubt in journal.unsettled {
-      doubt.butcher != butcher or any line in result { shows(line, doubt) }
-    }
-  }
-
-  listed = servers.list(butcher, steakhouse.first_day, steakhouse.last_day) catch e {
-    message = "can't get the {butcher.name} butcher's orders: {e.operator_message()}"
-    fail Failure { exit_code: exit_butcher_problem, message }
-  }
-
-  amending.settle_listed(edit journal, butcher, steakhouse, listed)
-  doubts = journal.unsettled.filter(doubt => doubt.butcher == butcher)
-  lines = listed.map(order => Line {
-    butcher,
-    order,
-    unconfirmed: journal.unconfirmed_cases(butcher, order),
-    is_held_up: doubts.any(doubt => kitchen.cut_key(doubt.order.cut) == kitchen.cut_key(order.cut)),
-  })
-
-  unlisted = doubts.filter(doubt => listed.all(order => order.id != doubt.order.id))
-  lines + unlisted.map(doubt => Line { butcher, order: doubt.order, unconfirmed: doubt.cases })
-}
-
 fn amend_orders(
   state: Path,
   edit servers: Butchers,
@@ -172,10 +95,13 @@ fn amend_orders(
   proved require steakhouse.has_distinct_cuts()
 
   // What's amended is the plan of both butchers' lists, and what's returned is the amended plan.
-  claim before amending.amend_all(listed, _, _) {
-    any read_lines(_, one, _, _) returned first {
-      any read_lines(_, other, _, _) returned second {
-        one is :first and other is :second and listed.is_made_of(steakhouse, first + second)
+  claim before amending.amend_all(listed, journal, _) {
+    any amending.list_and_settle(one, _, _, _) returned first {
+      any amending.list_and_settle(other, _, _, _) returned second {
+        lines = lines_of(:first, first, journal) + lines_of(:second, second, journal)
+        one is :first
+          and other is :second
+          and listed.is_made_of(steakhouse, lines, journal.unsettled)
       }
     }
   }
@@ -189,7 +115,16 @@ fn amend_orders(
   // Every amendment that's still in doubt is in the plan, and so in the report.
   claim before amending.amend_all(listed, journal, _) {
     every doubt in journal.unsettled {
-      any line: Line { listed.has(line) and shows(line, doubt) }
+      any shown: Amendment {
+        listed.has_doubt(shown) and can_apply(doubt, shown.butcher, shown.order)
+      }
+    }
+  }
+
+  // One that's said to be outside the plan is for a day outside it.
+  claim before amending.amend_all(listed, _, _) {
+    every doubt in listed.doubts_outside {
+      not (steakhouse.first_day <= doubt.order.delivery <= steakhouse.last_day)
     }
   }
 
@@ -200,10 +135,11 @@ fn amend_orders(
   amending.withdraw_unsettled(edit journal, edit servers)
 
   // It needs both butchers' lists, since planning with only one would order the other's meat again.
-  lines = read_lines(servers, :first, steakhouse, edit journal)
-    + read_lines(servers, :second, steakhouse, edit journal)
-  var plan = Plan(steakhouse, lines)
-  proof no_doubt_is_left_out(plan, steakhouse, lines)
+  first = amending.list_and_settle(:first, steakhouse, edit journal, servers)
+  second = amending.list_and_settle(:second, steakhouse, edit journal, servers)
+  lines = lines_of(:first, first, journal) + lines_of(:second, second, journal)
+  var plan = Plan(steakhouse, lines, journal.unsettled)
+  proof no_doubt_is_left_out(plan, steakhouse, lines, journal.unsettled)
   exchanges = amending.amend_all(edit plan, edit journal, edit servers)
   (plan, exchanges)
 }
@@ -262,6 +198,10 @@ fn run(folder: Path, days: kitchen.Days) -> u8 {
   (plan, exchanges) = amend_in_turn(folder, days, edit servers) catch e {
     fail match e {
       Failure(failure) => failure
+      amending.NoList(problem) => Failure {
+        exit_code: exit_butcher_problem,
+        message: "can't get the {problem.butcher.name} butcher's orders: {problem.reason}",
+      }
       journal.Damaged(damage) => local_problem("state/unsettled.json is damaged: {damage.reason}")
       io.Error(cause) => local_problem("{cause.unquoted()}. Some orders may have been amended")
     }

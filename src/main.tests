@@ -11,7 +11,7 @@ import server/scenarios {
   wait, write_file,
 }
 import ./fake_butchers { Attempt, Entry, FakeButchers, NewTotal, Trouble }
-import ./orders { Cases, Order }
+import ./orders { Butcher, Cases, Order }
 import ./plain_report { Kilo }
 import ./projection { Kg }
 import ./samples {

@@ -35,6 +35,11 @@ pub fn Order.lot(self, cases: Cases) -> Lot {
 pub data Amendment { butcher: Butcher, order: Order, cases: Cases }
 pub Amendment is Json
 
+// It could be applied to this order. The butchers may use the same ids, so an id isn't enough.
+pub fn Amendment.is_for(self, butcher: Butcher, order: Order) -> Bool {
+  @butcher == butcher and @order.id == order.id and @order.version == order.version
+}
+
 // Why the butcher didn't answer with the order. It's gone if he said that he has no such order.
 pub data Setback { reason: Text, is_gone: Bool = false }
 

@@ -1,5 +1,6 @@
 // Sets the butchers' orders beside each cut's stock and needs.
 import time { Date }
+import ./journal { Journal, can_apply }
 import ./kitchen { Cut, Evening, Kitchen }
 import ./orders { Amendment, Answer, Butcher, Cases, Order }
 import ./projection { Kg, Outlook }
@@ -11,8 +12,27 @@ pub data Line {
   takes_more: Bool = true,     // The butcher hasn't turned down any part of an increase.
   takes_fewer: Bool = true,    // Nor of a decrease.
   unconfirmed: Cases? = none,  // This total was asked for, and no answer came.
-  is_held_up: Bool = false,    // An earlier run left a doubt with this butcher about this cut.
   is_gone: Bool = false,       // The butcher has said that he has no such order.
+}
+
+// Returns a line for each order on a butcher's list, marked if the journal has a doubt about it.
+pub fn lines_of(butcher: Butcher, listed: [Order], journal: Journal) -> List<Line> {
+  claim result.size == listed.size
+  claim every at, order in listed {
+    line = result[at]
+    (line.butcher, line.order) == (butcher, order)
+      and line.takes_more
+      and not line.is_gone
+      and line.unconfirmed == journal.unconfirmed_cases(butcher, order)
+      and (line.unconfirmed is none)
+        == journal.unsettled.all(doubt => not can_apply(doubt, butcher, order))
+  }
+
+  listed.map(order => Line {
+    butcher,
+    order,
+    unconfirmed: journal.unconfirmed_cases(butcher, order),
+  })
 }
 
 // Returns the cases that will come whether or not an unconfirmed amendment was applied.
@@ -24,13 +44,17 @@ pub fn Line.amendment(self, cases: Cases) -> Amendment {
   Amendment { butcher: @butcher, order: @order, cases }
 }
 
+spec fn Line.has_doubt(self, doubt: Amendment) -> Bool {
+  (@butcher, @order) == (doubt.butcher, doubt.order) and @unconfirmed == doubt.cases
+}
+
 // Returns the amendment to this order that isn't confirmed, if there is one.
 fn Line.doubt(self) -> Amendment? { @amendment(try @unconfirmed) }
 
 // Takes in the butcher's answer to a request for this many cases.
 pub fn Line.learn(edit self, cases: Cases, answer: Answer) {
   // The butcher's order is taken whole, with its dates and its case weight.
-  claim @butcher == old @butcher and @is_held_up == old @is_held_up
+  claim @butcher == old @butcher
   claim @order == if answer is :stands(order) { order } else { old @order }
   claim @unconfirmed == if answer is :unknown(_) { some(cases) } else { old @unconfirmed }
   claim @is_gone == (old @is_gone or answer.is_gone())
@@ -50,17 +74,18 @@ pub fn Line.learn(edit self, cases: Cases, answer: Answer) {
   }
 }
 
-pub data Supply { cut: Cut, last_day: Date, lines: List<Line> }
+// `held_up` has the butchers with whom an earlier run left a doubt about this cut, for any day.
+pub data Supply { cut: Cut, last_day: Date, lines: List<Line>, held_up: List<Butcher> = [] }
 
 // `off_menu` has the orders for cuts that the menu doesn't list, which are left as they are.
-// `doubts_outside` has the unconfirmed orders of other days, which count toward no evening.
+// `doubts_outside` has the unconfirmed amendments to other days' orders, which feed no evening.
 pub data Plan {
   first_day: Date,
   last_day: Date,
   evenings: List<Evening>,
   supplies: List<Supply>,
   off_menu: List<Line>,
-  doubts_outside: List<Line>,
+  doubts_outside: List<Amendment>,
 }
 
 spec fn is_planned(line: Line, steakhouse: Kitchen) -> Bool {
@@ -71,18 +96,44 @@ spec fn is_for(line: Line, cut: Cut) -> Bool {
   kitchen.cut_key(line.order.cut) == kitchen.cut_key(cut.name)
 }
 
+// Just the butchers who have a doubt about this cut are held up.
+spec fn Supply.is_held_up_by(self, unsettled: [Amendment]) -> Bool {
+  every butcher: Butcher {
+    @held_up.has(butcher) == any doubt in unsettled {
+      doubt.butcher == butcher and kitchen.cut_key(doubt.order.cut) == kitchen.cut_key(@cut.name)
+    }
+  }
+}
+
+// It's a doubt about an order that's listed for a day outside the plan, or isn't listed at all.
+spec fn is_outside(
+  doubt: Amendment,
+  steakhouse: Kitchen,
+  lines: [Line],
+  unsettled: [Amendment],
+) -> Bool {
+  lines.any(line => not is_planned(line, steakhouse) and line.has_doubt(doubt))
+    or (unsettled.has(doubt) and lines.all(line => not can_apply(doubt, line.butcher, line.order)))
+}
+
 // Every cut has just its own orders, each as often as it's listed. The rest are off the menu.
-pub spec fn Plan.is_made_of(self, steakhouse: Kitchen, lines: [Line]) -> Bool {
+pub spec fn Plan.is_made_of(
+  self,
+  steakhouse: Kitchen,
+  lines: [Line],
+  unsettled: [Amendment],
+) -> Bool {
   @evenings == steakhouse.evenings
     and @supplies.size == steakhouse.cuts.size
     and @off_menu == lines.filter(line => {
       is_planned(line, steakhouse) and not steakhouse.cuts.any(cut => is_for(line, cut))
     })
-    and @doubts_outside == lines.filter(line => {
-      not is_planned(line, steakhouse) and line.unconfirmed is not none
+    and (every doubt: Amendment {
+      @doubts_outside.has(doubt) == is_outside(doubt, steakhouse, lines, unsettled)
     })
     and every at, supply in @supplies {
       supply.cut == steakhouse.cuts[at]
+        and supply.is_held_up_by(unsettled)
         and supply.last_day == steakhouse.last_day
         and supply.lines == lines.filter(
           line => is_planned(line, steakhouse) and is_for(line, steakhouse.cuts[at])
@@ -90,16 +141,51 @@ pub spec fn Plan.is_made_of(self, steakhouse: Kitchen, lines: [Line]) -> Bool {
     }
 }
 
-pub proof fn no_doubt_is_left_out(plan: Plan, steakhouse: Kitchen, lines: [Line]) {
-  require plan.is_made_of(steakhouse, lines)
+pub spec fn Plan.has_doubt(self, doubt: Amendment) -> Bool {
+  @supplies.any(supply => supply.lines.any(line => line.has_doubt(doubt)))
+    or @off_menu.any(line => line.has_doubt(doubt))
+    or @doubts_outside.has(doubt)
+}
 
-  claim every line in lines { line.unconfirmed is none or plan.has(line) }
+pub proof fn no_doubt_is_left_out(
+  plan: Plan,
+  steakhouse: Kitchen,
+  lines: [Line],
+  unsettled: [Amendment],
+) {
+  require plan.is_made_of(steakhouse, lines, unsettled)
+
+  claim every line in lines {
+    if line.unconfirmed is some(asked) { plan.has_doubt(line.amendment(asked)) }
+  }
+}
+
+// Returns the butchers who have a doubt about this cut, whatever its day.
+fn butchers_held_up(cut: Cut, unsettled: [Amendment]) -> List<Butcher> {
+  key = kitchen.cut_key(cut.name)
+  unsettled.filter(doubt => kitchen.cut_key(doubt.order.cut) == key).map(doubt => doubt.butcher)
+}
+
+// Returns the doubts that none of the plan's lines carries, with the first butcher's first. Their
+// orders aren't listed, unless a butcher has listed more days than he was asked for.
+fn doubts_outside(steakhouse: Kitchen, lines: [Line], unsettled: [Amendment]) -> List<Amendment> {
+  claim every doubt: Amendment {
+    result.has(doubt) == is_outside(doubt, steakhouse, lines, unsettled)
+  }
+
+  listed = lines
+    .filter(line => not steakhouse.has_day(line.order.delivery))
+    .filter_map(line => line.doubt())
+  unlisted =
+    unsettled.filter(doubt => lines.all(line => not doubt.is_for(line.butcher, line.order)))
+  (listed + unlisted).sorted_by(doubt => Int(doubt.butcher))
 }
 
 // Counts no delivery after the last day, and none before the first, since those are in the stock.
-pub fn Plan.new(steakhouse: Kitchen, lines: [Line]) -> Plan {
+// `unsettled` has the doubts that earlier runs have left.
+pub fn Plan.new(steakhouse: Kitchen, lines: [Line], unsettled: [Amendment]) -> Plan {
   proved require steakhouse.has_distinct_cuts()
-  claim result.is_made_of(steakhouse, lines)
+  claim result.is_made_of(steakhouse, lines, unsettled)
 
   var supplies = Map.of(
     steakhouse.cuts,
@@ -132,11 +218,10 @@ pub fn Plan.new(steakhouse: Kitchen, lines: [Line]) -> Plan {
     first_day: steakhouse.first_day,
     last_day: steakhouse.last_day,
     evenings: steakhouse.evenings,
-    supplies: supplies.values(),
+    supplies: supplies.values()
+      .map(supply => Supply { ..supply, held_up: butchers_held_up(supply.cut, unsettled) }),
     off_menu,
-    doubts_outside: lines.filter(line => {
-      not steakhouse.has_day(line.order.delivery) and line.unconfirmed is not none
-    }),
+    doubts_outside: doubts_outside(steakhouse, lines, unsettled),
   }
 }
 
@@ -234,13 +319,15 @@ pub fn Supply.later_outlook(self, planned: Outlook) -> Outlook {
 
 // One of this butcher's amendments to the cut isn't confirmed.
 pub fn Supply.is_waiting_for(self, butcher: Butcher) -> Bool {
-  @lines.any(line => line.butcher == butcher and (line.unconfirmed is not none or line.is_held_up))
+  @held_up.has(butcher)
+    or @lines.any(line => line.butcher == butcher and line.unconfirmed is not none)
 }
 
 // Returns the cut as it would be if each unconfirmed amendment had been granted in full. Such an
 // increase counts even if its order was then said to be gone, so that it's never ordered twice.
 pub fn Supply.as_asked(self) -> Supply {
   claim result.cut == @cut and result.last_day == @last_day and result.lines.size == @lines.size
+  claim result.held_up == @held_up
   claim every at, line in @lines {
     result.lines[at] == Line {
       ..line,
@@ -264,21 +351,13 @@ pub data Doubt { amendment: Amendment, counted_as: Cases? }
 
 // Returns every doubt, whatever its cut or its day. The report and the exit code both go by these.
 pub fn Plan.doubts(self) -> List<Doubt> {
-  claim every line: Line {
-    if @has(line) and line.unconfirmed is some(asked) {
-      any doubt in result { doubt.amendment == line.amendment(asked) }
-    }
+  claim every amendment: Amendment {
+    result.any(doubt => doubt.amendment == amendment) == @has_doubt(amendment)
   }
 
   lines = @supplies.flat_map(supply => supply.lines) + @off_menu
   lines.filter_map(line => Doubt { amendment: try line.doubt(), counted_as: line.sure_cases() })
-    + @doubts_outside.filter_map(line => Doubt { amendment: try line.doubt(), counted_as: none })
-}
-
-pub spec fn Plan.has(self, line: Line) -> Bool {
-  @supplies.any(supply => supply.lines.has(line))
-    or @off_menu.has(line)
-    or @doubts_outside.has(line)
+    + @doubts_outside.map(amendment => Doubt { amendment, counted_as: none })
 }
 
 pub fn Plan.may_run_out(self) -> Bool {

@@ -12,10 +12,28 @@ test "each order goes to its own cut, however the butcher spells it" {
     Line { butcher: :second, order: Order { ..lomo("1", 2, 5, cases: 1), cut: "Lómo" } },
     Line { butcher: :second, order: Order { ..lomo("3", 2, 5, cases: 1), cut: "Loma" } },
   ]
-  plan = Plan(steakhouse, lines)
+  plan = Plan(steakhouse, lines, [])
   expect plan.supplies[0].lines == [lines[1], lines[3], lines[4]]
   expect plan.supplies[1].lines == [lines[0]]
   expect plan.off_menu == [lines[5]]
+}
+
+test "a doubt holds up its butcher's cut, and is gathered once, wherever its order is" {
+  cuts = ["Lomo", "Asado"].map(name => Cut { name, stock: [], needs: evenings([1, 1, 1]) })
+  steakhouse = Kitchen { first_day: march(1), last_day: march(3), cuts }
+  chorizo = Order { ..lomo("off the menu", 2, 5, cases: 3), cut: "Chorizo" }
+  lines = [
+    Line { butcher: :first, order: chorizo, unconfirmed: 4 },
+    Line { butcher: :second, order: asado("planned", 2, 5, cases: 3), unconfirmed: 1 },
+    Line { butcher: :second, order: asado("listed late", 4, 5, cases: 3), unconfirmed: 2 },
+  ]
+  unlisted = Amendment { butcher: :first, order: lomo("unlisted", 4, 5, cases: 3), cases: 0 }
+  plan = Plan(steakhouse, lines, lines.filter_map(line => line.doubt()) + [unlisted])
+  expect plan.doubts().map(doubt => doubt.amendment.order.id)
+    == ["planned", "off the menu", "unlisted", "listed late"]
+  expect plan.doubts().map(doubt => doubt.counted_as) == [1, 3, none, none]
+  expect plan.supplies.map(supply => Butcher.all.filter(butcher => supply.is_waiting_for(butcher)))
+    == [[:first], [:second]]
 }
 
 // The menu has the first three. Lomo and loma differ in a letter, so they're never the same cut.
@@ -63,7 +81,7 @@ test "each order and lot counts once toward its cut, whatever its case and accen
     expected[Int(meat)].push(Line { butcher: :first, order })
   }
 
-  plan = Plan(kitchen.read(sheets, march(1), 7), lines)
+  plan = Plan(kitchen.read(sheets, march(1), 7), lines, [])
   expect plan.supplies.map(supply => supply.lines) + [plan.off_menu] == expected
   expect plan.supplies.map(supply => supply.cut.stock.size) == [0, 1, 0]
   expect plan.supplies.map(supply => supply.cut.name) == names

@@ -122,7 +122,7 @@ fn next_increase(supply: Supply, now: Moment) -> Change? {
 
 // No order is raised for an evening after the plan, since what those need makes no difference.
 pub proof fn later_needs_raise_nothing(supply: Supply, other: Supply, now: Moment) {
-  require supply.lines == other.lines
+  require supply.lines == other.lines and supply.held_up == other.held_up
   require supply.cut.stock == other.cut.stock and supply.cut.needs == other.cut.needs
 
   claim next_increase(supply.as_asked(), now) == next_increase(other.as_asked(), now)
@@ -175,10 +175,9 @@ pub fn next_change(supply: Supply, now: Moment) -> Change? {
 
   // Nothing is asked of a butcher while one of his amendments to the cut is in doubt.
   claim if result is some(change) {
-    every line in supply.lines {
-      line.butcher != supply.lines[change.at].butcher
-        or (line.unconfirmed is none and not line.is_held_up)
-    }
+    butcher = supply.lines[change.at].butcher
+    not supply.held_up.has(butcher)
+      and every line in supply.lines { line.butcher != butcher or line.unconfirmed is none }
   }
 
   // Once every evening is covered, or would be by what's been asked for and isn't confirmed,

@@ -5,7 +5,7 @@ import ./samples { evenings, lomo, lot, march, morning }
 
 fn report_for(cut: Cut, lines: [Line]) -> Text {
   steakhouse = Kitchen { first_day: march(1), last_day: march(cut.needs.size), cuts: [cut] }
-  write(Plan(steakhouse, lines), [], morning())
+  write(Plan(steakhouse, lines, []), [], morning())
 }
 
 test "the report lists deliveries, shortfalls and waste by date" {
@@ -42,7 +42,7 @@ test "the report lists deliveries, shortfalls and waste by date" {
 test "a delivery from before today isn't counted again beside the stock" {
   cut = Cut { name: "Lomo", stock: [], needs: [Need { date: march(2), weight: 10 }] }
   steakhouse = Kitchen { first_day: march(2), last_day: march(2), cuts: [cut] }
-  plan = Plan(steakhouse, [Line { butcher: :first, order: lomo("a1", 1, 5, cases: 2) }])
+  plan = Plan(steakhouse, [Line { butcher: :first, order: lomo("a1", 1, 5, cases: 2) }], [])
   expect write(plan, [], morning()).contains("Tue 2 Mar  Lomo  lacks 10 kg of 10 kg")
 }
 
