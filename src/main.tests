@@ -30,17 +30,83 @@ fn with_kitchen(reservations: Str, story: fn()) {
     "SECOND_BUTCHER_TOKEN=second-token",
   ]
   scenarios.run(main, autostart: false, settings: settings, () => {
-    write_file("kitchen/menu.csv", "cut,portion_grams,portions_per_guest\nLomo,500,1\n")
-    write_file("kitchen/stock.csv", "cut,kg,use_by\n")
+    write_menu(["Lomo"])
+    save_stock("")
     book(reservations)
     story()
   })
 }
 
-const lomo_and_asado = "cut,portion_grams,portions_per_guest\nLomo,500,1\nAsado,500,1"
-
 fn book(reservations: Str) {
   write_file("kitchen/reservations.csv", "date,guests\n{reservations}\n")
+}
+
+// Each guest eats one portion of each cut.
+fn write_menu(cuts: [Text], portion_grams: Int = 500) {
+  rows = cuts.map(cut => "{cut},{portion_grams},1\n").join("")
+  write_file("kitchen/menu.csv", "cut,portion_grams,portions_per_guest\n{rows}")
+}
+
+fn save_stock(rows: Str) { write_file("kitchen/stock.csv", "cut,kg,use_by\n{rows}") }
+
+fn set_saved_time(sheet: Str, saved: Moment) {
+  main_host().run_function(() => {
+    file_details.set_times("kitchen/{sheet}", FileTime.of(saved), FileTime.of(saved))
+  })
+}
+
+// These letters have the same numbers in Windows-1252 as in Unicode.
+fn windows_1252(text: Str) -> List<u8> { text.char_list().map(letter => u8(Int(letter))) }
+
+// Returns each call that this butcher got, however many attempts it took.
+fn calls_to(butcher: Str) -> List<Text> {
+  attempts = Peers.attempts.filter(attempt => attempt.entry.butcher == butcher)
+  Set.of(attempts.map(attempt => "{attempt.entry.order.id} for {attempt.asked.cases}")).keys()
+}
+
+// The run exits with 2 and this message, and neither prints a report nor calls a butcher.
+fn expect_refusal(message: Str) {
+  since = checkpoint()
+  run = run_command("kitchen")
+  expect since.outgoing_calls("PUT").is_empty() and since.outgoing_calls("GET").is_empty()
+  expect run == CommandResult { exit_code: 2, stderr: "standing-orders: {message}\n" }
+}
+
+fn stale_count(saved: Date) -> Text {
+  "stock.csv: it was last saved on {saved}. Save today's count, and run this again"
+}
+
+// The run exits with 3, and each section that's given has just these rows. Returns the report.
+// The rows are in alphabetical order and have single spaces, and an amendment's is cut down to
+// "A8 asked for 1 case".
+fn expect_trouble(
+  asked: [Str]? = none,
+  deliveries: [Str]? = none,
+  unconfirmed: [Str]? = none,
+  lacking: [Str]? = none,
+  command: Str = "kitchen",
+) -> Text {
+  run = run_command(command)
+  expect run.exit_code == 3
+  if asked is some(rows) {
+    printed = plain_report.rows_under("Amendments", run.stdout).map(row => {
+      row.cut_text(" butcher ").1?.cut_text(" in place of").0 else panic("a row names its butcher")
+    })
+
+    expect printed.sorted().join("\n") == rows.join("\n")
+  }
+
+  for (heading, expected) in [
+    ("Confirmed deliveries", deliveries),
+    ("Not confirmed", unconfirmed),
+    ("May run out", lacking),
+  ] {
+    if expected is some(rows) {
+      expect plain_report.rows_under(heading, run.stdout).join("\n") == rows.join("\n")
+    }
+  }
+
+  run.stdout
 }
 
 test "it prints both butchers' deliveries, and exits with 1 if a cut may run out" {
@@ -64,15 +130,15 @@ test "it prints both butchers' deliveries, and exits with 1 if a cut may run out
       """
     expect run_command("kitchen") == CommandResult { exit_code: 1, stdout }
 
-    write_file("kitchen/stock.csv", "cut,kg,use_by\nLomo,1,2027-03-01\n")
+    save_stock("Lomo,1,2027-03-01\n")
     expect run_command("kitchen").exit_code == 0
   })
 }
 
 test "a single gram that's lacking, of the last cut on the last evening, is reported" {
   with_kitchen("2027-03-01,2\n2027-03-02,2", () => {
-    write_file("kitchen/menu.csv", lomo_and_asado)
-    write_file("kitchen/stock.csv", "cut,kg,use_by\nLomo,2,2027-03-02\nAsado,1.999,2027-03-02")
+    write_menu(["Lomo", "Asado"])
+    save_stock("Lomo,2,2027-03-02\nAsado,1.999,2027-03-02")
     run = run_command("kitchen")
     expect run.exit_code == 1
     expect run.stdout.contains("May run out:\n  Tue 2 Mar  Asado  lacks 0.001 kg of 1 kg\n\n")
@@ -102,9 +168,10 @@ test "a mistake in the options, the settings or the sheets exits with 2" {
 
 test "of several mistakes, each run names one, and always in the same order" {
   with_thursday("2027-01-08,many", () => {
-    save_stock("Vasío,1,2027-01-08", Clock.now() - 24h)
+    save_stock("Vasío,1,2027-01-08")
+    set_saved_time("stock.csv", Clock.now() - 24h)
     write_file("kitchen/usual.csv", usual_sheet().replace("Sunday,40,10\n", ""))
-    write_file("kitchen/menu.csv", "cut,portion_grams,portions_per_guest\nLomo,0,1")
+    write_menu(["Lomo"], portion_grams: 0)
     expect_refusal(stale_count(january(6)))
 
     set_saved_time("stock.csv", Clock.now())
@@ -504,7 +571,7 @@ test "no call holds up a run for over a minute, however long a butcher asks or t
 
 test "an answer about one cut doesn't settle the same butcher's other cut" {
   with_kitchen("2027-03-02,20", () => {
-    write_file("kitchen/menu.csv", lomo_and_asado)
+    write_menu(["Lomo", "Asado"])
     Peers.add("first", lomo("a", 2, 2, cases: 1))
     Peers.add("second", lomo("b", 2, 2, cases: 0))
     Peers.add("first", asado("c", 2, 2, cases: 1))
@@ -540,7 +607,7 @@ test "a decrease that an earlier run left in doubt still counts as made" {
 
 test "a doubt doesn't spread to the other butcher's order with the same id" {
   with_kitchen("2027-03-02,20", () => {
-    write_file("kitchen/menu.csv", lomo_and_asado)
+    write_menu(["Lomo", "Asado"])
     Peers.add("first", lomo("1", 2, 2, cases: 1))
     Peers.entries[0].trouble = :holds
     expect run_command("kitchen").exit_code == 3
@@ -552,7 +619,7 @@ test "a doubt doesn't spread to the other butcher's order with the same id" {
 
 test "a doubt about one cut doesn't hold up another" {
   with_kitchen("2027-03-02,20", () => {
-    write_file("kitchen/menu.csv", lomo_and_asado)
+    write_menu(["Lomo", "Asado"])
     Peers.add("first", lomo("a2", 2, 2, cases: 1))
     Peers.add("second", Order { ..lomo("b2", 2, 2, cases: 1), cut: "asado" })
     set_peer_behavior("first", Behavior { path: "/orders/a2", response: :stall })
@@ -631,19 +698,8 @@ test "a folder with no sheets is left as it is" {
 fn with_thursday(reservations: Str, story: fn()) {
   with_kitchen(reservations, () => {
     move_clock(midnight(january(7)) + 10h - Clock.now())
-    save_stock("", Clock.now())
+    save_stock("")
     story()
-  })
-}
-
-fn save_stock(rows: Str, saved: Moment) {
-  write_file("kitchen/stock.csv", "cut,kg,use_by\n{rows}")
-  set_saved_time("stock.csv", saved)
-}
-
-fn set_saved_time(sheet: Str, saved: Moment) {
-  main_host().run_function(() => {
-    file_details.set_times("kitchen/{sheet}", FileTime.of(saved), FileTime.of(saved))
   })
 }
 
@@ -657,22 +713,11 @@ fn january_order(id: Str, delivery: Int, use_by: Int, cases: Cases) -> Order {
   }
 }
 
-// The run exits with 2 and this message, and neither prints a report nor calls a butcher.
-fn expect_refusal(message: Str) {
-  since = checkpoint()
-  run = run_command("kitchen")
-  expect since.outgoing_calls("PUT").is_empty() and since.outgoing_calls("GET").is_empty()
-  expect run == CommandResult { exit_code: 2, stderr: "standing-orders: {message}\n" }
-}
-
-fn stale_count(saved: Date) -> Text {
-  "stock.csv: it was last saved on {saved}. Save today's count, and run this again"
-}
-
 test "yesterday's count is refused, even if it has no rows" {
   rows = each("Lomo,20,2027-01-08", "")
   with_thursday("2027-01-06,40\n2027-01-08,40", () => {
-    save_stock(rows, midnight(january(7)) - 1s)
+    save_stock(rows)
+    set_saved_time("stock.csv", midnight(january(7)) - 1s)
     Peers.add("first", january_order("A", 8, 8, cases: 2))
     expect_refusal(stale_count(january(6)))
     expect Peers.cases() == [2]
@@ -681,7 +726,8 @@ test "yesterday's count is refused, even if it has no rows" {
 
 test "a count that was saved on the stroke of midnight is today's" {
   with_thursday("2027-01-06,40\n2027-01-08,40", () => {
-    save_stock("", midnight(january(7)))
+    save_stock("")
+    set_saved_time("stock.csv", midnight(january(7)))
     Peers.add("first", january_order("A", 8, 8, cases: 2))
     run = run_command("kitchen")
     expect run.exit_code == 0 and run.stdout.contains("Amendments: none")
@@ -710,7 +756,8 @@ test "the butchers are called just when the count is no older than today" (
     }
 
     counted = january(7 - days_ago)
-    save_stock("", midnight(counted) + 1h * hour_of_count + past_the_hour)
+    save_stock("")
+    set_saved_time("stock.csv", midnight(counted) + 1h * hour_of_count + past_the_hour)
     move_clock(midnight(january(7)) + 1h * hour_of_run - Clock.now())
     if days_ago > 0 {
       expect_refusal(stale_count(counted))
@@ -731,7 +778,7 @@ test "the menu and the reservations may be of any age" {
 // Its plan still begins with the evening that ate from the count.
 test "a run that's under way at midnight finishes the plan of the day on which it began" {
   with_thursday("2027-01-07,40\n2027-01-09,40", () => {
-    save_stock("Lomo,20,2027-01-09", Clock.now())
+    save_stock("Lomo,20,2027-01-09")
     Peers.add("first", january_order("A", 9, 9, cases: 1))
     set_peer("second", :slow(5s))
     move_clock(midnight(january(8)) - 2s - Clock.now())
@@ -741,7 +788,7 @@ test "a run that's under way at midnight finishes the plan of the day on which i
 
 test "a count that goes out of date while a run waits its turn is refused" {
   with_thursday("2027-01-07,40\n2027-01-09,40", () => {
-    save_stock("Lomo,20,2027-01-09", Clock.now())
+    save_stock("Lomo,20,2027-01-09")
     Peers.add("first", january_order("A", 9, 9, cases: 2))
     set_peer("second", :slow(5s))
     move_clock(midnight(january(8)) - 2s - Clock.now())
@@ -805,11 +852,9 @@ test "reservations with no row for the days that were asked for are refused" {
 
 // ## Names and sheets as they're written here
 
-const vacio_and_entrana = "cut,portion_grams,portions_per_guest\nVacío,500,1\nEntraña,500,1\n"
-
 test "an order that's listed without its accent isn't ordered again from the other butcher" {
   with_thursday("2027-01-08,40", () => {
-    write_file("kitchen/menu.csv", vacio_and_entrana)
+    write_menu(["Vacío", "Entraña"])
     for (id, listed, cut) in [("1", "VACIO", "Vacío"), ("2", "ENTRANA", "Entraña")] {
       Peers.add("first", Order { ..january_order(id, 8, 8, cases: 2), cut: listed })
       Peers.add("second", Order { ..january_order(id, 8, 8, cases: 0), cut, case_kg: 5 })
@@ -837,8 +882,8 @@ test "an order that's listed without its accent isn't ordered again from the oth
 
 test "an order is printed in its butcher's spelling, and a shortage or waste in the menu's" {
   with_thursday("2027-01-08,60", () => {
-    write_file("kitchen/menu.csv", vacio_and_entrana)
-    save_stock("entrana,31,2027-01-08", Clock.now())
+    write_menu(["Vacío", "Entraña"])
+    save_stock("entrana,31,2027-01-08")
     Peers.add("first", Order { ..january_order("A", 8, 8, cases: 1), cut: "VACIO" }, most: 2)
     stdout = """
       Plan for Thu 7 Jan to Fri 8 Jan
@@ -873,13 +918,10 @@ test "a doubled space makes another cut" {
 
 test "two rows of the menu that differ only in an accent are refused" {
   with_thursday("2027-01-08,40", () => {
-    write_file("kitchen/menu.csv", "{vacio_and_entrana}Vacio,400,1\n")
+    write_menu(["Vacío", "Entraña", "Vacio"])
     expect_refusal("menu.csv: \"Vacio\" is listed twice")
   })
 }
-
-// These letters have the same numbers in Windows-1252 as in Unicode.
-fn windows_1252(text: Str) -> List<u8> { text.char_list().map(letter => u8(Int(letter))) }
 
 test "each sheet may be in UTF-8 or in Windows-1252, whatever the others are in" {
   with_thursday("", () => {
@@ -1194,20 +1236,7 @@ fn add_orders(listed: [(Str, Cases)]) {
   }
 }
 
-// The run exits with 3, and has just these amendments and these orders that aren't confirmed.
-fn expect_doubts(amendments: [Str], unconfirmed: [Str], options: Str = "") -> Text {
-  run = run_command("kitchen{options}")
-  asked = plain_report.rows_under("Amendments", run.stdout).map(row => {
-    row.cut_text(" butcher ").1?.cut_text(" in place of").0 else panic("a row names its butcher")
-  })
-
-  expect run.exit_code == 3 and asked.sorted().join(", ") == amendments.join(", ")
-  expect plain_report.rows_under("Not confirmed", run.stdout).join("\n") == unconfirmed.join("\n")
-  run.stdout
-}
-
 const friday_lowered = "Fri 8 Jan Lomo first butcher A8 3 or the 1 case asked for counted as 1"
-const nothing_lacks = "May run out: none\n"
 
 // Friday and Saturday need a case each.
 fn with_two_surpluses(story: fn()) {
@@ -1220,8 +1249,12 @@ fn with_two_surpluses(story: fn()) {
 fn with_unanswered_decrease(story: fn()) {
   with_two_surpluses(() => {
     Peers.silence("first")
-    report = expect_doubts(["A8 asked for 1 case", "B9 asked for 1 case"], [friday_lowered])
-    expect report.contains(nothing_lacks) and Peers.cases() == [3, 0, 0, 1]
+    _ = expect_trouble(
+      asked: ["A8 asked for 1 case", "B9 asked for 1 case"],
+      unconfirmed: [friday_lowered],
+      lacking: [],
+    )
+    expect Peers.cases() == [3, 0, 0, 1]
     story()
   })
 }
@@ -1230,8 +1263,8 @@ test "a silent butcher is only sent the withdrawal, and the other is asked for a
   with_unanswered_decrease(() => {
     book("2027-01-08,20\n2027-01-09,80")
     Peers.entries[0].held = []
-    report = expect_doubts(["B9 asked for 4 cases"], [friday_lowered])
-    expect report.contains(nothing_lacks) and Peers.cases() == [3, 0, 0, 4]
+    _ = expect_trouble(asked: ["B9 asked for 4 cases"], unconfirmed: [friday_lowered], lacking: [])
+    expect Peers.cases() == [3, 0, 0, 4]
     expect Peers.entries[0].held == [NewTotal { cases: 3, version: 1 }; 3]
     expect Peers.entries[1].held.is_empty()
   })
@@ -1240,8 +1273,8 @@ test "a silent butcher is only sent the withdrawal, and the other is asked for a
 test "the other butcher makes up for an unconfirmed decrease, until it's withdrawn" {
   with_unanswered_decrease(() => {
     book("2027-01-08,60\n2027-01-09,20")
-    report = expect_doubts(["B8 asked for 2 cases"], [friday_lowered])
-    expect report.contains(nothing_lacks) and Peers.cases() == [3, 0, 2, 1]
+    _ = expect_trouble(asked: ["B8 asked for 2 cases"], unconfirmed: [friday_lowered], lacking: [])
+    expect Peers.cases() == [3, 0, 2, 1]
 
     Peers.answer_again()
     run = run_command("kitchen")
@@ -1255,7 +1288,7 @@ test "what the other butcher can't make up for is lacking" {
   with_unanswered_decrease(() => {
     book("2027-01-08,60\n2027-01-09,20")
     Peers.entries[2].most = 1
-    report = expect_doubts(["B8 asked for 2 cases"], [friday_lowered])
+    report = expect_trouble(asked: ["B8 asked for 2 cases"], unconfirmed: [friday_lowered])
     expect report.contains("it stands at 1 case\n") and Peers.cases() == [3, 0, 1, 1]
     expect report.contains("May run out:\n  Fri 8 Jan  Lomo  lacks 10 kg of 30 kg\n\n")
   })
@@ -1265,13 +1298,12 @@ test "a silent butcher's other orders aren't lowered, and are still printed as o
   with_thursday("2027-01-08,40\n2027-01-09,20", () => {
     add_orders([("A8", 3), ("B8", 3), ("B9", 3)])
     Peers.silence("second")
-    report = expect_doubts(
-      ["A8 asked for 2 cases", "B8 asked for 0 cases"],
-      ["Fri 8 Jan Lomo second butcher B8 3 or the 0 cases asked for counted as 0"],
-    )
+    report = expect_trouble(asked: ["A8 asked for 2 cases", "B8 asked for 0 cases"], unconfirmed: [
+      "Fri 8 Jan Lomo second butcher B8 3 or the 0 cases asked for counted as 0",
+    ])
     expect Peers.cases() == [2, 3, 3] and Peers.entries[2].held.is_empty()
     expect report.contains("second butcher  B9  3 cases of 10 kg  use by Sat 9 Jan  open\n")
-    expect report.contains(nothing_lacks)
+    expect report.contains("May run out: none\n")
     expect report.ends_with("waste:\n  Sat 9 Jan  Lomo  20 kg left at its use-by date\n")
   })
 }
@@ -1283,10 +1315,10 @@ test "if both butchers are silent, neither is asked anything new until they answ
   ]
   with_two_surpluses(() => {
     for butcher in ["first", "second"] { Peers.silence(butcher) }
-    _ = expect_doubts(["A8 asked for 1 case", "B9 asked for 1 case"], doubts)
+    _ = expect_trouble(asked: ["A8 asked for 1 case", "B9 asked for 1 case"], unconfirmed: doubts)
     if each(false, true) {
       book("2027-01-08,80\n2027-01-09,80")
-      _ = expect_doubts([], doubts)
+      _ = expect_trouble(asked: [], unconfirmed: doubts)
       book("2027-01-08,20\n2027-01-09,20")
     }
 
@@ -1303,12 +1335,13 @@ test "the other butcher's meat that keeps is lowered while one is silent" {
     Peers.add("first", open_order("A7", 7, 28, cases: 10))
     Peers.add("second", open_order("B8", 8, 28, cases: 20))
     Peers.silence("first")
-    report = expect_doubts(
-      ["A7 asked for 2 cases", "B8 asked for 16 cases"],
-      ["Thu 7 Jan Lomo first butcher A7 10 or the 2 cases asked for counted as 2"],
-      " --days 2",
+    _ = expect_trouble(
+      asked: ["A7 asked for 2 cases", "B8 asked for 16 cases"],
+      unconfirmed: ["Thu 7 Jan Lomo first butcher A7 10 or the 2 cases asked for counted as 2"],
+      lacking: [],
+      command: "kitchen --days 2",
     )
-    expect report.contains(nothing_lacks) and Peers.cases() == [10, 16]
+    expect Peers.cases() == [10, 16]
   })
 }
 
@@ -1318,12 +1351,18 @@ test "an unanswered increase isn't added twice, and doesn't hold up what's neede
   with_thursday("2027-01-08,60\n2027-01-09,40", () => {
     add_orders([("A8", 1), ("A9", 0), ("B8", 0), ("B9", 0)])
     Peers.silence("first")
-    report = expect_doubts(["A8 asked for 3 cases", "B9 asked for 2 cases"], [friday_raised])
-    expect report.contains("May run out:\n  Fri 8 Jan  Lomo  lacks 20 kg of 30 kg\n\n")
+    _ = expect_trouble(
+      asked: ["A8 asked for 3 cases", "B9 asked for 2 cases"],
+      unconfirmed: [friday_raised],
+      lacking: ["Fri 8 Jan Lomo lacks 20 kg of 30 kg"],
+    )
 
     book("2027-01-08,80\n2027-01-09,20")
-    later = expect_doubts(["B8 asked for 1 case", "B9 asked for 1 case"], [friday_raised])
-    expect later.contains("May run out:\n  Fri 8 Jan  Lomo  lacks 20 kg of 40 kg\n\n")
+    _ = expect_trouble(
+      asked: ["B8 asked for 1 case", "B9 asked for 1 case"],
+      unconfirmed: [friday_raised],
+      lacking: ["Fri 8 Jan Lomo lacks 20 kg of 40 kg"],
+    )
 
     Peers.deliver_held(Clock.now())
     expect Peers.cases() == [3, 0, 1, 1]
@@ -1334,11 +1373,11 @@ test "the other butcher's order isn't lowered for the cases of an unanswered inc
   with_thursday("2027-01-08,120", () => {
     add_orders([("A8", 1), ("B8", 3)])
     Peers.silence("first")
-    _ = expect_doubts(["A8 asked for 3 cases"], [friday_raised])
+    _ = expect_trouble(asked: ["A8 asked for 3 cases"], unconfirmed: [friday_raised])
 
     book("2027-01-08,60")
-    report = expect_doubts(["B8 asked for 2 cases"], [friday_raised])
-    expect report.contains(nothing_lacks) and Peers.cases() == [1, 2]
+    _ = expect_trouble(asked: ["B8 asked for 2 cases"], unconfirmed: [friday_raised], lacking: [])
+    expect Peers.cases() == [1, 2]
   })
 }
 
@@ -1351,7 +1390,7 @@ fn with_doubt_after_the_plan(story: fn()) {
     expect run_command("kitchen").exit_code == 3
 
     Peers.entries[0].trouble = :refuses(403)
-    write_file("kitchen/menu.csv", lomo_and_asado)
+    write_menu(["Lomo", "Asado"])
     book("2027-01-08,40")
     add_orders([("A8", 0), ("B8", 0)])
     Peers.add("first", Order { ..open_order("C8", 8, 8, cases: 0), cut: "Asado" })
@@ -1388,16 +1427,11 @@ test "a doubt about a cut that has left the menu is still printed" {
   with_thursday("2027-01-08,20", () => {
     add_orders([("A8", 3)])
     Peers.entries[0].trouble = :refuses(504)
-    _ = expect_doubts(["A8 asked for 1 case"], [friday_lowered])
+    _ = expect_trouble(asked: ["A8 asked for 1 case"], unconfirmed: [friday_lowered])
 
     write_menu(["Asado"])
     book("2027-01-08,0")
-    expect_trouble([
-      ("Amendments", []),
-      ("Confirmed deliveries", []),
-      ("Not confirmed", [friday_lowered]),
-      ("May run out", []),
-    ])
+    _ = expect_trouble(asked: [], deliveries: [], unconfirmed: [friday_lowered], lacking: [])
   })
 }
 
@@ -1411,11 +1445,12 @@ test "a journal that an earlier release saved stops its butcher until he answers
     Peers.entries[2].order.cutoff = midnight(january(11)) + 18h
     Peers.entries[2].trouble = :refuses(504)
     write_file("kitchen/state/unsettled.json", saved)
-    report = expect_doubts(
-      ["B8 asked for 2 cases"],
-      ["Tue 12 Jan Lomo first butcher A12 3 or the 1 case asked for after the plan"],
+    _ = expect_trouble(
+      asked: ["B8 asked for 2 cases"],
+      unconfirmed: ["Tue 12 Jan Lomo first butcher A12 3 or the 1 case asked for after the plan"],
+      lacking: [],
     )
-    expect report.contains(nothing_lacks) and Peers.cases() == [1, 2, 3]
+    expect Peers.cases() == [1, 2, 3]
     expect calls_to("first") == ["A12 for 3"] and read_file("kitchen/state/unsettled.json") == saved
 
     Peers.answer_again()
@@ -1430,10 +1465,9 @@ fn with_doubt_about_tuesday(trouble: Trouble, story: fn()) {
   with_thursday("2027-01-08,20\n2027-01-12,20", () => {
     add_orders([("A8", 1), ("A12", 3)])
     Peers.entries[1].trouble = trouble
-    _ = expect_doubts(
-      ["A12 asked for 1 case"],
-      ["Tue 12 Jan Lomo first butcher A12 3 or the 1 case asked for counted as 1"],
-    )
+    _ = expect_trouble(asked: ["A12 asked for 1 case"], unconfirmed: [
+      "Tue 12 Jan Lomo first butcher A12 3 or the 1 case asked for counted as 1",
+    ])
     story()
   })
 }
@@ -1491,13 +1525,12 @@ test "a doubt about yesterday's delivery is printed until its cutoff is a minute
     expect run_command("kitchen").exit_code == 3
 
     move_clock(midnight(january(8)) + 10s - Clock.now())
-    save_stock("", Clock.now())
+    save_stock("")
     book("2027-01-09,20")
     add_orders([("A9", 0)])
-    report = expect_doubts(
-      [],
-      ["Thu 7 Jan Lomo first butcher A7 3 or the 1 case asked for before the plan"],
-    )
+    report = expect_trouble(asked: [], unconfirmed: [
+      "Thu 7 Jan Lomo first butcher A7 3 or the 1 case asked for before the plan",
+    ])
     expect report.contains("Sat 9 Jan  Lomo  lacks 10 kg of 10 kg\n")
 
     move_clock(1m)
@@ -1506,15 +1539,6 @@ test "a doubt about yesterday's delivery is printed until its cutoff is a minute
 }
 
 // ## A dropped order
-
-// The run exits with 3, and prints just these rows under each of these headings.
-fn expect_trouble(sections: [(Str, [Str])], options: Str = "") {
-  run = run_command("kitchen{options}")
-  expect run.exit_code == 3
-  for (heading, rows) in sections {
-    expect plain_report.rows_under(heading, run.stdout).join("\n") == rows.join("\n")
-  }
-}
 
 test "an order isn't canceled in place of one that has been dropped" {
   with_thursday("2027-01-08,60", () => {
@@ -1547,7 +1571,7 @@ test "the other butcher is asked for a dropped order's cases, as well as for its
     Peers.entries[1].most = most
     delivery = "Fri 8 Jan Lomo second butcher B8 {most} cases of 10 kg use by Fri 8 Jan open"
     since = checkpoint()
-    expect_trouble([("Confirmed deliveries", [delivery]), ("May run out", lacks)])
+    _ = expect_trouble(deliveries: [delivery], lacking: lacks)
     expect since.outgoing_calls("PUT /orders/A8").size == 1 and Peers.cases()[1] == most
   })
 }
@@ -1556,7 +1580,7 @@ test "an order that was lowered is raised again if the one that was to replace i
   with_thursday("2027-01-08,40", () => {
     add_orders([("A8", 3), ("B8", 3)])
     Peers.entries[0].trouble = :dropped_once_listed
-    expect_trouble([("May run out", [])])
+    _ = expect_trouble(lacking: [])
     expect Peers.cases()[1] == 2 and Peers.entries[1].order.version == 3
   })
 }
@@ -1566,7 +1590,7 @@ test "an order that was lowered before another's 404 is only raised for the plan
     Peers.add("first", open_order("A7", 7, 28, cases: 10))
     Peers.add("second", open_order("B8", 8, 28, cases: 20))
     Peers.entries[1].trouble = :dropped_once_listed
-    expect_trouble([("May run out", [])], " --days 2")
+    _ = expect_trouble(lacking: [], command: "kitchen --days 2")
     expect Peers.attempts.map(attempt => (attempt.at, attempt.asked.cases))
       == [(0, 2), (1, 16), (0, 4)]
     expect Peers.cases()[0] == 4
@@ -1578,7 +1602,7 @@ test "a 404 for a decrease doesn't put that butcher's other deliveries last" {
     Peers.add("first", open_order("A8", 8, 9, cases: 3))
     add_orders([("A9", 0), ("B9", 0)])
     Peers.entries[0].trouble = :dropped_once_listed
-    expect_trouble([("May run out", [])])
+    _ = expect_trouble(lacking: [])
     expect Peers.cases()[1..] == [1, 0]
   })
 }
@@ -1587,10 +1611,9 @@ test "an increase that may have had an effect before its 404 is neither counted 
   with_thursday("2027-01-08,60", () => {
     add_orders([("A8", 1), ("B8", 0)])
     Peers.entries[0].trouble = :holds_then_refuses(404)
-    report = expect_doubts(
-      ["A8 asked for 3 cases"],
-      ["Fri 8 Jan Lomo first butcher A8 1 or the 3 cases asked for counted as 0"],
-    )
+    report = expect_trouble(asked: ["A8 asked for 3 cases"], unconfirmed: [
+      "Fri 8 Jan Lomo first butcher A8 1 or the 3 cases asked for counted as 0",
+    ])
     expect report.contains("Fri 8 Jan  Lomo  lacks 30 kg of 30 kg\n") and Peers.cases()[1] == 0
 
     Peers.entries[0].trouble = :dropped
@@ -1602,22 +1625,18 @@ test "the other butcher makes up for an order that's gone after a decrease that 
   with_thursday("2027-01-08,20", () => {
     add_orders([("A8", 3), ("B8", 0)])
     Peers.entries[0].trouble = :holds_then_refuses(404)
-    report = expect_doubts(
-      ["A8 asked for 1 case", "B8 asked for 1 case"],
-      ["Fri 8 Jan Lomo first butcher A8 3 or the 1 case asked for counted as 0"],
+    _ = expect_trouble(
+      asked: ["A8 asked for 1 case", "B8 asked for 1 case"],
+      unconfirmed: ["Fri 8 Jan Lomo first butcher A8 3 or the 1 case asked for counted as 0"],
+      lacking: [],
     )
-    expect report.contains(nothing_lacks) and Peers.cases()[1] == 1
+    expect Peers.cases()[1] == 1
   })
 }
 
 // ## A stalling butcher
 
 const five_cuts: List<Text> = ["Asado", "Bife", "Cuadril", "Lomo", "Matambre"]
-
-fn write_menu(cuts: [Text]) {
-  rows = cuts.map(cut => "{cut},500,1").join("\n")
-  write_file("kitchen/menu.csv", "cut,portion_grams,portions_per_guest\n{rows}")
-}
 
 // Each cut has 3 cases from the first butcher on Friday, and 1 from the second on Saturday.
 fn with_five_cuts(reservations: Str, story: fn()) {
@@ -1641,12 +1660,6 @@ fn stall_before_cutoffs() {
   }
 }
 
-// Returns each call that this butcher got, however many attempts it took.
-fn calls_to(butcher: Str) -> List<Text> {
-  attempts = Peers.attempts.filter(attempt => attempt.entry.butcher == butcher)
-  Set.of(attempts.map(attempt => "{attempt.entry.order.id} for {attempt.asked.cases}")).keys()
-}
-
 fn friday_doubts(count: Size) -> List<Text> {
   List.filled_by(count, at => {
     "Fri 8 Jan {five_cuts[at]} first butcher A8-{at} 3 or the 1 case asked for counted as 1"
@@ -1661,7 +1674,7 @@ test "a butcher who has stalled for a minute is sent no more amendments, until t
     run = run_command("kitchen")
     expect Peers.cases() == [3, 4, 3, 4, 3, 4, 3, 4, 3, 4]
     expect calls_to("first") == ["A8-0 for 1", "A8-1 for 1"]
-    expect run.exit_code == 3 and run.stdout.contains(nothing_lacks)
+    expect run.exit_code == 3 and run.stdout.contains("May run out: none\n")
     expect plain_report.rows_under("Not confirmed", run.stdout) == friday_doubts(2)
     for at in 2..5 {
       order = "Fri 8 Jan {five_cuts[at]} first butcher A8-{at}"
@@ -1690,7 +1703,7 @@ test "a butcher who has stalled for a minute is sent no more withdrawals, and th
     run = run_command("kitchen")
     expect Peers.cases() == [3, 4, 3, 4, 3, 4, 3, 4, 3, 4]
     expect calls_to("first") == ["A8-0 for 3", "A8-1 for 3"]
-    expect run.exit_code == 3 and run.stdout.contains(nothing_lacks)
+    expect run.exit_code == 3 and run.stdout.contains("May run out: none\n")
     expect plain_report.rows_under("Not confirmed", run.stdout) == friday_doubts(5)
   })
 }
@@ -1702,7 +1715,7 @@ test "the other butcher is asked for an increase that's kept back from one who h
     stall_before_cutoffs()
     run = run_command("kitchen")
     expect run.stdout.contains("asked for 1 case in place of 0  {kept_back}\n")
-    expect run.stdout.contains(nothing_lacks) and Peers.cases()[9..] == [1, 0]
+    expect run.stdout.contains("May run out: none\n") and Peers.cases()[9..] == [1, 0]
   })
 }
 
@@ -1814,7 +1827,7 @@ test "each butcher is called just until he has lost a minute, whatever the calls
 // the first butcher can't fill two of them. Wednesday has too much Asado. Both use the same ids.
 fn with_busy_week(story: fn()) {
   with_kitchen("2027-03-02,50\n2027-03-03,50", () => {
-    write_file("kitchen/menu.csv", lomo_and_asado)
+    write_menu(["Lomo", "Asado"])
     Peers.add("first", lomo("1", 2, 2, cases: 1), most: 2)
     Peers.add("first", lomo("2", 3, 3, cases: 1))
     Peers.add("first", asado("3", 2, 2, cases: 1), most: 1)
@@ -1954,6 +1967,11 @@ fn Offer.order(self, id: Str, terms: Terms) -> Order {
   Order { ..order, cut: @meat.name }
 }
 
+// Books the guests who eat these kilos of each cut, from March 1 on.
+fn book_kilos(needs: [SmallAmount]) {
+  book(List.filled_by(needs.size, at => "{march(at + 1)},{2 * needs[at]}").join("\n"))
+}
+
 // Each butcher numbers its own orders from 0.
 fn add_offer(offer: Offer) {
   id = "{Peers.entries.count(entry => entry.butcher == offer.butcher.name)}"
@@ -1972,9 +1990,10 @@ test "the report and the exit code agree with the butchers' own books" (
   stock: (SmallDay, SmallAmount),
 ) {
   kilos = needs.map(need => Int(need))
-  with_kitchen(List.filled_by(5, at => "{march(at + 1)},{2 * kilos[at]}").join("\n"), () => {
-    write_file("kitchen/menu.csv", lomo_and_asado)
-    write_file("kitchen/stock.csv", "cut,kg,use_by\nAsado,{stock.1},{march(stock.0)}")
+  with_kitchen("", () => {
+    book_kilos(needs)
+    write_menu(["Lomo", "Asado"])
+    save_stock("Asado,{stock.1},{march(stock.0)}")
     for offer in offers { add_offer(offer) }
     listed = copy Peers.entries
     run = run_command("kitchen")
@@ -2072,7 +2091,7 @@ test "a silent butcher is asked one thing about each cut, and only confirmed cas
   silent: Butcher,
 ) {
   with_kitchen("", () => {
-    write_file("kitchen/menu.csv", lomo_and_asado)
+    write_menu(["Lomo", "Asado"])
     for offer in offers { add_offer(offer) }
     Peers.silence(silent.name)
     book_kilos(earlier_needs)
@@ -2158,11 +2177,6 @@ test "a butcher is stopped until some run has seen his doubt settled, and never 
   })
 }
 
-// Books the guests who eat these kilos of each cut, from March 1 on.
-fn book_kilos(needs: [SmallAmount]) {
-  book(List.filled_by(needs.size, at => "{march(at + 1)},{2 * needs[at]}").join("\n"))
-}
-
 // ## Generated weeks with usual.csv
 
 type FewGuests = Int where 0 <= it <= 4
@@ -2191,7 +2205,7 @@ fn with_crowds(crowds: [Crowd], offers: [LongOffer], story: fn()) {
     rows =
       List.filled_by(crowds.size, at => "{march(at + 1)},{crowds[at].usual},{crowds[at].walk_ins}")
     write_file("kitchen/usual.csv", usual_sheet(rows: rows.join("\n")))
-    write_file("kitchen/menu.csv", "cut,portion_grams,portions_per_guest\nLomo,1000,1")
+    write_menu(["Lomo"], portion_grams: 1000)
     for at, offer in offers {
       use_by = offer.delivery + offer.keeps
       order = lomo("{at}", offer.delivery, use_by, offer.cases, Kg(offer.case_kg))
@@ -2247,7 +2261,7 @@ test "with usual.csv, just the cases are canceled that no evening through the ne
 ) {
   cold_room = List.filled(stock.1, Kilo { arrives: 1, use_by: 1 + stock.0 })
   with_crowds(crowds, offers, () => {
-    write_file("kitchen/stock.csv", "cut,kg,use_by\nLomo,{stock.1},{march(1 + stock.0)}")
+    save_stock("Lomo,{stock.1},{march(1 + stock.0)}")
     listed = copy Peers.entries
     _ = run_command("kitchen --days {days}")
     books = copy Peers.entries
