@@ -11,7 +11,7 @@ import server/scenarios {
   wait, write_file,
 }
 import ./fake_butchers { Attempt, Entry, FakeButchers, NewTotal, Trouble }
-import ./orders { Butcher, Cases, Order }
+import ./orders { Butcher, CaseWeight, Cases, Order }
 import ./plain_report { Kilo }
 import ./projection { Kg }
 import ./samples {
@@ -57,6 +57,39 @@ fn set_saved_time(sheet: Str, saved: Moment) {
 
 // These letters have the same numbers in Windows-1252 as in Unicode.
 fn windows_1252(text: Str) -> List<u8> { text.char_list().map(letter => u8(Int(letter))) }
+
+// Returns 18:00 on the eve of this day of January.
+fn eve_of(day: Int) -> Moment { midnight(january(day)) - 6h }
+
+// Gives a butcher an order. "A8" is the first butcher's for January 8 and "B8" the second's, and a
+// name such as "A8-2" makes another for that day. He takes any total from `least` through `most`.
+// Unless the call says otherwise, the order's id is its name, and it doesn't keep. Its cutoff is on
+// the eve of its delivery, or at noon for Thursday's, so that it's open.
+fn add_order(
+  name: Str,
+  cases: Cases,
+  cut: Str = "Lomo",
+  use_by: Int? = none,
+  case_kg: CaseWeight = 10,
+  cutoff: Moment? = none,
+  least: Cases = 0,
+  most: Cases = 100,
+  id: Str? = none,
+) {
+  day = name[1..].cut('-').0.to_int() else panic("an order's name has its day")
+  order = Order {
+    id: id else name,
+    version: 1,
+    cut,
+    delivery: january(day),
+    use_by: january(use_by else day),
+    cutoff: cutoff else (if day == 7 { midnight(january(7)) + 12h } else { eve_of(day) }),
+    case_kg,
+    cases,
+  }
+
+  Peers.add(if name.starts_with("A") { "first" } else { "second" }, order, least, most)
+}
 
 // Returns each call that this butcher got, however many attempts it took.
 fn calls_to(butcher: Str) -> List<Text> {
@@ -235,9 +268,9 @@ test "a list with half a case, or with the same order twice, is refused" {
 
 test "a list is refused if a case's weight has over three decimals, even off the menu" {
   with_thursday("2027-01-08,60", () => {
-    add_orders([("A8", 1)])
-    chorizo = json.encode(Order { ..open_order("B8", 8, 8, cases: 1), cut: "Chorizo" })
-    listed = chorizo.replace(`"case_kg":10.000`, `"case_kg":4.53592`)
+    add_order("A8", 1)
+    add_order("B8", 1, cut: "Chorizo")
+    listed = json.encode(Peers.entries[1].order).replace(`"case_kg":10.000`, `"case_kg":4.53592`)
     set_peer_behavior("second", Behavior { body: "\{\"orders\":[{listed}]\}" })
     run = run_command("kitchen")
     expect run.exit_code == 3 and run.stdout == "" and Peers.attempts.is_empty()
@@ -282,7 +315,8 @@ test "when one butcher accepts part of an increase, the other is asked for the r
 
 test "the increase with the earlier cutoff is sent first, and the report goes by the deliveries" {
   with_thursday("2027-01-08,40\n2027-01-09,60", () => {
-    add_orders([("A8", 1), ("A9", 1)])
+    add_order("A8", 1)
+    add_order("A9", 1)
     Peers.entries[1].order.cutoff = Peers.entries[0].order.cutoff - 1h
     run = run_command("kitchen")
     expect run.exit_code == 0 and Peers.cases() == [2, 3]
@@ -298,7 +332,7 @@ test "the increase with the earlier cutoff is sent first, and the report goes by
 
 test "an increase that meets someone else's change waits for the next run" {
   with_thursday("2027-01-08,60", () => {
-    add_orders([("A8", 1)])
+    add_order("A8", 1)
     Peers.entries[0].trouble = :changed_once_listed
     run = run_command("kitchen")
     expect run.exit_code == 1 and Peers.cases() == [1]
@@ -703,22 +737,12 @@ fn with_thursday(reservations: Str, story: fn()) {
   })
 }
 
-// Returns an order of Lomo in cases of 10 kg, whose cutoff is at 18:00 on the eve of its delivery.
-fn january_order(id: Str, delivery: Int, use_by: Int, cases: Cases) -> Order {
-  Order {
-    ..lomo(id, delivery, use_by, cases, case_kg: 10),
-    delivery: january(delivery),
-    use_by: january(use_by),
-    cutoff: midnight(january(delivery)) - 6h,
-  }
-}
-
 test "yesterday's count is refused, even if it has no rows" {
   rows = each("Lomo,20,2027-01-08", "")
   with_thursday("2027-01-06,40\n2027-01-08,40", () => {
     save_stock(rows)
     set_saved_time("stock.csv", midnight(january(7)) - 1s)
-    Peers.add("first", january_order("A", 8, 8, cases: 2))
+    add_order("A8", 2)
     expect_refusal(stale_count(january(6)))
     expect Peers.cases() == [2]
   })
@@ -728,10 +752,12 @@ test "a count that was saved on the stroke of midnight is today's" {
   with_thursday("2027-01-06,40\n2027-01-08,40", () => {
     save_stock("")
     set_saved_time("stock.csv", midnight(january(7)))
-    Peers.add("first", january_order("A", 8, 8, cases: 2))
+    add_order("A8", 2)
     run = run_command("kitchen")
     expect run.exit_code == 0 and run.stdout.contains("Amendments: none")
-    expect run.stdout.contains("deliveries:\n  Fri 8 Jan  Lomo  first butcher  A  2 cases of 10 kg")
+    expect run.stdout.contains(
+      "deliveries:\n  Fri 8 Jan  Lomo  first butcher  A8  2 cases of 10 kg"
+    )
   })
 }
 
@@ -748,7 +774,7 @@ test "the butchers are called just when the count is no older than today" (
 ) {
   past_the_hour = each(0s, 1h - 1ms)
   with_thursday("2027-01-09,40", () => {
-    Peers.add("first", january_order("A", 9, 9, cases: if is_surplus { 3 } else { 1 }))
+    add_order("A9", if is_surplus { 3 } else { 1 })
     if is_in_doubt {
       Peers.entries[0].trouble = :holds
       expect run_command("kitchen").exit_code == 3
@@ -770,7 +796,7 @@ test "the butchers are called just when the count is no older than today" (
 test "the menu and the reservations may be of any age" {
   with_thursday("2027-01-08,40", () => {
     for sheet in ["menu.csv", "reservations.csv"] { set_saved_time(sheet, Clock.now() - 24h * 400) }
-    Peers.add("first", january_order("A", 8, 8, cases: 1))
+    add_order("A8", 1)
     expect run_command("kitchen").exit_code == 0 and Peers.cases() == [2]
   })
 }
@@ -779,7 +805,7 @@ test "the menu and the reservations may be of any age" {
 test "a run that's under way at midnight finishes the plan of the day on which it began" {
   with_thursday("2027-01-07,40\n2027-01-09,40", () => {
     save_stock("Lomo,20,2027-01-09")
-    Peers.add("first", january_order("A", 9, 9, cases: 1))
+    add_order("A9", 1)
     set_peer("second", :slow(5s))
     move_clock(midnight(january(8)) - 2s - Clock.now())
     expect run_command("kitchen").exit_code == 0 and Peers.cases() == [2]
@@ -789,7 +815,7 @@ test "a run that's under way at midnight finishes the plan of the day on which i
 test "a count that goes out of date while a run waits its turn is refused" {
   with_thursday("2027-01-07,40\n2027-01-09,40", () => {
     save_stock("Lomo,20,2027-01-09")
-    Peers.add("first", january_order("A", 9, 9, cases: 2))
+    add_order("A9", 2)
     set_peer("second", :slow(5s))
     move_clock(midnight(january(8)) - 2s - Clock.now())
     earlier = start_command("kitchen")
@@ -806,10 +832,7 @@ test "a count that goes out of date while a run waits its turn is refused" {
 // There are two cases each for Friday, Sunday and Tuesday, which keep for a day.
 fn with_three_deliveries(reservations: Str, story: fn()) {
   with_thursday(reservations, () => {
-    for (id, day) in [("A1", 8), ("A3", 10), ("A5", 12)] {
-      Peers.add("first", january_order(id, day, day + 1, cases: 2))
-    }
-
+    for day in [8, 10, 12] { add_order("A{day}", 2, use_by: day + 1) }
     story()
   })
 }
@@ -825,7 +848,7 @@ test "a booking after the days that were asked for leaves the unbooked days' ord
       Amendments: none
 
       Confirmed deliveries:
-        Fri 8 Jan  Lomo  first butcher  A1  2 cases of 10 kg  use by Sat 9 Jan  open
+        Fri 8 Jan  Lomo  first butcher  A8  2 cases of 10 kg  use by Sat 9 Jan  open
 
       May run out: none
 
@@ -856,8 +879,8 @@ test "an order that's listed without its accent isn't ordered again from the oth
   with_thursday("2027-01-08,40", () => {
     write_menu(["Vacío", "Entraña"])
     for (id, listed, cut) in [("1", "VACIO", "Vacío"), ("2", "ENTRANA", "Entraña")] {
-      Peers.add("first", Order { ..january_order(id, 8, 8, cases: 2), cut: listed })
-      Peers.add("second", Order { ..january_order(id, 8, 8, cases: 0), cut, case_kg: 5 })
+      add_order("A8", 2, cut: listed, id: id)
+      add_order("B8", 0, cut: cut, case_kg: 5, id: id)
     }
 
     run = run_command("kitchen")
@@ -884,15 +907,15 @@ test "an order is printed in its butcher's spelling, and a shortage or waste in 
   with_thursday("2027-01-08,60", () => {
     write_menu(["Vacío", "Entraña"])
     save_stock("entrana,31,2027-01-08")
-    Peers.add("first", Order { ..january_order("A", 8, 8, cases: 1), cut: "VACIO" }, most: 2)
+    add_order("A8", 1, cut: "VACIO", most: 2)
     stdout = """
       Plan for Thu 7 Jan to Fri 8 Jan
 
       Amendments:
-        Fri 8 Jan  VACIO  first butcher  A  asked for 3 cases in place of 1  it stands at 2 cases
+        Fri 8 Jan  VACIO  first butcher  A8  asked for 3 cases in place of 1  it stands at 2 cases
 
       Confirmed deliveries:
-        Fri 8 Jan  VACIO  first butcher  A  2 cases of 10 kg  use by Fri 8 Jan  open
+        Fri 8 Jan  VACIO  first butcher  A8  2 cases of 10 kg  use by Fri 8 Jan  open
 
       May run out:
         Fri 8 Jan  Vacío  lacks 10 kg of 30 kg
@@ -908,8 +931,8 @@ test "an order is printed in its butcher's spelling, and a shortage or waste in 
 test "a doubled space makes another cut" {
   with_thursday("2027-01-08,60", () => {
     write_menu(["Bife de chorizo"])
-    Peers.add("first", Order { ..open_order("A8", 8, 8, cases: 3), cut: "Bife  de chorizo" })
-    Peers.add("second", Order { ..open_order("B8", 8, 8, cases: 0), cut: "Bife de chorizo" })
+    add_order("A8", 3, cut: "Bife  de chorizo")
+    add_order("B8", 0, cut: "Bife de chorizo")
     run = run_command("kitchen")
     expect run.exit_code == 0 and Peers.cases() == [3, 3] and calls_to("first").is_empty()
     expect run.stdout.contains("A8  3 cases of 10 kg  use by Fri 8 Jan  open, not on the menu\n")
@@ -949,15 +972,15 @@ test "the sheets are read as Excel saves them in Argentina" {
       write_file("kitchen/{sheet}.csv", windows_1252(text))
     }
 
-    Peers.add("first", Order { ..january_order("A", 9, 9, cases: 1), cut: "Vacío" })
+    add_order("A9", 1, cut: "Vacío")
     stdout = """
       Plan for Thu 7 Jan to Sat 9 Jan
 
       Amendments:
-        Sat 9 Jan  Vacío  first butcher  A  asked for 2 cases in place of 1  accepted
+        Sat 9 Jan  Vacío  first butcher  A9  asked for 2 cases in place of 1  accepted
 
       Confirmed deliveries:
-        Sat 9 Jan  Vacío  first butcher  A  2 cases of 10 kg  use by Sat 9 Jan  open
+        Sat 9 Jan  Vacío  first butcher  A9  2 cases of 10 kg  use by Sat 9 Jan  open
 
       May run out: none
 
@@ -977,7 +1000,7 @@ test "reservations are read whatever other separators their notes have" {
   )
   with_thursday("", () => {
     write_file("kitchen/reservations.csv", sheet)
-    add_orders([("A8", 1)])
+    add_order("A8", 1)
     expect run_command("kitchen").exit_code == 0 and Peers.cases() == [3]
   })
 }
@@ -986,7 +1009,7 @@ test "the count is read whatever commas the heading of its notes has" {
   with_thursday("2027-01-08,60", () => {
     header = "cut;kg;use_by;Notas (lote, proveedor, cámara, estante, etc.)"
     write_file("kitchen/stock.csv", "{header}\nLomo;12,5;8/1/2027;\n")
-    add_orders([("A8", 1)])
+    add_order("A8", 1)
     run = run_command("kitchen")
     expect run.exit_code == 0 and Peers.cases() == [2]
     expect run.stdout.ends_with("waste:\n  Fri 8 Jan  Lomo  2.5 kg left at its use-by date\n")
@@ -1041,14 +1064,9 @@ test "a usual.csv that's there but can't be read isn't taken for a missing one" 
 // There are two cases each for Thursday, Friday and Saturday, which don't keep.
 fn with_daily_deliveries(reservations: Str, story: fn()) {
   with_usual_guests(reservations, () => {
-    for day in 7..=9 { Peers.add("first", open_order("A{day}", day, day, cases: 2)) }
+    for day in 7..=9 { add_order("A{day}", 2) }
     story()
   })
-}
-
-// Returns an order that's still open on Thursday morning, even if it's delivered that day.
-fn open_order(id: Str, delivery: Int, use_by: Int, cases: Cases) -> Order {
-  Order { ..january_order(id, delivery, use_by, cases), cutoff: midnight(january(delivery)) + 12h }
 }
 
 test "each of the days asked for is planned, for the guests that it expects" {
@@ -1112,12 +1130,12 @@ test "a date's row replaces its weekday's, and a party on a closed day is still 
 test "both butchers are asked for the usual guests' meat, and what's lacking is reported" {
   with_usual_guests("", () => {
     write_file("kitchen/usual.csv", usual_sheet().replace("Thursday,40", "Thursday,100"))
-    Peers.add("first", open_order("A", 7, 7, cases: 2), most: 3)
-    Peers.add("second", Order { ..open_order("B", 7, 7, cases: 0), case_kg: 5 }, most: 2)
+    add_order("A7", 2, most: 3)
+    add_order("B7", 0, case_kg: 5, most: 2)
     run = run_command("kitchen --days 1")
     expect run.exit_code == 1 and Peers.cases() == [3, 2]
-    expect run.stdout.contains("A  asked for 5 cases in place of 2  it stands at 3 cases\n")
-    expect run.stdout.contains("B  asked for 4 cases in place of 0  it stands at 2 cases\n")
+    expect run.stdout.contains("A7  asked for 5 cases in place of 2  it stands at 3 cases\n")
+    expect run.stdout.contains("B7  asked for 4 cases in place of 0  it stands at 2 cases\n")
     expect run.stdout.contains("May run out:\n  Thu 7 Jan  Lomo  lacks 10 kg of 50 kg\n\n")
   })
 }
@@ -1143,7 +1161,7 @@ test "a run that waits its turn plans from usual.csv as it is by then" {
 // it.
 fn with_meat_that_keeps(cases: Cases, reservations: Str, story: fn()) {
   with_usual_guests(reservations, () => {
-    Peers.add("first", open_order("A", 7, 28, cases))
+    add_order("A7", cases, use_by: 28)
     story()
   })
 }
@@ -1199,16 +1217,14 @@ test "meat that keeps isn't lowered past its cutoff" {
 test "meat that doesn't keep stays on order if it spares what a later evening needs" {
   with_meat_that_keeps(15, "", () => {
     Peers.entries[0].order.cutoff = Clock.now()
-    Peers.add("second", open_order("B", 7, 8, cases: 9))
+    add_order("B7", 9, use_by: 8)
     expect_two_days_to_leave([15, 3])
   })
 }
 
 test "the earliest delivery is lowered first, and one after the plan is left out" {
   with_usual_guests("", () => {
-    for (day, cases) in [(7, 10), (9, 20), (12, 50)] {
-      Peers.add("first", open_order("A{day}", day, 28, cases))
-    }
+    for (day, cases) in [(7, 10), (9, 20), (12, 50)] { add_order("A{day}", cases, use_by: 28) }
 
     run = run_command("kitchen --days 3")
     expect run.exit_code == 0 and Peers.cases() == [4, 16, 50] and not run.stdout.contains("A12")
@@ -1217,9 +1233,14 @@ test "the earliest delivery is lowered first, and one after the plan is left out
 
 test "a delivery that a reply moves past the plan is neither counted nor lowered again" {
   with_meat_that_keeps(30, "", () => {
-    Peers.add("second", open_order("B", 7, 28, cases: 0))
-    Peers.add("second", open_order("C", 8, 28, cases: 30))
-    Peers.entries[0].revised = open_order("A", 9, 28, cases: 0)
+    add_order("B7", 0, use_by: 28)
+    add_order("B8", 30, use_by: 28)
+    Peers.entries[0].revised = Order {
+      ..Peers.entries[0].order,
+      delivery: january(9),
+      cutoff: eve_of(9),
+    }
+
     Peers.entries[0].least = 20
     expect_two_days_to_leave([20, 2, 16])
   })
@@ -1227,21 +1248,15 @@ test "a delivery that a reply moves past the plan is neither counted nor lowered
 
 // ## A silent butcher
 
-// Each order is given by its id and cases. "A8" is the first butcher's for the 8th and "B8" the
-// second's, and neither keeps.
-fn add_orders(listed: [(Str, Cases)]) {
-  for (id, cases) in listed {
-    day = id[1..].to_int() else panic("an id ends with its day")
-    Peers.add(if id.starts_with("A") { "first" } else { "second" }, open_order(id, day, day, cases))
-  }
-}
-
 const friday_lowered = "Fri 8 Jan Lomo first butcher A8 3 or the 1 case asked for counted as 1"
 
 // Friday and Saturday need a case each.
 fn with_two_surpluses(story: fn()) {
   with_thursday("2027-01-08,20\n2027-01-09,20", () => {
-    add_orders([("A8", 3), ("A9", 0), ("B8", 0), ("B9", 3)])
+    add_order("A8", 3)
+    add_order("A9", 0)
+    add_order("B8", 0)
+    add_order("B9", 3)
     story()
   })
 }
@@ -1296,7 +1311,9 @@ test "what the other butcher can't make up for is lacking" {
 
 test "a silent butcher's other orders aren't lowered, and are still printed as open" {
   with_thursday("2027-01-08,40\n2027-01-09,20", () => {
-    add_orders([("A8", 3), ("B8", 3), ("B9", 3)])
+    add_order("A8", 3)
+    add_order("B8", 3)
+    add_order("B9", 3)
     Peers.silence("second")
     report = expect_trouble(asked: ["A8 asked for 2 cases", "B8 asked for 0 cases"], unconfirmed: [
       "Fri 8 Jan Lomo second butcher B8 3 or the 0 cases asked for counted as 0",
@@ -1332,8 +1349,8 @@ test "if both butchers are silent, neither is asked anything new until they answ
 
 test "the other butcher's meat that keeps is lowered while one is silent" {
   with_usual_guests("", () => {
-    Peers.add("first", open_order("A7", 7, 28, cases: 10))
-    Peers.add("second", open_order("B8", 8, 28, cases: 20))
+    add_order("A7", 10, use_by: 28)
+    add_order("B8", 20, use_by: 28)
     Peers.silence("first")
     _ = expect_trouble(
       asked: ["A7 asked for 2 cases", "B8 asked for 16 cases"],
@@ -1349,7 +1366,10 @@ const friday_raised = "Fri 8 Jan Lomo first butcher A8 1 or the 3 cases asked fo
 
 test "an unanswered increase isn't added twice, and doesn't hold up what's needed besides" {
   with_thursday("2027-01-08,60\n2027-01-09,40", () => {
-    add_orders([("A8", 1), ("A9", 0), ("B8", 0), ("B9", 0)])
+    add_order("A8", 1)
+    add_order("A9", 0)
+    add_order("B8", 0)
+    add_order("B9", 0)
     Peers.silence("first")
     _ = expect_trouble(
       asked: ["A8 asked for 3 cases", "B9 asked for 2 cases"],
@@ -1371,7 +1391,8 @@ test "an unanswered increase isn't added twice, and doesn't hold up what's neede
 
 test "the other butcher's order isn't lowered for the cases of an unanswered increase" {
   with_thursday("2027-01-08,120", () => {
-    add_orders([("A8", 1), ("B8", 3)])
+    add_order("A8", 1)
+    add_order("B8", 3)
     Peers.silence("first")
     _ = expect_trouble(asked: ["A8 asked for 3 cases"], unconfirmed: [friday_raised])
 
@@ -1385,15 +1406,16 @@ test "the other butcher's order isn't lowered for the cases of an unanswered inc
 // plan ends on Friday, which needs two cases of each cut.
 fn with_doubt_after_the_plan(story: fn()) {
   with_thursday("2027-01-09,20", () => {
-    Peers.add("first", Order { ..open_order("A9", 9, 9, cases: 3), cut: "LOMO" })
+    add_order("A9", 3, cut: "LOMO")
     Peers.silence("first")
     expect run_command("kitchen").exit_code == 3
 
     Peers.entries[0].trouble = :refuses(403)
     write_menu(["Lomo", "Asado"])
     book("2027-01-08,40")
-    add_orders([("A8", 0), ("B8", 0)])
-    Peers.add("first", Order { ..open_order("C8", 8, 8, cases: 0), cut: "Asado" })
+    add_order("A8", 0)
+    add_order("B8", 0)
+    add_order("A8-2", 0, cut: "Asado")
     story()
   })
 }
@@ -1410,7 +1432,15 @@ test "a doubt after the plan's end stops its butcher's orders of that cut, and n
 
 test "a doubt after the plan's end is over if the list shows that its order has changed" {
   with_doubt_after_the_plan(() => {
-    Peers.entries[0].order = Order { ..january_order("A9", 7, 7, cases: 3), version: 2 }
+    Peers.entries[0].order = Order {
+      ..Peers.entries[0].order,
+      version: 2,
+      cut: "Lomo",
+      delivery: january(7),
+      use_by: january(7),
+      cutoff: eve_of(7),
+    }
+
     expect run_command("kitchen").exit_code == 0 and Peers.cases() == [3, 2, 0, 2]
   })
 }
@@ -1425,7 +1455,7 @@ test "a doubt is over if its order has gone from the list for its day" {
 
 test "a doubt about a cut that has left the menu is still printed" {
   with_thursday("2027-01-08,20", () => {
-    add_orders([("A8", 3)])
+    add_order("A8", 3)
     Peers.entries[0].trouble = :refuses(504)
     _ = expect_trouble(asked: ["A8 asked for 1 case"], unconfirmed: [friday_lowered])
 
@@ -1441,8 +1471,9 @@ test "a journal that an earlier release saved stops its butcher until he answers
     + `"delivery":"2027-01-12","use_by":"2027-01-12","cutoff":"2027-01-11T21:00:00.000Z",`
     + `"case_kg":10.000,"cases":3},"cases":1}]}`
   with_thursday("2027-01-08,60", () => {
-    add_orders([("A8", 1), ("B8", 0), ("A12", 3)])
-    Peers.entries[2].order.cutoff = midnight(january(11)) + 18h
+    add_order("A8", 1)
+    add_order("B8", 0)
+    add_order("A12", 3)
     Peers.entries[2].trouble = :refuses(504)
     write_file("kitchen/state/unsettled.json", saved)
     _ = expect_trouble(
@@ -1463,7 +1494,8 @@ test "a journal that an earlier release saved stops its butcher until he answers
 // Friday and Tuesday need a case each, and Tuesday's decrease has met this trouble.
 fn with_doubt_about_tuesday(trouble: Trouble, story: fn()) {
   with_thursday("2027-01-08,20\n2027-01-12,20", () => {
-    add_orders([("A8", 1), ("A12", 3)])
+    add_order("A8", 1)
+    add_order("A12", 3)
     Peers.entries[1].trouble = trouble
     _ = expect_trouble(asked: ["A12 asked for 1 case"], unconfirmed: [
       "Tue 12 Jan Lomo first butcher A12 3 or the 1 case asked for counted as 1",
@@ -1520,14 +1552,14 @@ test "a doubt after the plan's end is printed, whether or not an evening lacks f
 
 test "a doubt about yesterday's delivery is printed until its cutoff is a minute past" {
   with_thursday("2027-01-07,20\n2027-01-09,0", () => {
-    Peers.add("first", Order { ..open_order("A7", 7, 9, cases: 3), cutoff: midnight(january(8)) })
+    add_order("A7", 3, use_by: 9, cutoff: midnight(january(8)))
     Peers.silence("first")
     expect run_command("kitchen").exit_code == 3
 
     move_clock(midnight(january(8)) + 10s - Clock.now())
     save_stock("")
     book("2027-01-09,20")
-    add_orders([("A9", 0)])
+    add_order("A9", 0)
     report = expect_trouble(asked: [], unconfirmed: [
       "Thu 7 Jan Lomo first butcher A7 3 or the 1 case asked for before the plan",
     ])
@@ -1542,7 +1574,8 @@ test "a doubt about yesterday's delivery is printed until its cutoff is a minute
 
 test "an order isn't canceled in place of one that has been dropped" {
   with_thursday("2027-01-08,60", () => {
-    add_orders([("A8", 3), ("B8", 3)])
+    add_order("A8", 3)
+    add_order("B8", 3)
     Peers.entries[1].trouble = :dropped_once_listed
     stdout = """
       Plan for Thu 7 Jan to Fri 8 Jan
@@ -1566,7 +1599,8 @@ test "an order isn't canceled in place of one that has been dropped" {
 test "the other butcher is asked for a dropped order's cases, as well as for its increase" {
   (most, lacks): (Cases, [Str]) = each((3, []), (2, ["Fri 8 Jan Lomo lacks 10 kg of 30 kg"]))
   with_thursday("2027-01-08,60", () => {
-    add_orders([("A8", 1), ("B8", 0)])
+    add_order("A8", 1)
+    add_order("B8", 0)
     Peers.entries[0].trouble = :dropped_once_listed
     Peers.entries[1].most = most
     delivery = "Fri 8 Jan Lomo second butcher B8 {most} cases of 10 kg use by Fri 8 Jan open"
@@ -1578,7 +1612,8 @@ test "the other butcher is asked for a dropped order's cases, as well as for its
 
 test "an order that was lowered is raised again if the one that was to replace it is gone" {
   with_thursday("2027-01-08,40", () => {
-    add_orders([("A8", 3), ("B8", 3)])
+    add_order("A8", 3)
+    add_order("B8", 3)
     Peers.entries[0].trouble = :dropped_once_listed
     _ = expect_trouble(lacking: [])
     expect Peers.cases()[1] == 2 and Peers.entries[1].order.version == 3
@@ -1587,8 +1622,8 @@ test "an order that was lowered is raised again if the one that was to replace i
 
 test "an order that was lowered before another's 404 is only raised for the plan's own evenings" {
   with_usual_guests("", () => {
-    Peers.add("first", open_order("A7", 7, 28, cases: 10))
-    Peers.add("second", open_order("B8", 8, 28, cases: 20))
+    add_order("A7", 10, use_by: 28)
+    add_order("B8", 20, use_by: 28)
     Peers.entries[1].trouble = :dropped_once_listed
     _ = expect_trouble(lacking: [], command: "kitchen --days 2")
     expect Peers.attempts.map(attempt => (attempt.at, attempt.asked.cases))
@@ -1599,8 +1634,9 @@ test "an order that was lowered before another's 404 is only raised for the plan
 
 test "a 404 for a decrease doesn't put that butcher's other deliveries last" {
   with_thursday("2027-01-09,20", () => {
-    Peers.add("first", open_order("A8", 8, 9, cases: 3))
-    add_orders([("A9", 0), ("B9", 0)])
+    add_order("A8", 3, use_by: 9)
+    add_order("A9", 0)
+    add_order("B9", 0)
     Peers.entries[0].trouble = :dropped_once_listed
     _ = expect_trouble(lacking: [])
     expect Peers.cases()[1..] == [1, 0]
@@ -1609,7 +1645,8 @@ test "a 404 for a decrease doesn't put that butcher's other deliveries last" {
 
 test "an increase that may have had an effect before its 404 is neither counted nor ordered again" {
   with_thursday("2027-01-08,60", () => {
-    add_orders([("A8", 1), ("B8", 0)])
+    add_order("A8", 1)
+    add_order("B8", 0)
     Peers.entries[0].trouble = :holds_then_refuses(404)
     report = expect_trouble(asked: ["A8 asked for 3 cases"], unconfirmed: [
       "Fri 8 Jan Lomo first butcher A8 1 or the 3 cases asked for counted as 0",
@@ -1623,7 +1660,8 @@ test "an increase that may have had an effect before its 404 is neither counted 
 
 test "the other butcher makes up for an order that's gone after a decrease that isn't confirmed" {
   with_thursday("2027-01-08,20", () => {
-    add_orders([("A8", 3), ("B8", 0)])
+    add_order("A8", 3)
+    add_order("B8", 0)
     Peers.entries[0].trouble = :holds_then_refuses(404)
     _ = expect_trouble(
       asked: ["A8 asked for 1 case", "B8 asked for 1 case"],
@@ -1643,8 +1681,8 @@ fn with_five_cuts(reservations: Str, story: fn()) {
   with_thursday(reservations, () => {
     write_menu(five_cuts)
     for at, cut in five_cuts {
-      Peers.add("first", Order { ..open_order("A8-{at}", 8, 8, cases: 3), cut })
-      Peers.add("second", Order { ..open_order("B9-{at}", 9, 9, cases: 1), cut })
+      add_order("A8-{at}", 3, cut: cut)
+      add_order("B9-{at}", 1, cut: cut)
     }
 
     story()
@@ -1710,7 +1748,7 @@ test "a butcher who has stalled for a minute is sent no more withdrawals, and th
 
 test "the other butcher is asked for an increase that's kept back from one who has stalled" {
   with_five_cuts("2027-01-08,20\n2027-01-09,20", () => {
-    Peers.add("first", Order { ..open_order("A9", 9, 9, cases: 0), cut: "Matambre" })
+    add_order("A9", 0, cut: "Matambre")
     Peers.entries[9].order.cases = 0
     stall_before_cutoffs()
     run = run_command("kitchen")
@@ -1723,7 +1761,7 @@ test "the minute is up at 60 s, and not before" {
   (delay, calls) = each((5_900ms, 11), (6s, 10))
   with_thursday("2027-01-08,0", () => {
     for at in 0..12 {
-      Peers.add("first", open_order("A{at}", 8, 8, cases: 1))
+      add_order("A8-{at}", 1)
       Peers.entries[at].delay = delay
     }
 
@@ -1771,14 +1809,13 @@ test "each butcher is called just until he has lost a minute, whatever the calls
   with_thursday("2027-01-08,20\n2027-01-09,20", () => {
     write_menu(List.filled_by(cuts.size, at => "cut {at}"))
     for at, treatments in cuts {
-      for butcher, day in [8, 9] {
+      for butcher, name in ["A8", "B9"] {
         cases: Cases = if treatments[butcher].is_in_doubt { 3 } else { 1 }
-        order = Order { ..open_order("{at}", day, day, cases), cut: "cut {at}" }
-        Peers.add(Butcher.all[butcher].name, order)
-        Peers.silence(Butcher.all[butcher].name)
+        add_order(name, cases, cut: "cut {at}", id: "{at}")
       }
     }
 
+    for butcher in Butcher.all { Peers.silence(butcher.name) }
     _ = run_command("kitchen")
     for at in 0..Peers.entries.size {
       Peers.entries[at].order.cases = 3
@@ -2143,7 +2180,8 @@ test "a butcher is stopped until some run has seen his doubt settled, and never 
 ) {
   doubtful = "{january(7 + ahead)},20"
   with_thursday(doubtful, () => {
-    add_orders([("A{7 + ahead}", 3), ("A7", 0)])
+    add_order("A{7 + ahead}", 3)
+    add_order("A7", 0)
     Peers.entries[0].trouble = :refuses(504)
     expect run_command("kitchen").exit_code == 3
 
