@@ -14,9 +14,7 @@ import ./fake_butchers { Attempt, Entry, FakeButchers, NewTotal, Trouble }
 import ./orders { Butcher, CaseWeight, Cases, Order }
 import ./plain_report { Kilo }
 import ./projection { Kg }
-import ./samples {
-  SmallAmount, SmallDay, asado, january, lomo, march, midnight, morning, usual_sheet,
-}
+import ./samples { SmallAmount, SmallDay, january, lomo, march, midnight, usual_sheet }
 
 with scenarios
 with Peers = FakeButchers {}
@@ -33,6 +31,15 @@ fn with_kitchen(reservations: Str, story: fn()) {
     write_menu(["Lomo"])
     save_stock("")
     book(reservations)
+    story()
+  })
+}
+
+// It's 10:00 on Thursday, January 7, 2027, in Buenos Aires.
+fn with_thursday(reservations: Str, story: fn()) {
+  with_kitchen(reservations, () => {
+    move_clock(midnight(january(7)) + 10h - Clock.now())
+    save_stock("")
     story()
   })
 }
@@ -143,43 +150,43 @@ fn expect_trouble(
 }
 
 test "it prints both butchers' deliveries, and exits with 1 if a cut may run out" {
-  with_kitchen("2027-03-01,12\n2027-03-02,20", () => {
-    Peers.add("first", lomo("a1", 1, 1, cases: 1))
-    Peers.add("second", lomo("b2", 2, 2, cases: 2))
+  with_thursday("2027-01-07,24\n2027-01-08,40", () => {
+    add_order("A7", 1, cutoff: eve_of(7))
+    add_order("B8", 2)
     stdout = """
-      Plan for Mon 1 Mar to Tue 2 Mar
+      Plan for Thu 7 Jan to Fri 8 Jan
 
       Amendments: none
 
       Confirmed deliveries:
-        Mon 1 Mar  Lomo  first butcher   a1  1 case of 5 kg   use by Mon 1 Mar  fixed
-        Tue 2 Mar  Lomo  second butcher  b2  2 cases of 5 kg  use by Tue 2 Mar  open
+        Thu 7 Jan  Lomo  first butcher   A7  1 case of 10 kg   use by Thu 7 Jan  fixed
+        Fri 8 Jan  Lomo  second butcher  B8  2 cases of 10 kg  use by Fri 8 Jan  open
 
       May run out:
-        Mon 1 Mar  Lomo  lacks 1 kg of 6 kg
+        Thu 7 Jan  Lomo  lacks 2 kg of 12 kg
 
       May go to waste: none
 
       """
     expect run_command("kitchen") == CommandResult { exit_code: 1, stdout }
 
-    save_stock("Lomo,1,2027-03-01\n")
+    save_stock("Lomo,2,2027-01-07")
     expect run_command("kitchen").exit_code == 0
   })
 }
 
 test "a single gram that's lacking, of the last cut on the last evening, is reported" {
-  with_kitchen("2027-03-01,2\n2027-03-02,2", () => {
+  with_thursday("2027-01-07,4\n2027-01-08,4", () => {
     write_menu(["Lomo", "Asado"])
-    save_stock("Lomo,2,2027-03-02\nAsado,1.999,2027-03-02")
+    save_stock("Lomo,4,2027-01-08\nAsado,3.999,2027-01-08")
     run = run_command("kitchen")
     expect run.exit_code == 1
-    expect run.stdout.contains("May run out:\n  Tue 2 Mar  Asado  lacks 0.001 kg of 1 kg\n\n")
+    expect run.stdout.contains("May run out:\n  Fri 8 Jan  Asado  lacks 0.001 kg of 2 kg\n\n")
   })
 }
 
 test "a mistake in the options, the settings or the sheets exits with 2" {
-  with_kitchen("2027-03-01,many", () => {
+  with_thursday("2027-01-07,many", () => {
     expect run_command("kitchen --days 0").exit_code == 2
     expect run_command("SECOND_BUTCHER_URL= kitchen") == CommandResult {
       exit_code: 2,
@@ -222,7 +229,7 @@ test "of several mistakes, each run names one, and always in the same order" {
 }
 
 test "one butcher can't be given as both" {
-  with_kitchen("2027-03-02,20", () => {
+  with_thursday("2027-01-08,40", () => {
     expect run_command("SECOND_BUTCHER_URL={peer_address("first")} kitchen") == CommandResult {
       exit_code: 2,
       stderr: "standing-orders: both butchers have the same URL\n",
@@ -231,8 +238,8 @@ test "one butcher can't be given as both" {
 }
 
 test "one butcher can't be given as both, by writing the host in capitals" {
-  with_kitchen("2027-03-02,50", () => {
-    Peers.add("first", lomo("a2", 2, 2, cases: 5))
+  with_thursday("2027-01-08,100", () => {
+    add_order("A8", 5)
     address = peer_address("first")
     run = run_command(
       "FIRST_BUTCHER_URL={address.replace("127.0.0.1", "localhost")} "
@@ -244,8 +251,8 @@ test "one butcher can't be given as both, by writing the host in capitals" {
 }
 
 test "there's no plan without both butchers' orders" {
-  with_kitchen("2027-03-02,20", () => {
-    Peers.add("first", lomo("a2", 2, 2, cases: 1))
+  with_thursday("2027-01-08,40", () => {
+    add_order("A8", 1)
     set_peer("second", :down)
     run = run_command("kitchen")
     expect run.exit_code == 3 and run.stdout == ""
@@ -254,12 +261,13 @@ test "there's no plan without both butchers' orders" {
 }
 
 test "a list with half a case, or with the same order twice, is refused" {
-  order = json.encode(lomo("b2", 2, 2, cases: 7))
-  (listed, reason) = each(
-    (order.replace(`"cases":7`, `"cases":7.5`), "cases"),
-    ("{order},{order}", "an order is listed twice"),
-  )
-  with_kitchen("2027-03-02,20", () => {
+  with_thursday("2027-01-08,40", () => {
+    add_order("B8", 7)
+    order = json.encode(Peers.entries[0].order)
+    (listed, reason) = each(
+      (order.replace(`"cases":7`, `"cases":7.5`), "cases"),
+      ("{order},{order}", "an order is listed twice"),
+    )
     set_peer_behavior("second", Behavior { body: "\{\"orders\":[{listed}]\}" })
     run = run_command("kitchen")
     expect run.exit_code == 3 and run.stderr.contains(reason)
@@ -279,28 +287,28 @@ test "a list is refused if a case's weight has over three decimals, even off the
   })
 }
 
-// Tuesday needs 25 kg, and 10 kg are on order. The first butcher has one more case to give.
-fn with_busy_tuesday(story: fn()) {
-  with_kitchen("2027-03-02,50", () => {
-    Peers.add("first", lomo("a2", 2, 2, cases: 1), most: 2)
-    Peers.add("second", lomo("b2", 2, 2, cases: 1))
+// Friday needs 50 kg, and 20 kg are on order. The first butcher has one more case to give.
+fn with_busy_friday(story: fn()) {
+  with_thursday("2027-01-08,100", () => {
+    add_order("A8", 1, most: 2)
+    add_order("B8", 1)
     Peers.cases_needed = 5
     story()
   })
 }
 
 test "when one butcher accepts part of an increase, the other is asked for the rest" {
-  with_busy_tuesday(() => {
+  with_busy_friday(() => {
     stdout = """
-      Plan for Mon 1 Mar to Tue 2 Mar
+      Plan for Thu 7 Jan to Fri 8 Jan
 
       Amendments:
-        Tue 2 Mar  Lomo  first butcher   a2  asked for 4 cases in place of 1  it stands at 2 cases
-        Tue 2 Mar  Lomo  second butcher  b2  asked for 3 cases in place of 1  accepted
+        Fri 8 Jan  Lomo  first butcher   A8  asked for 4 cases in place of 1  it stands at 2 cases
+        Fri 8 Jan  Lomo  second butcher  B8  asked for 3 cases in place of 1  accepted
 
       Confirmed deliveries:
-        Tue 2 Mar  Lomo  first butcher   a2  2 cases of 5 kg  use by Tue 2 Mar  open
-        Tue 2 Mar  Lomo  second butcher  b2  3 cases of 5 kg  use by Tue 2 Mar  open
+        Fri 8 Jan  Lomo  first butcher   A8  2 cases of 10 kg  use by Fri 8 Jan  open
+        Fri 8 Jan  Lomo  second butcher  B8  3 cases of 10 kg  use by Fri 8 Jan  open
 
       May run out: none
 
@@ -345,7 +353,7 @@ test "an increase that meets someone else's change waits for the next run" {
 }
 
 test "an increase whose reply is lost is sent again, and added once" {
-  with_busy_tuesday(() => {
+  with_busy_friday(() => {
     Peers.replies_to_lose = 2
     expect run_command("kitchen").exit_code == 0
     expect Peers.cases() == [2, 3]
@@ -353,42 +361,43 @@ test "an increase whose reply is lost is sent again, and added once" {
 }
 
 test "while an increase is in doubt, it isn't counted, and the other butcher isn't asked" {
-  with_busy_tuesday(() => {
+  with_busy_friday(() => {
     Peers.replies_to_lose = 100
     run = run_command("kitchen")
     expect run.exit_code == 3 and Peers.cases() == [2, 1]
     expect run.stdout.contains("""
       Confirmed deliveries:
-        Tue 2 Mar  Lomo  second butcher  b2  1 case of 5 kg  use by Tue 2 Mar  open
+        Fri 8 Jan  Lomo  second butcher  B8  1 case of 10 kg  use by Fri 8 Jan  open
 
       Not confirmed:
-        Tue 2 Mar  Lomo  first butcher  a2  1 or the 4 cases asked for  counted as 1
+        Fri 8 Jan  Lomo  first butcher  A8  1 or the 4 cases asked for  counted as 1
 
       May run out:
-        Tue 2 Mar  Lomo  lacks 15 kg of 25 kg
+        Fri 8 Jan  Lomo  lacks 30 kg of 50 kg
       """)
   })
 }
 
 test "a reply that doesn't settle the order leaves it in doubt" {
-  body = each(
-    "<html>",
-    json.encode(lomo("a2", 2, 2, cases: 4)),
-    json.encode(Order { ..lomo("a9", 2, 2, cases: 4), version: 2 }),
-    json.encode(Order { ..asado("a2", 2, 2, cases: 4), version: 2 }),
-  )
-  with_busy_tuesday(() => {
-    set_peer_behavior("first", Behavior { path: "/orders/a2", body })
+  with_busy_friday(() => {
+    raised = Order { ..Peers.entries[0].order, cases: 4 }
+    body = each(
+      "<html>",
+      json.encode(raised),
+      json.encode(Order { ..raised, id: "A9", version: 2 }),
+      json.encode(Order { ..raised, cut: "Asado", version: 2 }),
+    )
+    set_peer_behavior("first", Behavior { path: "/orders/A8", body })
     run = run_command("kitchen")
     expect run.exit_code == 3 and run.stdout.contains("Not confirmed:") and Peers.cases()[1] == 1
   })
 }
 
-// Tuesday and Wednesday need 10 kg each, and the only order takes these terms when it's raised.
-fn expect_revision(revised: Order, delivery: Str, shortfall: Str) {
-  with_kitchen("2027-03-02,20\n2027-03-03,20", () => {
-    Peers.add("first", lomo("a", 2, 3, cases: 1))
-    Peers.entries[0].revised = revised
+// Friday and Saturday need 20 kg each, and the only order takes these terms when it's raised.
+fn expect_revision(revise: fn(Order) -> Order, delivery: Str, shortfall: Str) {
+  with_thursday("2027-01-08,40\n2027-01-09,40", () => {
+    add_order("A8", 1, use_by: 9)
+    Peers.entries[0].revised = revise(Peers.entries[0].order)
     run = run_command("kitchen")
     expect run.exit_code == 1
     expect run.stdout.contains("deliveries:\n  {delivery}  open\n\nMay run out:\n  {shortfall}\n")
@@ -397,50 +406,50 @@ fn expect_revision(revised: Order, delivery: Str, shortfall: Str) {
 
 test "an earlier use-by date in a reply is counted and printed" {
   expect_revision(
-    lomo("a", 2, 2, cases: 1),
-    "Tue 2 Mar  Lomo  first butcher  a  2 cases of 5 kg  use by Tue 2 Mar",
-    "Wed 3 Mar  Lomo  lacks 10 kg of 10 kg",
+    order => Order { ..order, use_by: january(8) },
+    "Fri 8 Jan  Lomo  first butcher  A8  2 cases of 10 kg  use by Fri 8 Jan",
+    "Sat 9 Jan  Lomo  lacks 20 kg of 20 kg",
   )
 }
 
 test "a later delivery day in a reply is counted and printed" {
   expect_revision(
-    lomo("a", 3, 3, cases: 1),
-    "Wed 3 Mar  Lomo  first butcher  a  2 cases of 5 kg  use by Wed 3 Mar",
-    "Tue 2 Mar  Lomo  lacks 10 kg of 10 kg",
+    order => Order { ..order, delivery: january(9), cutoff: eve_of(9) },
+    "Sat 9 Jan  Lomo  first butcher  A8  2 cases of 10 kg  use by Sat 9 Jan",
+    "Fri 8 Jan  Lomo  lacks 20 kg of 20 kg",
   )
 }
 
 test "a lighter case in a reply is counted and printed" {
   expect_revision(
-    lomo("a", 2, 3, cases: 1, case_kg: 4),
-    "Tue 2 Mar  Lomo  first butcher  a  4 cases of 4 kg  use by Wed 3 Mar",
-    "Wed 3 Mar  Lomo  lacks 4 kg of 10 kg",
+    order => Order { ..order, case_kg: 8 },
+    "Fri 8 Jan  Lomo  first butcher  A8  4 cases of 8 kg  use by Sat 9 Jan",
+    "Sat 9 Jan  Lomo  lacks 8 kg of 20 kg",
   )
 }
 
 test "the other butcher makes up for meat that comes in lighter cases" {
-  with_kitchen("2027-03-02,40", () => {
-    Peers.add("first", lomo("a2", 2, 2, cases: 1))
-    Peers.add("second", lomo("b2", 2, 2, cases: 0))
-    Peers.entries[0].revised = lomo("a2", 2, 2, cases: 0, case_kg: 3)
+  with_thursday("2027-01-08,80", () => {
+    add_order("A8", 1)
+    add_order("B8", 0)
+    Peers.entries[0].revised = Order { ..Peers.entries[0].order, case_kg: 6 }
     expect run_command("kitchen").exit_code == 0 and Peers.cases() == [4, 2]
   })
 }
 
 test "a retry that's turned away doesn't show that the first attempt failed" {
   status = each(403, 429)
-  with_busy_tuesday(() => {
+  with_busy_friday(() => {
     Peers.entries[0].trouble = :holds_then_refuses(status)
     expect run_command("kitchen").exit_code == 3
-    Peers.deliver_held(morning() + 1m)
+    Peers.deliver_held(Clock.now())
     expect Peers.cases() == [2, 1]
   })
 }
 
 test "an increase that's turned away goes to the other butcher" {
-  with_busy_tuesday(() => {
-    set_peer_behavior("first", Behavior { path: "/orders/a2", response: :status(403) })
+  with_busy_friday(() => {
+    set_peer_behavior("first", Behavior { path: "/orders/A8", response: :status(403) })
     run = run_command("kitchen")
     expect run.exit_code == 3 and run.stdout.contains("not amended: ") and Peers.cases() == [1, 4]
   })
@@ -448,10 +457,10 @@ test "an increase that's turned away goes to the other butcher" {
 
 test "a butcher who says to come back in an hour doesn't cost the other's cutoff" {
   status = each(429, 503)
-  with_busy_tuesday(() => {
-    Peers.entries[1].order.cutoff = morning() + 30m
+  with_busy_friday(() => {
+    Peers.entries[1].order.cutoff = Clock.now() + 30m
     headers: List<(Text, Text)> = [("retry-after", "3600")]
-    set_peer_behavior("first", Behavior { path: "/orders/a2", response: :status(status), headers })
+    set_peer_behavior("first", Behavior { path: "/orders/A8", response: :status(status), headers })
     exit_code = start_command("kitchen").wait_for_exit(3h)
     expect Peers.cases() == [1, 4] and exit_code == 3
   })
@@ -462,17 +471,17 @@ test "a butcher who stalls, or asks for a short wait, is tried three times" {
     Behavior { response: :stall },
     Behavior { response: :status(429), headers: [("retry-after", "20")] },
   )
-  with_busy_tuesday(() => {
-    set_peer_behavior("first", Behavior { ..behavior, path: "/orders/a2" })
+  with_busy_friday(() => {
+    set_peer_behavior("first", Behavior { ..behavior, path: "/orders/A8" })
     since = checkpoint()
     expect run_command("kitchen").exit_code == 3
-    expect since.outgoing_calls("PUT /orders/a2").size == 3
+    expect since.outgoing_calls("PUT /orders/A8").size == 3
   })
 }
 
 test "nothing is sent about an order once its cutoff has passed" {
-  with_busy_tuesday(() => {
-    move_clock(12h)
+  with_busy_friday(() => {
+    move_clock(eve_of(8) - Clock.now())
     since = checkpoint()
     expect run_command("kitchen").exit_code == 1
     expect since.outgoing_calls("PUT").is_empty()
@@ -480,9 +489,9 @@ test "nothing is sent about an order once its cutoff has passed" {
 }
 
 test "a cutoff that passes during the run stops the retries" {
-  with_busy_tuesday(() => {
-    move_clock(12h - 5s)
-    set_peer_behavior("first", Behavior { path: "/orders/a2", response: :stall })
+  with_busy_friday(() => {
+    move_clock(eve_of(8) - 5s - Clock.now())
+    set_peer_behavior("first", Behavior { path: "/orders/A8", response: :stall })
     since = checkpoint()
     expect run_command("kitchen").exit_code == 3
     expect since.outgoing_calls("PUT").size == 1
@@ -490,18 +499,18 @@ test "a cutoff that passes during the run stops the retries" {
 }
 
 test "after a cancellation, the orders are lowered as far as each butcher allows" {
-  with_kitchen("2027-03-02,20", () => {
-    Peers.add("first", lomo("a2", 2, 2, cases: 4))
-    Peers.add("second", lomo("b2", 2, 2, cases: 4), least: 3)
+  with_thursday("2027-01-08,40", () => {
+    add_order("A8", 4)
+    add_order("B8", 4, least: 3)
     run = run_command("kitchen")
     expect run.exit_code == 0 and Peers.cases() == [0, 3]
-    expect run.stdout.ends_with("Tue 2 Mar  Lomo  5 kg left at its use-by date\n")
+    expect run.stdout.ends_with("Fri 8 Jan  Lomo  10 kg left at its use-by date\n")
   })
 }
 
 test "a decrease that's in doubt counts as made" {
-  with_kitchen("2027-03-02,20", () => {
-    Peers.add("first", lomo("a2", 2, 2, cases: 4))
+  with_thursday("2027-01-08,40", () => {
+    add_order("A8", 4)
     Peers.replies_to_lose = 100
     expect run_command("kitchen").stdout.contains("4 or the 2 cases asked for  counted as 2")
   })
@@ -510,13 +519,13 @@ test "a decrease that's in doubt counts as made" {
 // ## Failures that outlast a run
 
 test "an increase that's still on its way is withdrawn before the next run orders elsewhere" {
-  with_busy_tuesday(() => {
-    set_peer_behavior("second", Behavior { path: "/orders/b2", response: :late(30s) })
+  with_busy_friday(() => {
+    set_peer_behavior("second", Behavior { path: "/orders/B8", response: :late(30s) })
     expect run_command("kitchen").exit_code == 3 and Peers.cases() == [2, 1]
 
     // The first butcher finds more meat before the second has acted.
     Peers.entries[0].most = 100
-    set_peer_behavior("second", Behavior { path: "/orders/b2" })
+    set_peer_behavior("second", Behavior { path: "/orders/B8" })
     expect run_command("kitchen").exit_code == 0
     wait(1m)
     expect Peers.cases() == [4, 1]
@@ -524,23 +533,23 @@ test "an increase that's still on its way is withdrawn before the next run order
 }
 
 test "an increase isn't ordered elsewhere until its doubt is settled, by an answer or by the cutoff" {
-  with_kitchen("2027-03-03,50", () => {
-    Peers.add("first", lomo("a2", 2, 3, cases: 1))
-    set_peer_behavior("first", Behavior { path: "/orders/a2", response: :status(500) })
+  with_thursday("2027-01-09,100", () => {
+    add_order("A8", 1, use_by: 9)
+    set_peer_behavior("first", Behavior { path: "/orders/A8", response: :status(500) })
     expect run_command("kitchen").exit_code == 3
 
-    Peers.add("second", lomo("b3", 3, 3, cases: 1))
+    add_order("B9", 1)
     run = run_command("kitchen")
     expect run.exit_code == 3 and run.stdout.contains("Not confirmed:") and Peers.cases() == [1, 1]
 
-    move_clock(12h + 1m)
+    move_clock(eve_of(8) + 1m - Clock.now())
     expect run_command("kitchen").exit_code == 0 and Peers.cases() == [1, 4]
   })
 }
 
 // Leaves the first butcher's increase on its way, after a run that got no answer.
 fn with_held_increase(story: fn()) {
-  with_busy_tuesday(() => {
+  with_busy_friday(() => {
     Peers.entries[0].trouble = :holds
     expect run_command("kitchen").exit_code == 3 and Peers.cases() == [1, 1]
     story()
@@ -555,7 +564,7 @@ test "a withdrawal that's turned away settles nothing" {
     expect run.exit_code == 3 and run.stdout.contains("Not confirmed:") and Peers.cases() == [1, 1]
 
     // Once the list shows that the increase has arrived, only the rest is ordered.
-    Peers.deliver_held(morning() + 1m)
+    Peers.deliver_held(Clock.now())
     Peers.entries[0].trouble = :refuses(403)
     expect run_command("kitchen").exit_code == 3 and Peers.cases() == [2, 3]
   })
@@ -584,9 +593,9 @@ test "no call holds up a run for over a minute, however long a butcher asks or t
   delay: Seconds?,
   is_in_doubt: Bool,
 ) {
-  path = each("/", "/orders/a2")
+  path = each("/", "/orders/A8")
   status = each(429, 503)
-  with_busy_tuesday(() => {
+  with_busy_friday(() => {
     if is_in_doubt {
       Peers.entries[0].trouble = :holds
       expect run_command("kitchen").exit_code == 3
@@ -604,17 +613,17 @@ test "no call holds up a run for over a minute, however long a butcher asks or t
 }
 
 test "an answer about one cut doesn't settle the same butcher's other cut" {
-  with_kitchen("2027-03-02,20", () => {
+  with_thursday("2027-01-08,40", () => {
     write_menu(["Lomo", "Asado"])
-    Peers.add("first", lomo("a", 2, 2, cases: 1))
-    Peers.add("second", lomo("b", 2, 2, cases: 0))
-    Peers.add("first", asado("c", 2, 2, cases: 1))
+    add_order("A8", 1)
+    add_order("B8", 0)
+    add_order("A8-2", 1, cut: "Asado")
     Peers.entries[0].trouble = :holds
     expect run_command("kitchen").exit_code == 3 and Peers.cases() == [1, 0, 2]
 
     Peers.entries[0].trouble = :refuses(403)
     expect run_command("kitchen").exit_code == 3
-    Peers.deliver_held(morning() + 1m)
+    Peers.deliver_held(Clock.now())
     expect Peers.cases() == [2, 0, 2]
   })
 }
@@ -622,47 +631,47 @@ test "an answer about one cut doesn't settle the same butcher's other cut" {
 test "a run whose plan ends before a doubtful delivery keeps the doubt for later" {
   with_held_increase(() => {
     Peers.entries[0].trouble = :refuses(403)
-    book("2027-03-01,0\n2027-03-02,50")
+    book("2027-01-07,0\n2027-01-08,100")
     expect run_command("kitchen --days 1").exit_code == 3
     expect run_command("kitchen").exit_code == 3 and Peers.cases() == [1, 1]
   })
 }
 
 test "a decrease that an earlier run left in doubt still counts as made" {
-  with_kitchen("2027-03-02,20", () => {
-    Peers.add("first", lomo("a2", 2, 2, cases: 4))
+  with_thursday("2027-01-08,40", () => {
+    add_order("A8", 4)
     Peers.entries[0].trouble = :holds
     expect run_command("kitchen").exit_code == 3
 
-    book("2027-03-02,40")
-    expect run_command("kitchen").stdout.contains("Tue 2 Mar  Lomo  lacks 10 kg of 20 kg")
+    book("2027-01-08,80")
+    expect run_command("kitchen").stdout.contains("Fri 8 Jan  Lomo  lacks 20 kg of 40 kg")
   })
 }
 
 test "a doubt doesn't spread to the other butcher's order with the same id" {
-  with_kitchen("2027-03-02,20", () => {
+  with_thursday("2027-01-08,40", () => {
     write_menu(["Lomo", "Asado"])
-    Peers.add("first", lomo("1", 2, 2, cases: 1))
+    add_order("A8", 1, id: "1")
     Peers.entries[0].trouble = :holds
     expect run_command("kitchen").exit_code == 3
 
-    Peers.add("second", asado("1", 2, 2, cases: 1))
+    add_order("B8", 1, cut: "Asado", id: "1")
     expect run_command("kitchen").exit_code == 3 and Peers.cases() == [1, 2]
   })
 }
 
 test "a doubt about one cut doesn't hold up another" {
-  with_kitchen("2027-03-02,20", () => {
+  with_thursday("2027-01-08,40", () => {
     write_menu(["Lomo", "Asado"])
-    Peers.add("first", lomo("a2", 2, 2, cases: 1))
-    Peers.add("second", Order { ..lomo("b2", 2, 2, cases: 1), cut: "asado" })
-    set_peer_behavior("first", Behavior { path: "/orders/a2", response: :stall })
+    add_order("A8", 1)
+    add_order("B8", 1, cut: "asado")
+    set_peer_behavior("first", Behavior { path: "/orders/A8", response: :stall })
     expect run_command("kitchen").exit_code == 3 and Peers.cases() == [1, 2]
   })
 }
 
 test "nothing is amended if the journal is damaged or can't be saved" {
-  with_busy_tuesday(() => {
+  with_busy_friday(() => {
     write_file("kitchen/state/unsettled.json", "[")
     run = run_command("kitchen")
     expect run.exit_code == 2 and run.stderr.contains("state/unsettled.json is damaged")
@@ -675,7 +684,7 @@ test "nothing is amended if the journal is damaged or can't be saved" {
 
 test "whatever fails, the increase is added once, even if the first butcher then finds more" {
   most_later = each(2, 100)
-  with_busy_tuesday(() => {
+  with_busy_friday(() => {
     simulate(() => {
       _ = run_command("kitchen")
       Peers.entries[0].most = most_later
@@ -688,7 +697,7 @@ test "whatever fails, the increase is added once, even if the first butcher then
 }
 
 test "two runs at once, with flaky butchers, add the increase once" {
-  with_busy_tuesday(() => {
+  with_busy_friday(() => {
     set_peer("first", :flaky(30), optional: true)
     set_peer("second", :flaky(30), optional: true)
     _ = simulate(only: [], () => tasks.map_index(2, _ => run_command("kitchen")))
@@ -703,39 +712,30 @@ test "two runs at once, with flaky butchers, add the increase once" {
 
 // Waiting runs don't go in order, so one with older sheets could undo what a later one has ordered.
 test "a run that waits its turn plans for the bookings as they are by then" {
-  with_kitchen("2027-03-02,20", () => {
-    Peers.add("first", lomo("a2", 2, 2, cases: 2))
+  with_thursday("2027-01-08,40", () => {
+    add_order("A8", 2)
     set_peer("second", :slow(2s))
     earlier = start_command("kitchen")
     wait(500ms)
 
-    book("2027-03-02,10")
+    book("2027-01-08,20")
     waiting = start_command("kitchen")
     wait(500ms)
 
-    book("2027-03-02,20")
+    book("2027-01-08,40")
     expect earlier.wait_for_exit(1m) == 0 and waiting.wait_for_exit(1m) == 0
     expect Peers.cases() == [2]
   })
 }
 
 test "a folder with no sheets is left as it is" {
-  with_kitchen("2027-03-02,20", () => {
+  with_thursday("2027-01-08,40", () => {
     expect run_command("kitchn").exit_code == 2
     expect read_file("kitchn/state/lock") is none
   })
 }
 
 // ## The day of the count
-
-// It's 10:00 on Thursday, January 7, 2027, in Buenos Aires.
-fn with_thursday(reservations: Str, story: fn()) {
-  with_kitchen(reservations, () => {
-    move_clock(midnight(january(7)) + 10h - Clock.now())
-    save_stock("")
-    story()
-  })
-}
 
 test "yesterday's count is refused, even if it has no rows" {
   rows = each("Lomo,20,2027-01-08", "")
@@ -1860,19 +1860,19 @@ test "each butcher is called just until he has lost a minute, whatever the calls
 
 // ## Several cuts and orders
 
-// Each cut needs five cases on Tuesday, and five more on Wednesday. Three of those fall short, and
-// the first butcher can't fill two of them. Wednesday has too much Asado. Both use the same ids.
+// Each cut needs five cases on Friday, and five more on Saturday. Three of those fall short, and
+// the first butcher can't fill two of them. Saturday has too much Asado. Both use the same ids.
 fn with_busy_week(story: fn()) {
-  with_kitchen("2027-03-02,50\n2027-03-03,50", () => {
+  with_thursday("2027-01-08,100\n2027-01-09,100", () => {
     write_menu(["Lomo", "Asado"])
-    Peers.add("first", lomo("1", 2, 2, cases: 1), most: 2)
-    Peers.add("first", lomo("2", 3, 3, cases: 1))
-    Peers.add("first", asado("3", 2, 2, cases: 1), most: 1)
-    Peers.add("first", asado("4", 3, 3, cases: 4))
-    Peers.add("second", asado("1", 2, 2, cases: 1))
-    Peers.add("second", asado("2", 3, 3, cases: 4), least: 3)
-    Peers.add("second", lomo("3", 2, 2, cases: 1))
-    Peers.add("second", lomo("4", 3, 3, cases: 1))
+    add_order("A8", 1, most: 2, id: "1")
+    add_order("A9", 1, id: "2")
+    add_order("A8", 1, cut: "Asado", most: 1, id: "3")
+    add_order("A9", 4, cut: "Asado", id: "4")
+    add_order("B8", 1, cut: "Asado", id: "1")
+    add_order("B9", 4, cut: "Asado", least: 3, id: "2")
+    add_order("B8", 1, id: "3")
+    add_order("B9", 1, id: "4")
     Peers.cases_needed = 5
     story()
   })
@@ -1887,7 +1887,7 @@ fn expect_week_to_settle() {
   expect run_command("kitchen").exit_code == 0
   wait(1m)
   for cut in ["Lomo", "Asado"] {
-    expect Peers.cases_of(cut, march(2)) == 5 and Peers.cases_of(cut, march(3)) == 5
+    expect Peers.cases_of(cut, january(8)) == 5 and Peers.cases_of(cut, january(9)) == 5
   }
 }
 
@@ -1919,9 +1919,9 @@ test "whatever fails while two cuts' doubts are withdrawn, neither increase is a
 
 test "whatever fails while an increase is in doubt, the other butcher covers just the next day" {
   with_held_increase(() => {
-    book("2027-03-02,50\n2027-03-03,50")
-    Peers.add("first", lomo("a3", 3, 3, cases: 1))
-    Peers.add("second", lomo("b3", 3, 3, cases: 1))
+    book("2027-01-08,100\n2027-01-09,100")
+    add_order("A9", 1)
+    add_order("B9", 1)
     _ = simulate(() => run_command("kitchen"))
     expect run_command("kitchen").exit_code == 3
     wait(1m)
@@ -1949,7 +1949,7 @@ test "a second run at any point of the first has the same effect as one after it
 }
 
 test "of two runs at once, one makes every amendment" {
-  with_busy_tuesday(() => {
+  with_busy_friday(() => {
     since = checkpoint()
     runs = simulate(only: [], () => tasks.map_index(2, _ => run_command("kitchen")))
     expect runs.all(run => run.exit_code == 0) and Peers.cases() == [2, 3]
@@ -2323,12 +2323,12 @@ test "with usual.csv, just the cases are canceled that no evening through the ne
   })
 }
 
-// Tuesday needs five cases, and so does the Tuesday after it.
+// Friday needs five cases, and so does the Friday after it.
 test "whatever fails, meat that keeps ends at what's needed, and is never lowered below it" {
-  with_kitchen("2027-03-02,50\n2027-03-09,50", () => {
+  with_thursday("2027-01-08,100\n2027-01-15,100", () => {
     write_file("kitchen/usual.csv", usual_sheet("0,0"))
-    Peers.add("first", lomo("a2", 2, 20, cases: 8))
-    Peers.add("second", lomo("b2", 2, 20, cases: 8), least: 4)
+    add_order("A8", 8, use_by: 26)
+    add_order("B8", 8, use_by: 26, least: 4)
     Peers.cases_needed = 10
     _ = simulate(() => run_command("kitchen --days 2"))
     expect run_command("kitchen --days 2").exit_code == 0
