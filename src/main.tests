@@ -1,5 +1,4 @@
 // These tests run the real main against two fake butchers, on a simulated network, disk and clock.
-// Unless it says otherwise, each begins on Monday, March 1, 2027, at 06:00 in Buenos Aires.
 import file_details
 import json
 import system { FileTime }
@@ -12,15 +11,16 @@ import server/scenarios {
 }
 import ./fake_butchers { Attempt, Entry, FakeButchers, NewTotal, Trouble }
 import ./orders { Butcher, CaseWeight, Cases, Order }
-import ./plain_report { Kilo }
+import ./plain_report { Kilo, today }
 import ./projection { Kg }
-import ./samples { SmallAmount, SmallDay, january, lomo, march, midnight, usual_sheet }
+import ./samples { SmallAmount, SmallDay, january, midnight, usual_sheet }
 
 with scenarios
 with Peers = FakeButchers {}
 
-// Each guest eats half a kilo of Lomo, so a case of 5 kg feeds ten.
-fn with_kitchen(reservations: Str, story: fn()) {
+// Runs a story that begins at 10:00 on Thursday, January 7, 2027, in Buenos Aires. There's no
+// stock, and each guest eats half a kilo of Lomo, so a case of 10 kg feeds twenty.
+fn with_thursday(reservations: Str, story: fn()) {
   settings: [Str] = [
     "FIRST_BUTCHER_URL={peer_address("first")}",
     "FIRST_BUTCHER_TOKEN=first-token",
@@ -28,18 +28,10 @@ fn with_kitchen(reservations: Str, story: fn()) {
     "SECOND_BUTCHER_TOKEN=second-token",
   ]
   scenarios.run(main, autostart: false, settings: settings, () => {
+    move_clock(midnight(january(7)) + 10h - Clock.now())
     write_menu(["Lomo"])
     save_stock("")
     book(reservations)
-    story()
-  })
-}
-
-// It's 10:00 on Thursday, January 7, 2027, in Buenos Aires.
-fn with_thursday(reservations: Str, story: fn()) {
-  with_kitchen(reservations, () => {
-    move_clock(midnight(january(7)) + 10h - Clock.now())
-    save_stock("")
     story()
   })
 }
@@ -1980,11 +1972,12 @@ test "three runs that overlap, with flaky butchers, add each increase once" (sta
 
 // ## Generated weeks
 
+type Day = Int where today <= it <= today + 4
 type Meat = lomo | asado | chorizo  // There's no chorizo on the menu.
 type FewCases = Int where 0 <= it <= 3
 type SmallCase = Int where 1 <= it <= 4
 
-data Terms { delivery: SmallDay, keeps: FewCases, case_kg: SmallCase }
+data Terms { delivery: Day, keeps: FewCases, case_kg: SmallCase }
 
 // The butcher adds at most `spare` cases, and changes to the `revised` terms when it's amended.
 data Offer {
@@ -1999,38 +1992,50 @@ data Offer {
 
 type Offers = List<Offer> where it.size <= 10
 
-fn Offer.order(self, id: Str, terms: Terms) -> Order {
-  order = lomo(id, terms.delivery, terms.delivery + terms.keeps, @cases, Kg(terms.case_kg))
-  Order { ..order, cut: @meat.name }
-}
-
-// Books the guests who eat these kilos of each cut, from March 1 on.
+// Books the guests who eat these kilos of each cut, from today on.
 fn book_kilos(needs: [SmallAmount]) {
-  book(List.filled_by(needs.size, at => "{march(at + 1)},{2 * needs[at]}").join("\n"))
+  book(List.filled_by(needs.size, at => "{january(today + at)},{2 * needs[at]}").join("\n"))
 }
 
-// Each butcher numbers its own orders from 0.
+fn order_name(butcher: Butcher, day: Day) -> Text {
+  "{if butcher is :first { "A" } else { "B" }}{day}"
+}
+
+// Each butcher numbers its own orders from 0. Today's are past their cutoffs.
 fn add_offer(offer: Offer) {
-  id = "{Peers.entries.count(entry => entry.butcher == offer.butcher.name)}"
-  Peers.add(
-    offer.butcher.name,
-    offer.order(id, offer.terms),
-    offer.least,
-    offer.cases + offer.spare,
+  terms = offer.terms
+  add_order(
+    order_name(offer.butcher, terms.delivery),
+    offer.cases,
+    cut: offer.meat.name,
+    use_by: terms.delivery + terms.keeps,
+    case_kg: Kg(terms.case_kg),
+    cutoff: eve_of(terms.delivery),
+    least: offer.least,
+    most: offer.cases + offer.spare,
+    id: "{Peers.entries.count(entry => entry.butcher == offer.butcher.name)}",
   )
-  Peers.entries[Peers.entries.size - 1].revised = offer.revised.map(terms => offer.order(id, terms))
+  at = Peers.entries.size - 1
+  order = Peers.entries[at].order
+  Peers.entries[at].revised = offer.revised.map(revised => Order {
+    ..order,
+    delivery: january(revised.delivery),
+    use_by: january(revised.delivery + revised.keeps),
+    cutoff: eve_of(revised.delivery),
+    case_kg: Kg(revised.case_kg),
+  })
 }
 
 test "the report and the exit code agree with the butchers' own books" (
   offers: Offers,
   needs: [SmallAmount; 5],
-  stock: (SmallDay, SmallAmount),
+  stock: (Day, SmallAmount),
 ) {
   kilos = needs.map(need => Int(need))
-  with_kitchen("", () => {
+  with_thursday("", () => {
     book_kilos(needs)
     write_menu(["Lomo", "Asado"])
-    save_stock("Asado,{stock.1},{march(stock.0)}")
+    save_stock("Asado,{stock.1},{january(stock.0)}")
     for offer in offers { add_offer(offer) }
     listed = copy Peers.entries
     run = run_command("kitchen")
@@ -2043,10 +2048,10 @@ test "the report and the exit code agree with the butchers' own books" (
 
     var shortfalls = List<Text>(), waste = List<Text>()
     for (name, cut, in_stock) in [("Lomo", "lomo", 0), ("Asado", "asado", Int(stock.1))] {
-      cold_room = List.filled(in_stock, Kilo { arrives: 1, use_by: stock.0 })
+      cold_room = List.filled(in_stock, Kilo { arrives: today, use_by: stock.0 })
       served = plain_report.serve(cut, kilos, cold_room, books)
       shortfalls.append(plain_report.shortfall_rows(name, kilos, served.lacks))
-      waste.append(plain_report.waste_rows(name, 5, served.left))
+      waste.append(plain_report.waste_rows(name, today + 4, served.left))
 
       // Unless a butcher changed the terms, no evening is worse off for the run.
       if offers.any(offer => offer.meat.name == cut and offer.revised is not none) { continue }
@@ -2059,7 +2064,7 @@ test "the report and the exit code agree with the butchers' own books" (
     expect plain_report.rows_under("May go to waste", run.stdout) == waste.sorted()
     expect run.exit_code == if shortfalls.is_empty() { 0 } else { 1 }
     for at, offer in offers {
-      if offer.terms.delivery == 1 or offer.meat is :chorizo { expect books[at] == listed[at] }
+      if offer.terms.delivery == today or offer.meat is :chorizo { expect books[at] == listed[at] }
     }
   })
 }
@@ -2073,7 +2078,7 @@ test "once an order has had a 404, no row and no decrease relies on it" (
   needs: [SmallAmount; 5],
 ) {
   kilos = needs.map(need => Int(need))
-  with_kitchen("", () => {
+  with_thursday("", () => {
     book_kilos(needs)
     for at, (offer, fate) in offers {
       add_offer(Offer { ..offer, meat: :lomo, revised: none })
@@ -2109,7 +2114,7 @@ test "once an order has had a 404, no row and no decrease relies on it" (
     for (heading, rows) in [
       ("Confirmed deliveries", deliveries),
       ("May run out", plain_report.shortfall_rows("Lomo", kilos, served.lacks)),
-      ("May go to waste", plain_report.waste_rows("Lomo", 5, served.left)),
+      ("May go to waste", plain_report.waste_rows("Lomo", today + 4, served.left)),
     ] {
       expect plain_report.rows_under(heading, run.stdout) == rows.sorted()
     }
@@ -2127,7 +2132,7 @@ test "a silent butcher is asked one thing about each cut, and only confirmed cas
   days: SmallDay,
   silent: Butcher,
 ) {
-  with_kitchen("", () => {
+  with_thursday("", () => {
     write_menu(["Lomo", "Asado"])
     for offer in offers { add_offer(offer) }
     Peers.silence(silent.name)
@@ -2142,7 +2147,7 @@ test "a silent butcher is asked one thing about each cut, and only confirmed cas
       totals = Set.of(entry.held.map(asked => asked.cases)).keys()
       for total in totals.filter(total => total != entry.order.cases) {
         asked_about.push(entry.order.cut)
-        doubts.push(plain_report.doubt_row(entry, total, days))
+        doubts.push(plain_report.doubt_row(entry, total, last_day: today + days - 1))
         entry.order.cases = min(entry.order.cases, total)
       }
     }
@@ -2226,7 +2231,7 @@ data Crowd { usual: FewGuests, walk_ins: FewGuests, booked: FewGuests }
 // An order of Lomo, which may keep well beyond the plan, and be far too large.
 data LongOffer {
   butcher: Butcher,
-  delivery: SmallDay,
+  delivery: Day,
   keeps: LongKeeping,
   case_kg: SmallCase,
   cases: ManyCases,
@@ -2236,18 +2241,27 @@ data LongOffer {
 
 type LongOffers = List<LongOffer> where it.size <= 6
 
-// The crowds are those of March 1 and the days after it. Each guest eats a kilo.
+// The crowds are those of today and the days after it. Each guest eats a kilo.
 fn with_crowds(crowds: [Crowd], offers: [LongOffer], story: fn()) {
-  bookings = List.filled_by(crowds.size, at => "{march(at + 1)},{crowds[at].booked}")
-  with_kitchen(bookings.join("\n"), () => {
-    rows =
-      List.filled_by(crowds.size, at => "{march(at + 1)},{crowds[at].usual},{crowds[at].walk_ins}")
+  bookings = List.filled_by(crowds.size, at => "{january(today + at)},{crowds[at].booked}")
+  with_thursday(bookings.join("\n"), () => {
+    rows = List.filled_by(
+      crowds.size,
+      at => "{january(today + at)},{crowds[at].usual},{crowds[at].walk_ins}",
+    )
     write_file("kitchen/usual.csv", usual_sheet(rows: rows.join("\n")))
     write_menu(["Lomo"], portion_grams: 1000)
     for at, offer in offers {
-      use_by = offer.delivery + offer.keeps
-      order = lomo("{at}", offer.delivery, use_by, offer.cases, Kg(offer.case_kg))
-      Peers.add(offer.butcher.name, order, offer.least, offer.cases + offer.spare)
+      add_order(
+        order_name(offer.butcher, offer.delivery),
+        offer.cases,
+        use_by: offer.delivery + offer.keeps,
+        case_kg: Kg(offer.case_kg),
+        cutoff: eve_of(offer.delivery),
+        least: offer.least,
+        most: offer.cases + offer.spare,
+        id: "{at}",
+      )
     }
 
     story()
@@ -2263,11 +2277,11 @@ test "with usual.csv, the report has the plan's evenings alone, as the butchers'
 ) {
   with_crowds(crowds, offers, () => {
     run = run_command("kitchen --days {days}")
-    books = Peers.entries.filter(entry => entry.order.delivery.day <= days)
+    books = Peers.entries.filter(entry => entry.order.delivery.day < today + days)
     kilos = crowds[..days].map(crowd => crowd.expected())
     served = plain_report.serve("Lomo", kilos, [], books)
     guests =
-      List.filled_by(days, at => plain_report.guests_row(at + 1, crowds[at].booked, kilos[at]))
+      List.filled_by(days, at => plain_report.guests_row(today + at, crowds[at].booked, kilos[at]))
     deliveries = books
       .filter(entry => entry.order.cases > 0)
       .map(entry => plain_report.delivery_row(entry, is_on_menu: true))
@@ -2275,7 +2289,7 @@ test "with usual.csv, the report has the plan's evenings alone, as the butchers'
       ("Guests", guests),
       ("Confirmed deliveries", deliveries),
       ("May run out", plain_report.shortfall_rows("Lomo", kilos, served.lacks)),
-      ("May go to waste", plain_report.waste_rows("Lomo", days, served.left)),
+      ("May go to waste", plain_report.waste_rows("Lomo", today + days - 1, served.left)),
     ] {
       expect plain_report.rows_under(heading, run.stdout) == rows.sorted()
     }
@@ -2287,7 +2301,7 @@ test "with usual.csv, the report has the plan's evenings alone, as the butchers'
 // Returns what the plan's evenings and the seven after them lack, with the plan's deliveries alone.
 fn lacks_through_next_week(crowds: [Crowd], days: Int, stock: [Kilo], books: [Entry]) -> List<Int> {
   kilos = crowds[..days + 7].map(crowd => crowd.expected())
-  planned = books.filter(entry => entry.order.delivery.day <= days)
+  planned = books.filter(entry => entry.order.delivery.day < today + days)
   plain_report.serve("Lomo", kilos, stock, planned).lacks
 }
 
@@ -2297,9 +2311,9 @@ test "with usual.csv, just the cases are canceled that no evening through the ne
   days: SmallDay,
   stock: (LongKeeping, SmallAmount),
 ) {
-  cold_room = List.filled(stock.1, Kilo { arrives: 1, use_by: 1 + stock.0 })
+  cold_room = List.filled(stock.1, Kilo { arrives: today, use_by: today + stock.0 })
   with_crowds(crowds, offers, () => {
-    save_stock("Lomo,{stock.1},{march(1 + stock.0)}")
+    save_stock("Lomo,{stock.1},{january(today + stock.0)}")
     listed = copy Peers.entries
     _ = run_command("kitchen --days {days}")
     books = copy Peers.entries
@@ -2312,7 +2326,7 @@ test "with usual.csv, just the cases are canceled that no evening through the ne
     }
 
     for at, offer in offers {
-      if offer.delivery == 1 or offer.delivery > days {
+      if offer.delivery == today or offer.delivery >= today + days {
         expect books[at] == listed[at]
       } else if books[at].order.cases > offer.least {
         var lowered = copy books

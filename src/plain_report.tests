@@ -2,11 +2,14 @@
 // shares no code with the program.
 import ./fake_butchers { Entry }
 
-// A kilo of meat, with the days of March on which it arrives and expires.
+// Days are those of January 2027, and each plan begins on this one.
+pub const today = 7
+
+// A kilo of meat, with the days on which it arrives and expires.
 pub data Kilo { arrives: Int, use_by: Int }
 
 fn day_name(day: Int) -> Text {
-  "{["Sun", "Mon", "Tue", "Wed", "Thu", "Fri", "Sat"][day % 7]} {day} Mar"
+  "{["Thu", "Fri", "Sat", "Sun", "Mon", "Tue", "Wed"][day % 7]} {day} Jan"
 }
 
 fn cases_text(cases: Int) -> Text { "{cases} {if cases == 1 { "case" } else { "cases" }}" }
@@ -29,7 +32,7 @@ pub fn serve(cut: Str, needs: [Int], stock: [Kilo], entries: [Entry]) -> Served 
   var lacks = copy needs
   for at, need in needs {
     for _ in 0..need {
-      good = kilos.find_where(kilo => kilo.arrives <= at + 1 <= kilo.use_by) else break
+      good = kilos.find_where(kilo => kilo.arrives <= today + at <= kilo.use_by) else break
       _ = kilos.remove(good)
       lacks[at] -= 1
     }
@@ -51,7 +54,7 @@ pub fn shortfall_rows(cut: Str, needs: [Int], lacks: [Int]) -> List<Text> {
   var rows = List<Text>()
   for at, lack in lacks {
     if lack > 0 {
-      rows.push("{day_name(at + 1)} {cut} lacks {lack} kg of {needs[at]} kg")
+      rows.push("{day_name(today + at)} {cut} lacks {lack} kg of {needs[at]} kg")
     }
   }
 
@@ -60,7 +63,7 @@ pub fn shortfall_rows(cut: Str, needs: [Int], lacks: [Int]) -> List<Text> {
 
 pub fn waste_rows(cut: Str, last_day: Int, left: [Kilo]) -> List<Text> {
   var rows = List<Text>()
-  for day in 1..=last_day {
+  for day in today..=last_day {
     wasted = left.count(kilo => kilo.use_by == day)
     if wasted > 0 {
       rows.push("{day_name(day)} {cut} {wasted} kg left at its use-by date")
@@ -70,12 +73,12 @@ pub fn waste_rows(cut: Str, last_day: Int, left: [Kilo]) -> List<Text> {
   rows
 }
 
-// It's the morning of March 1, so only that day's deliveries are fixed.
+// It's the morning, and only today's deliveries are fixed.
 pub fn delivery_row(entry: Entry, is_on_menu: Bool) -> Text {
   order = entry.order
   "{day_name(order.delivery.day)} {order.cut} {entry.butcher} butcher {order.id} "
     + "{cases_text(order.cases)} of {case_kilos(entry)} kg "
-    + "use by {day_name(order.use_by.day)} {if order.delivery.day == 1 { "fixed" } else { "open" }}"
+    + "use by {day_name(order.use_by.day)} {if order.delivery.day == today { "fixed" } else { "open" }}"
     + if is_on_menu { "" } else { ", not on the menu" }
 }
 
