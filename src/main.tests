@@ -11,7 +11,7 @@ import server/scenarios {
 }
 import ./fake_butchers { Attempt, Entry, FakeButchers, NewTotal, Trouble }
 import ./orders { Butcher, CaseWeight, Cases, Order }
-import ./plain_report { Kilo, today }
+import ./plain_report { Cut, Kilo, today }
 import ./projection { Kg }
 import ./samples { SmallAmount, SmallDay, january, midnight, usual_sheet }
 
@@ -2026,12 +2026,23 @@ fn add_offer(offer: Offer) {
   })
 }
 
+// The run's deliveries, shortfalls, waste and exit code are what a plain count of the books gives.
+fn expect_to_agree(run: CommandResult, menu: [Cut], books: [Entry], met_trouble: Bool = false) {
+  plain = plain_report.sections_for(menu, books)
+  expect plain_report.rows_under("Confirmed deliveries", run.stdout) == plain.deliveries
+  expect plain_report.rows_under("May run out", run.stdout) == plain.shortfalls
+  expect plain_report.rows_under("May go to waste", run.stdout) == plain.waste
+  expect run.exit_code == if met_trouble { 3 } else if plain.shortfalls.is_empty() { 0 } else { 1 }
+}
+
 test "the report and the exit code agree with the butchers' own books" (
   offers: Offers,
   needs: [SmallAmount; 5],
   stock: (Day, SmallAmount),
 ) {
   kilos = needs.map(need => Int(need))
+  cold_room = List.filled(stock.1, Kilo { arrives: today, use_by: stock.0 })
+  menu = [Cut { name: "Lomo", needs: kilos }, Cut { name: "Asado", needs: kilos, stock: cold_room }]
   with_thursday("", () => {
     book_kilos(needs)
     write_menu(["Lomo", "Asado"])
@@ -2040,29 +2051,16 @@ test "the report and the exit code agree with the butchers' own books" (
     listed = copy Peers.entries
     run = run_command("kitchen")
     books = copy Peers.entries
+    expect_to_agree(run, menu, books)
 
-    deliveries = books
-      .filter(entry => entry.order.cases > 0)
-      .map(entry => plain_report.delivery_row(entry, is_on_menu: entry.order.cut != "chorizo"))
-    expect plain_report.rows_under("Confirmed deliveries", run.stdout) == deliveries.sorted()
-
-    var shortfalls = List<Text>(), waste = List<Text>()
-    for (name, cut, in_stock) in [("Lomo", "lomo", 0), ("Asado", "asado", Int(stock.1))] {
-      cold_room = List.filled(in_stock, Kilo { arrives: today, use_by: stock.0 })
-      served = plain_report.serve(cut, kilos, cold_room, books)
-      shortfalls.append(plain_report.shortfall_rows(name, kilos, served.lacks))
-      waste.append(plain_report.waste_rows(name, today + 4, served.left))
-
-      // Unless a butcher changed the terms, no evening is worse off for the run.
-      if offers.any(offer => offer.meat.name == cut and offer.revised is not none) { continue }
-      for at, lacked in plain_report.serve(cut, kilos, cold_room, listed).lacks {
-        expect served.lacks[at] <= lacked
-      }
+    // Unless a butcher changed the terms, no evening is worse off for the run.
+    for cut in menu {
+      meat = cut.name.lower_ascii()
+      if offers.any(offer => offer.meat.name == meat and offer.revised is not none) { continue }
+      lacked = cut.serve(listed).lacks
+      for at, lack in cut.serve(books).lacks { expect lack <= lacked[at] }
     }
 
-    expect plain_report.rows_under("May run out", run.stdout) == shortfalls.sorted()
-    expect plain_report.rows_under("May go to waste", run.stdout) == waste.sorted()
-    expect run.exit_code == if shortfalls.is_empty() { 0 } else { 1 }
     for at, offer in offers {
       if offer.terms.delivery == today or offer.meat is :chorizo { expect books[at] == listed[at] }
     }
@@ -2077,7 +2075,7 @@ test "once an order has had a 404, no row and no decrease relies on it" (
   offers: FatedOffers,
   needs: [SmallAmount; 5],
 ) {
-  kilos = needs.map(need => Int(need))
+  lomo = Cut { name: "Lomo", needs: needs.map(need => Int(need)) }
   with_thursday("", () => {
     book_kilos(needs)
     for at, (offer, fate) in offers {
@@ -2097,30 +2095,17 @@ test "once an order has had a 404, no row and no decrease relies on it" (
       if entry.trouble == :holds_then_refuses(404) and entry.held.is_empty() { continue }
 
       had = entry.order.cases
-      lacked = plain_report.serve("lomo", kilos, [], books).lacks
+      lacked = lomo.serve(books).lacks
       if entry.trouble is none {
         books[at].order.cases = asked.cases.clamp(min(entry.least, had), entry.most)
-        expect asked.cases > had or plain_report.serve("lomo", kilos, [], books).lacks == lacked
+        expect asked.cases > had or lomo.serve(books).lacks == lacked
       } else {
         books[at].order.cases = 0
         gone.add(at)
       }
     }
 
-    served = plain_report.serve("lomo", kilos, [], books)
-    deliveries = books
-      .filter(entry => entry.order.cases > 0)
-      .map(entry => plain_report.delivery_row(entry, is_on_menu: true))
-    for (heading, rows) in [
-      ("Confirmed deliveries", deliveries),
-      ("May run out", plain_report.shortfall_rows("Lomo", kilos, served.lacks)),
-      ("May go to waste", plain_report.waste_rows("Lomo", today + 4, served.left)),
-    ] {
-      expect plain_report.rows_under(heading, run.stdout) == rows.sorted()
-    }
-
-    expect run.exit_code
-      == if not gone.is_empty() { 3 } else if served.lacks.sum() > 0 { 1 } else { 0 }
+    expect_to_agree(run, [lomo], books, met_trouble: not gone.is_empty())
   })
 }
 
@@ -2155,12 +2140,9 @@ test "a silent butcher is asked one thing about each cut, and only confirmed cas
     expect Set.of(asked_about).size == asked_about.size
 
     kilos = needs[..days].map(need => Int(need))
-    shortfalls = ["Lomo", "Asado"].flat_map(name => {
-      lacks = plain_report.serve(name.lower_ascii(), kilos, [], sure).lacks
-      plain_report.shortfall_rows(name, kilos, lacks)
-    })
-
-    expect plain_report.rows_under("May run out", run.stdout) == shortfalls.sorted()
+    menu = ["Lomo", "Asado"].map(name => Cut { name, needs: kilos })
+    shortfalls = plain_report.sections_for(menu, sure).shortfalls
+    expect plain_report.rows_under("May run out", run.stdout) == shortfalls
     if doubts.is_empty() {
       expect not run.stdout.contains("Not confirmed:")
     } else {
@@ -2279,22 +2261,10 @@ test "with usual.csv, the report has the plan's evenings alone, as the butchers'
     run = run_command("kitchen --days {days}")
     books = Peers.entries.filter(entry => entry.order.delivery.day < today + days)
     kilos = crowds[..days].map(crowd => crowd.expected())
-    served = plain_report.serve("Lomo", kilos, [], books)
     guests =
       List.filled_by(days, at => plain_report.guests_row(today + at, crowds[at].booked, kilos[at]))
-    deliveries = books
-      .filter(entry => entry.order.cases > 0)
-      .map(entry => plain_report.delivery_row(entry, is_on_menu: true))
-    for (heading, rows) in [
-      ("Guests", guests),
-      ("Confirmed deliveries", deliveries),
-      ("May run out", plain_report.shortfall_rows("Lomo", kilos, served.lacks)),
-      ("May go to waste", plain_report.waste_rows("Lomo", today + days - 1, served.left)),
-    ] {
-      expect plain_report.rows_under(heading, run.stdout) == rows.sorted()
-    }
-
-    expect run.exit_code == if served.lacks.sum() == 0 { 0 } else { 1 }
+    expect plain_report.rows_under("Guests", run.stdout) == guests.sorted()
+    expect_to_agree(run, [Cut { name: "Lomo", needs: kilos }], books)
   })
 }
 
@@ -2302,7 +2272,7 @@ test "with usual.csv, the report has the plan's evenings alone, as the butchers'
 fn lacks_through_next_week(crowds: [Crowd], days: Int, stock: [Kilo], books: [Entry]) -> List<Int> {
   kilos = crowds[..days + 7].map(crowd => crowd.expected())
   planned = books.filter(entry => entry.order.delivery.day < today + days)
-  plain_report.serve("Lomo", kilos, stock, planned).lacks
+  Cut { name: "Lomo", needs: kilos, stock }.serve(planned).lacks
 }
 
 test "with usual.csv, just the cases are canceled that no evening through the next week needs" (

@@ -16,21 +16,26 @@ fn cases_text(cases: Int) -> Text { "{cases} {if cases == 1 { "case" } else { "c
 
 fn case_kilos(entry: Entry) -> Int { entry.order.case_kg.to_int(:floor) }
 
+// A cut of the menu, with the kilos that each evening needs.
+pub data Cut { name: Text, needs: List<Int>, stock: List<Kilo> = [] }
+
+fn Cut.has(self, entry: Entry) -> Bool { entry.order.cut.lower_ascii() == @name.lower_ascii() }
+
 // The kilos that each evening lacks, and those that nobody ate.
 pub data Served { lacks: List<Int>, left: List<Kilo> }
 
 // Each kilo that's served is the one that expires first.
-pub fn serve(cut: Str, needs: [Int], stock: [Kilo], entries: [Entry]) -> Served {
-  var kilos = copy stock
+pub fn Cut.serve(self, entries: [Entry]) -> Served {
+  var kilos = copy @stock
   for entry in entries {
-    if entry.order.cut != cut { continue }
+    if not @has(entry) { continue }
     kilo = Kilo { arrives: entry.order.delivery.day, use_by: entry.order.use_by.day }
     kilos.grow_by(entry.order.cases * case_kilos(entry), kilo)
   }
 
   kilos.sort_by(kilo => kilo.use_by)
-  var lacks = copy needs
-  for at, need in needs {
+  var lacks = copy @needs
+  for at, need in @needs {
     for _ in 0..need {
       good = kilos.find_where(kilo => kilo.arrives <= today + at <= kilo.use_by) else break
       _ = kilos.remove(good)
@@ -50,7 +55,7 @@ pub fn guests_row(day: Int, booked: Int, expected: Int) -> Text {
   "{day_name(day)} {booked} booked {expected} expected"
 }
 
-pub fn shortfall_rows(cut: Str, needs: [Int], lacks: [Int]) -> List<Text> {
+fn shortfall_rows(cut: Str, needs: [Int], lacks: [Int]) -> List<Text> {
   var rows = List<Text>()
   for at, lack in lacks {
     if lack > 0 {
@@ -61,7 +66,7 @@ pub fn shortfall_rows(cut: Str, needs: [Int], lacks: [Int]) -> List<Text> {
   rows
 }
 
-pub fn waste_rows(cut: Str, last_day: Int, left: [Kilo]) -> List<Text> {
+fn waste_rows(cut: Str, last_day: Int, left: [Kilo]) -> List<Text> {
   var rows = List<Text>()
   for day in today..=last_day {
     wasted = left.count(kilo => kilo.use_by == day)
@@ -74,12 +79,34 @@ pub fn waste_rows(cut: Str, last_day: Int, left: [Kilo]) -> List<Text> {
 }
 
 // It's the morning, and only today's deliveries are fixed.
-pub fn delivery_row(entry: Entry, is_on_menu: Bool) -> Text {
+fn delivery_row(entry: Entry, is_on_menu: Bool) -> Text {
   order = entry.order
   "{day_name(order.delivery.day)} {order.cut} {entry.butcher} butcher {order.id} "
     + "{cases_text(order.cases)} of {case_kilos(entry)} kg "
     + "use by {day_name(order.use_by.day)} {if order.delivery.day == today { "fixed" } else { "open" }}"
     + if is_on_menu { "" } else { ", not on the menu" }
+}
+
+// The rows under "Confirmed deliveries", "May run out" and "May go to waste", each sorted.
+pub data Sections { deliveries: List<Text>, shortfalls: List<Text>, waste: List<Text> }
+
+// Returns what the report has to say, if these are the plan's orders.
+pub fn sections_for(menu: [Cut], entries: [Entry]) -> Sections {
+  deliveries = entries
+    .filter(entry => entry.order.cases > 0)
+    .map(entry => delivery_row(entry, is_on_menu: menu.any(cut => cut.has(entry))))
+  var shortfalls = List<Text>(), waste = List<Text>()
+  for cut in menu {
+    served = cut.serve(entries)
+    shortfalls.append(shortfall_rows(cut.name, cut.needs, served.lacks))
+    waste.append(waste_rows(cut.name, last_day: today + cut.needs.size - 1, left: served.left))
+  }
+
+  Sections {
+    deliveries: deliveries.sorted(),
+    shortfalls: shortfalls.sorted(),
+    waste: waste.sorted(),
+  }
 }
 
 pub fn doubt_row(entry: Entry, asked: Int, last_day: Int) -> Text {
