@@ -1,4 +1,5 @@
-// These tests run the real main against two fake butchers, on a simulated network, disk and clock.
+// The helpers that the scenes share. A scene runs the real main against two fake butchers, on a
+// simulated network, disk and clock. The scenes are in scenes/, which has a file for each subject.
 import file_details
 import json
 import system { FileTime }
@@ -6,8 +7,7 @@ import tasks
 import time { Date }
 import server/scenarios {
   Behavior, CommandResult, Peers, check_concurrent, checkpoint, main_host, move_clock, peer_address,
-  read_file, remove_file, run_command, start_command, set_peer, set_peer_behavior, set_disk_fault,
-  wait, write_file,
+  read_file, remove_file, run_command, set_peer, set_peer_behavior, start_command, wait, write_file,
 }
 import ./fake_butchers { Attempt, Entry, FakeButchers, NewTotal, Trouble }
 import ./orders { Butcher, CaseWeight, Cases, Order }
@@ -18,9 +18,11 @@ import ./samples { SmallAmount, SmallDay, january, midnight, usual_sheet }
 with scenarios
 with Peers = FakeButchers {}
 
+// ## Running a story
+
 // Runs a story that begins at 10:00 on Thursday, January 7, 2027, in Buenos Aires. There's no
 // stock, and each guest eats half a kilo of Lomo, so a case of 10 kg feeds twenty.
-fn with_thursday(reservations: Str, story: fn()) {
+pub fn with_thursday(reservations: Str, story: fn()) {
   settings: [Str] = [
     "FIRST_BUTCHER_URL={peer_address("first")}",
     "FIRST_BUTCHER_TOKEN=first-token",
@@ -36,35 +38,39 @@ fn with_thursday(reservations: Str, story: fn()) {
   })
 }
 
-fn book(reservations: Str) {
+// ## The sheets
+
+pub fn book(reservations: Str) {
   write_file("kitchen/reservations.csv", "date,guests\n{reservations}\n")
 }
 
 // Each guest eats one portion of each cut.
-fn write_menu(cuts: [Text], portion_grams: Int = 500) {
+pub fn write_menu(cuts: [Text], portion_grams: Int = 500) {
   rows = cuts.map(cut => "{cut},{portion_grams},1\n").join("")
   write_file("kitchen/menu.csv", "cut,portion_grams,portions_per_guest\n{rows}")
 }
 
-fn save_stock(rows: Str) { write_file("kitchen/stock.csv", "cut,kg,use_by\n{rows}") }
+pub fn save_stock(rows: Str) { write_file("kitchen/stock.csv", "cut,kg,use_by\n{rows}") }
 
-fn set_saved_time(sheet: Str, saved: Moment) {
+pub fn set_saved_time(sheet: Str, saved: Moment) {
   main_host().run_function(() => {
     file_details.set_times("kitchen/{sheet}", FileTime.of(saved), FileTime.of(saved))
   })
 }
 
 // These letters have the same numbers in Windows-1252 as in Unicode.
-fn windows_1252(text: Str) -> List<u8> { text.char_list().map(letter => u8(Int(letter))) }
+pub fn windows_1252(text: Str) -> List<u8> { text.char_list().map(letter => u8(Int(letter))) }
+
+// ## The butchers
 
 // Returns 18:00 on the eve of this day of January.
-fn eve_of(day: Int) -> Moment { midnight(january(day)) - 6h }
+pub fn eve_of(day: Int) -> Moment { midnight(january(day)) - 6h }
 
 // Gives a butcher an order. "A8" is the first butcher's for January 8 and "B8" the second's, and a
 // name such as "A8-2" makes another for that day. He takes any total from `least` through `most`.
 // Unless the call says otherwise, the order's id is its name, and it doesn't keep. Its cutoff is on
 // the eve of its delivery, or at noon for Thursday's, so that it's open.
-fn add_order(
+pub fn add_order(
   name: Str,
   cases: Cases,
   cut: Str = "Lomo",
@@ -91,20 +97,22 @@ fn add_order(
 }
 
 // Returns each call that this butcher got, however many attempts it took.
-fn calls_to(butcher: Str) -> List<Text> {
+pub fn calls_to(butcher: Str) -> List<Text> {
   attempts = Peers.attempts.filter(attempt => attempt.entry.butcher == butcher)
   Set.of(attempts.map(attempt => "{attempt.entry.order.id} for {attempt.asked.cases}")).keys()
 }
 
+// ## What a run does
+
 // The run exits with 2 and this message, and neither prints a report nor calls a butcher.
-fn expect_refusal(message: Str) {
+pub fn expect_refusal(message: Str) {
   since = checkpoint()
   run = run_command("kitchen")
   expect since.outgoing_calls("PUT").is_empty() and since.outgoing_calls("GET").is_empty()
   expect run == CommandResult { exit_code: 2, stderr: "standing-orders: {message}\n" }
 }
 
-fn stale_count(saved: Date) -> Text {
+pub fn stale_count(saved: Date) -> Text {
   "stock.csv: it was last saved on {saved}. Save today's count, and run this again"
 }
 
@@ -141,146 +149,10 @@ fn expect_trouble(
   run.stdout
 }
 
-test "it prints both butchers' deliveries, and exits with 1 if a cut may run out" {
-  with_thursday("2027-01-07,24\n2027-01-08,40", () => {
-    add_order("A7", 1, cutoff: eve_of(7))
-    add_order("B8", 2)
-    stdout = """
-      Plan for Thu 7 Jan to Fri 8 Jan
-
-      Amendments: none
-
-      Confirmed deliveries:
-        Thu 7 Jan  Lomo  first butcher   A7  1 case of 10 kg   use by Thu 7 Jan  fixed
-        Fri 8 Jan  Lomo  second butcher  B8  2 cases of 10 kg  use by Fri 8 Jan  open
-
-      May run out:
-        Thu 7 Jan  Lomo  lacks 2 kg of 12 kg
-
-      May go to waste: none
-
-      """
-    expect run_command("kitchen") == CommandResult { exit_code: 1, stdout }
-
-    save_stock("Lomo,2,2027-01-07")
-    expect run_command("kitchen").exit_code == 0
-  })
-}
-
-test "a single gram that's lacking, of the last cut on the last evening, is reported" {
-  with_thursday("2027-01-07,4\n2027-01-08,4", () => {
-    write_menu(["Lomo", "Asado"])
-    save_stock("Lomo,4,2027-01-08\nAsado,3.999,2027-01-08")
-    run = run_command("kitchen")
-    expect run.exit_code == 1
-    expect run.stdout.contains("May run out:\n  Fri 8 Jan  Asado  lacks 0.001 kg of 2 kg\n\n")
-  })
-}
-
-test "a mistake in the options, the settings or the sheets exits with 2" {
-  with_thursday("2027-01-07,many", () => {
-    expect run_command("kitchen --days 0").exit_code == 2
-    expect run_command("SECOND_BUTCHER_URL= kitchen") == CommandResult {
-      exit_code: 2,
-      stderr: "standing-orders: SECOND_BUTCHER_URL: it isn't set\n",
-    }
-
-    expect run_command("kitchen") == CommandResult {
-      exit_code: 2,
-      stderr: "standing-orders: reservations.csv: guests: must be a whole number, on line 2\n",
-    }
-
-    remove_file("kitchen/stock.csv")
-    expect run_command("kitchen") == CommandResult {
-      exit_code: 2,
-      stderr: "standing-orders: kitchen/stock.csv: no such file or folder\n",
-    }
-  })
-}
-
-test "of several mistakes, each run names one, and always in the same order" {
-  with_thursday("2027-01-08,many", () => {
-    save_stock("Vasío,1,2027-01-08")
-    set_saved_time("stock.csv", Clock.now() - 24h)
-    write_file("kitchen/usual.csv", usual_sheet().replace("Sunday,40,10\n", ""))
-    write_menu(["Lomo"], portion_grams: 0)
-    expect_refusal(stale_count(january(6)))
-
-    set_saved_time("stock.csv", Clock.now())
-    expect_refusal("reservations.csv: guests: must be a whole number, on line 2")
-
-    book("2027-01-08,60")
-    expect_refusal("usual.csv: it has no row for Sunday")
-
-    write_file("kitchen/usual.csv", usual_sheet())
-    expect_refusal("menu.csv: portion_grams: must be 1 to 10000, on line 2")
-
-    write_menu(["Lomo"])
-    expect_refusal("stock.csv: \"Vasío\" isn't in menu.csv")
-  })
-}
-
-test "one butcher can't be given as both" {
-  with_thursday("2027-01-08,40", () => {
-    expect run_command("SECOND_BUTCHER_URL={peer_address("first")} kitchen") == CommandResult {
-      exit_code: 2,
-      stderr: "standing-orders: both butchers have the same URL\n",
-    }
-  })
-}
-
-test "one butcher can't be given as both, by writing the host in capitals" {
-  with_thursday("2027-01-08,100", () => {
-    add_order("A8", 5)
-    address = peer_address("first")
-    run = run_command(
-      "FIRST_BUTCHER_URL={address.replace("127.0.0.1", "localhost")} "
-        + "SECOND_BUTCHER_URL={address.replace("127.0.0.1", "LOCALHOST")} "
-        + "SECOND_BUTCHER_TOKEN=first-token kitchen"
-    )
-    expect Peers.cases() == [5] and run.exit_code == 2
-  })
-}
-
-test "there's no plan without both butchers' orders" {
-  with_thursday("2027-01-08,40", () => {
-    add_order("A8", 1)
-    set_peer("second", :down)
-    run = run_command("kitchen")
-    expect run.exit_code == 3 and run.stdout == ""
-    expect run.stderr.starts_with("standing-orders: can't get the second butcher's orders: ")
-  })
-}
-
-test "a list with half a case, or with the same order twice, is refused" {
-  with_thursday("2027-01-08,40", () => {
-    add_order("B8", 7)
-    order = json.encode(Peers.entries[0].order)
-    (listed, reason) = each(
-      (order.replace(`"cases":7`, `"cases":7.5`), "cases"),
-      ("{order},{order}", "an order is listed twice"),
-    )
-    set_peer_behavior("second", Behavior { body: "\{\"orders\":[{listed}]\}" })
-    run = run_command("kitchen")
-    expect run.exit_code == 3 and run.stderr.contains(reason)
-  })
-}
-
-test "a list is refused if a case's weight has over three decimals, even off the menu" {
-  with_thursday("2027-01-08,60", () => {
-    add_order("A8", 1)
-    add_order("B8", 1, cut: "Chorizo")
-    listed = json.encode(Peers.entries[1].order).replace(`"case_kg":10.000`, `"case_kg":4.53592`)
-    set_peer_behavior("second", Behavior { body: "\{\"orders\":[{listed}]\}" })
-    run = run_command("kitchen")
-    expect run.exit_code == 3 and run.stdout == "" and Peers.attempts.is_empty()
-    expect run.stderr.contains("can't get the second butcher's orders")
-    expect run.stderr.contains("must have at most 3 digits after the point")
-  })
-}
+// ## Stories that several files begin with
 
 // Friday needs 50 kg, and 20 kg are on order. The first butcher has one more case to give.
-fn with_busy_friday(story: fn()) {
+pub fn with_busy_friday(story: fn()) {
   with_thursday("2027-01-08,100", () => {
     add_order("A8", 1, most: 2)
     add_order("B8", 1)
@@ -288,6 +160,51 @@ fn with_busy_friday(story: fn()) {
     story()
   })
 }
+
+// Leaves the first butcher's increase on its way, after a run that got no answer.
+fn with_held_increase(story: fn()) {
+  with_busy_friday(() => {
+    Peers.entries[0].trouble = :holds
+    expect run_command("kitchen").exit_code == 3 and Peers.cases() == [1, 1]
+    story()
+  })
+}
+
+// On each weekday, 40 guests usually come and 10 walk in.
+fn with_usual_guests(reservations: Str, story: fn()) {
+  with_thursday(reservations, () => {
+    write_file("kitchen/usual.csv", usual_sheet())
+    story()
+  })
+}
+
+const friday_lowered = "Fri 8 Jan Lomo first butcher A8 3 or the 1 case asked for counted as 1"
+
+// Friday and Saturday need a case each.
+fn with_two_surpluses(story: fn()) {
+  with_thursday("2027-01-08,20\n2027-01-09,20", () => {
+    add_order("A8", 3)
+    add_order("A9", 0)
+    add_order("B8", 0)
+    add_order("B9", 3)
+    story()
+  })
+}
+
+fn with_unanswered_decrease(story: fn()) {
+  with_two_surpluses(() => {
+    Peers.silence("first")
+    _ = expect_trouble(
+      asked: ["A8 asked for 1 case", "B9 asked for 1 case"],
+      unconfirmed: [friday_lowered],
+      lacking: [],
+    )
+    expect Peers.cases() == [3, 0, 0, 1]
+    story()
+  })
+}
+
+// ## Other scenes
 
 test "when one butcher accepts part of an increase, the other is asked for the rest" {
   with_busy_friday(() => {
@@ -539,15 +456,6 @@ test "an increase isn't ordered elsewhere until its doubt is settled, by an answ
   })
 }
 
-// Leaves the first butcher's increase on its way, after a run that got no answer.
-fn with_held_increase(story: fn()) {
-  with_busy_friday(() => {
-    Peers.entries[0].trouble = :holds
-    expect run_command("kitchen").exit_code == 3 and Peers.cases() == [1, 1]
-    story()
-  })
-}
-
 test "a withdrawal that's turned away settles nothing" {
   status = each(401, 403, 404, 429, 500)
   with_held_increase(() => {
@@ -662,18 +570,6 @@ test "a doubt about one cut doesn't hold up another" {
   })
 }
 
-test "nothing is amended if the journal is damaged or can't be saved" {
-  with_busy_friday(() => {
-    write_file("kitchen/state/unsettled.json", "[")
-    run = run_command("kitchen")
-    expect run.exit_code == 2 and run.stderr.contains("state/unsettled.json is damaged")
-
-    remove_file("kitchen/state/unsettled.json")
-    set_disk_fault(:full)
-    expect run_command("kitchen").exit_code == 2 and Peers.cases() == [1, 1]
-  })
-}
-
 test "whatever fails, the increase is added once, even if the first butcher then finds more" {
   most_later = each(2, 100)
   with_busy_friday(() => {
@@ -720,311 +616,7 @@ test "a run that waits its turn plans for the bookings as they are by then" {
   })
 }
 
-test "a folder with no sheets is left as it is" {
-  with_thursday("2027-01-08,40", () => {
-    expect run_command("kitchn").exit_code == 2
-    expect read_file("kitchn/state/lock") is none
-  })
-}
-
-// ## The day of the count
-
-test "yesterday's count is refused, even if it has no rows" {
-  rows = each("Lomo,20,2027-01-08", "")
-  with_thursday("2027-01-06,40\n2027-01-08,40", () => {
-    save_stock(rows)
-    set_saved_time("stock.csv", midnight(january(7)) - 1s)
-    add_order("A8", 2)
-    expect_refusal(stale_count(january(6)))
-    expect Peers.cases() == [2]
-  })
-}
-
-test "a count that was saved on the stroke of midnight is today's" {
-  with_thursday("2027-01-06,40\n2027-01-08,40", () => {
-    save_stock("")
-    set_saved_time("stock.csv", midnight(january(7)))
-    add_order("A8", 2)
-    run = run_command("kitchen")
-    expect run.exit_code == 0 and run.stdout.contains("Amendments: none")
-    expect run.stdout.contains(
-      "deliveries:\n  Fri 8 Jan  Lomo  first butcher  A8  2 cases of 10 kg"
-    )
-  })
-}
-
-type HourOfDay = Int where 0 <= it <= 23
-type DaysAgo = Int where -1 <= it <= 3
-
-// The order is too large or too small, and an earlier run may have left an amendment to withdraw.
-test "the butchers are called just when the count is no older than today" (
-  hour_of_run: HourOfDay,
-  days_ago: DaysAgo,
-  hour_of_count: HourOfDay,
-  is_surplus: Bool,
-  is_in_doubt: Bool,
-) {
-  past_the_hour = each(0s, 1h - 1ms)
-  with_thursday("2027-01-09,40", () => {
-    add_order("A9", if is_surplus { 3 } else { 1 })
-    if is_in_doubt {
-      Peers.entries[0].trouble = :holds
-      expect run_command("kitchen").exit_code == 3
-      Peers.entries[0].trouble = none
-    }
-
-    counted = january(7 - days_ago)
-    save_stock("")
-    set_saved_time("stock.csv", midnight(counted) + 1h * hour_of_count + past_the_hour)
-    move_clock(midnight(january(7)) + 1h * hour_of_run - Clock.now())
-    if days_ago > 0 {
-      expect_refusal(stale_count(counted))
-    } else {
-      expect run_command("kitchen").exit_code == 0 and Peers.cases() == [2]
-    }
-  })
-}
-
-test "the menu and the reservations may be of any age" {
-  with_thursday("2027-01-08,40", () => {
-    for sheet in ["menu.csv", "reservations.csv"] { set_saved_time(sheet, Clock.now() - 24h * 400) }
-    add_order("A8", 1)
-    expect run_command("kitchen").exit_code == 0 and Peers.cases() == [2]
-  })
-}
-
-// Its plan still begins with the evening that ate from the count.
-test "a run that's under way at midnight finishes the plan of the day on which it began" {
-  with_thursday("2027-01-07,40\n2027-01-09,40", () => {
-    save_stock("Lomo,20,2027-01-09")
-    add_order("A9", 1)
-    set_peer("second", :slow(5s))
-    move_clock(midnight(january(8)) - 2s - Clock.now())
-    expect run_command("kitchen").exit_code == 0 and Peers.cases() == [2]
-  })
-}
-
-test "a count that goes out of date while a run waits its turn is refused" {
-  with_thursday("2027-01-07,40\n2027-01-09,40", () => {
-    save_stock("Lomo,20,2027-01-09")
-    add_order("A9", 2)
-    set_peer("second", :slow(5s))
-    move_clock(midnight(january(8)) - 2s - Clock.now())
-    earlier = start_command("kitchen")
-    wait(500ms)
-
-    waiting = start_command("kitchen")
-    expect earlier.wait_for_exit(1m) == 0 and waiting.wait_for_exit(1m) == 2
-    expect waiting.stderr().contains(stale_count(january(7))) and Peers.cases() == [2]
-  })
-}
-
-// ## The end of the plan
-
-// There are two cases each for Friday, Sunday and Tuesday, which keep for a day.
-fn with_three_deliveries(reservations: Str, story: fn()) {
-  with_thursday(reservations, () => {
-    for day in [8, 10, 12] { add_order("A{day}", 2, use_by: day + 1) }
-    story()
-  })
-}
-
-test "a booking after the days that were asked for leaves the unbooked days' orders alone" {
-  later = each("2027-03-10", "2027-01-14")
-  with_three_deliveries("2027-01-08,40\n{later},12", () => {
-    run = run_command("kitchen")
-    expect Peers.cases() == [2, 2, 2]
-    stdout = """
-      Plan for Thu 7 Jan to Fri 8 Jan
-
-      Amendments: none
-
-      Confirmed deliveries:
-        Fri 8 Jan  Lomo  first butcher  A8  2 cases of 10 kg  use by Sat 9 Jan  open
-
-      May run out: none
-
-      May go to waste: none
-
-      """
-    expect run == CommandResult { stdout }
-  })
-}
-
-test "a row of no guests ends the plan, and the days before it with no row have none" {
-  with_three_deliveries("2027-01-08,40\n2027-03-10,12\n2027-01-13,0", () => {
-    run = run_command("kitchen")
-    expect run.stdout.starts_with("Plan for Thu 7 Jan to Wed 13 Jan\n")
-    expect run.exit_code == 0 and Peers.cases() == [2, 0, 0]
-  })
-}
-
-test "reservations with no row for the days that were asked for are refused" {
-  with_three_deliveries("2027-03-10,12", () => {
-    expect_refusal("reservations.csv: it has no row for the days from 2027-01-07 to 2027-01-13")
-  })
-}
-
-// ## Names and sheets as they're written here
-
-test "an order that's listed without its accent isn't ordered again from the other butcher" {
-  with_thursday("2027-01-08,40", () => {
-    write_menu(["Vacío", "Entraña"])
-    for (id, listed, cut) in [("1", "VACIO", "Vacío"), ("2", "ENTRANA", "Entraña")] {
-      add_order("A8", 2, cut: listed, id: id)
-      add_order("B8", 0, cut: cut, case_kg: 5, id: id)
-    }
-
-    run = run_command("kitchen")
-    expect Peers.cases() == [2, 0, 2, 0]
-    stdout = """
-      Plan for Thu 7 Jan to Fri 8 Jan
-
-      Amendments: none
-
-      Confirmed deliveries:
-        Fri 8 Jan  VACIO    first butcher  1  2 cases of 10 kg  use by Fri 8 Jan  open
-        Fri 8 Jan  ENTRANA  first butcher  2  2 cases of 10 kg  use by Fri 8 Jan  open
-
-      May run out: none
-
-      May go to waste: none
-
-      """
-    expect run == CommandResult { stdout }
-  })
-}
-
-test "an order is printed in its butcher's spelling, and a shortage or waste in the menu's" {
-  with_thursday("2027-01-08,60", () => {
-    write_menu(["Vacío", "Entraña"])
-    save_stock("entrana,31,2027-01-08")
-    add_order("A8", 1, cut: "VACIO", most: 2)
-    stdout = """
-      Plan for Thu 7 Jan to Fri 8 Jan
-
-      Amendments:
-        Fri 8 Jan  VACIO  first butcher  A8  asked for 3 cases in place of 1  it stands at 2 cases
-
-      Confirmed deliveries:
-        Fri 8 Jan  VACIO  first butcher  A8  2 cases of 10 kg  use by Fri 8 Jan  open
-
-      May run out:
-        Fri 8 Jan  Vacío  lacks 10 kg of 30 kg
-
-      May go to waste:
-        Fri 8 Jan  Entraña  1 kg left at its use-by date
-
-      """
-    expect run_command("kitchen") == CommandResult { exit_code: 1, stdout }
-  })
-}
-
-test "a doubled space makes another cut" {
-  with_thursday("2027-01-08,60", () => {
-    write_menu(["Bife de chorizo"])
-    add_order("A8", 3, cut: "Bife  de chorizo")
-    add_order("B8", 0, cut: "Bife de chorizo")
-    run = run_command("kitchen")
-    expect run.exit_code == 0 and Peers.cases() == [3, 3] and calls_to("first").is_empty()
-    expect run.stdout.contains("A8  3 cases of 10 kg  use by Fri 8 Jan  open, not on the menu\n")
-  })
-}
-
-test "two rows of the menu that differ only in an accent are refused" {
-  with_thursday("2027-01-08,40", () => {
-    write_menu(["Vacío", "Entraña", "Vacio"])
-    expect_refusal("menu.csv: \"Vacio\" is listed twice")
-  })
-}
-
-test "each sheet may be in UTF-8 or in Windows-1252, whatever the others are in" {
-  with_thursday("", () => {
-    for (sheet, text) in [
-      ("menu", "cut,portion_grams,portions_per_guest\nEntraña,500,1\n"),
-      ("reservations", "date,guests,name\n2027-01-08,4,Muñoz\n"),
-      ("stock", "cut,kg,use_by\nENTRAÑA,1.5,2027-01-08\n"),
-    ] {
-      saved = each(concat([text]), concat(["\u{feff}{text}"]), windows_1252(text))
-      write_file("kitchen/{sheet}.csv", saved)
-    }
-
-    run = run_command("kitchen")
-    expect run.exit_code == 1 and run.stdout.contains("Fri 8 Jan  Entraña  lacks 0.5 kg of 2 kg")
-  })
-}
-
-test "the sheets are read as Excel saves them in Argentina" {
-  with_thursday("", () => {
-    for (sheet, text) in [
-      ("menu", "cut;portion_grams;portions_per_guest\r\nVacío;500;0,5\r\n"),
-      ("reservations", "date;guests\r\n8/1/2027;40\r\n2027-01-09;80\r\n"),
-      ("stock", "cut;kg;use_by\r\nVacío;12,5;08/01/2027\r\n"),
-    ] {
-      write_file("kitchen/{sheet}.csv", windows_1252(text))
-    }
-
-    add_order("A9", 1, cut: "Vacío")
-    stdout = """
-      Plan for Thu 7 Jan to Sat 9 Jan
-
-      Amendments:
-        Sat 9 Jan  Vacío  first butcher  A9  asked for 2 cases in place of 1  accepted
-
-      Confirmed deliveries:
-        Sat 9 Jan  Vacío  first butcher  A9  2 cases of 10 kg  use by Sat 9 Jan  open
-
-      May run out: none
-
-      May go to waste:
-        Fri 8 Jan  Vacío  2.5 kg left at its use-by date
-
-      """
-    expect run_command("kitchen") == CommandResult { stdout } and Peers.cases() == [2]
-  })
-}
-
-test "reservations are read whatever other separators their notes have" {
-  sheet = each(
-    "date;guests;Apellido, nombre, tel, mesa\n8/1/2027;60;Pérez, Ana, 4555, 3\n",
-    "date;guests;notas\n8/1/2027;60;\"Sin sal, sin ajo\nTorta, velas\nMesa 3, ventana\"\n",
-    "date,guests,notas\n2027-01-08,60,\"Sin sal; sin ajo\nTorta; velas\nMesa 3; ventana\"\n",
-  )
-  with_thursday("", () => {
-    write_file("kitchen/reservations.csv", sheet)
-    add_order("A8", 1)
-    expect run_command("kitchen").exit_code == 0 and Peers.cases() == [3]
-  })
-}
-
-test "the count is read whatever commas the heading of its notes has" {
-  with_thursday("2027-01-08,60", () => {
-    header = "cut;kg;use_by;Notas (lote, proveedor, cámara, estante, etc.)"
-    write_file("kitchen/stock.csv", "{header}\nLomo;12,5;8/1/2027;\n")
-    add_order("A8", 1)
-    run = run_command("kitchen")
-    expect run.exit_code == 0 and Peers.cases() == [2]
-    expect run.stdout.ends_with("waste:\n  Fri 8 Jan  Lomo  2.5 kg left at its use-by date\n")
-  })
-}
-
-test "a day-first date is refused among commas, or if it doesn't exist or has a short year" {
-  sheet = each("date,guests\n9/1/2027,80", "date;guests\n31/2/2027;80", "date;guests\n09/01/27;80")
-  with_thursday("", () => {
-    write_file("kitchen/reservations.csv", sheet)
-    expect_refusal("reservations.csv: date: must be a date, such as 2026-01-02, on line 2")
-  })
-}
-
 // ## The guests who usually come
-
-// On each weekday, 40 guests usually come and 10 walk in.
-fn with_usual_guests(reservations: Str, story: fn()) {
-  with_thursday(reservations, () => {
-    write_file("kitchen/usual.csv", usual_sheet())
-    story()
-  })
-}
 
 test "a mistake in usual.csv is refused before either butcher is called" {
   no_day = "day: must be a weekday's full name in English or Spanish, or a date such as 2026-01-02"
@@ -1239,32 +831,6 @@ test "a delivery that a reply moves past the plan is neither counted nor lowered
 }
 
 // ## A silent butcher
-
-const friday_lowered = "Fri 8 Jan Lomo first butcher A8 3 or the 1 case asked for counted as 1"
-
-// Friday and Saturday need a case each.
-fn with_two_surpluses(story: fn()) {
-  with_thursday("2027-01-08,20\n2027-01-09,20", () => {
-    add_order("A8", 3)
-    add_order("A9", 0)
-    add_order("B8", 0)
-    add_order("B9", 3)
-    story()
-  })
-}
-
-fn with_unanswered_decrease(story: fn()) {
-  with_two_surpluses(() => {
-    Peers.silence("first")
-    _ = expect_trouble(
-      asked: ["A8 asked for 1 case", "B9 asked for 1 case"],
-      unconfirmed: [friday_lowered],
-      lacking: [],
-    )
-    expect Peers.cases() == [3, 0, 0, 1]
-    story()
-  })
-}
 
 test "a silent butcher is only sent the withdrawal, and the other is asked for another evening" {
   with_unanswered_decrease(() => {
