@@ -7,7 +7,7 @@ import tasks
 import time { Date }
 import server/scenarios {
   Behavior, CommandResult, Peers, check_concurrent, checkpoint, main_host, move_clock, peer_address,
-  read_file, remove_file, run_command, set_peer, set_peer_behavior, start_command, wait, write_file,
+  read_file, run_command, set_peer, set_peer_behavior, start_command, wait, write_file,
 }
 import ./fake_butchers { Attempt, Entry, FakeButchers, NewTotal, Trouble }
 import ./orders { Butcher, CaseWeight, Cases, Order }
@@ -171,7 +171,7 @@ fn with_held_increase(story: fn()) {
 }
 
 // On each weekday, 40 guests usually come and 10 walk in.
-fn with_usual_guests(reservations: Str, story: fn()) {
+pub fn with_usual_guests(reservations: Str, story: fn()) {
   with_thursday(reservations, () => {
     write_file("kitchen/usual.csv", usual_sheet())
     story()
@@ -205,61 +205,6 @@ fn with_unanswered_decrease(story: fn()) {
 }
 
 // ## Other scenes
-
-test "when one butcher accepts part of an increase, the other is asked for the rest" {
-  with_busy_friday(() => {
-    stdout = """
-      Plan for Thu 7 Jan to Fri 8 Jan
-
-      Amendments:
-        Fri 8 Jan  Lomo  first butcher   A8  asked for 4 cases in place of 1  it stands at 2 cases
-        Fri 8 Jan  Lomo  second butcher  B8  asked for 3 cases in place of 1  accepted
-
-      Confirmed deliveries:
-        Fri 8 Jan  Lomo  first butcher   A8  2 cases of 10 kg  use by Fri 8 Jan  open
-        Fri 8 Jan  Lomo  second butcher  B8  3 cases of 10 kg  use by Fri 8 Jan  open
-
-      May run out: none
-
-      May go to waste: none
-
-      """
-    expect run_command("kitchen") == CommandResult { stdout }
-    expect Peers.cases() == [2, 3]
-    expect run_command("kitchen").stdout.contains("Amendments: none")
-  })
-}
-
-test "the increase with the earlier cutoff is sent first, and the report goes by the deliveries" {
-  with_thursday("2027-01-08,40\n2027-01-09,60", () => {
-    add_order("A8", 1)
-    add_order("A9", 1)
-    Peers.entries[1].order.cutoff = Peers.entries[0].order.cutoff - 1h
-    run = run_command("kitchen")
-    expect run.exit_code == 0 and Peers.cases() == [2, 3]
-    expect calls_to("first") == ["A9 for 3", "A8 for 2"]
-    expect run.stdout.contains("""
-      Amendments:
-        Fri 8 Jan  Lomo  first butcher  A8  asked for 2 cases in place of 1  accepted
-        Sat 9 Jan  Lomo  first butcher  A9  asked for 3 cases in place of 1  accepted
-
-      """)
-  })
-}
-
-test "an increase that meets someone else's change waits for the next run" {
-  with_thursday("2027-01-08,60", () => {
-    add_order("A8", 1)
-    Peers.entries[0].trouble = :changed_once_listed
-    run = run_command("kitchen")
-    expect run.exit_code == 1 and Peers.cases() == [1]
-    expect Peers.attempts.map(attempt => attempt.asked) == [NewTotal { cases: 3, version: 1 }]
-    expect run.stdout.contains("A8  asked for 3 cases in place of 1  it stands at 1 case\n")
-    expect run.stdout.contains("May run out:\n  Fri 8 Jan  Lomo  lacks 20 kg of 30 kg\n\n")
-
-    expect run_command("kitchen").exit_code == 0 and Peers.cases() == [3]
-  })
-}
 
 test "an increase whose reply is lost is sent again, and added once" {
   with_busy_friday(() => {
@@ -302,50 +247,6 @@ test "a reply that doesn't settle the order leaves it in doubt" {
   })
 }
 
-// Friday and Saturday need 20 kg each, and the only order takes these terms when it's raised.
-fn expect_revision(revise: fn(Order) -> Order, delivery: Str, shortfall: Str) {
-  with_thursday("2027-01-08,40\n2027-01-09,40", () => {
-    add_order("A8", 1, use_by: 9)
-    Peers.entries[0].revised = revise(Peers.entries[0].order)
-    run = run_command("kitchen")
-    expect run.exit_code == 1
-    expect run.stdout.contains("deliveries:\n  {delivery}  open\n\nMay run out:\n  {shortfall}\n")
-  })
-}
-
-test "an earlier use-by date in a reply is counted and printed" {
-  expect_revision(
-    order => Order { ..order, use_by: january(8) },
-    "Fri 8 Jan  Lomo  first butcher  A8  2 cases of 10 kg  use by Fri 8 Jan",
-    "Sat 9 Jan  Lomo  lacks 20 kg of 20 kg",
-  )
-}
-
-test "a later delivery day in a reply is counted and printed" {
-  expect_revision(
-    order => Order { ..order, delivery: january(9), cutoff: eve_of(9) },
-    "Sat 9 Jan  Lomo  first butcher  A8  2 cases of 10 kg  use by Sat 9 Jan",
-    "Fri 8 Jan  Lomo  lacks 20 kg of 20 kg",
-  )
-}
-
-test "a lighter case in a reply is counted and printed" {
-  expect_revision(
-    order => Order { ..order, case_kg: 8 },
-    "Fri 8 Jan  Lomo  first butcher  A8  4 cases of 8 kg  use by Sat 9 Jan",
-    "Sat 9 Jan  Lomo  lacks 8 kg of 20 kg",
-  )
-}
-
-test "the other butcher makes up for meat that comes in lighter cases" {
-  with_thursday("2027-01-08,80", () => {
-    add_order("A8", 1)
-    add_order("B8", 0)
-    Peers.entries[0].revised = Order { ..Peers.entries[0].order, case_kg: 6 }
-    expect run_command("kitchen").exit_code == 0 and Peers.cases() == [4, 2]
-  })
-}
-
 test "a retry that's turned away doesn't show that the first attempt failed" {
   status = each(403, 429)
   with_busy_friday(() => {
@@ -353,14 +254,6 @@ test "a retry that's turned away doesn't show that the first attempt failed" {
     expect run_command("kitchen").exit_code == 3
     Peers.deliver_held(Clock.now())
     expect Peers.cases() == [2, 1]
-  })
-}
-
-test "an increase that's turned away goes to the other butcher" {
-  with_busy_friday(() => {
-    set_peer_behavior("first", Behavior { path: "/orders/A8", response: :status(403) })
-    run = run_command("kitchen")
-    expect run.exit_code == 3 and run.stdout.contains("not amended: ") and Peers.cases() == [1, 4]
   })
 }
 
@@ -385,35 +278,6 @@ test "a butcher who stalls, or asks for a short wait, is tried three times" {
     since = checkpoint()
     expect run_command("kitchen").exit_code == 3
     expect since.outgoing_calls("PUT /orders/A8").size == 3
-  })
-}
-
-test "nothing is sent about an order once its cutoff has passed" {
-  with_busy_friday(() => {
-    move_clock(eve_of(8) - Clock.now())
-    since = checkpoint()
-    expect run_command("kitchen").exit_code == 1
-    expect since.outgoing_calls("PUT").is_empty()
-  })
-}
-
-test "a cutoff that passes during the run stops the retries" {
-  with_busy_friday(() => {
-    move_clock(eve_of(8) - 5s - Clock.now())
-    set_peer_behavior("first", Behavior { path: "/orders/A8", response: :stall })
-    since = checkpoint()
-    expect run_command("kitchen").exit_code == 3
-    expect since.outgoing_calls("PUT").size == 1
-  })
-}
-
-test "after a cancellation, the orders are lowered as far as each butcher allows" {
-  with_thursday("2027-01-08,40", () => {
-    add_order("A8", 4)
-    add_order("B8", 4, least: 3)
-    run = run_command("kitchen")
-    expect run.exit_code == 0 and Peers.cases() == [0, 3]
-    expect run.stdout.ends_with("Fri 8 Jan  Lomo  10 kg left at its use-by date\n")
   })
 }
 
@@ -613,220 +477,6 @@ test "a run that waits its turn plans for the bookings as they are by then" {
     book("2027-01-08,40")
     expect earlier.wait_for_exit(1m) == 0 and waiting.wait_for_exit(1m) == 0
     expect Peers.cases() == [2]
-  })
-}
-
-// ## The guests who usually come
-
-test "a mistake in usual.csv is refused before either butcher is called" {
-  no_day = "day: must be a weekday's full name in English or Spanish, or a date such as 2026-01-02"
-  (sheet, reason) = each(
-    (usual_sheet().replace("Sunday,40,10\n", ""), "it has no row for Sunday"),
-    (usual_sheet(rows: "lunes,40,10"), "Monday is listed twice"),
-    (usual_sheet().replace("Monday", "Mon"), "{no_day}, on line 2"),
-    (usual_sheet(rows: "2026-12-25,0,0\n2026-12-25,0,0"), "2026-12-25 is listed twice"),
-    (usual_sheet(rows: "9/1/2027,0,0"), "{no_day}, on line 9"),
-    (usual_sheet("40,-1"), "walk_ins: must be 0 to 100000, on line 2"),
-    ("", "day: there's no column with this name, on line 1"),
-  )
-  with_usual_guests("", () => {
-    write_file("kitchen/usual.csv", sheet)
-    expect_refusal("usual.csv: {reason}")
-  })
-}
-
-test "a usual.csv that's there but can't be read isn't taken for a missing one" {
-  with_thursday("2027-01-08,40", () => {
-    main_host().run_function(() => file_details.make_symlink("moved.csv", "kitchen/usual.csv"))
-    expect_refusal("kitchen/usual.csv: no such file or folder")
-
-    write_file("kitchen/moved.csv/sheet", usual_sheet())
-    expect_refusal("kitchen/usual.csv: it's a folder")
-  })
-}
-
-// There are two cases each for Thursday, Friday and Saturday, which don't keep.
-fn with_daily_deliveries(reservations: Str, story: fn()) {
-  with_usual_guests(reservations, () => {
-    for day in 7..=9 { add_order("A{day}", 2) }
-    story()
-  })
-}
-
-test "each of the days asked for is planned, for the guests that it expects" {
-  with_daily_deliveries("2027-01-07,20\n2027-01-08,50", () => {
-    set_saved_time("usual.csv", Clock.now() - 24h * 400)
-    stdout = """
-      Plan for Thu 7 Jan to Sat 9 Jan
-
-      Guests:
-        Thu 7 Jan  20 booked  40 expected
-        Fri 8 Jan  50 booked  60 expected
-        Sat 9 Jan  0 booked   40 expected
-
-      Amendments:
-        Fri 8 Jan  Lomo  first butcher  A8  asked for 3 cases in place of 2  accepted
-
-      Confirmed deliveries:
-        Thu 7 Jan  Lomo  first butcher  A7  2 cases of 10 kg  use by Thu 7 Jan  open
-        Fri 8 Jan  Lomo  first butcher  A8  3 cases of 10 kg  use by Fri 8 Jan  open
-        Sat 9 Jan  Lomo  first butcher  A9  2 cases of 10 kg  use by Sat 9 Jan  open
-
-      May run out: none
-
-      May go to waste: none
-
-      """
-    expect run_command("kitchen --days 3") == CommandResult { stdout }
-    expect Peers.cases() == [2, 3, 2]
-  })
-}
-
-test "without usual.csv, only the booked guests are planned for" {
-  with_daily_deliveries("2027-01-07,20\n2027-01-08,50", () => {
-    remove_file("kitchen/usual.csv")
-    run = run_command("kitchen --days 3")
-    expect run.stdout.starts_with("Plan for Thu 7 Jan to Fri 8 Jan\n\nAmendments:\n")
-    expect run.exit_code == 0 and Peers.cases() == [1, 3, 2]
-  })
-}
-
-test "a date's row replaces its weekday's, and a party on a closed day is still fed" {
-  with_daily_deliveries("2027-01-09,12", () => {
-    weekdays = ["lunes", "Martes", "miércoles", "JUEVES", "viernes", "sabado", "Sunday"]
-    sheet = "day;guests;walk_ins\r\n"
-      + weekdays.map(name => "{name};40;10\r\n").join("")
-      + "8/1/2027;0;0\r\n2027-01-09;0;0\r\n"
-    write_file("kitchen/usual.csv", windows_1252(sheet))
-    run = run_command("kitchen --days 3")
-    expect run.exit_code == 0 and Peers.cases() == [2, 0, 1]
-    expect run.stdout.contains("""
-      Guests:
-        Thu 7 Jan  0 booked   40 expected
-        Fri 8 Jan  0 booked   0 expected
-        Sat 9 Jan  12 booked  12 expected
-
-      """)
-    expect run.stdout.ends_with("waste:\n  Sat 9 Jan  Lomo  4 kg left at its use-by date\n")
-  })
-}
-
-test "both butchers are asked for the usual guests' meat, and what's lacking is reported" {
-  with_usual_guests("", () => {
-    write_file("kitchen/usual.csv", usual_sheet().replace("Thursday,40", "Thursday,100"))
-    add_order("A7", 2, most: 3)
-    add_order("B7", 0, case_kg: 5, most: 2)
-    run = run_command("kitchen --days 1")
-    expect run.exit_code == 1 and Peers.cases() == [3, 2]
-    expect run.stdout.contains("A7  asked for 5 cases in place of 2  it stands at 3 cases\n")
-    expect run.stdout.contains("B7  asked for 4 cases in place of 0  it stands at 2 cases\n")
-    expect run.stdout.contains("May run out:\n  Thu 7 Jan  Lomo  lacks 10 kg of 50 kg\n\n")
-  })
-}
-
-test "a run that waits its turn plans from usual.csv as it is by then" {
-  with_daily_deliveries("", () => {
-    set_peer("second", :slow(2s))
-    earlier = start_command("kitchen --days 3")
-    wait(500ms)
-
-    waiting = start_command("kitchen --days 3")
-    wait(500ms)
-
-    write_file("kitchen/usual.csv", usual_sheet("60,10"))
-    expect earlier.wait_for_exit(1m) == 0 and waiting.wait_for_exit(1m) == 0
-    expect Peers.cases() == [3, 3, 3]
-  })
-}
-
-// ## Meat that keeps
-
-// Each evening eats two cases. The plan has Thursday and Friday, so the 15th is the seventh after
-// it.
-fn with_meat_that_keeps(cases: Cases, reservations: Str, story: fn()) {
-  with_usual_guests(reservations, () => {
-    add_order("A7", cases, use_by: 28)
-    story()
-  })
-}
-
-fn expect_two_days_to_leave(cases: [Cases]) {
-  run = run_command("kitchen --days 2")
-  expect run.exit_code == 0 and Peers.cases() == cases
-  expect run.stdout.ends_with("May run out: none\n\nMay go to waste: none\n")
-}
-
-test "meat that keeps is lowered to what the plan and the next seven evenings eat by its date" {
-  (use_by, cases) = each((28, 18), (11, 10))
-  with_meat_that_keeps(30, "", () => {
-    Peers.entries[0].order.use_by = january(use_by)
-    expect_two_days_to_leave([cases])
-    expect run_command("kitchen --days 2").stdout.contains("Amendments: none")
-  })
-}
-
-test "without usual.csv, meat that keeps isn't lowered" {
-  with_meat_that_keeps(30, "2027-01-08,40", () => {
-    remove_file("kitchen/usual.csv")
-    expect_two_days_to_leave([30])
-  })
-}
-
-test "a party on the seventh evening after the plan holds a decrease back, but not on the eighth" {
-  (day, cases) = each((15, 22), (16, 18))
-  with_meat_that_keeps(30, "{january(day)},110", () => {
-    run = run_command("kitchen --days 2")
-    expect run.exit_code == 0 and Peers.cases() == [cases] and not run.stdout.contains("{day} Jan")
-  })
-}
-
-test "nothing is raised for the evenings after the plan, and they never run out" {
-  (listed, cases) = each((6, 6), (3, 4))
-  with_meat_that_keeps(listed, "", () => {
-    since = checkpoint()
-    expect_two_days_to_leave([cases])
-    expect since.outgoing_calls("PUT").size == if listed == cases { 0 } else { 1 }
-  })
-}
-
-test "meat that keeps isn't lowered past its cutoff" {
-  with_meat_that_keeps(30, "", () => {
-    Peers.entries[0].order.cutoff = Clock.now()
-    since = checkpoint()
-    expect_two_days_to_leave([30])
-    expect since.outgoing_calls("PUT").is_empty()
-  })
-}
-
-test "meat that doesn't keep stays on order if it spares what a later evening needs" {
-  with_meat_that_keeps(15, "", () => {
-    Peers.entries[0].order.cutoff = Clock.now()
-    add_order("B7", 9, use_by: 8)
-    expect_two_days_to_leave([15, 3])
-  })
-}
-
-test "the earliest delivery is lowered first, and one after the plan is left out" {
-  with_usual_guests("", () => {
-    for (day, cases) in [(7, 10), (9, 20), (12, 50)] { add_order("A{day}", cases, use_by: 28) }
-
-    run = run_command("kitchen --days 3")
-    expect run.exit_code == 0 and Peers.cases() == [4, 16, 50] and not run.stdout.contains("A12")
-  })
-}
-
-test "a delivery that a reply moves past the plan is neither counted nor lowered again" {
-  with_meat_that_keeps(30, "", () => {
-    add_order("B7", 0, use_by: 28)
-    add_order("B8", 30, use_by: 28)
-    Peers.entries[0].revised = Order {
-      ..Peers.entries[0].order,
-      delivery: january(9),
-      cutoff: eve_of(9),
-    }
-
-    Peers.entries[0].least = 20
-    expect_two_days_to_leave([20, 2, 16])
   })
 }
 
@@ -1870,21 +1520,5 @@ test "with usual.csv, just the cases are canceled that no evening through the ne
         expect lacks_through_next_week(crowds, days, cold_room, lowered) != lacks
       }
     }
-  })
-}
-
-// Friday needs five cases, and so does the Friday after it.
-test "whatever fails, meat that keeps ends at what's needed, and is never lowered below it" {
-  with_thursday("2027-01-08,100\n2027-01-15,100", () => {
-    write_file("kitchen/usual.csv", usual_sheet("0,0"))
-    add_order("A8", 8, use_by: 26)
-    add_order("B8", 8, use_by: 26, least: 4)
-    Peers.cases_needed = 10
-    _ = simulate(() => run_command("kitchen --days 2"))
-    expect run_command("kitchen --days 2").exit_code == 0
-    wait(1m)
-
-    // If one butcher is down, the other's order is lowered instead.
-    expect Peers.cases().sum() == 10
   })
 }
