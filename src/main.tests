@@ -1,14 +1,13 @@
 // The helpers that the scenes share. A scene runs the real main against two fake butchers, on a
 // simulated network, disk and clock. The scenes are in scenes/, which has a file for each subject.
 import file_details
-import json
 import system { FileTime }
 import time { Date }
 import server/scenarios {
-  Behavior, CommandResult, Peers, checkpoint, main_host, move_clock, peer_address, read_file,
-  run_command, set_peer, set_peer_behavior, start_command, write_file,
+  Behavior, CommandResult, Peers, checkpoint, main_host, move_clock, peer_address, run_command,
+  set_peer_behavior, start_command, write_file,
 }
-import ./fake_butchers { Attempt, Entry, FakeButchers, NewTotal, Trouble }
+import ./fake_butchers { Attempt, Entry, FakeButchers }
 import ./orders { Butcher, CaseWeight, Cases, Order }
 import ./plain_report { Cut, Kilo, today }
 import ./projection { Kg }
@@ -118,7 +117,7 @@ pub fn stale_count(saved: Date) -> Text {
 // The run exits with 3, and each section that's given has just these rows. Returns the report.
 // The rows are in alphabetical order and have single spaces, and an amendment's is cut down to
 // "A8 asked for 1 case".
-fn expect_trouble(
+pub fn expect_trouble(
   asked: [Str]? = none,
   deliveries: [Str]? = none,
   unconfirmed: [Str]? = none,
@@ -177,10 +176,10 @@ pub fn with_usual_guests(reservations: Str, story: fn()) {
   })
 }
 
-const friday_lowered = "Fri 8 Jan Lomo first butcher A8 3 or the 1 case asked for counted as 1"
+pub const friday_lowered = "Fri 8 Jan Lomo first butcher A8 3 or the 1 case asked for counted as 1"
 
 // Friday and Saturday need a case each.
-fn with_two_surpluses(story: fn()) {
+pub fn with_two_surpluses(story: fn()) {
   with_thursday("2027-01-08,20\n2027-01-09,20", () => {
     add_order("A8", 3)
     add_order("A9", 0)
@@ -204,39 +203,6 @@ pub fn with_unanswered_decrease(story: fn()) {
 }
 
 // ## Other scenes
-
-test "while an increase is in doubt, it isn't counted, and the other butcher isn't asked" {
-  with_busy_friday(() => {
-    Peers.replies_to_lose = 100
-    run = run_command("kitchen")
-    expect run.exit_code == 3 and Peers.cases() == [2, 1]
-    expect run.stdout.contains("""
-      Confirmed deliveries:
-        Fri 8 Jan  Lomo  second butcher  B8  1 case of 10 kg  use by Fri 8 Jan  open
-
-      Not confirmed:
-        Fri 8 Jan  Lomo  first butcher  A8  1 or the 4 cases asked for  counted as 1
-
-      May run out:
-        Fri 8 Jan  Lomo  lacks 30 kg of 50 kg
-      """)
-  })
-}
-
-test "a reply that doesn't settle the order leaves it in doubt" {
-  with_busy_friday(() => {
-    raised = Order { ..Peers.entries[0].order, cases: 4 }
-    body = each(
-      "<html>",
-      json.encode(raised),
-      json.encode(Order { ..raised, id: "A9", version: 2 }),
-      json.encode(Order { ..raised, cut: "Asado", version: 2 }),
-    )
-    set_peer_behavior("first", Behavior { path: "/orders/A8", body })
-    run = run_command("kitchen")
-    expect run.exit_code == 3 and run.stdout.contains("Not confirmed:") and Peers.cases()[1] == 1
-  })
-}
 
 test "a butcher who says to come back in an hour doesn't cost the other's cutoff" {
   status = each(429, 503)
@@ -262,44 +228,7 @@ test "a butcher who stalls, or asks for a short wait, is tried three times" {
   })
 }
 
-test "a decrease that's in doubt counts as made" {
-  with_thursday("2027-01-08,40", () => {
-    add_order("A8", 4)
-    Peers.replies_to_lose = 100
-    expect run_command("kitchen").stdout.contains("4 or the 2 cases asked for  counted as 2")
-  })
-}
-
 // ## Failures that outlast a run
-
-test "a withdrawal that's turned away settles nothing" {
-  status = each(401, 403, 404, 429, 500)
-  with_held_increase(() => {
-    Peers.entries[0].trouble = :refuses(status)
-    run = run_command("kitchen")
-    expect run.exit_code == 3 and run.stdout.contains("Not confirmed:") and Peers.cases() == [1, 1]
-
-    // Once the list shows that the increase has arrived, only the rest is ordered.
-    Peers.deliver_held(Clock.now())
-    Peers.entries[0].trouble = :refuses(403)
-    expect run_command("kitchen").exit_code == 3 and Peers.cases() == [2, 3]
-  })
-}
-
-test "a doubt outlasts its cutoff by a minute, in case the butcher's clock is behind" {
-  with_held_increase(() => {
-    cutoff = Peers.entries[0].order.cutoff
-    Peers.entries[1].order.cutoff = cutoff + 1h
-    Peers.clock_lag = 59s
-    move_clock(cutoff + 55s - Clock.now())
-    since = checkpoint()
-    expect run_command("kitchen").exit_code == 3 and since.outgoing_calls("PUT").is_empty()
-
-    Peers.deliver_held(cutoff + 58s)
-    move_clock(5s)
-    expect run_command("kitchen").exit_code == 0 and Peers.cases() == [2, 3]
-  })
-}
 
 type Seconds = Int where 0 <= it <= 40_000
 
@@ -325,362 +254,6 @@ test "no call holds up a run for over a minute, however long a butcher asks or t
     })
 
     expect start_command("kitchen").wait_for_exit(3m) == 3
-  })
-}
-
-test "an answer about one cut doesn't settle the same butcher's other cut" {
-  with_thursday("2027-01-08,40", () => {
-    write_menu(["Lomo", "Asado"])
-    add_order("A8", 1)
-    add_order("B8", 0)
-    add_order("A8-2", 1, cut: "Asado")
-    Peers.entries[0].trouble = :holds
-    expect run_command("kitchen").exit_code == 3 and Peers.cases() == [1, 0, 2]
-
-    Peers.entries[0].trouble = :refuses(403)
-    expect run_command("kitchen").exit_code == 3
-    Peers.deliver_held(Clock.now())
-    expect Peers.cases() == [2, 0, 2]
-  })
-}
-
-test "a run whose plan ends before a doubtful delivery keeps the doubt for later" {
-  with_held_increase(() => {
-    Peers.entries[0].trouble = :refuses(403)
-    book("2027-01-07,0\n2027-01-08,100")
-    expect run_command("kitchen --days 1").exit_code == 3
-    expect run_command("kitchen").exit_code == 3 and Peers.cases() == [1, 1]
-  })
-}
-
-test "a decrease that an earlier run left in doubt still counts as made" {
-  with_thursday("2027-01-08,40", () => {
-    add_order("A8", 4)
-    Peers.entries[0].trouble = :holds
-    expect run_command("kitchen").exit_code == 3
-
-    book("2027-01-08,80")
-    expect run_command("kitchen").stdout.contains("Fri 8 Jan  Lomo  lacks 20 kg of 40 kg")
-  })
-}
-
-test "a doubt doesn't spread to the other butcher's order with the same id" {
-  with_thursday("2027-01-08,40", () => {
-    write_menu(["Lomo", "Asado"])
-    add_order("A8", 1, id: "1")
-    Peers.entries[0].trouble = :holds
-    expect run_command("kitchen").exit_code == 3
-
-    add_order("B8", 1, cut: "Asado", id: "1")
-    expect run_command("kitchen").exit_code == 3 and Peers.cases() == [1, 2]
-  })
-}
-
-test "a doubt about one cut doesn't hold up another" {
-  with_thursday("2027-01-08,40", () => {
-    write_menu(["Lomo", "Asado"])
-    add_order("A8", 1)
-    add_order("B8", 1, cut: "asado")
-    set_peer_behavior("first", Behavior { path: "/orders/A8", response: :stall })
-    expect run_command("kitchen").exit_code == 3 and Peers.cases() == [1, 2]
-  })
-}
-
-// ## A silent butcher
-
-test "a silent butcher is only sent the withdrawal, and the other is asked for another evening" {
-  with_unanswered_decrease(() => {
-    book("2027-01-08,20\n2027-01-09,80")
-    Peers.entries[0].held = []
-    _ = expect_trouble(asked: ["B9 asked for 4 cases"], unconfirmed: [friday_lowered], lacking: [])
-    expect Peers.cases() == [3, 0, 0, 4]
-    expect Peers.entries[0].held == [NewTotal { cases: 3, version: 1 }; 3]
-    expect Peers.entries[1].held.is_empty()
-  })
-}
-
-test "the other butcher makes up for an unconfirmed decrease, until it's withdrawn" {
-  with_unanswered_decrease(() => {
-    book("2027-01-08,60\n2027-01-09,20")
-    _ = expect_trouble(asked: ["B8 asked for 2 cases"], unconfirmed: [friday_lowered], lacking: [])
-    expect Peers.cases() == [3, 0, 2, 1]
-
-    Peers.answer_again()
-    run = run_command("kitchen")
-    expect run.exit_code == 0 and Peers.cases() == [3, 0, 0, 1]
-    expect run.stdout.contains("first butcher   A8  3 cases of 10 kg")
-    expect run.stdout.ends_with("open\n\nMay run out: none\n\nMay go to waste: none\n")
-  })
-}
-
-test "what the other butcher can't make up for is lacking" {
-  with_unanswered_decrease(() => {
-    book("2027-01-08,60\n2027-01-09,20")
-    Peers.entries[2].most = 1
-    report = expect_trouble(asked: ["B8 asked for 2 cases"], unconfirmed: [friday_lowered])
-    expect report.contains("it stands at 1 case\n") and Peers.cases() == [3, 0, 1, 1]
-    expect report.contains("May run out:\n  Fri 8 Jan  Lomo  lacks 10 kg of 30 kg\n\n")
-  })
-}
-
-test "a silent butcher's other orders aren't lowered, and are still printed as open" {
-  with_thursday("2027-01-08,40\n2027-01-09,20", () => {
-    add_order("A8", 3)
-    add_order("B8", 3)
-    add_order("B9", 3)
-    Peers.silence("second")
-    report = expect_trouble(asked: ["A8 asked for 2 cases", "B8 asked for 0 cases"], unconfirmed: [
-      "Fri 8 Jan Lomo second butcher B8 3 or the 0 cases asked for counted as 0",
-    ])
-    expect Peers.cases() == [2, 3, 3] and Peers.entries[2].held.is_empty()
-    expect report.contains("second butcher  B9  3 cases of 10 kg  use by Sat 9 Jan  open\n")
-    expect report.contains("May run out: none\n")
-    expect report.ends_with("waste:\n  Sat 9 Jan  Lomo  20 kg left at its use-by date\n")
-  })
-}
-
-test "if both butchers are silent, neither is asked anything new until they answer" {
-  doubts: [Str] = [
-    friday_lowered,
-    "Sat 9 Jan Lomo second butcher B9 3 or the 1 case asked for counted as 1",
-  ]
-  with_two_surpluses(() => {
-    for butcher in ["first", "second"] { Peers.silence(butcher) }
-    _ = expect_trouble(asked: ["A8 asked for 1 case", "B9 asked for 1 case"], unconfirmed: doubts)
-    if each(false, true) {
-      book("2027-01-08,80\n2027-01-09,80")
-      _ = expect_trouble(asked: [], unconfirmed: doubts)
-      book("2027-01-08,20\n2027-01-09,20")
-    }
-
-    Peers.answer_again()
-    expect run_command("kitchen").exit_code == 0 and Peers.cases() == [1, 0, 0, 1]
-
-    // Each was withdrawn, and then amended.
-    expect Peers.entries.map(entry => entry.order.version) == [3, 1, 1, 3]
-  })
-}
-
-test "the other butcher's meat that keeps is lowered while one is silent" {
-  with_usual_guests("", () => {
-    add_order("A7", 10, use_by: 28)
-    add_order("B8", 20, use_by: 28)
-    Peers.silence("first")
-    _ = expect_trouble(
-      asked: ["A7 asked for 2 cases", "B8 asked for 16 cases"],
-      unconfirmed: ["Thu 7 Jan Lomo first butcher A7 10 or the 2 cases asked for counted as 2"],
-      lacking: [],
-      command: "kitchen --days 2",
-    )
-    expect Peers.cases() == [10, 16]
-  })
-}
-
-const friday_raised = "Fri 8 Jan Lomo first butcher A8 1 or the 3 cases asked for counted as 1"
-
-test "an unanswered increase isn't added twice, and doesn't hold up what's needed besides" {
-  with_thursday("2027-01-08,60\n2027-01-09,40", () => {
-    add_order("A8", 1)
-    add_order("A9", 0)
-    add_order("B8", 0)
-    add_order("B9", 0)
-    Peers.silence("first")
-    _ = expect_trouble(
-      asked: ["A8 asked for 3 cases", "B9 asked for 2 cases"],
-      unconfirmed: [friday_raised],
-      lacking: ["Fri 8 Jan Lomo lacks 20 kg of 30 kg"],
-    )
-
-    book("2027-01-08,80\n2027-01-09,20")
-    _ = expect_trouble(
-      asked: ["B8 asked for 1 case", "B9 asked for 1 case"],
-      unconfirmed: [friday_raised],
-      lacking: ["Fri 8 Jan Lomo lacks 20 kg of 40 kg"],
-    )
-
-    Peers.deliver_held(Clock.now())
-    expect Peers.cases() == [3, 0, 1, 1]
-  })
-}
-
-test "the other butcher's order isn't lowered for the cases of an unanswered increase" {
-  with_thursday("2027-01-08,120", () => {
-    add_order("A8", 1)
-    add_order("B8", 3)
-    Peers.silence("first")
-    _ = expect_trouble(asked: ["A8 asked for 3 cases"], unconfirmed: [friday_raised])
-
-    book("2027-01-08,60")
-    _ = expect_trouble(asked: ["B8 asked for 2 cases"], unconfirmed: [friday_raised], lacking: [])
-    expect Peers.cases() == [1, 2]
-  })
-}
-
-// The first butcher hasn't confirmed Saturday's decrease, and turns its withdrawal away. Then the
-// plan ends on Friday, which needs two cases of each cut.
-fn with_doubt_after_the_plan(story: fn()) {
-  with_thursday("2027-01-09,20", () => {
-    add_order("A9", 3, cut: "LOMO")
-    Peers.silence("first")
-    expect run_command("kitchen").exit_code == 3
-
-    Peers.entries[0].trouble = :refuses(403)
-    write_menu(["Lomo", "Asado"])
-    book("2027-01-08,40")
-    add_order("A8", 0)
-    add_order("B8", 0)
-    add_order("A8-2", 0, cut: "Asado")
-    story()
-  })
-}
-
-test "a doubt after the plan's end stops its butcher's orders of that cut, and no others" {
-  with_doubt_after_the_plan(() => {
-    expect run_command("kitchen").exit_code == 3 and Peers.cases() == [3, 0, 2, 2]
-
-    Peers.answer_again()
-    book("2027-01-08,60")
-    expect run_command("kitchen").exit_code == 0 and Peers.cases() == [3, 1, 2, 3]
-  })
-}
-
-test "a doubt after the plan's end is over if the list shows that its order has changed" {
-  with_doubt_after_the_plan(() => {
-    Peers.entries[0].order = Order {
-      ..Peers.entries[0].order,
-      version: 2,
-      cut: "Lomo",
-      delivery: january(7),
-      use_by: january(7),
-      cutoff: eve_of(7),
-    }
-
-    expect run_command("kitchen").exit_code == 0 and Peers.cases() == [3, 2, 0, 2]
-  })
-}
-
-test "a doubt is over if its order has gone from the list for its day" {
-  with_doubt_after_the_plan(() => {
-    _ = Peers.entries.remove(0)
-    book("2027-01-08,40\n2027-01-09,0")
-    expect run_command("kitchen").exit_code == 0 and Peers.cases() == [2, 0, 2]
-  })
-}
-
-test "a doubt about a cut that has left the menu is still printed" {
-  with_thursday("2027-01-08,20", () => {
-    add_order("A8", 3)
-    Peers.entries[0].trouble = :refuses(504)
-    _ = expect_trouble(asked: ["A8 asked for 1 case"], unconfirmed: [friday_lowered])
-
-    write_menu(["Asado"])
-    book("2027-01-08,0")
-    _ = expect_trouble(asked: [], deliveries: [], unconfirmed: [friday_lowered], lacking: [])
-  })
-}
-
-// The text is written out, so that a change to the journal's form can't go unnoticed.
-test "a journal that an earlier release saved stops its butcher until he answers" {
-  saved = `{"unsettled":[{"butcher":"first","order":{"id":"A12","version":1,"cut":"Lomo",`
-    + `"delivery":"2027-01-12","use_by":"2027-01-12","cutoff":"2027-01-11T21:00:00.000Z",`
-    + `"case_kg":10.000,"cases":3},"cases":1}]}`
-  with_thursday("2027-01-08,60", () => {
-    add_order("A8", 1)
-    add_order("B8", 0)
-    add_order("A12", 3)
-    Peers.entries[2].trouble = :refuses(504)
-    write_file("kitchen/state/unsettled.json", saved)
-    _ = expect_trouble(
-      asked: ["B8 asked for 2 cases"],
-      unconfirmed: ["Tue 12 Jan Lomo first butcher A12 3 or the 1 case asked for after the plan"],
-      lacking: [],
-    )
-    expect Peers.cases() == [1, 2, 3]
-    expect calls_to("first") == ["A12 for 3"] and read_file("kitchen/state/unsettled.json") == saved
-
-    Peers.answer_again()
-    run = run_command("kitchen")
-    expect run.exit_code == 0 and run.stdout.contains("Amendments: none")
-    expect not run.stdout.contains("Not confirmed")
-  })
-}
-
-// Friday and Tuesday need a case each, and Tuesday's decrease has met this trouble.
-fn with_doubt_about_tuesday(trouble: Trouble, story: fn()) {
-  with_thursday("2027-01-08,20\n2027-01-12,20", () => {
-    add_order("A8", 1)
-    add_order("A12", 3)
-    Peers.entries[1].trouble = trouble
-    _ = expect_trouble(asked: ["A12 asked for 1 case"], unconfirmed: [
-      "Tue 12 Jan Lomo first butcher A12 3 or the 1 case asked for counted as 1",
-    ])
-    story()
-  })
-}
-
-fn expect_friday_to_grow() {
-  book("2027-01-08,80\n2027-01-12,20")
-  run = run_command("kitchen --days 2")
-  expect run.exit_code == 0 and not run.stdout.contains("Not confirmed") and Peers.cases()[0] == 4
-}
-
-test "a doubt stays settled in a shorter plan, once a run has seen that its order has gone" {
-  with_doubt_about_tuesday(:refuses(504), () => {
-    Peers.entries[1].trouble = :dropped
-    book("2027-01-08,40\n2027-01-12,0")
-    expect run_command("kitchen").exit_code == 0 and Peers.cases()[0] == 2
-    expect_friday_to_grow()
-  })
-}
-
-test "a doubt stays settled in a shorter plan, once a run has seen that its order has changed" {
-  with_doubt_about_tuesday(:applies_then_refuses(504), () => {
-    book("2027-01-08,40\n2027-01-12,20")
-    run = run_command("kitchen")
-    expect run.exit_code == 0 and Peers.cases() == [2, 1]
-    expect run.stdout.contains("A12  1 case of 10 kg   use by Tue 12 Jan  open\n")
-    expect_friday_to_grow()
-  })
-}
-
-test "a doubt stays settled even if the run that saw it can't get the other butcher's list" {
-  with_doubt_about_tuesday(:applies_then_refuses(504), () => {
-    set_peer("second", :down)
-    expect run_command("kitchen").stdout == ""
-    set_peer("second", :ok)
-    expect_friday_to_grow()
-  })
-}
-
-test "a doubt after the plan's end is printed, whether or not an evening lacks for it" {
-  (guests, lacks): (Int, [Str]) = each((60, ["Fri 8 Jan Lomo lacks 20 kg of 30 kg"]), (20, []))
-  with_doubt_about_tuesday(:refuses(504), () => {
-    book("2027-01-08,{guests}\n2027-01-12,20")
-    run = run_command("kitchen --days 2")
-    row = "Tue 12 Jan  Lomo  first butcher  A12  3 or the 1 case asked for  after the plan"
-    expect run.stdout.contains("\nNot confirmed:\n  {row}\n\n") and run.exit_code == 3
-    expect run.stdout.contains("Amendments: none") and Peers.cases() == [1, 3]
-    expect plain_report.rows_under("May run out", run.stdout).join("\n") == lacks.join("\n")
-  })
-}
-
-test "a doubt about yesterday's delivery is printed until its cutoff is a minute past" {
-  with_thursday("2027-01-07,20\n2027-01-09,0", () => {
-    add_order("A7", 3, use_by: 9, cutoff: midnight(january(8)))
-    Peers.silence("first")
-    expect run_command("kitchen").exit_code == 3
-
-    move_clock(midnight(january(8)) + 10s - Clock.now())
-    save_stock("")
-    book("2027-01-09,20")
-    add_order("A9", 0)
-    report = expect_trouble(asked: [], unconfirmed: [
-      "Thu 7 Jan Lomo first butcher A7 3 or the 1 case asked for before the plan",
-    ])
-    expect report.contains("Sat 9 Jan  Lomo  lacks 10 kg of 10 kg\n")
-
-    move_clock(1m)
-    expect run_command("kitchen").exit_code == 0 and Peers.cases() == [3, 1]
   })
 }
 
@@ -1153,54 +726,6 @@ test "a silent butcher is asked one thing about each cut, and only confirmed cas
 
     expect run.exit_code
       == if not doubts.is_empty() { 3 } else if shortfalls.is_empty() { 0 } else { 1 }
-  })
-}
-
-// The doubtful order is dropped, or changes, or its butcher answers about it again.
-type Event = run(days: SmallDay) | drop | change | answer
-
-type Events = List<Event> where it.size <= 8
-type DaysAhead = Int where 1 <= it <= 4
-
-// Each run needs another case for tonight, from the butcher who left the doubt.
-test "a butcher is stopped until some run has seen his doubt settled, and never after" (
-  ahead: DaysAhead,
-  events: Events,
-) {
-  doubtful = "{january(7 + ahead)},20"
-  with_thursday(doubtful, () => {
-    add_order("A{7 + ahead}", 3)
-    add_order("A7", 0)
-    Peers.entries[0].trouble = :refuses(504)
-    expect run_command("kitchen").exit_code == 3
-
-    var is_over = false, is_settled = false, needed = 0
-    for event in events {
-      match event {
-        :drop => {
-          Peers.entries[0].trouble = :dropped
-          is_over = true
-        }
-        :change => {
-          Peers.entries[0].order.cases = 1
-          Peers.entries[0].order.version += 1
-          is_over = true
-        }
-        :answer => if Peers.entries[0].trouble != :dropped { Peers.entries[0].trouble = none }
-        :run(days) => {
-          is_settled = is_settled or Peers.entries[0].trouble is none or (is_over and days > ahead)
-          needed += 1
-          book("{january(7)},{20 * needed}\n{doubtful}")
-          run = run_command("kitchen --days {days}")
-          expect Peers.cases()[1] == if is_settled { needed } else { 0 }
-
-          // Whenever he's stopped, the report says why.
-          expect run.stdout.count("3 or the 1 case asked for") == if is_settled { 0 } else { 1 }
-          runs_out = Peers.entries[0].trouble == :dropped and days > ahead
-          expect run.exit_code == if not is_settled { 3 } else if runs_out { 1 } else { 0 }
-        }
-      }
-    }
   })
 }
 
