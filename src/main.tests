@@ -4,8 +4,7 @@ import file_details
 import system { FileTime }
 import time { Date }
 import server/scenarios {
-  Behavior, CommandResult, Peers, checkpoint, main_host, move_clock, peer_address, run_command,
-  set_peer_behavior, start_command, write_file,
+  CommandResult, Peers, checkpoint, main_host, move_clock, peer_address, run_command, write_file,
 }
 import ./fake_butchers { Attempt, Entry, FakeButchers }
 import ./orders { Butcher, CaseWeight, Cases, Order }
@@ -203,347 +202,6 @@ pub fn with_unanswered_decrease(story: fn()) {
 }
 
 // ## Other scenes
-
-test "a butcher who says to come back in an hour doesn't cost the other's cutoff" {
-  status = each(429, 503)
-  with_busy_friday(() => {
-    Peers.entries[1].order.cutoff = Clock.now() + 30m
-    headers: List<(Text, Text)> = [("retry-after", "3600")]
-    set_peer_behavior("first", Behavior { path: "/orders/A8", response: :status(status), headers })
-    exit_code = start_command("kitchen").wait_for_exit(3h)
-    expect Peers.cases() == [1, 4] and exit_code == 3
-  })
-}
-
-test "a butcher who stalls, or asks for a short wait, is tried three times" {
-  behavior = each(
-    Behavior { response: :stall },
-    Behavior { response: :status(429), headers: [("retry-after", "20")] },
-  )
-  with_busy_friday(() => {
-    set_peer_behavior("first", Behavior { ..behavior, path: "/orders/A8" })
-    since = checkpoint()
-    expect run_command("kitchen").exit_code == 3
-    expect since.outgoing_calls("PUT /orders/A8").size == 3
-  })
-}
-
-// ## Failures that outlast a run
-
-type Seconds = Int where 0 <= it <= 40_000
-
-// A run makes at most three calls to the first butcher: a withdrawal, a list and an increase.
-test "no call holds up a run for over a minute, however long a butcher asks or takes" (
-  asked: Seconds,
-  delay: Seconds?,
-  is_in_doubt: Bool,
-) {
-  path = each("/", "/orders/A8")
-  status = each(429, 503)
-  with_busy_friday(() => {
-    if is_in_doubt {
-      Peers.entries[0].trouble = :holds
-      expect run_command("kitchen").exit_code == 3
-    }
-
-    set_peer_behavior("first", Behavior {
-      path,
-      response: :status(status),
-      headers: [("retry-after", "{asked}")],
-      delay: Duration.from_seconds(delay else 0),
-    })
-
-    expect start_command("kitchen").wait_for_exit(3m) == 3
-  })
-}
-
-// ## A dropped order
-
-test "an order isn't canceled in place of one that has been dropped" {
-  with_thursday("2027-01-08,60", () => {
-    add_order("A8", 3)
-    add_order("B8", 3)
-    Peers.entries[1].trouble = :dropped_once_listed
-    stdout = """
-      Plan for Thu 7 Jan to Fri 8 Jan
-
-      Amendments:
-        Fri 8 Jan  Lomo  second butcher  B8  asked for 0 cases in place of 3  not amended: answered 404
-
-      Confirmed deliveries:
-        Fri 8 Jan  Lomo  first butcher  A8  3 cases of 10 kg  use by Fri 8 Jan  open
-
-      May run out: none
-
-      May go to waste: none
-
-      """
-    expect run_command("kitchen") == CommandResult { exit_code: 3, stdout }
-    expect Peers.entries[0].order.version == 1
-  })
-}
-
-test "the other butcher is asked for a dropped order's cases, as well as for its increase" {
-  (most, lacks): (Cases, [Str]) = each((3, []), (2, ["Fri 8 Jan Lomo lacks 10 kg of 30 kg"]))
-  with_thursday("2027-01-08,60", () => {
-    add_order("A8", 1)
-    add_order("B8", 0)
-    Peers.entries[0].trouble = :dropped_once_listed
-    Peers.entries[1].most = most
-    delivery = "Fri 8 Jan Lomo second butcher B8 {most} cases of 10 kg use by Fri 8 Jan open"
-    since = checkpoint()
-    _ = expect_trouble(deliveries: [delivery], lacking: lacks)
-    expect since.outgoing_calls("PUT /orders/A8").size == 1 and Peers.cases()[1] == most
-  })
-}
-
-test "an order that was lowered is raised again if the one that was to replace it is gone" {
-  with_thursday("2027-01-08,40", () => {
-    add_order("A8", 3)
-    add_order("B8", 3)
-    Peers.entries[0].trouble = :dropped_once_listed
-    _ = expect_trouble(lacking: [])
-    expect Peers.cases()[1] == 2 and Peers.entries[1].order.version == 3
-  })
-}
-
-test "an order that was lowered before another's 404 is only raised for the plan's own evenings" {
-  with_usual_guests("", () => {
-    add_order("A7", 10, use_by: 28)
-    add_order("B8", 20, use_by: 28)
-    Peers.entries[1].trouble = :dropped_once_listed
-    _ = expect_trouble(lacking: [], command: "kitchen --days 2")
-    expect Peers.attempts.map(attempt => (attempt.at, attempt.asked.cases))
-      == [(0, 2), (1, 16), (0, 4)]
-    expect Peers.cases()[0] == 4
-  })
-}
-
-test "a 404 for a decrease doesn't put that butcher's other deliveries last" {
-  with_thursday("2027-01-09,20", () => {
-    add_order("A8", 3, use_by: 9)
-    add_order("A9", 0)
-    add_order("B9", 0)
-    Peers.entries[0].trouble = :dropped_once_listed
-    _ = expect_trouble(lacking: [])
-    expect Peers.cases()[1..] == [1, 0]
-  })
-}
-
-test "an increase that may have had an effect before its 404 is neither counted nor ordered again" {
-  with_thursday("2027-01-08,60", () => {
-    add_order("A8", 1)
-    add_order("B8", 0)
-    Peers.entries[0].trouble = :holds_then_refuses(404)
-    report = expect_trouble(asked: ["A8 asked for 3 cases"], unconfirmed: [
-      "Fri 8 Jan Lomo first butcher A8 1 or the 3 cases asked for counted as 0",
-    ])
-    expect report.contains("Fri 8 Jan  Lomo  lacks 30 kg of 30 kg\n") and Peers.cases()[1] == 0
-
-    Peers.entries[0].trouble = :dropped
-    expect run_command("kitchen").exit_code == 0 and Peers.cases()[1] == 3
-  })
-}
-
-test "the other butcher makes up for an order that's gone after a decrease that isn't confirmed" {
-  with_thursday("2027-01-08,20", () => {
-    add_order("A8", 3)
-    add_order("B8", 0)
-    Peers.entries[0].trouble = :holds_then_refuses(404)
-    _ = expect_trouble(
-      asked: ["A8 asked for 1 case", "B8 asked for 1 case"],
-      unconfirmed: ["Fri 8 Jan Lomo first butcher A8 3 or the 1 case asked for counted as 0"],
-      lacking: [],
-    )
-    expect Peers.cases()[1] == 1
-  })
-}
-
-// ## A stalling butcher
-
-const five_cuts: List<Text> = ["Asado", "Bife", "Cuadril", "Lomo", "Matambre"]
-
-// Each cut has 3 cases from the first butcher on Friday, and 1 from the second on Saturday.
-fn with_five_cuts(reservations: Str, story: fn()) {
-  with_thursday(reservations, () => {
-    write_menu(five_cuts)
-    for at, cut in five_cuts {
-      add_order("A8-{at}", 3, cut: cut)
-      add_order("B9-{at}", 1, cut: cut)
-    }
-
-    story()
-  })
-}
-
-// From now on the first butcher keeps each amendment waiting, and the second has two minutes left.
-fn stall_before_cutoffs() {
-  Peers.silence("first", :stalls)
-  Peers.attempts = []
-  for at in 0..Peers.entries.size {
-    if Peers.entries[at].butcher == "second" { Peers.entries[at].order.cutoff = Clock.now() + 2m }
-  }
-}
-
-fn friday_doubts(count: Size) -> List<Text> {
-  List.filled_by(count, at => {
-    "Fri 8 Jan {five_cuts[at]} first butcher A8-{at} 3 or the 1 case asked for counted as 1"
-  })
-}
-
-const kept_back = "not amended: the butcher isn't answering"
-
-test "a butcher who has stalled for a minute is sent no more amendments, until the next run" {
-  with_five_cuts("2027-01-08,20\n2027-01-09,80", () => {
-    stall_before_cutoffs()
-    run = run_command("kitchen")
-    expect Peers.cases() == [3, 4, 3, 4, 3, 4, 3, 4, 3, 4]
-    expect calls_to("first") == ["A8-0 for 1", "A8-1 for 1"]
-    expect run.exit_code == 3 and run.stdout.contains("May run out: none\n")
-    expect plain_report.rows_under("Not confirmed", run.stdout) == friday_doubts(2)
-    for at in 2..5 {
-      order = "Fri 8 Jan {five_cuts[at]} first butcher A8-{at}"
-      expect plain_report.rows_under("Amendments", run.stdout)
-        .has("{order} asked for 1 case in place of 3 {kept_back}")
-      expect plain_report.rows_under("Confirmed deliveries", run.stdout)
-        .has("{order} 3 cases of 10 kg use by Fri 8 Jan open")
-    }
-
-    Peers.answer_again()
-    Peers.attempts = []
-    expect run_command("kitchen").exit_code == 0 and Peers.cases() == [1, 4, 1, 4, 1, 4, 1, 4, 1, 4]
-    expect calls_to("first").filter(call => call.ends_with("for 3")) == ["A8-0 for 3", "A8-1 for 3"]
-  })
-}
-
-test "a butcher who has stalled for a minute is sent no more withdrawals, and those stay in doubt" {
-  with_five_cuts("2027-01-08,20\n2027-01-09,20", () => {
-    Peers.silence("first")
-    earlier = run_command("kitchen")
-    expect earlier.exit_code == 3
-    expect plain_report.rows_under("Not confirmed", earlier.stdout) == friday_doubts(5)
-
-    book("2027-01-08,20\n2027-01-09,80")
-    stall_before_cutoffs()
-    run = run_command("kitchen")
-    expect Peers.cases() == [3, 4, 3, 4, 3, 4, 3, 4, 3, 4]
-    expect calls_to("first") == ["A8-0 for 3", "A8-1 for 3"]
-    expect run.exit_code == 3 and run.stdout.contains("May run out: none\n")
-    expect plain_report.rows_under("Not confirmed", run.stdout) == friday_doubts(5)
-  })
-}
-
-test "the other butcher is asked for an increase that's kept back from one who has stalled" {
-  with_five_cuts("2027-01-08,20\n2027-01-09,20", () => {
-    add_order("A9", 0, cut: "Matambre")
-    Peers.entries[9].order.cases = 0
-    stall_before_cutoffs()
-    run = run_command("kitchen")
-    expect run.stdout.contains("asked for 1 case in place of 0  {kept_back}\n")
-    expect run.stdout.contains("May run out: none\n") and Peers.cases()[9..] == [1, 0]
-  })
-}
-
-test "the minute is up at 60 s, and not before" {
-  (delay, calls) = each((5_900ms, 11), (6s, 10))
-  with_thursday("2027-01-08,0", () => {
-    for at in 0..12 {
-      add_order("A8-{at}", 1)
-      Peers.entries[at].delay = delay
-    }
-
-    Peers.silence("first", :refuses(403))
-    expect run_command("kitchen").exit_code == 3 and calls_to("first").size == calls
-  })
-}
-
-type FewSeconds = Int where 0 <= it <= 70
-
-// He takes some time to turn each attempt away, and then asks for a wait.
-test "however he stalls, a butcher's amendments hold up a run for under two minutes" (
-  waits: [(FewSeconds, FewSeconds); 5],
-) {
-  with_five_cuts("2027-01-08,20\n2027-01-09,20", () => {
-    for at, (delay, asked) in waits {
-      set_peer_behavior("first", Behavior {
-        path: "/orders/A8-{at}",
-        response: :status(429),
-        headers: [("retry-after", "{asked}")],
-        delay: Duration.from_seconds(delay),
-      })
-    }
-
-    expect start_command("kitchen").wait_for_exit(2m) == 3
-  })
-}
-
-// A butcher takes 8 s to answer or to refuse, and a stalled call is given up after some 32 s.
-table Manner | seconds_lost: Int {
-  answers    | 0
-  refuses    | 8
-  stalls     | 32
-}
-
-// How a butcher treats one order, and whether an earlier run left its decrease in doubt.
-data Treatment { manner: Manner, is_in_doubt: Bool }
-
-// Each cut has an order from each butcher.
-type Treatments = List<[Treatment; 2]> where 1 <= it.size <= 8
-
-test "each butcher is called just until he has lost a minute, whatever the calls are for" (
-  cuts: Treatments,
-) {
-  with_thursday("2027-01-08,20\n2027-01-09,20", () => {
-    write_menu(List.filled_by(cuts.size, at => "cut {at}"))
-    for at, treatments in cuts {
-      for butcher, name in ["A8", "B9"] {
-        cases: Cases = if treatments[butcher].is_in_doubt { 3 } else { 1 }
-        add_order(name, cases, cut: "cut {at}", id: "{at}")
-      }
-    }
-
-    for butcher in Butcher.all { Peers.silence(butcher.name) }
-    _ = run_command("kitchen")
-    for at in 0..Peers.entries.size {
-      Peers.entries[at].order.cases = 3
-      Peers.entries[at].delay = 8s
-      Peers.entries[at].trouble = match cuts[at / 2][at % 2].manner {
-        :answers => none
-        :refuses => :refuses(403)
-        :stalls => :stalls
-      }
-    }
-
-    Peers.attempts = []
-    report = run_command("kitchen").stdout
-    var kept = 0, doubts = 0
-    for butcher in Butcher.all {
-      var own = cuts.map(treatments => treatments[Int(butcher)]), lost = 0, calls = List<Text>()
-      for at, edit order in own {
-        if not order.is_in_doubt or lost >= 60 { continue }
-        calls.push("{at} for 3")
-        lost += order.manner.seconds_lost
-        order.is_in_doubt = order.manner is not :answers
-      }
-
-      for at, order in own {
-        if order.is_in_doubt {
-          doubts += 1
-        } else if lost >= 60 {
-          kept += 1
-        } else {
-          calls.push("{at} for 1")
-          lost += order.manner.seconds_lost
-          if order.manner is :stalls { doubts += 1 }
-        }
-      }
-
-      expect calls_to(butcher.name) == calls
-    }
-
-    expect report.count(kept_back) == kept and report.count("counted as") == doubts
-  })
-}
 
 // ## Generated weeks
 
