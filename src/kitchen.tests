@@ -74,146 +74,6 @@ test "a sheet may have semicolons and decimal commas, and columns of its own" {
   expect kitchen.cuts[0].stock[0].weight == 1.5
 }
 
-fn read_dates(text: Str) -> List<Date> {
-  read_rows<ReservationRow>("reservations.csv", text, date_column: "date").map(row => row.date)
-}
-
-type DateForm = year_first | day_first(pads_day: Bool, pads_month: Bool)
-
-fn DateForm.write(self, date: Date) -> Text {
-  :day_first(pads_day, pads_month) = self else return "{date}"
-  day = Int(date.day).zero_pad(if pads_day { 2 } else { 1 })
-  month = Int(date.month).zero_pad(if pads_month { 2 } else { 1 })
-  "{day}/{month}/{Int(date.year).zero_pad(4)}"
-}
-
-test "a sheet with semicolons may mix the forms of dates, and no other may have the day first" (
-  written: List<(Date, DateForm)>,
-) {
-  separator = each(";", ",", "\t", "|")
-  text = "guests{separator}date\r\n"
-    + written.map(((date, form)) => "4{separator}{form.write(date)}\r\n").join("")
-  if separator == ";" or written.all(((_, form)) => form is :year_first) {
-    expect read_dates(text) == written.map(((date, _)) => date)
-  } else {
-    expect read_dates(text) fails SheetError { .. }
-  }
-}
-
-test "a date that isn't just day/month/year is refused, with its line" {
-  date = each(
-    "31/2/2027",
-    "29/2/2027",
-    "1/13/2027",
-    "0/1/2027",
-    "09/01/27",
-    "9/1/02027",
-    "009/1/2027",
-    "9/001/2027",
-    "+9/1/2027",
-    "9/1/-027",
-    "9/ 1/2027",
-    "/1/2027",
-    "9/1",
-    "9/1/2027/",
-    "2027/1/9",
-    "9-1-2027",
-  )
-  expect read_dates("date;guests\n8/1/2027;4\n\n{date};80") fails SheetError {
-    reason: "date: must be a date, such as 2026-01-02, on line 4",
-    ..,
-  }
-}
-
-test "each date stays with its row, past blank rows, quotes and other columns' dates" {
-  text = "\u{feff}booked; date ;guests;note\r\n\r\n"
-    + "1/2/2027; 2/3/2027 ;4;\"Ana;\r\n5/3/2027\"\r\n;;;\r\n"
-    + "9/2/2027;2027-03-03 00:00:00;2;\r\n\r\n"
-    + "3/2/2027;\"04/03/2027\";6;"
-  expect read_dates(text) == [march(2), march(3), march(4)]
-}
-
-table Mark  | text: Str {
-  comma     | ","
-  semicolon | ";"
-  tab       | "\t"
-  bar       | "|"
-  new_line  | "\n"
-  quote     | "\""
-  letter    | "a"
-  digit     | "4"
-}
-
-type Note = List<Mark>
-type Column = Int where 0 <= it <= 2
-
-fn written(note: Note) -> Text { note.map(mark => mark.text).join("") }
-
-test "a column of notes changes nothing, whatever is in it or in its heading" (
-  heading: Note,
-  rows: List<(Booking, Note)>,
-  column: Column,
-) {
-  separator: csv.Separator = each(',', ';', '\t', '|')
-  var text = ""
-  add_row(edit text, ["date", "guests"], column, heading, separator)
-  for (booking, note) in rows {
-    add_row(edit text, ["{march(booking.day)}", "{booking.guests}"], column, note, separator)
-  }
-
-  expect read_rows<ReservationRow>("reservations.csv", text, date_column: "date")
-    == rows.map(((booking, _)) => ReservationRow {
-      date: march(booking.day),
-      guests: booking.guests,
-    })
-}
-
-fn add_row(
-  edit text: Text,
-  take cells: List<Text>,
-  column: Column,
-  note: Note,
-  separator: csv.Separator,
-) {
-  cells.insert(column, written(note))
-  csv.add_exact_row(edit text, cells, separator)
-}
-
-test "a sheet whose notes have commas is refused for the column that it really lacks" {
-  expect read_dates("date;gests;a, b, c, d\n8/1/2027;60;a, b, c, d") fails SheetError { reason, .. }
-    and reason.starts_with("guests: there's no column")
-}
-
-test "a header that has the columns either way is split as its rows are" {
-  header = "date,guests,x;date;guests"
-  expect read_dates("{header}\n2027-03-02,4,") == [march(2)]
-  expect read_dates("{header}\n;3/3/2027;4") == [march(3)]
-  expect read_dates("date\t,,,\tguests\n2027-03-01\t,\t0") == [march(1)]
-}
-
-test "any text with semicolons is either read or refused" (rows: Text) {
-  header = each("date;guests\n", "guests;note;date\n1;;2/3/2027\n", "day;guests\n")
-  _ = read_dates(header + rows) catch SheetError(_) {}
-}
-
-test "a sheet that's valid UTF-8 is read as it is" (text: Text) {
-  expect decode_sheet(text) == text
-}
-
-test "any other sheet is read as Windows-1252, from its first byte to its last" {
-  expect decode_sheet(concat(["Vac", [0xed], "o, ENTRA", [0xd1], "A"])) == "Vacío, ENTRAÑA"
-  expect decode_sheet([0x93, 0x80, 0x96, 0x94]) == "“€–”"  // Latin-1 has none of these.
-  expect decode_sheet(concat(["í", [0xf1]])) == "Ã\u{ad}ñ"
-}
-
-test "no byte of a sheet is dropped, and its ASCII stays as it is" (saved: List<u8>) {
-  letters = decode_sheet(saved + [0xff]).char_list()
-  expect letters.size == saved.size + 1
-  for at, byte in saved {
-    expect if byte < 0x80 { Int(letters[at]) == byte } else { Int(letters[at]) >= 0x80 }
-  }
-}
-
 test "a mistake in a sheet is refused" {
   expect read_sample(menu: "") fails SheetError { file: "menu.csv", reason: "it lists no cuts" }
   expect read_sample(menu: " ,300,1") fails SheetError { reason: "a cut has no name", .. }
@@ -279,6 +139,10 @@ test "a weekday is named in English or Spanish, whatever its case or accents" {
   expect Weekday.all.map(weekday => Int(usual[:weekday(weekday)].guests)) == [0, 1, 2, 3, 4, 5, 6]
 }
 
+fn booked_dates(text: Str) -> List<Date> {
+  read_rows<ReservationRow>("reservations.csv", text, date_column: "date").map(row => row.date)
+}
+
 test "usual.csv takes just the dates that the reservations do" {
   separator = each(",", ";", "\t")
   cell = each(
@@ -298,7 +162,7 @@ test "usual.csv takes just the dates that the reservations do" {
     "",
   )
   sheet = usual_sheet(rows: "{cell},4,2").replace(",", separator)
-  dates = read_dates("date,guests\n{cell},4".replace(",", separator)) catch SheetError(_) {
+  dates = booked_dates("date,guests\n{cell},4".replace(",", separator)) catch SheetError(_) {
     expect read_usual(sheet) fails SheetError { file: "usual.csv", .. }
     return
   }

@@ -15,6 +15,7 @@ import ./kitchen { Kitchen, Sheets }
 import ./orders { Amendment, Exchange }
 import ./plan { Plan, lines_of, no_doubt_is_left_out }
 import ./report
+import ./sheet
 
 // An amendment's cutoff is always compared with the latest reading of the clock.
 claim before Butchers.amend(_, _, now) { last Clock.now returned now }
@@ -53,21 +54,17 @@ data Failure { exit_code: ProblemCode, message: Text }
 fn local_problem(message: Str) -> Failure { Failure { exit_code: exit_local_problem, message } }
 
 fn read_sheets(folder: Path) -> Sheets {
-  menu = kitchen.decode_sheet(io.read("{folder}/menu.csv"))
-  reservations = kitchen.decode_sheet(io.read("{folder}/reservations.csv"))
+  menu = sheet.to_text(io.read("{folder}/menu.csv"))
+  reservations = sheet.to_text(io.read("{folder}/reservations.csv"))
 
   // A link that leads nowhere is there but can't be read, so it isn't taken for a missing sheet.
   usual_file: Path = "{folder}/usual.csv"
-  usual: Text? = if io.exists(usual_file) {
-    kitchen.decode_sheet(io.read(usual_file))
-  } else {
-    none
-  }
+  usual: Text? = if io.exists(usual_file) { sheet.to_text(io.read(usual_file)) } else { none }
 
   // The time is taken first, so that a save meanwhile can't put a new time on the old count.
   stock = io.open("{folder}/stock.csv")
   stock_saved = stock.stat().modified.moment()
-  Sheets { menu, reservations, stock: kitchen.decode_sheet(stock.read_all()), stock_saved, usual }
+  Sheets { menu, reservations, stock: sheet.to_text(stock.read_all()), stock_saved, usual }
 }
 
 fn read_kitchen(folder: Path, days: kitchen.Days) -> Kitchen {

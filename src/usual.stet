@@ -18,17 +18,6 @@ const weekdays_by_key: Map<Text, Weekday> = Map.of_pairs(
     + Weekday.all.map(day => (cut_key(day.spanish), day))
 )
 
-data DateCell is csv.Csv { date: Date }
-
-// The cell is read as a sheet of its own, so that it may have any form that a column of dates may,
-// such as 2027-01-09 00:00:00.
-fn date_in_cell(cell: Str) -> Date? {
-  var sheet = "date\n"
-  csv.add_exact_row(edit sheet, [cell], ',')
-  rows = csv.decode<DateCell>(sheet, ',') catch _ { return none }
-  rows.first()?.date
-}
-
 type UsualDay = weekday(Weekday) | date(Date)
 
 UsualDay is Shown {
@@ -45,7 +34,7 @@ UsualDay is FromText {
 
   fn read(cell: Str) -> UsualDay? {
     if weekdays_by_key.get(cut_key(cell)) is some(weekday) { return :weekday(weekday) }
-    :date(try date_in_cell(cell))
+    :date(try sheet.date_in_cell(cell))
   }
 }
 
