@@ -39,12 +39,17 @@ pub data Sheets {
 const days_between_orders = 7
 
 // `later_needs` has the seven evenings after the plan. Without usual.csv their guests aren't known,
-// and it's empty.
-pub data Cut { name: Text, stock: List<Lot>, needs: List<Need>, later_needs: List<Need> = [] }
+// and it's none.
+pub data Cut { name: Text, stock: List<Lot>, needs: List<Need>, later_needs: List<Need>? = none }
 
 // Each cut has a need for every evening from `first_day` through `last_day`. `evenings` has their
-// guests, and is empty without usual.csv.
-pub data Kitchen { first_day: Date, last_day: Date, cuts: List<Cut>, evenings: List<Evening> = [] }
+// guests, and is none without usual.csv.
+pub data Kitchen {
+  first_day: Date,
+  last_day: Date,
+  cuts: List<Cut>,
+  evenings: List<Evening>? = none,
+}
 
 pub fn Kitchen.has_day(self, date: Date) -> Bool { @first_day <= date <= @last_day }
 
@@ -58,6 +63,14 @@ pub fn cut_key(name: Str) -> Text { text_search.fold(unicode.name_key(name)) }
 
 // No two cuts have the same key, so an order can't belong to more than one.
 pub spec fn Kitchen.has_distinct_cuts(self) -> Bool { @cuts.all_distinct(cut => cut_key(cut.name)) }
+
+// The guests to feed on each evening of the plan. Only with usual.csv is there any more to tell:
+// how each evening's number came about, and who will come on the seven evenings after the plan.
+data Forecast {
+  guests: List<Int>,
+  evenings: List<Evening>? = none,
+  later_guests: List<Int>? = none,
+}
 
 // Returns the booked guests of each evening, through the last of these days that has a row.
 fn guests_by_evening(rows: [ReservationRow], today: Date, days: Size) -> List<Int> {
@@ -85,14 +98,24 @@ fn guests_by_evening(rows: [ReservationRow], today: Date, days: Size) -> List<In
 
 // Without usual.csv, the plan ends with the last of the days asked for that has a row, since taking
 // the days beyond it for empty ones would cancel their orders.
-fn booked_guests(bookings: [ReservationRow], today: Date, days: Days) -> List<Int> {
+fn booked_forecast(bookings: [ReservationRow], today: Date, days: Days) -> Forecast {
   guests = guests_by_evening(bookings, today, days)
   if guests.is_empty() {
     reason = "it has no row for the days from {today} to {day_after(today, days - 1)}"
     fail SheetError { file: "reservations.csv", reason }
   }
 
-  guests
+  Forecast { guests }
+}
+
+// With usual.csv, the plan has each of the days asked for.
+fn usual_forecast(usual: Usual, bookings: [ReservationRow], today: Date, days: Days) -> Forecast {
+  evenings = expected_evenings(usual, bookings, today, days + days_between_orders)
+  Forecast {
+    guests: evenings[..days].map(evening => evening.expected),
+    evenings: copy evenings[..days],
+    later_guests: evenings[days..].map(evening => evening.expected),
+  }
 }
 
 // Part of a portion can't be served, so an evening's portions are rounded up.
@@ -124,26 +147,36 @@ fn MenuRow.needs(self, first_day: Date, guests: [Int]) -> List<Need> {
 }
 
 // The cut's needs are those of its row of the menu, for these guests and then for the later ones.
-spec fn Cut.is_for(self, menu: [MenuRow], today: Date, guests: [Int], later_guests: [Int]) -> Bool {
+spec fn Cut.is_for(
+  self,
+  menu: [MenuRow],
+  today: Date,
+  guests: [Int],
+  later_guests: [Int]?,
+) -> Bool {
   any row in menu {
-    row.cut == @name
-      and row.feeds(@needs, today.day_number(), guests)
-      and row.feeds(@later_needs, today.day_number() + guests.size, later_guests)
+    row.cut == @name and row.feeds(@needs, today.day_number(), guests) and match later_guests {
+      some(later) =>
+        @later_needs is some(needs) and row.feeds(needs, today.day_number() + guests.size, later)
+      none => @later_needs is none
+    }
   }
 }
 
 // Returns the cuts by their keys, with no stock yet.
-fn read_menu(text: Str, today: Date, guests: [Int], later_guests: [Int]) -> Map<Text, Cut> {
+fn read_menu(text: Str, today: Date, forecast: Forecast) -> Map<Text, Cut> {
   claim if succeeds {
     every key, cut in result { key == cut_key(cut.name) }
   }
 
   claim if succeeds {
-    last read_rows<MenuRow> returned menu
-      and every _, cut in result { cut.is_for(menu, today, guests, later_guests) }
+    last read_rows<MenuRow> returned menu and every _, cut in result {
+      cut.is_for(menu, today, forecast.guests, forecast.later_guests)
+    }
   }
 
   file = "menu.csv"
+  after_plan = day_after(today, forecast.guests.size)
   var cuts = Map<Text, Cut>()
   for row in read_rows<MenuRow>(file, text) {
     key = cut_key(row.cut)
@@ -155,8 +188,8 @@ fn read_menu(text: Str, today: Date, guests: [Int], later_guests: [Int]) -> Map<
     cuts[key] = Cut {
       name: row.cut,
       stock: [],
-      needs: row.needs(today, guests),
-      later_needs: row.needs(day_after(today, guests.size), later_guests),
+      needs: row.needs(today, forecast.guests),
+      later_needs: forecast.later_guests.map(guests => row.needs(after_plan, guests)),
     }
   }
 
@@ -190,7 +223,8 @@ pub fn read(sheets: Sheets, today: Date, days: Days) -> Kitchen {
       and last read_rows<MenuRow> returned menu
       and last expected_evenings(by_usual, by_bookings, from, count) returned evenings
       and (by_usual, by_bookings, from, count) == (usual, bookings, today, days + 7)
-      and result.evenings == evenings[..days]
+      and result.evenings is some(planned)
+      and planned == evenings[..days]
       and time.days_between(today, result.last_day) == days - 1
       and every cut in result.cuts {
         cut.is_for(
@@ -203,24 +237,17 @@ pub fn read(sheets: Sheets, today: Date, days: Days) -> Kitchen {
   }
 
   claim if succeeds and sheets.usual is none {
-    result.evenings.is_empty() and result.cuts.all(cut => cut.later_needs.is_empty())
+    result.evenings is none and result.cuts.all(cut => cut.later_needs is none)
   }
 
   check_count_is_fresh(sheets.stock_saved, today)
   bookings = read_rows<ReservationRow>("reservations.csv", sheets.reservations, date_column: "date")
-  var evenings = List<Evening>(), later_guests = List<Int>()
-  if sheets.usual is some(text) {
-    evenings = expected_evenings(read_usual(text), bookings, today, days + days_between_orders)
-    later_guests = evenings.split_off(days).map(evening => evening.expected)
+  forecast = match sheets.usual {
+    some(text) => usual_forecast(read_usual(text), bookings, today, days)
+    none => booked_forecast(bookings, today, days)
   }
 
-  guests = if sheets.usual is none {
-    booked_guests(bookings, today, days)
-  } else {
-    evenings.map(evening => evening.expected)
-  }
-
-  var cuts = read_menu(sheets.menu, today, guests, later_guests)
+  var cuts = read_menu(sheets.menu, today, forecast)
 
   file = "stock.csv"
   for row in read_rows<StockRow>(file, sheets.stock, date_column: "use_by") {
@@ -230,6 +257,6 @@ pub fn read(sheets: Sheets, today: Date, days: Days) -> Kitchen {
     cut.stock.push(Lot { arrives: today, use_by: row.use_by, weight: row.kg })
   }
 
-  last_day = day_after(today, guests.size - 1)
-  Kitchen { first_day: today, last_day, cuts: cuts.values(), evenings }
+  last_day = day_after(today, forecast.guests.size - 1)
+  Kitchen { first_day: today, last_day, cuts: cuts.values(), evenings: forecast.evenings }
 }

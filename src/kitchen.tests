@@ -218,14 +218,16 @@ test "each evening's meat is for the guests that its own rows lead one to expect
   reservations = bookings.map(booking => "{march(booking.day)},{booking.guests}").join("\n")
   kitchen = read_sample(menu: "Lomo,1000,1", reservations: reservations, days: days, usual: sheet)
   expect kitchen.weights().size == days and kitchen.last_day == march(1).plus_days(days)
-  expect kitchen.evenings.size == days and kitchen.cuts[0].later_needs.size == 7
-  for at, need in kitchen.cuts[0].needs + kitchen.cuts[0].later_needs {
+  evenings = kitchen.evenings else panic("usual.csv gives the evenings' guests")
+  later_needs = kitchen.cuts[0].later_needs else panic("usual.csv gives the later evenings' needs")
+  expect evenings.size == days and later_needs.size == 7
+  for at, need in kitchen.cuts[0].needs + later_needs {
     day = at + 2
     habit = (if day <= 12 { dates[day - 1] } else { none }) else weekdays[(day - 1) % 7]
     booked = bookings.filter(booking => booking.day == day).sum(booking => Int(booking.guests))
     expected = max(habit.guests, booked + habit.walk_ins)
     expect need.date == march(1).plus_days(day - 1) and need.weight == Kg(expected)
-    expect at >= days or kitchen.evenings[at] == Evening { date: need.date, booked, expected }
+    expect at >= days or evenings[at] == Evening { date: need.date, booked, expected }
   }
 }
 

@@ -3,7 +3,7 @@ import time { Date }
 import ./journal { Journal, can_apply }
 import ./kitchen { Cut, Evening, Kitchen }
 import ./orders { Amendment, Answer, Butcher, Cases, Order }
-import ./projection { Kg, Outlook }
+import ./projection { Kg, Need, Outlook }
 
 // An order, and what this run has learned about it.
 pub data Line {
@@ -82,7 +82,7 @@ pub data Supply { cut: Cut, last_day: Date, lines: List<Line>, held_up: List<But
 pub data Plan {
   first_day: Date,
   last_day: Date,
-  evenings: List<Evening>,
+  evenings: List<Evening>?,
   supplies: List<Supply>,
   off_menu: List<Line>,
   doubts_outside: List<Amendment>,
@@ -297,24 +297,24 @@ pub fn Supply.outlook(self) -> Outlook { @outlook_with(@sure_cases()) }
 
 // Serves the evenings after the plan from what the plan's own leave. A delivery that a butcher's
 // reply has moved past the plan's end isn't counted, just as if it had been listed for that day.
-pub fn Supply.later_outlook(self, planned: Outlook) -> Outlook {
+pub fn Supply.later_outlook(self, planned: Outlook, later_needs: [Need]) -> Outlook {
   spec left = planned.left.filter(lot => lot.arrives <= @last_day)
 
   // No meat that's left is held back from them, or it would look as if it could be canceled.
-  claim result == projection.project(left, @cut.later_needs)
+  claim result == projection.project(left, later_needs)
 
   // They only get meat that was there by the plan's end, and none that has expired.
-  claim result.shortfalls.size == @cut.later_needs.size
-  claim every at, need in @cut.later_needs {
+  claim result.shortfalls.size == later_needs.size
+  claim every at, need in later_needs {
     result.shortfalls[at] >= need.weight - projection.good_weight(left, need.date)
   }
 
   claim every date: Date {
-    projection.served_from(@cut.later_needs, result.shortfalls, date)
+    projection.served_from(later_needs, result.shortfalls, date)
       <= projection.unexpired_weight(left, date)
   }
 
-  projection.project(planned.left.filter(lot => lot.arrives <= @last_day), @cut.later_needs)
+  projection.project(planned.left.filter(lot => lot.arrives <= @last_day), later_needs)
 }
 
 // One of this butcher's amendments to the cut isn't confirmed.

@@ -3,7 +3,7 @@
 import time { Date }
 import ./orders { Butcher, Cases }
 import ./plan { Line, Supply }
-import ./projection { Outlook }
+import ./projection { Kg, Need, Outlook }
 
 // A new total for the line at this position in a Supply.
 pub data Change { at: Size, cases: Cases }
@@ -128,16 +128,19 @@ pub proof fn later_needs_raise_nothing(supply: Supply, other: Supply, now: Momen
   claim next_increase(supply.as_asked(), now) == next_increase(other.as_asked(), now)
 }
 
+// What a decrease has to leave for the days after the plan.
+type Reserve =
+  | weight(Kg)  // Their guests aren't known, so all the meat that keeps for them.
+  | evenings(List<Need>, Outlook)  // Enough to feed the seven evenings as well as this.
+
 // Returns a decrease that takes nothing from any evening, of the plan or of the seven after it. If
 // the later guests aren't known, it takes nothing from the meat that keeps for them.
 fn next_decrease(supply: Supply, now: Moment) -> Change? {
   cases = supply.sure_cases()
   outlook = supply.outlook_with(cases)
-  kept = outlook.kept_after(supply.last_day)
-  later: Outlook? = if supply.cut.later_needs.is_empty() {
-    none
-  } else {
-    supply.later_outlook(outlook)
+  reserve: Reserve = match supply.cut.later_needs {
+    some(needs) => :evenings(needs, supply.later_outlook(outlook, needs))
+    none => :weight(outlook.kept_after(supply.last_day))
   }
 
   // Lowering the earliest delivery leaves the fresher meat. In a tie, the first butcher's stays.
@@ -147,13 +150,13 @@ fn next_decrease(supply: Supply, now: Moment) -> Change? {
     if not can_lower(supply, at, now) { continue }
 
     // A reply may have moved this delivery past the plan, where other evenings will rely on it.
-    if later is not none and supply.lines[at].order.delivery > supply.last_day { continue }
+    if reserve is :evenings(_, _) and supply.lines[at].order.delivery > supply.last_day { continue }
 
     fewest = fewest_cases(0, cases[at], fewer => {
       lowered = outlook_after(supply, cases, Change { at, cases: fewer })
-      feeds_as_well(lowered, outlook) and match later {
-        some(before) => feeds_as_well(supply.later_outlook(lowered), before)
-        none => lowered.kept_after(supply.last_day) >= kept
+      feeds_as_well(lowered, outlook) and match reserve {
+        :evenings(needs, before) => feeds_as_well(supply.later_outlook(lowered, needs), before)
+        :weight(kept) => lowered.kept_after(supply.last_day) >= kept
       }
     })
 
@@ -194,19 +197,19 @@ pub fn next_change(supply: Supply, now: Moment) -> Change? {
       (every evening, shortfall in supply.outlook().shortfalls {
         lowered.shortfalls[evening] <= shortfall
       })
-        and if supply.cut.later_needs.is_empty() {
-          lowered.kept_after(supply.last_day) >= supply.outlook().kept_after(supply.last_day)
-        } else {
-          every evening, shortfall in supply.later_outlook(supply.outlook()).shortfalls {
-            supply.later_outlook(lowered).shortfalls[evening] <= shortfall
+        and if supply.cut.later_needs is some(needs) {
+          every evening, shortfall in supply.later_outlook(supply.outlook(), needs).shortfalls {
+            supply.later_outlook(lowered, needs).shortfalls[evening] <= shortfall
           }
+        } else {
+          lowered.kept_after(supply.last_day) >= supply.outlook().kept_after(supply.last_day)
         }
     }
   }
 
   // Meat that keeps isn't lowered if it's delivered after the plan.
   claim if result is some(change) and change.cases < supply.lines[change.at].order.cases {
-    supply.cut.later_needs.is_empty() or supply.lines[change.at].order.delivery <= supply.last_day
+    supply.cut.later_needs is none or supply.lines[change.at].order.delivery <= supply.last_day
   }
 
   // An increase that got no answer may have been granted, so asking the other butcher for the same

@@ -174,8 +174,10 @@ fn waste_rows(plan: Plan) -> List<Row> {
 }
 
 pub fn write(plan: Plan, exchanges: [Exchange], now: Moment) -> Text {
-  claim plan.evenings.is_empty()
-    or result.contains(section("Guests", plan.evenings.map(guests_row)))
+  claim if plan.evenings is some(evenings) {
+    result.contains(section("Guests", evenings.map(guests_row)))
+  }
+
   claim result.contains(section("Confirmed deliveries", delivery_rows(plan, now)))
   claim result.contains(section("May run out", shortfall_rows(plan)))
   claim unconfirmed_rows(plan).is_empty()
@@ -183,7 +185,11 @@ pub fn write(plan: Plan, exchanges: [Exchange], now: Moment) -> Text {
 
   unconfirmed = unconfirmed_rows(plan)
   "Plan for {day(plan.first_day)} to {day(plan.last_day)}\n"
-    + (if plan.evenings.is_empty() { "" } else { section("Guests", plan.evenings.map(guests_row)) })
+    + (if plan.evenings is some(evenings) {
+      section("Guests", evenings.map(guests_row))
+    } else {
+      ""
+    })
     + section("Amendments", exchanges.map(exchange_row))
     + section("Confirmed deliveries", delivery_rows(plan, now))
     + (if unconfirmed.is_empty() { "" } else { section("Not confirmed", unconfirmed) })
