@@ -25,10 +25,16 @@ fn withdraw(amendment: Amendment, edit journal: Journal, edit servers: Butchers,
       and (now >= amendment.order.cutoff + 1m or Butchers.amend returned :stands(_))
   }
 
-  unchanged = Amendment { ..amendment, cases: amendment.order.cases }
-  is_settled = now >= amendment.order.cutoff + clock_margin
-    or (not servers.has_stalled(amendment.butcher) and servers.amend(unchanged, now) is :stands(_))
-  if is_settled { journal.settle(amendment) }
+  // It's too late for the old amendment to be applied, so there's nothing to ask.
+  if now >= amendment.order.cutoff + clock_margin {
+    journal.settle(amendment)
+    return
+  }
+
+  if servers.has_stalled(amendment.butcher) { return }
+
+  answer = servers.amend(Amendment { ..amendment, cases: amendment.order.cases }, now)
+  if answer is :stands(_) { journal.settle(amendment) }
 }
 
 // Settles what earlier runs left in doubt, as far as it can.

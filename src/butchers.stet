@@ -6,9 +6,11 @@ import time { Date }
 import web
 import ./orders { Amendment, Answer, Butcher, Cases, Order, Setback }
 
-// `time_lost` has how long each butcher's calls have taken in this run, if they didn't end with the
+// `time_lost` is how long this butcher's calls have taken in this run, if they didn't end with the
 // order.
-pub type Butchers { first: web.Client, second: web.Client, time_lost: [Duration; 2] = [0s, 0s] }
+data Supplier { api: web.Client, time_lost: Duration = 0s }
+
+pub type Butchers { first: Supplier, second: Supplier }
 
 const retry = web.Retry { max_attempts: 3, statuses: [429, 500, 502, 503, 504], first_delay: 1s }
 
@@ -35,10 +37,13 @@ pub fn from_env() -> Butchers {
     fail error.other("both butchers have the same URL")
   }
 
-  Butchers { first: web.Client { ..first, retry }, second: web.Client { ..second, retry } }
+  Butchers {
+    first: Supplier { api: web.Client { ..first, retry } },
+    second: Supplier { api: web.Client { ..second, retry } },
+  }
 }
 
-fn Butchers.api(self, butcher: Butcher) -> read web.Client {
+fn Butchers.supplier(self, butcher: Butcher) -> edit Supplier {
   match butcher {
     :first => @first
     :second => @second
@@ -46,9 +51,9 @@ fn Butchers.api(self, butcher: Butcher) -> read web.Client {
 }
 
 pub fn Butchers.has_stalled(self, butcher: Butcher) -> Bool {
-  claim result == (@time_lost[Int(butcher)] >= 1m)
+  claim result == ((if butcher is :first { @first.time_lost } else { @second.time_lost }) >= 1m)
 
-  @time_lost[Int(butcher)] >= max_time_lost
+  @supplier(butcher).time_lost >= max_time_lost
 }
 
 data Listing is Json { orders: List<Order> }
@@ -59,11 +64,11 @@ pub fn Butchers.list(self, butcher: Butcher, first_day: Date, last_day: Date) ->
   claim if succeeds { result.all_distinct(order => order.id) }
   claim if succeeds {
     last web.Client.get_json<Listing>(client, _) returned listing
-      and client.site == (if butcher is :first { @first.site } else { @second.site })
+      and client.site == (if butcher is :first { @first.api.site } else { @second.api.site })
       and result == listing.orders
   }
 
-  listing = @api(butcher).get_json<Listing>("/orders?from={first_day}&to={last_day}")
+  listing = @supplier(butcher).api.get_json<Listing>("/orders?from={first_day}&to={last_day}")
   if Set.of(listing.orders.map(order => order.id)).size != listing.orders.size {
     fail error.new(502, "an order is listed twice")
   }
@@ -115,10 +120,10 @@ pub fn Butchers.amend(edit self, amendment: Amendment, now: Moment) -> Answer {
   proved require not @has_stalled(amendment.butcher)
 
   // A call only counts against its own butcher, and not at all if he answers with the order.
-  claim every butcher: Butcher {
-    @time_lost[Int(butcher)] == (old @time_lost)[Int(butcher)]
-      or (butcher == amendment.butcher and result is not :stands(_))
-  }
+  claim @first.time_lost == old @first.time_lost
+    or (amendment.butcher is :first and result is not :stands(_))
+  claim @second.time_lost == old @second.time_lost
+    or (amendment.butcher is :second and result is not :stands(_))
 
   // Nothing is sent at or after the cutoff.
   claim if now >= amendment.order.cutoff { web.Client.send never called }
@@ -126,7 +131,8 @@ pub fn Butchers.amend(edit self, amendment: Amendment, now: Moment) -> Answer {
   // Every attempt asks that butcher for the same total, and names the version that it replaces.
   claim web.Client.send.calls.size <= 1
   claim before web.Client.send(client, _, request) {
-    client.site == (if amendment.butcher is :first { old @first.site } else { old @second.site })
+    client.site
+        == (if amendment.butcher is :first { old @first.api.site } else { old @second.api.site })
       and request.body is :json(text)
       and text == json.encode(NewTotal { cases: amendment.cases, version: amendment.order.version })
   }
@@ -150,14 +156,12 @@ pub fn Butchers.amend(edit self, amendment: Amendment, now: Moment) -> Answer {
 
   time_limit = min(order.cutoff - now, max_amendment_time)
   limited = web.Retry { ..retry, time_limit, keep_last_response: true }
-  api = web.Client { ..@api(amendment.butcher), retry: limited }
+  edit supplier = @supplier(amendment.butcher)
+  api = web.Client { ..supplier.api, retry: limited }
   body = json.encode(NewTotal { cases: amendment.cases, version: order.version })
   call = web.Request { method: "PUT", body: :json(body) }
   started = Clock.monotonic()
   answer = read_answer(order, api.send("/orders/{order.id}", call))
-  if answer is not :stands(_) {
-    @time_lost[Int(amendment.butcher)] += Clock.monotonic() - started
-  }
-
+  if answer is not :stands(_) { supplier.time_lost += Clock.monotonic() - started }
   answer
 }

@@ -40,7 +40,8 @@ pub fn Amendment.is_for(self, butcher: Butcher, order: Order) -> Bool {
   @butcher == butcher and @order.id == order.id and @order.version == order.version
 }
 
-// Why the butcher didn't answer with the order. It's gone if he said that he has no such order.
+// Why an amendment didn't end with the order as it stands: it was turned away, got no clear answer
+// or was never sent. `is_gone` means that the butcher said that he has no such order.
 pub data Setback { reason: Text, is_gone: Bool = false }
 
 pub type Answer =

@@ -36,8 +36,14 @@ pub fn lines_of(butcher: Butcher, listed: [Order], journal: Journal) -> List<Lin
 }
 
 // Returns the cases that will come whether or not an unconfirmed amendment was applied.
-pub fn Line.sure_cases(self) -> Cases {
+fn Line.sure_cases(self) -> Cases {
   if @is_gone { 0 } else { min(@order.cases, @unconfirmed else @order.cases) }
+}
+
+// Returns the cases that would come if an unconfirmed amendment had been granted in full. Such an
+// increase counts even if its order was then said to be gone, so that it's never ordered twice.
+fn Line.asked_cases(self) -> Cases {
+  if @unconfirmed is some(asked) and asked > @order.cases { asked } else { @sure_cases() }
 }
 
 pub fn Line.amendment(self, cases: Cases) -> Amendment {
@@ -241,6 +247,20 @@ pub fn Supply.sure_cases(self) -> List<Cases> {
   @lines.map(line => line.sure_cases())
 }
 
+// Returns the cases that an increase is worked out from, for each line.
+pub fn Supply.asked_cases(self) -> List<Cases> {
+  claim result.size == @lines.size
+  claim every at, line in @lines {
+    if line.is_gone and not (line.unconfirmed is some(asked) and asked > line.order.cases) {
+      result[at] == 0
+    } else {
+      result[at] == (line.unconfirmed else line.order.cases)
+    }
+  }
+
+  @lines.map(line => line.asked_cases())
+}
+
 spec fn ordered_weight(lines: [Line], cases: [Cases], date: Date) -> Kg {
   range_list(0, min(lines.size, cases.size)).sum(at => {
     order = lines[at].order
@@ -321,28 +341,6 @@ pub fn Supply.later_outlook(self, planned: Outlook, later_needs: [Need]) -> Outl
 pub fn Supply.is_waiting_for(self, butcher: Butcher) -> Bool {
   @held_up.has(butcher)
     or @lines.any(line => line.butcher == butcher and line.unconfirmed is not none)
-}
-
-// Returns the cut as it would be if each unconfirmed amendment had been granted in full. Such an
-// increase counts even if its order was then said to be gone, so that it's never ordered twice.
-pub fn Supply.as_asked(self) -> Supply {
-  claim result.cut == @cut and result.last_day == @last_day and result.lines.size == @lines.size
-  claim result.held_up == @held_up
-  claim every at, line in @lines {
-    result.lines[at] == Line {
-      ..line,
-      order: Order { ..line.order, cases: line.unconfirmed else line.order.cases },
-      is_gone: line.is_gone and not (line.unconfirmed is some(asked) and asked > line.order.cases),
-    }
-  }
-
-  lines = @lines.map(line => {
-    cases = line.unconfirmed else line.order.cases
-    is_gone = line.is_gone and cases <= line.order.cases
-    Line { ..line, order: Order { ..line.order, cases }, is_gone }
-  })
-
-  Supply { ..self, lines }
 }
 
 // An amendment that isn't confirmed, and the cases that the plan counts on in spite of it.

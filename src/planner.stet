@@ -8,7 +8,8 @@ import ./projection { Kg, Need, Outlook }
 // A new total for the line at this position in a Supply.
 pub data Change { at: Size, cases: Cases }
 
-// A silent butcher's orders of the cut are left alone, as if they were past their cutoffs.
+// An order is left alone if it's past its cutoff, if it's gone, or while one of its butcher's
+// amendments to the cut isn't confirmed.
 fn can_amend(supply: Supply, line: Line, now: Moment) -> Bool {
   line.order.is_open(now) and not line.is_gone and not supply.is_waiting_for(line.butcher)
 }
@@ -77,16 +78,17 @@ fn pare_down(supply: Supply, edit cases: List<Cases>, at: Size, low: Cases) {
   })
 }
 
-// No evening lacks anything.
-spec fn is_covered(supply: Supply) -> Bool {
-  supply.outlook().shortfalls.all(shortfall => shortfall == 0)
+// No evening lacks anything with these cases.
+spec fn is_covered(supply: Supply, cases: [Cases]) -> Bool {
+  supply.outlook_with(cases).shortfalls.all(shortfall => shortfall == 0)
 }
 
-// Returns the cases that each line should have, if every increase is granted.
-fn wanted_cases(supply: Supply, now: Moment) -> List<Cases> {
-  claim if is_covered(supply) { result == supply.sure_cases() }
+// Returns the cases that each line should have in place of `counted`, if every increase is granted.
+fn wanted_cases(supply: Supply, counted: [Cases], now: Moment) -> List<Cases> {
+  require counted.size == supply.lines.size
+  claim if is_covered(supply, counted) { result == counted }
 
-  var cases = supply.sure_cases()
+  var cases = copy counted
   for evening, need in supply.cut.needs {
     for at in lines_to_raise(supply, need.date, now) {
       shortfall = supply.outlook_with(cases).shortfalls[evening]
@@ -100,20 +102,20 @@ fn wanted_cases(supply: Supply, now: Moment) -> List<Cases> {
   }
 
   // What's spare in a case that was added for a later evening may cover an earlier one too.
-  for at, line in supply.lines { pare_down(supply, edit cases, at, line.sure_cases()) }
+  for at, low in counted { pare_down(supply, edit cases, at, low) }
 
   cases
 }
 
-// Returns the increase whose cutoff comes first.
-fn next_increase(supply: Supply, now: Moment) -> Change? {
+// Returns the increase whose cutoff comes first, if each line counts as these cases.
+fn next_increase(supply: Supply, counted: [Cases], now: Moment) -> Change? {
   claim if result is some(change) {
     change.at < supply.lines.size
       and can_amend(supply, supply.lines[change.at], now)
       and change.cases > supply.lines[change.at].order.cases
   }
 
-  wanted = wanted_cases(supply, now)
+  wanted = wanted_cases(supply, counted, now)
   at = try positions(supply)
     .filter(at => wanted[at] > supply.lines[at].order.cases and can_raise(supply, at, now))
     .min_by(at => supply.lines[at].order.cutoff)
@@ -125,7 +127,8 @@ pub proof fn later_needs_raise_nothing(supply: Supply, other: Supply, now: Momen
   require supply.lines == other.lines and supply.held_up == other.held_up
   require supply.cut.stock == other.cut.stock and supply.cut.needs == other.cut.needs
 
-  claim next_increase(supply.as_asked(), now) == next_increase(other.as_asked(), now)
+  claim next_increase(supply, supply.asked_cases(), now)
+    == next_increase(other, other.asked_cases(), now)
 }
 
 // What a decrease has to leave for the days after the plan.
@@ -186,8 +189,8 @@ pub fn next_change(supply: Supply, now: Moment) -> Change? {
   // Once every evening is covered, or would be by what's been asked for and isn't confirmed,
   // nothing more is ordered, however often the command is run.
   claim if result is some(change) and change.cases >= supply.lines[change.at].order.cases {
-    result == next_increase(supply.as_asked(), now)
-      and any shortfall in supply.as_asked().outlook().shortfalls { shortfall > 0 }
+    result == next_increase(supply, supply.asked_cases(), now)
+      and any shortfall in supply.outlook_with(supply.asked_cases()).shortfalls { shortfall > 0 }
   }
 
   // A decrease leaves no evening with less meat, in the plan or after it. If the later guests
@@ -214,5 +217,5 @@ pub fn next_change(supply: Supply, now: Moment) -> Change? {
 
   // An increase that got no answer may have been granted, so asking the other butcher for the same
   // meat could add it twice. But it may not have been, so no decrease relies on it.
-  next_increase(supply.as_asked(), now) else next_decrease(supply, now)
+  next_increase(supply, supply.asked_cases(), now) else next_decrease(supply, now)
 }
