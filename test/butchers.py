@@ -1,4 +1,4 @@
-"""Two stand-in butchers on the loopback address, for the scripts in this folder."""
+"""Two stand-in butchers on the loopback address, and the program's run against them, for the scripts in test/ and slow/."""
 import datetime
 import http.server
 import json
@@ -7,18 +7,7 @@ import subprocess
 import threading
 import time
 import urllib.parse
-
-BUENOS_AIRES = datetime.timezone(datetime.timedelta(hours=-3))
-
-# The scripts and the program have to agree on what day it is, so wait if it's about to change.
-while datetime.datetime.now(BUENOS_AIRES).time() > datetime.time(23, 59, 15):
-    time.sleep(1)
-
-NOW = datetime.datetime.now(BUENOS_AIRES)
-
-
-def day(offset):
-    return (NOW.date() + datetime.timedelta(days=offset)).isoformat()
+from kitchen import BUENOS_AIRES, NOW, day
 
 
 def order(id, cut, delivery, keeps, case_kg, cases):
@@ -90,10 +79,10 @@ class Butcher(http.server.ThreadingHTTPServer):
         return [each["cases"] for each in self.orders.values()]
 
 
-def write_sheet(name, rows, encoding="utf-8", newline="\n"):
-    os.makedirs("kitchen", exist_ok=True)
-    with open(f"kitchen/{name}", "w", encoding=encoding, newline=newline) as file:
-        file.writelines(f"{row}\n" for row in rows)
+def daily_butcher(name, cuts, cases, spare, keeps=0, case_kg=10, days=30):
+    """Returns a butcher who delivers every cut every day from tomorrow on. "A-0-1" is A's first cut for tomorrow."""
+    orders = [order(f"{name}-{at}-{n}", cut, n, keeps, case_kg, cases) for at, cut in enumerate(cuts) for n in range(1, days + 1)]
+    return Butcher(name, orders, spare)
 
 
 def run(first, second, *options):
@@ -103,3 +92,12 @@ def run(first, second, *options):
     }
     command = [os.environ["PROGRAM"], "kitchen", *options]
     return subprocess.run(command, env={**os.environ, **settings}, stdout=subprocess.PIPE, encoding="utf-8")
+
+
+def run_month(first, second):
+    """Runs the longest plan, and prints how long that took. The result also has that time, as `seconds`."""
+    started = time.monotonic()
+    result = run(first, second, "--days", "31")
+    result.seconds = time.monotonic() - started
+    print(f"{result.stdout.count('in place of')} amendments in {result.seconds:.1f} s")
+    return result

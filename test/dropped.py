@@ -1,21 +1,14 @@
 #!/usr/bin/env python3
 # Runs the built program on the longest plan, with 20 cuts, while the second butcher drops every order that he has
 # listed. Each evening needs three cases of each cut, and each butcher has listed three.
-from butchers import Butcher, day, order, run, write_sheet
+from butchers import daily_butcher, run_month
+from kitchen import each_evening, numbered_cuts, write_kitchen
 
-cuts = [f"cut {n}" for n in range(20)]
-write_sheet("menu.csv", ["cut,portion_grams,portions_per_guest"] + [f"{cut},500,1" for cut in cuts])
-write_sheet("stock.csv", ["cut,kg,use_by"])
-write_sheet("reservations.csv", ["date,guests"] + [f"{day(n)},60" for n in range(1, 31)])
-
-
-def butcher(name):
-    return Butcher(name, [order(f"{name}-{at}-{n}", cut, n, 0, 10, 3) for at, cut in enumerate(cuts) for n in range(1, 31)], spare=0)
-
-
-first, second = butcher("A"), butcher("B")
+cuts = numbered_cuts(20)
+write_kitchen(cuts, each_evening(60))
+first, second = (daily_butcher(name, cuts, cases=3, spare=0) for name in "AB")
 second.dropped = set(second.orders)
-result = run(first, second, "--days", "31")
+result = run_month(first, second)
 
 deliveries = result.stdout.split("Confirmed deliveries:")[1]
 assert result.returncode == 3 and result.stdout.count("not amended: answered 404") == 600

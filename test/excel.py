@@ -1,21 +1,12 @@
 #!/usr/bin/env python3
 # Runs the built program on real files as Excel saves them in Argentina, with yesterday's count and then today's.
-import datetime
 import os
-from butchers import NOW, Butcher, day, order, run, write_sheet
+from butchers import Butcher, order, run
+from kitchen import NOW, day, day_first, write_as_excel
 
-
-def day_first(offset):
-    return f"{datetime.date.fromisoformat(day(offset)):%d/%m/%Y}"
-
-
-def save(name, rows):
-    write_sheet(name, rows, encoding="cp1252", newline="\r\n")
-
-
-save("menu.csv", ["cut;portion_grams;portions_per_guest", "Vacío – premium;500;0,5"])
-save("reservations.csv", ["date;guests", f"{day_first(1)};40", f"{day(2)};80", f"{day_first(60)};12"])
-save("stock.csv", ["cut;kg;use_by", f"vacío – premium;12,5;{day_first(1)}"])
+write_as_excel("menu.csv", ["cut;portion_grams;portions_per_guest", "Vacío – premium;500;0,5"])
+write_as_excel("reservations.csv", ["date;guests", f"{day_first(1)};40", f"{day(2)};80", f"{day_first(60)};12"])
+write_as_excel("stock.csv", ["cut;kg;use_by", f"vacío – premium;12,5;{day_first(1)}"])
 
 first = Butcher("one", [order("A-1", "VACIO – PREMIUM", 2, 0, 10, 1), order("A-2", "VACIO – PREMIUM", 4, 0, 10, 1)], spare=9)
 second = Butcher("two", [], spare=0)

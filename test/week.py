@@ -1,6 +1,7 @@
 #!/usr/bin/env python3
 # Runs the built program over real sockets, on a week with a large party, a quiet evening and a lost reply.
-from butchers import Butcher, day, order, run, write_sheet
+from butchers import Butcher, order, run
+from kitchen import day, write_sheet
 
 write_sheet("menu.csv", ["cut,portion_grams,portions_per_guest", "Bife de chorizo,400,0.5", "Vacío,450,0.25"])
 write_sheet("stock.csv", ["cut,kg,use_by", f"Bife de chorizo,18.5,{day(1)}", f"Vacío,6,{day(1)}"])
