@@ -114,6 +114,17 @@ data Offer {
   is_firm: Bool,
 }
 
+fn Offer.most(self) -> Cases { @cases + @spare }
+
+fn Offer.most_if(self, is_asked: Bool) -> Cases {
+  if is_asked { @most() } else { @cases }
+}
+
+// Returns the total that the butcher grants when he's asked for this one.
+fn Offer.grant(self, asked: Cases) -> Cases {
+  asked.clamp(if @is_firm { @cases } else { 0 }, @most())
+}
+
 fn drawn_supply(offers: [Offer], needs: [SmallAmount], stock: (SmallDay, SmallAmount)) -> Supply {
   lines = offers.map(offer => {
     use_by = offer.delivery + offer.keeps
@@ -144,11 +155,11 @@ test "it feeds as many guests as the butchers' limits allow, and leaves no case 
   negotiate(edit supply, change => {
     offer = offers[change.at]
     expect offer.delivery > 1  // Today's cutoff has passed.
-    change.cases.clamp(if offer.is_firm { offer.cases } else { 0 }, offer.cases + offer.spare)
+    offer.grant(change.cases)
   })
 
   outlook = supply.outlook()
-  most = offers.map(offer => Cases(offer.cases + if offer.delivery > 1 { offer.spare } else { 0 }))
+  most = offers.map(offer => offer.most_if(offer.delivery > 1))
   expect outlook.shortfalls == supply.outlook_with(most).shortfalls
 
   for at, offer in offers {
@@ -195,8 +206,7 @@ test "whatever part is granted, no case is asked for needlessly, and no decrease
   var cases = supply.sure_cases()
   negotiate(edit supply, change => {
     had = cases[change.at]
-    most = offers[change.at].cases + offers[change.at].spare
-    granted = change.cases.clamp(min(least, had), most)
+    granted = change.cases.clamp(min(least, had), offers[change.at].most())
     if change.cases > had {
       expect start.lacks_with(cases, change.at, change.cases)
         != start.lacks_with(cases, change.at, change.cases - 1)
@@ -258,8 +268,7 @@ fn changes_asked(edit supply: Supply, offers: [Offer]) -> List<Change> {
   var changes = List<Change>()
   negotiate(edit supply, change => {
     changes.push(change)
-    offer = offers[change.at]
-    change.cases.clamp(if offer.is_firm { offer.cases } else { 0 }, offer.cases + offer.spare)
+    offers[change.at].grant(change.cases)
   })
 
   changes
@@ -292,15 +301,11 @@ test "beside an unconfirmed increase, no case is added twice, and no decrease co
       }
     }
 
-    least = if offer.is_firm { offer.cases } else { 0 }
-    cases[change.at] = change.cases.clamp(least, offer.cases + offer.spare)
+    cases[change.at] = offer.grant(change.cases)
   }
 
   // The other butcher has given all that would help if the increase was granted.
-  most = all_offers.map(offer => {
-    is_asked = offer.butcher != silent.butcher and offer.delivery > 1
-    Cases(offer.cases + if is_asked { offer.spare } else { 0 })
-  })
-
+  most =
+    all_offers.map(offer => offer.most_if(offer.butcher != silent.butcher and offer.delivery > 1))
   expect start.lacks_with(supply.sure_cases(), 0, asked) == start.lacks_with(most, 0, asked)
 }
