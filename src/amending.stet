@@ -66,7 +66,12 @@ fn is_seen_over(doubt: Amendment, butcher: Butcher, steakhouse: Kitchen, listed:
 }
 
 // Takes what the list has settled out of the journal, since a shorter plan couldn't see it again.
-fn settle_listed(edit journal: Journal, butcher: Butcher, steakhouse: Kitchen, listed: [Order]) {
+pub fn settle_listed(
+  edit journal: Journal,
+  butcher: Butcher,
+  steakhouse: Kitchen,
+  listed: [Order],
+) {
   claim before Journal.settle(_, settled) { is_seen_over(settled, butcher, steakhouse, listed) }
   claim if succeeds {
     every doubt: Amendment {

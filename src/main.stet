@@ -27,7 +27,7 @@ claim never uses Butchers.amend except [amending.send, amending.withdraw]
 // Nothing else reaches a butcher, settles a doubt or changes the journal's file.
 claim never uses web.Client.send except [Butchers.amend, Butchers.list]
 claim never uses amending.send except [amending.amend_cut]
-claim never uses Journal.settle except [amending.send, amending.withdraw, amending.list_and_settle]
+claim never uses Journal.settle except [amending.send, amending.withdraw, amending.settle_listed]
 claim never uses files except [files.read, io.make_folders, io.lock, Journal.record, Journal.settle]
 
 // No butcher is called until the sheets have been accepted, with the day of the count.
