@@ -1,4 +1,4 @@
-// An order whose amendment gets a 404 is gone.
+// An order whose amendment gets a 404 is gone. generated_weeks.tests also drops orders at random.
 import server/scenarios { CommandResult, Peers, checkpoint, run_command }
 import ../fake_butchers { FakeButchers }
 import ../main { add_order, expect_trouble, with_thursday, with_usual_guests }

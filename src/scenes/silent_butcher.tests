@@ -1,4 +1,4 @@
-// What goes on while an amendment isn't confirmed.
+// What goes on while an amendment isn't confirmed. generated_weeks.tests has a silent butcher too.
 import json
 import server/scenarios { Behavior, Peers, run_command, set_peer_behavior }
 import ../fake_butchers { FakeButchers, NewTotal }
